@@ -1,14 +1,25 @@
 // Splits a source into tokens, as a Syntax directs.
 import unicode
+import ./enclosed
 import ./span { Span }
-import ./syntax { Syntax, SyntaxError }
+import ./syntax { Comment, Quote, Syntax, SyntaxError }
 
 // An opener is closed by a closer that has the same number.
-pub type Kind = word | symbol | opener(Int) | closer(Int)
+pub type Kind = word | symbol | string | unclosed_string | opener(Int) | closer(Int)
 
 pub data Token { kind: Kind, span: Span }
 
-type Delimiter { text: Text, meaning: Kind }
+pub data Scan {
+  tokens: List<Token> = [],
+  has_comments: Bool = false,
+
+  // The comments and strings that have no closer.
+  unclosed: List<Span> = [],
+}
+
+type Delimiter { text: Text, meaning: Meaning }
+type Meaning = token(Kind) | comment(Comment) | quote(Quote)
+type Piece = token(Kind) | comment | unclosed_comment
 
 pub type Lexer {
   // For each byte, the delimiters that begin with it, longest first.
@@ -30,15 +41,30 @@ pub fn Lexer.new(syntax: Syntax) -> Lexer fails SyntaxError {
   var closer_numbers = Map<Text, Int>()
   for index, (opener, closer) in syntax.brackets {
     number = closer_numbers.get_or_insert(closer, index)
-    lexer.define(opener, :opener(number))
-    lexer.define(closer, :closer(number))
+    lexer.define(opener, :token(:opener(number)))
+    lexer.define(closer, :token(:closer(number)))
   }
 
-  for operator in syntax.operators { lexer.define(operator, :symbol) }
+  for operator in syntax.operators { lexer.define(operator, :token(:symbol)) }
+  for quote in syntax.quotes {
+    check_closer(quote.close)
+    lexer.define(quote.open, :quote(quote))
+  }
+
+  for comment in syntax.comments {
+    match comment {
+      :line(opener) => lexer.define(opener, :comment(comment))
+      :block(opener, closer) | :nested(opener, closer) => {
+        check_closer(closer)
+        lexer.define(opener, :comment(comment))
+      }
+    }
+  }
+
   lexer
 }
 
-fn Lexer.define(edit self, text: Str, meaning: Kind) fails SyntaxError {
+fn Lexer.define(edit self, text: Str, meaning: Meaning) fails SyntaxError {
   check_not_blank(text)
   edit rivals = @delimiters[text[0]]
   if rivals.any(rival => rival.text == text and rival.meaning != meaning) {
@@ -54,27 +80,49 @@ fn check_not_blank(delimiter: Str) fails SyntaxError {
   if delimiter.is_empty() or is_blank(char_at(delimiter, 0)) { fail :blank_delimiter(delimiter) }
 }
 
-pub fn Lexer.scan(self, source: Str) -> List<Token> {
-  var tokens = List<Token>(), at = skip_blanks(source, 0)
+// The closer of a comment or a string may begin with white space, as Ruby's "\n=end" does.
+fn check_closer(closer: Str) fails SyntaxError {
+  if closer.is_empty() { fail :blank_delimiter(closer) }
+}
+
+pub fn Lexer.scan(self, source: Str) -> Scan {
+  var scan = Scan {}, at = skip_blanks(source, 0)
   while at < source.size {
-    (kind, end) = @read_piece(source, at)
-    tokens.push(Token { kind, span: Span { start: at, end } })
+    (piece, end) = @read_piece(source, at)
+    span = Span { start: at, end }
+    match piece {
+      :token(kind) => scan.tokens.push(Token { kind, span })
+      :comment | :unclosed_comment => scan.has_comments = true
+    }
+
+    if piece is :token(:unclosed_string) | :unclosed_comment { scan.unclosed.push(span) }
     at = skip_blanks(source, end)
   }
 
-  tokens
+  scan
 }
 
 // Returns what begins at `start`, and where it ends.
-fn Lexer.read_piece(self, source: Str, start: Size) -> (Kind, Size) {
+fn Lexer.read_piece(self, source: Str, start: Size) -> (Piece, Size) {
   for delimiter in @delimiters[source[start]] {
-    if @is_at(source, start, delimiter.text) {
-      return (delimiter.meaning, start + delimiter.text.size)
+    if not @is_at(source, start, delimiter.text) { continue }
+    after = start + delimiter.text.size
+    match delimiter.meaning {
+      :token(kind) => return (:token(kind), after)
+      :comment(comment) => {
+        ending = enclosed.comment_ending(source, after, comment)
+        return (if ending.is_closed { :comment } else { :unclosed_comment }, ending.at)
+      }
+      :quote(quote) => if enclosed.opens_string(source, after, quote) {
+        ending = enclosed.string_ending(source, after, quote)
+        return (:token(if ending.is_closed { :string } else { :unclosed_string }), ending.at)
+      }
     }
   }
 
   end = @word_end(source, start)
-  if end > start { (:word, end) } else { (:symbol, start + char_at(source, start).utf8_size()) }
+  if end > start { return (:token(:word), end) }
+  (:token(:symbol), start + char_at(source, start).utf8_size())
 }
 
 // A delimiter such as "end" isn't found at the front of a longer word, such as "ending".

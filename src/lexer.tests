@@ -1,9 +1,9 @@
 fn texts(syntax: Syntax, source: Str) -> List<Text> {
-  Lexer(syntax).scan(source).map(token => "{token.span.text_in(source)}")
+  Lexer(syntax).scan(source).tokens.map(token => "{token.span.text_in(source)}")
 }
 
 fn kinds(syntax: Syntax, source: Str) -> List<Kind> {
-  Lexer(syntax).scan(source).map(token => token.kind)
+  Lexer(syntax).scan(source).tokens.map(token => token.kind)
 }
 
 test "a source is split into words, brackets and single symbols" {
@@ -36,4 +36,56 @@ test "a delimiter that's blank or has two meanings is refused" {
   expect Lexer(Syntax { operators: [each("", " +")] }) fails :blank_delimiter(_)
   expect Lexer(Syntax { brackets: [("|", "|")] }) fails :ambiguous_delimiter("|")
   expect Lexer(Syntax { operators: ["("] }) fails :ambiguous_delimiter("(")
+}
+
+const c_like = Syntax {
+  comments: [:line("//"), :block("/*", "*/")],
+  quotes: [Quote { open: `"`, close: `"` }, Quote { open: "'", close: "'", reach: :one_char }],
+}
+
+fn unclosed(syntax: Syntax, source: Str) -> List<Text> {
+  Lexer(syntax).scan(source).unclosed.map(span => "{span.text_in(source)}")
+}
+
+test "comments are skipped, whatever they hold" {
+  expect texts(c_like, "a // b \" ({each("\n", "\r\n", "\r")}c") == ["a", "c"]
+  expect texts(c_like, `a /*/ " /* */ b / c // d`) == ["a", "b", "/", "c"]
+}
+
+test "a nested comment counts its openers" {
+  syntax = Syntax { comments: [:nested("(*", "*)")] }
+  expect texts(syntax, "(a (* b (* c *) d *))") == ["(", "a", ")"]
+  expect unclosed(syntax, "a (* b (* c *) d") == ["(* b (* c *) d"]
+}
+
+test "a string is one token, whatever it holds" {
+  expect texts(c_like, `a "b /* ( \" " "\\" c`) == ["a", `"b /* ( \" "`, `"\\"`, "c"]
+  expect kinds(c_like, "\"a\\{each("\n", "\r\n", "é")}b\"") == [:string]
+}
+
+test "a closer may be doubled, or have no escape" {
+  sql = Syntax { quotes: [Quote { open: "'", close: "'", escape: :doubled }] }
+  expect texts(sql, `'it''s' '' '\' a`) == ["'it''s'", "''", `'\'`, "a"]
+
+  raw = Syntax { quotes: [Quote { open: "r«", close: "»", escape: :raw, reach: :many_lines }] }
+  expect texts(raw, "r«a\n\\» bar«") == ["r«a\n\\»", "bar", "«"]
+}
+
+test "a character's quote may have other uses" {
+  expect texts(c_like, "<'a>('b')") == ["<", "'", "a", ">", "(", "'b'", ")"]
+  expect kinds(c_like, each(`'"'`, "'('", "'é'", `'\''`, `'\x41'`)) == [:string]
+}
+
+test "what's never closed runs as far as it may, and is reported" {
+  source = "a \"b c\nd /* e\nf"
+  expect texts(c_like, source) == ["a", `"b c`, "d"]
+  expect unclosed(c_like, source) == [`"b c`, "/* e\nf"]
+  expect kinds(c_like, each(`"`, `"a\`, `"a\"`)) == [:unclosed_string]
+  expect unclosed(c_like, "a // b").is_empty()
+}
+
+test "a comment or a quote needs a closer, and an opener of its own" {
+  expect Lexer(Syntax { comments: [:block("/*", "")] }) fails :blank_delimiter("")
+  expect Lexer(Syntax { quotes: [Quote { open: "'", close: "" }] }) fails :blank_delimiter("")
+  expect Lexer(Syntax { ..c_like, comments: [:line("'")] }) fails :ambiguous_delimiter("'")
 }

@@ -1,6 +1,9 @@
 // The little that a caller has to say about a language.
 
 pub data Syntax {
+  comments: List<Comment> = [],
+  quotes: List<Quote> = [],
+
   // Each pair is an opener and its closer. They may be words, and pairs may share a closer, as
   // ("do", "end") and ("if", "end") do.
   brackets: List<(Text, Text)> = [("(", ")"), ("[", "]"), (`{`, `}`)],
@@ -11,6 +14,22 @@ pub data Syntax {
   // What a word may contain besides letters and digits.
   word_chars: Text = "_",
 }
+
+// A `line` comment has an opener, and the others have a closer too. A `block` ends at the first
+// closer, while a `nested` one counts the openers inside it.
+pub type Comment = line(Text) | block(Text, Text) | nested(Text, Text)
+
+// One way to write a string. The opener may have a prefix, as r" does.
+pub data Quote { open: Text, close: Text, escape: Escape = :prefix('\\'), reach: Reach = :one_line }
+
+// How a string can hold its own closer: after a character such as a backslash, written twice as
+// in SQL, or not at all.
+pub type Escape = prefix(Char) | doubled | raw
+
+// How far a string may run. A `one_line` string goes past a line break only if that's escaped.
+// `one_char` is for a mark with other uses, as in Rust's 'a' and &'a str. It opens a string only
+// before an escape, or one character and the closer.
+pub type Reach = one_char | one_line | many_lines
 
 // A delimiter is any text that a Syntax gives a meaning to.
 pub type SyntaxError = blank_delimiter(Text) | ambiguous_delimiter(Text)
