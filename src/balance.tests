@@ -1,0 +1,19 @@
+import ./lexer { Lexer }
+import ./syntax { Syntax }
+
+// Returns what a hole swallows on its way to a semicolon. Each character has to be a token.
+fn swallowed(source: Str) -> Str {
+  outline = Outline(Lexer(Syntax {}).scan(source).tokens)
+  source[..outline.hole_ends(token => token.span.text_in(source) == ";")[0]]
+}
+
+test "a hole stops at the first expected token outside its brackets" {
+  expect swallowed("a+b;c;") == "a+b"
+  expect swallowed("a(;[;])[];b") == "a(;[;])[]"
+  expect swallowed(each(";a", "")) == ""
+  expect swallowed("a(;)") == "a(;)"
+}
+
+test "a hole stops at a bracket that it can't balance" {
+  expect swallowed(each("a);", "a(;", "a(];", "a([)];", "a([);", "a(]);")) == "a"
+}
