@@ -1,0 +1,131 @@
+// Turns a pattern's text into the steps that a match takes.
+import ./lexer { Kind, Lexer, Token }
+
+// A hole swallows balanced text and stops before the token that's wanted. Any other step takes
+// that token. If a step has a name, what it passed over is captured.
+pub data Step { wanted: Wanted, is_hole: Bool = false, name: Text? = none }
+
+pub type Wanted = word | string | literal(Literal)
+pub data Literal { kind: Kind, text: Text }
+
+pub type PatternProblem =
+  | empty
+  | starts_with_hole
+  | hole_without_end(Text)
+  | missing_name
+  | repeated_name(Text)
+  | unknown_kind(Text)
+  | has_comment
+  | unclosed_string
+
+PatternProblem is Shown {
+  fn text(self) -> Text {
+    match self {
+      :empty => "it's empty"
+      :starts_with_hole => "it starts with a hole, so nothing says where an island begins"
+      :hole_without_end(name) => "the hole ${name} needs a token after it, to stop at"
+      :missing_name => "a $ needs a name after it, or write $$ for a dollar sign"
+      :repeated_name(name) => "it captures ${name} twice"
+      :unknown_kind(kind) => "no kind of token is called '{kind}'"
+      :has_comment => "part of it is a comment, which can never be matched"
+      :unclosed_string => "a string in it isn't closed, or has a $ inside (try $name:string or $$)"
+    }
+  }
+}
+
+// A pattern as it's written, before each hole is joined to the token after it.
+type Element = hole(Text) | token(Step)
+
+const name_chars = ascii_set_where(c => c is 'a'..='z' | 'A'..='Z' | '0'..='9' | '_')
+
+pub fn parse(pattern: Str, lexer: Lexer) -> List<Step> fails PatternProblem {
+  elements = read_elements(pattern, lexer)
+  first = elements.first() else fail :empty
+  if first is :hole(_) { fail :starts_with_hole }
+
+  var steps = List<Step>()
+  for at, element in elements {
+    step = match element {
+      :token(single) => single
+      :hole(name) => {
+        some(:token(next)) = elements.get(at + 1) else fail :hole_without_end(name)
+        Step { wanted: next.wanted, is_hole: true, name: capture_name(name) }
+      }
+    }
+
+    if step.name is some(name) and steps.any(earlier => earlier.name == name) {
+      fail :repeated_name(name)
+    }
+
+    steps.push(step)
+  }
+
+  steps
+}
+
+fn read_elements(pattern: Str, lexer: Lexer) -> List<Element> fails PatternProblem {
+  var elements = List<Element>(), rest = pattern
+  while not rest.is_empty() {
+    for literal in read_literals(take_plain_text(edit rest), lexer) {
+      elements.push(:token(Step { wanted: :literal(literal) }))
+    }
+
+    if not rest.is_empty() { elements.push(take_capture(edit rest)) }
+  }
+
+  elements
+}
+
+// Takes the text before the next capture, with each $$ as one dollar sign.
+fn take_plain_text(edit rest: Str) -> Text {
+  var text = ""
+  loop {
+    (before, _) = rest.cut('$')
+    text.add(before)
+    rest = rest[before.size..]
+    rest = rest.strip_prefix("$$") else return text
+    text.add("$")
+  }
+}
+
+// The source's own lexer splits the text, so the two agree on what a token is.
+fn read_literals(text: Str, lexer: Lexer) -> List<Literal> fails PatternProblem {
+  scan = lexer.scan(text)
+  if scan.has_comments { fail :has_comment }
+  if not scan.unclosed.is_empty() { fail :unclosed_string }
+  scan.tokens.map(token => Literal { kind: token.kind, text: token.span.text_in(text) })
+}
+
+fn take_capture(edit rest: Str) -> Element fails PatternProblem {
+  name = take_name_after("$", edit rest) else fail :missing_name
+  kind = take_name_after(":", edit rest) else return :hole(name)
+  wanted: Wanted = match kind {
+    "word" => :word
+    "string" => :string
+    else => fail :unknown_kind(kind)
+  }
+
+  :token(Step { wanted, name: capture_name(name) })
+}
+
+// Takes nothing unless both the mark and a name are there.
+fn take_name_after(mark: Str, edit rest: Str) -> Text? {
+  after = try rest.strip_prefix(mark)
+  size = after.bytes.skip(0, name_chars)
+  if size == 0 { return none }
+  rest = after[size..]
+  after[..size]
+}
+
+fn capture_name(name: Str) -> Text? {
+  if name == "_" { none } else { name }
+}
+
+pub fn Wanted.accepts(self, token: Token, source: [u8]) -> Bool {
+  match self {
+    :word => token.kind is :word
+    :string => token.kind is :string
+    :literal(literal) =>
+      token.kind == literal.kind and source[token.span.start..token.span.end] == literal.text.bytes
+  }
+}
