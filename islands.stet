@@ -1,14 +1,69 @@
 // Finds the constructs that a caller describes in a source whose language is otherwise unknown.
+//
+// Make a Grammar from the language's Syntax and a few Islands, and call `extract` on each source.
 
 pub module
 
+import ./src/balance { Outline }
+import ./src/findings
+import ./src/lexer { Lexer }
+import ./src/matcher { Pattern }
+import ./src/pattern
 import ./src/span
-import ./src/syntax
+import ./src/syntax as description
 
+pub type Syntax = description.Syntax
+pub type Comment = description.Comment
+pub type Quote = description.Quote
+pub type Escape = description.Escape
+pub type Reach = description.Reach
+pub type SyntaxError = description.SyntaxError
+pub type PatternProblem = pattern.PatternProblem
+
+pub type Extraction = findings.Extraction
+pub type Match = findings.Match
+pub type Capture = findings.Capture
 pub type Span = span.Span
-pub type Syntax = syntax.Syntax
-pub type SyntaxError = syntax.SyntaxError
-pub type Comment = syntax.Comment
-pub type Quote = syntax.Quote
-pub type Escape = syntax.Escape
-pub type Reach = syntax.Reach
+
+// A construct to look for. The pattern is written as the source would be, except for these:
+//
+//     $name          a hole, which swallows balanced text up to the pattern's next token
+//     $name:word     one word
+//     $name:string   one string, with its quotes
+//     $$             a dollar sign
+//
+// Use _ as the name of anything that needn't be captured.
+pub data Island { name: Text, pattern: Text }
+
+pub data PatternError { island: Text, problem: PatternProblem }
+
+PatternError is Shown {
+  fn text(self) -> Text { "the pattern for '{@island}' can't be used: {@problem}" }
+}
+
+pub type Grammar { lexer: Lexer, patterns: List<Pattern> }
+
+// Islands may share a name, if one construct has several forms.
+pub fn Grammar.new(syntax: Syntax, islands: [Island]) -> Grammar fails SyntaxError | PatternError {
+  lexer = Lexer(syntax)
+  var patterns = List<Pattern>()
+  for island in islands {
+    steps = pattern.parse(island.pattern, lexer) catch problem {
+      fail PatternError { island: island.name, problem }
+    }
+
+    patterns.push(Pattern { island: island.name, steps })
+  }
+
+  Grammar { lexer, patterns }
+}
+
+// Finds the islands in a source. It accepts any text, however broken.
+pub fn Grammar.extract(self, source: Str) -> Extraction {
+  scan = @lexer.scan(source)
+  outline = Outline(take scan.tokens)
+  var candidates = List<Match>()
+  for each in @patterns { each.search(source, outline, edit candidates) }
+  candidates.sort_by(candidate => (candidate.span.start, -candidate.span.end))
+  Extraction { matches: candidates, unclosed: scan.unclosed }
+}

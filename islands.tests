@@ -1,0 +1,78 @@
+const c_like = Syntax {
+  comments: [:line("//"), :block("/*", "*/")],
+  quotes: [Quote { open: `"`, close: `"` }],
+  operators: ["=="],
+}
+
+const call = "$name:word($arguments)"
+
+// Each island is named after its own pattern.
+fn extract(patterns: [Str], source: Str) -> Extraction {
+  Grammar(c_like, patterns.map(text => Island { name: text, pattern: text })).extract(source)
+}
+
+fn matched(patterns: [Str], source: Str) -> List<Text> {
+  extract(patterns, source).matches.map(found => "{found.span.text_in(source)}")
+}
+
+fn captured(text: Str, source: Str) -> List<Text> {
+  captures = extract([text], source).matches.flat_map(found => found.captures)
+  captures.map(capture => "{capture.name}={capture.span.text_in(source)}")
+}
+
+test "a heading is found among text that no pattern describes" {
+  source = `@@ ) fn area(size: (u8, u8)) -> [u8; 2] { ?`
+  [heading] = extract([`fn $name:word($parameters) $result {`], source).matches else panic("one")
+  expect heading.span == Span { start: 5, end: 41 }
+  expect heading.capture("name").text_in(source) == "area"
+  expect heading.capture("parameters").text_in(source) == "size: (u8, u8)"
+  expect heading.capture("result").text_in(source) == "-> [u8; 2]"
+}
+
+test "nothing is found in a comment or a string" {
+  expect matched([call], "/* a(1) */ \"b(2)\" c(3) // d(4)") == ["c(3)"]
+}
+
+test "brackets and expected tokens don't count in a comment or a string" {
+  expect captured("f($a, $b)", `f(",)" /* ,( */ x, "(")`) == [`a=",)" /* ,( */ x`, `b="("`]
+}
+
+test "a capture leaves out the spaces and comments around it" {
+  expect captured("f($a)", "f /* 1 */ (\n  x // 2\n)") == ["a=x"]
+  expect extract(["f($a)"], "f( /**/ )").matches[0].capture("a") == Span { start: 2, end: 2 }
+}
+
+test "a pattern matches only whole tokens" {
+  expect matched(["f($_)"], "if(1) fn(2) f(3)") == ["f(3)"]
+  expect captured("let $a = $b;", "let x == y = z;") == ["a=x == y", "b=z"]
+}
+
+test "a hole doesn't try a later token when the rest of the pattern fails" {
+  expect matched(["a $_ , b"], "a , c , b").is_empty()
+}
+
+test "a hole never holds a bracket without its partner" {
+  expect matched(["let $a;"], each("let (;", "let );", "let (];", "let ([)];")).is_empty()
+}
+
+test "a failed attempt doesn't hide an island inside it" {
+  expect matched([call], "f(g(1), [h(2))") == ["g(1)", "h(2)"]
+  expect matched(["a a b"], "a a a b") == ["a a b"]
+}
+
+test "a string that's never closed isn't captured as one, and is reported" {
+  found = extract(["say $text:string"], "say \"a\nsay \"b\"")
+  expect found.matches.map(each => each.span) == [Span { start: 7, end: 14 }]
+  expect found.unclosed == [Span { start: 4, end: 6 }]
+}
+
+test "a bad pattern's error names its island" {
+  error = PatternError { island: "call", problem: :hole_without_end("a") }
+  expect Grammar(c_like, [Island { name: "call", pattern: "f($a" }]) fails PatternError {
+    island: "call",
+    problem: :hole_without_end("a"),
+  }
+
+  expect "{error}"
+    == "the pattern for 'call' can't be used: the hole $a needs a token after it, to stop at"
+}
