@@ -7,7 +7,7 @@ pub module
 import ./src/balance { Outline }
 import ./src/findings
 import ./src/lexer { Lexer }
-import ./src/matcher { Pattern }
+import ./src/matcher { Attempts, Pattern }
 import ./src/pattern
 import ./src/span
 import ./src/syntax as description
@@ -23,6 +23,8 @@ pub type PatternProblem = pattern.PatternProblem
 pub type Extraction = findings.Extraction
 pub type Match = findings.Match
 pub type Capture = findings.Capture
+pub type NearMiss = findings.NearMiss
+pub type MissReason = findings.MissReason
 pub type Span = span.Span
 
 // A construct to look for. The pattern is written as the source would be, except for these:
@@ -62,8 +64,13 @@ pub fn Grammar.new(syntax: Syntax, islands: [Island]) -> Grammar fails SyntaxErr
 pub fn Grammar.extract(self, source: Str) -> Extraction {
   scan = @lexer.scan(source)
   outline = Outline(take scan.tokens)
-  var candidates = List<Match>()
-  for each in @patterns { each.search(source, outline, edit candidates) }
-  candidates.sort_by(candidate => (candidate.span.start, -candidate.span.end))
-  Extraction { matches: candidates, unclosed: scan.unclosed }
+  var attempts = Attempts {}
+  for each in @patterns { each.search(source, outline, edit attempts) }
+  attempts.candidates.sort_by(candidate => (candidate.span.start, -candidate.span.end))
+  attempts.near_misses.sort_by(miss => miss.span.start)
+  Extraction {
+    matches: attempts.candidates,
+    near_misses: attempts.near_misses,
+    unclosed: scan.unclosed,
+  }
 }

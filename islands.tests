@@ -20,6 +20,12 @@ fn captured(text: Str, source: Str) -> List<Text> {
   captures.map(capture => "{capture.name}={capture.span.text_in(source)}")
 }
 
+// Shows each near miss as the part that fitted, the reason and the obstacle.
+fn missed(patterns: [Str], source: Str) -> List<Text> {
+  misses = extract(patterns, source).near_misses
+  misses.map(miss => "{miss.span.text_in(source)}|{miss.reason}|{miss.obstacle.text_in(source)}")
+}
+
 test "a heading is found among text that no pattern describes" {
   source = `@@ ) fn area(size: (u8, u8)) -> [u8; 2] { ?`
   [heading] = extract([`fn $name:word($parameters) $result {`], source).matches else panic("one")
@@ -75,4 +81,21 @@ test "a bad pattern's error names its island" {
 
   expect "{error}"
     == "the pattern for 'call' can't be used: the hole $a needs a token after it, to stop at"
+}
+
+test "a near miss says how far it got and what stopped it" {
+  expect missed(["_($text:string)"], `_(name) _("a" + b) _("c")`)
+    == ["_(|expected a string|name", `_("a"|expected ')'|+`]
+  expect missed(["let $a;"], "let b (];") == ["let b|expected ';' before an unbalanced bracket|("]
+  expect missed(["let $a;"], "(let b);") == ["let b|expected ';' before an unbalanced bracket|)"]
+  expect missed(["let $a;"], "let b ") == ["let b|expected ';' before the end of the source|"]
+}
+
+test "an attempt isn't a near miss until a spelled-out token has fitted" {
+  expect missed([call, "$a:word $b:string", "$a:word $b;"], "just some words").is_empty()
+  expect missed([call], "just f(") == ["f(|expected ')' before the end of the source|"]
+}
+
+test "near misses of different islands are in the source's order" {
+  expect missed(["a;", "b;"], "b a.") == ["b|expected ';'|a", "a|expected ';'|."]
 }

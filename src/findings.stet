@@ -5,6 +5,9 @@ pub data Extraction {
   // These are in order of where they start, with each match before those nested in it.
   matches: List<Match>,
 
+  // These are in order of where they start.
+  near_misses: List<NearMiss>,
+
   // The comments and strings that have no closer. Each hid any islands in its span.
   unclosed: List<Span>,
 }
@@ -26,4 +29,21 @@ pub data Capture { name: Text, span: Span }
 pub fn Match.capture(self, name: Str) -> Span {
   found = @captures.first_where(capture => capture.name == name)
   found?.span else panic("the island's pattern has no capture of that name")
+}
+
+// A place that fitted an island's pattern as far as its first spelled-out token, or further, but
+// isn't a match. The span is the part that fitted, and the obstacle is what was in the way.
+pub data NearMiss { island: Text, span: Span, reason: MissReason, obstacle: Span }
+
+// What the obstacle is. Each Text describes the token that was expected.
+pub type MissReason = wrong_token(Text) | unbalanced_bracket(Text) | end_of_source(Text)
+
+MissReason is Shown {
+  fn text(self) -> Text {
+    match self {
+      :wrong_token(expected) => "expected {expected}"
+      :unbalanced_bracket(expected) => "expected {expected} before an unbalanced bracket"
+      :end_of_source(expected) => "expected {expected} before the end of the source"
+    }
+  }
 }

@@ -1,20 +1,28 @@
 // Tries one pattern at every token of a source. No attempt affects another, which is why a failed
 // one can't hide anything.
 import ./balance { Outline }
-import ./findings { Capture, Match }
+import ./findings { Capture, Match, MissReason, NearMiss }
 import ./lexer { Token }
 import ./pattern { Step }
 import ./span { Span }
 
 pub data Pattern { island: Text, steps: List<Step> }
 
-// Adds a candidate for each place where the pattern fits, whether or not it overlaps another.
-pub fn Pattern.search(self, source: Str, outline: Outline, edit candidates: List<Match>) {
+// A candidate is a place where a pattern fits, whether or not it overlaps another.
+pub data Attempts { candidates: List<Match> = [], near_misses: List<NearMiss> = [] }
+
+pub fn Pattern.search(self, source: Str, outline: Outline, edit attempts: Attempts) {
   hole_ends = @steps.map(step => hole_ends_for(step, source, outline))
+  first_spelled_out = @steps.find_where(step => not step.is_hole and step.wanted.is_spelled_out())
   var marks = List<Size>()
   for start in 0..outline.tokens.size {
     @attempt(source, outline.tokens, hole_ends, start, edit marks)
-    if marks.size > @steps.size { candidates.push(@match_at(outline.tokens, marks)) }
+    steps_taken = marks.size - 1
+    if steps_taken == @steps.size {
+      attempts.candidates.push(@match_at(outline.tokens, marks))
+    } else if first_spelled_out is some(index) and steps_taken > index {
+      attempts.near_misses.push(@near_miss_at(source, outline.tokens, marks))
+    }
   }
 }
 
@@ -58,6 +66,22 @@ fn Pattern.match_at(self, tokens: [Token], marks: [Size]) -> Match {
   }
 
   Match { island: @island, span: span_of(tokens, marks[0], marks[@steps.size]), captures }
+}
+
+fn Pattern.near_miss_at(self, source: Str, tokens: [Token], marks: [Size]) -> NearMiss {
+  failed = marks.size - 1
+  expected = @steps[failed].wanted.description()
+  found = tokens.get(marks[failed])
+  reason: MissReason = if found is none {
+    :end_of_source(expected)
+  } else if @steps[failed - 1].is_hole {
+    :unbalanced_bracket(expected)  // Nothing else stops a hole short of its token.
+  } else {
+    :wrong_token(expected)
+  }
+
+  obstacle = found?.span else Span { start: source.size, end: source.size }
+  NearMiss { island: @island, span: span_of(tokens, marks[0], marks[failed]), reason, obstacle }
 }
 
 // An empty run always has a token before it, since no pattern starts with a hole.

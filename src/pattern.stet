@@ -129,3 +129,13 @@ pub fn Wanted.accepts(self, token: Token, source: [u8]) -> Bool {
       token.kind == literal.kind and source[token.span.start..token.span.end] == literal.text.bytes
   }
 }
+
+pub fn Wanted.is_spelled_out(self) -> Bool { self is :literal(_) }
+
+pub fn Wanted.description(self) -> Text {
+  match self {
+    :word => "a word"
+    :string => "a string"
+    :literal(literal) => "'{literal.text}'"
+  }
+}
