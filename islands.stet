@@ -8,6 +8,7 @@ import ./src/balance { Outline }
 import ./src/findings
 import ./src/lexer { Lexer }
 import ./src/matcher { Attempts, Pattern }
+import ./src/nesting
 import ./src/pattern
 import ./src/span
 import ./src/syntax as description
@@ -66,11 +67,7 @@ pub fn Grammar.extract(self, source: Str) -> Extraction {
   outline = Outline(take scan.tokens)
   var attempts = Attempts {}
   for each in @patterns { each.search(source, outline, edit attempts) }
-  attempts.candidates.sort_by(candidate => (candidate.span.start, -candidate.span.end))
+  matches = nesting.nest(take attempts.candidates, edit attempts.near_misses)
   attempts.near_misses.sort_by(miss => miss.span.start)
-  Extraction {
-    matches: attempts.candidates,
-    near_misses: attempts.near_misses,
-    unclosed: scan.unclosed,
-  }
+  Extraction { matches, near_misses: attempts.near_misses, unclosed: scan.unclosed }
 }

@@ -99,3 +99,24 @@ test "an attempt isn't a near miss until a spelled-out token has fitted" {
 test "near misses of different islands are in the source's order" {
   expect missed(["a;", "b;"], "b a.") == ["b|expected ';'|a", "a|expected ';'|."]
 }
+
+test "nested matches form a tree" {
+  source = "a(b(c()), d())e()"
+  matches = extract([call], source).matches
+  expect matched([call], source) == ["a(b(c()), d())", "b(c())", "c()", "d()", "e()"]
+  expect matches.map(found => found.parent) == [none, 0, 1, 0, none]
+  expect matches.map(found => found.children) == [[1, 3], [2], [], [], []]
+}
+
+test "where two islands start together, the longer or else the first listed is outside" {
+  matches = extract([call, "f($_)", "f($_);"], "f(1);").matches
+  expect matches.map(found => found.island) == ["f($_);", call, "f($_)"]
+  expect matches.map(found => found.parent) == [none, 0, 1]
+}
+
+test "an island that crosses an earlier match is a near miss, and hides nothing" {
+  patterns = ["b $_ e", "a $_ c", "d $_ f"]
+  expect matched(patterns, "a b c d e f") == ["a b c", "d e f"]
+  expect missed(patterns, "a b c d e f")
+    == ["b c d e|it starts inside a match and ends outside it|a b c"]
+}

@@ -19,6 +19,10 @@ pub data Match {
 
   // These are in the pattern's order.
   captures: List<Capture>,
+
+  // The match directly around this one and those directly inside it, as indexes into `matches`.
+  parent: Size? = none,
+  children: List<Size> = [],
 }
 
 // The span runs from the first captured token to the last. If a hole swallowed nothing, its span
@@ -36,7 +40,11 @@ pub fn Match.capture(self, name: Str) -> Span {
 pub data NearMiss { island: Text, span: Span, reason: MissReason, obstacle: Span }
 
 // What the obstacle is. Each Text describes the token that was expected.
-pub type MissReason = wrong_token(Text) | unbalanced_bracket(Text) | end_of_source(Text)
+pub type MissReason =
+  | wrong_token(Text)
+  | unbalanced_bracket(Text)
+  | end_of_source(Text)
+  | crosses_match
 
 MissReason is Shown {
   fn text(self) -> Text {
@@ -44,6 +52,7 @@ MissReason is Shown {
       :wrong_token(expected) => "expected {expected}"
       :unbalanced_bracket(expected) => "expected {expected} before an unbalanced bracket"
       :end_of_source(expected) => "expected {expected} before the end of the source"
+      :crosses_match => "it starts inside a match and ends outside it"
     }
   }
 }
