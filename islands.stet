@@ -19,6 +19,7 @@ pub type Quote = description.Quote
 pub type Escape = description.Escape
 pub type Reach = description.Reach
 pub type SyntaxError = description.SyntaxError
+pub type Choice = pattern.Choice
 pub type PatternProblem = pattern.PatternProblem
 
 pub type Extraction = findings.Extraction
@@ -33,6 +34,7 @@ pub type Span = span.Span
 //     $name          a hole, which swallows balanced text up to the pattern's next token
 //     $name:word     one word
 //     $name:string   one string, with its quotes
+//     $name:kind     one of the tokens of the Choice that's called kind
 //     $$             a dollar sign
 //
 // Use _ as the name of anything that needn't be captured.
@@ -47,11 +49,12 @@ PatternError is Shown {
 pub type Grammar { lexer: Lexer, patterns: List<Pattern> }
 
 // Islands may share a name, if one construct has several forms.
-pub fn Grammar.new(syntax: Syntax, islands: [Island]) -> Grammar fails SyntaxError | PatternError {
+pub fn Grammar.new(syntax: Syntax, islands: [Island], choices: [Choice] = []) -> Grammar
+    fails SyntaxError | PatternError {
   lexer = Lexer(syntax)
   var patterns = List<Pattern>()
   for island in islands {
-    steps = pattern.parse(island.pattern, lexer) catch problem {
+    steps = pattern.parse(island.pattern, lexer, choices) catch problem {
       fail PatternError { island: island.name, problem }
     }
 

@@ -120,3 +120,21 @@ test "an island that crosses an earlier match is a near miss, and hides nothing"
   expect missed(patterns, "a b c d e f")
     == ["b c d e|it starts inside a match and ends outside it|a b c"]
 }
+
+test "a choice matches any of its tokens, and a hole stops at the first of them" {
+  heading = Island { name: "heading", pattern: "$keyword:routine $name:word($_) $result $_:body" }
+  grammar = Grammar(
+    c_like,
+    [heading],
+    [
+      Choice { name: "routine", tokens: ["fn", "proc"] },
+      Choice { name: "body", tokens: [`{`, ";"] },
+    ],
+  )
+
+  source = `proc a(); fn b() -> [u8; 2] {} fn c()`
+  found = grammar.extract(source)
+  expect found.matches.map(each => each.capture("keyword").text_in(source)) == ["proc", "fn"]
+  expect found.matches.map(each => each.capture("result").text_in(source)) == ["", "-> [u8; 2]"]
+  expect found.near_misses.map(miss => miss.reason) == [:end_of_source(`'{' or ';'`)]
+}

@@ -5,8 +5,12 @@ import ./lexer { Kind, Lexer, Token }
 // that token. If a step has a name, what it passed over is captured.
 pub data Step { wanted: Wanted, is_hole: Bool = false, name: Text? = none }
 
-pub type Wanted = word | string | literal(Literal)
+pub type Wanted = word | string | one_of(List<Literal>)
 pub data Literal { kind: Kind, text: Text }
+
+// A kind of token that the caller defines, for a pattern to use as $name:kind. It matches any one
+// of its tokens.
+pub data Choice { name: Text, tokens: List<Text> }
 
 pub type PatternProblem =
   | empty
@@ -15,6 +19,8 @@ pub type PatternProblem =
   | missing_name
   | repeated_name(Text)
   | unknown_kind(Text)
+  | invalid_choice(Text)
+  | captures_bracket(Text)
   | has_comment
   | unclosed_string
 
@@ -27,6 +33,9 @@ PatternProblem is Shown {
       :missing_name => "a $ needs a name after it, or write $$ for a dollar sign"
       :repeated_name(name) => "it captures ${name} twice"
       :unknown_kind(kind) => "no kind of token is called '{kind}'"
+      :invalid_choice(name) =>
+        "the choice '{name}' needs a name of its own and a list of single tokens"
+      :captures_bracket(name) => "${name} could capture a lone bracket, so call it $_"
       :has_comment => "part of it is a comment, which can never be matched"
       :unclosed_string => "a string in it isn't closed, or has a $ inside (try $name:string or $$)"
     }
@@ -38,8 +47,8 @@ type Element = hole(Text) | token(Step)
 
 const name_chars = ascii_set_where(c => c is 'a'..='z' | 'A'..='Z' | '0'..='9' | '_')
 
-pub fn parse(pattern: Str, lexer: Lexer) -> List<Step> fails PatternProblem {
-  elements = read_elements(pattern, lexer)
+pub fn parse(pattern: Str, lexer: Lexer, choices: [Choice]) -> List<Step> fails PatternProblem {
+  elements = read_elements(pattern, lexer, choices)
   first = elements.first() else fail :empty
   if first is :hole(_) { fail :starts_with_hole }
 
@@ -63,14 +72,15 @@ pub fn parse(pattern: Str, lexer: Lexer) -> List<Step> fails PatternProblem {
   steps
 }
 
-fn read_elements(pattern: Str, lexer: Lexer) -> List<Element> fails PatternProblem {
+fn read_elements(pattern: Str, lexer: Lexer, choices: [Choice]) -> List<Element>
+    fails PatternProblem {
   var elements = List<Element>(), rest = pattern
   while not rest.is_empty() {
     for literal in read_literals(take_plain_text(edit rest), lexer) {
-      elements.push(:token(Step { wanted: :literal(literal) }))
+      elements.push(:token(Step { wanted: :one_of([literal]) }))
     }
 
-    if not rest.is_empty() { elements.push(take_capture(edit rest)) }
+    if not rest.is_empty() { elements.push(take_capture(edit rest, lexer, choices)) }
   }
 
   elements
@@ -96,16 +106,33 @@ fn read_literals(text: Str, lexer: Lexer) -> List<Literal> fails PatternProblem 
   scan.tokens.map(token => Literal { kind: token.kind, text: token.span.text_in(text) })
 }
 
-fn take_capture(edit rest: Str) -> Element fails PatternProblem {
+fn take_capture(edit rest: Str, lexer: Lexer, choices: [Choice]) -> Element fails PatternProblem {
   name = take_name_after("$", edit rest) else fail :missing_name
   kind = take_name_after(":", edit rest) else return :hole(name)
-  wanted: Wanted = match kind {
-    "word" => :word
-    "string" => :string
-    else => fail :unknown_kind(kind)
+  wanted = find_kind(kind, lexer, choices)
+  if name != "_" and wanted.may_be_bracket() { fail :captures_bracket(name) }
+  :token(Step { wanted, name: capture_name(name) })
+}
+
+fn find_kind(kind: Str, lexer: Lexer, choices: [Choice]) -> Wanted fails PatternProblem {
+  match (kind, choices.filter(choice => choice.name == kind)) {
+    ("word", []) => :word
+    ("string", []) => :string
+    (_, []) => fail :unknown_kind(kind)
+    (_, [choice]) if kind is not "word" | "string" => :one_of(choice.literals(lexer))
+    else => fail :invalid_choice(kind)
+  }
+}
+
+fn Choice.literals(self, lexer: Lexer) -> List<Literal> fails PatternProblem {
+  if @tokens.is_empty() { fail :invalid_choice(@name) }
+  var literals = List<Literal>()
+  for text in @tokens {
+    [literal] = read_literals(text, lexer) else fail :invalid_choice(@name)
+    literals.push(literal)
   }
 
-  :token(Step { wanted, name: capture_name(name) })
+  literals
 }
 
 // Takes nothing unless both the mark and a name are there.
@@ -125,17 +152,24 @@ pub fn Wanted.accepts(self, token: Token, source: [u8]) -> Bool {
   match self {
     :word => token.kind is :word
     :string => token.kind is :string
-    :literal(literal) =>
-      token.kind == literal.kind and source[token.span.start..token.span.end] == literal.text.bytes
+    :one_of(literals) => literals.any(literal => literal.accepts(token, source))
   }
 }
 
-pub fn Wanted.is_spelled_out(self) -> Bool { self is :literal(_) }
+fn Literal.accepts(self, token: Token, source: [u8]) -> Bool {
+  token.kind == @kind and source[token.span.start..token.span.end] == @text.bytes
+}
+
+fn Wanted.may_be_bracket(self) -> Bool {
+  self is :one_of(literals) and literals.any(literal => literal.kind is :opener(_) | :closer(_))
+}
+
+pub fn Wanted.is_spelled_out(self) -> Bool { self is :one_of(_) }
 
 pub fn Wanted.description(self) -> Text {
   match self {
     :word => "a word"
     :string => "a string"
-    :literal(literal) => "'{literal.text}'"
+    :one_of(literals) => literals.map(literal => "'{literal.text}'").join(" or ")
   }
 }

@@ -2,8 +2,11 @@ import ./syntax { Quote, Syntax }
 
 const script = Syntax { comments: [:line("#")], quotes: [Quote { open: `"`, close: `"` }] }
 
-fn steps_of(pattern: Str) -> List<Step> { parse(pattern, Lexer(script)) }
-fn exactly(kind: Kind, text: Str) -> Wanted { :literal(Literal { kind, text }) }
+fn steps_of(pattern: Str, choices: [Choice] = []) -> List<Step> {
+  parse(pattern, Lexer(script), choices)
+}
+
+fn exactly(kind: Kind, text: Str) -> Wanted { :one_of([Literal { kind, text }]) }
 
 test "a hole waits for the token after it" {
   expect steps_of("def $name:word $rest: $_ $_:string") == [
@@ -33,4 +36,23 @@ test "a pattern that can't mean what it says is refused" {
   expect steps_of("f $a:wrod") fails PatternProblem.unknown_kind("wrod")
   expect steps_of("#include $a:string") fails PatternProblem.has_comment
   expect steps_of(each(`f("$a")`, `f "`)) fails PatternProblem.unclosed_string
+}
+
+test "a choice has its own name, and is made of single tokens" {
+  sign = Choice { name: "sign", tokens: ["+", "-"] }
+  expect steps_of("$a:sign", [sign, sign]) fails PatternProblem.invalid_choice("sign")
+  expect steps_of("$a:word", [Choice { ..sign, name: "word" }]) fails PatternProblem.invalid_choice(
+    "word"
+  )
+  expect steps_of("$a:sign", [Choice { ..sign, tokens: [] }]) fails PatternProblem.invalid_choice(
+    "sign"
+  )
+  expect steps_of("$a:sign", [
+    Choice { ..sign, tokens: [each("", "+-")] },
+  ]) fails PatternProblem.invalid_choice("sign")
+}
+
+test "a choice with a bracket can't be captured" {
+  ending = Choice { name: "ending", tokens: [",", ")"] }
+  expect steps_of("f($a:ending", [ending]) fails PatternProblem.captures_bracket("a")
 }
