@@ -7,6 +7,7 @@ pub module
 import ./src/balance { Outline }
 import ./src/findings
 import ./src/lexer { Lexer }
+import ./src/lines
 import ./src/matcher { Attempts, Pattern }
 import ./src/nesting
 import ./src/pattern
@@ -28,6 +29,7 @@ pub type Capture = findings.Capture
 pub type NearMiss = findings.NearMiss
 pub type MissReason = findings.MissReason
 pub type Span = span.Span
+pub type Lines = lines.Lines
 
 // A construct to look for. The pattern is written as the source would be, except for these:
 //
@@ -73,4 +75,12 @@ pub fn Grammar.extract(self, source: Str) -> Extraction {
   matches = nesting.nest(take attempts.candidates, edit attempts.near_misses)
   attempts.near_misses.sort_by(miss => miss.span.start)
   Extraction { matches, near_misses: attempts.near_misses, unclosed: scan.unclosed }
+}
+
+// Returns what's between a string's quotes, with its escapes as they're written, since only the
+// caller knows what those mean. Returns none unless `text` is exactly one string.
+pub fn Grammar.unquote(self, text: Str) -> Str? {
+  from text
+
+  @lexer.unquote(text)
 }

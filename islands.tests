@@ -138,3 +138,17 @@ test "a choice matches any of its tokens, and a hole stops at the first of them"
   expect found.matches.map(each => each.capture("result").text_in(source)) == ["", "-> [u8; 2]"]
   expect found.near_misses.map(miss => miss.reason) == [:end_of_source(`'{' or ';'`)]
 }
+
+test "a string's own quotes can be taken off" {
+  quotes = [Quote { open: "'", close: "'" }, Quote { open: "'''", close: "'''" }]
+  grammar = Grammar(Syntax { quotes }, [])
+  expect grammar.unquote(`'a\'b'`) == `a\'b`
+  expect grammar.unquote("''") == ""
+  expect grammar.unquote("'''a'b'''") == "a'b"
+  expect grammar.unquote(each("", "a", "'", `'a\'`, "'a' 'b'")) is none
+}
+
+test "an offset has a line number, however lines end" {
+  numbers = Lines("a\nb\r\nc\rd")
+  expect List.filled_by(9, offset => numbers.number_at(offset)) == [1, 1, 2, 2, 2, 3, 3, 4, 4]
+}

@@ -125,6 +125,23 @@ fn Lexer.read_piece(self, source: Str, start: Size) -> (Piece, Size) {
   (:token(:symbol), start + char_at(source, start).utf8_size())
 }
 
+// If `text` is exactly one string, returns what's between its quotes.
+pub fn Lexer.unquote(self, text: Str) -> Str? {
+  from text
+
+  for delimiter in @delimiters[try text.get(0)] {
+    :quote(quote) = delimiter.meaning else continue
+    start = quote.open.size
+    if @is_at(text, 0, quote.open) and enclosed.opens_string(text, start, quote) {
+      ending = enclosed.string_ending(text, start, quote)
+      is_whole = ending.is_closed and ending.at == text.size
+      return if is_whole { text[start..text.size - quote.close.size] } else { none }
+    }
+  }
+
+  none
+}
+
 // A delimiter such as "end" isn't found at the front of a longer word, such as "ending".
 fn Lexer.is_at(self, source: Str, start: Size, delimiter: Str) -> Bool {
   if not source.bytes[start..].starts_with(delimiter) { return false }
