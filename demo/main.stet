@@ -1,0 +1,55 @@
+// Lists the function headings and translatable strings in the Python files that it's given.
+import io
+import islands { Choice, Grammar, Island, Lines, Quote, Syntax }
+
+const python = Syntax {
+  comments: [:line("#")],
+  quotes: [
+    Quote { open: `"`, close: `"` },
+    Quote { open: "'", close: "'" },
+    Quote { open: `"""`, close: `"""`, reach: :many_lines },
+    Quote { open: "'''", close: "'''", reach: :many_lines },
+  ],
+}
+
+fn python_grammar() -> Grammar {
+  function = Island { name: "function", pattern: "def $name:word $_ ($parameters) $_:" }
+  message = Island { name: "message", pattern: "$_:translator($text:string)" }
+  translator = Choice { name: "translator", tokens: ["_", "gettext"] }
+  Grammar(python, [function, message], [translator])
+}
+
+fn report(grammar: Grammar, source: Str) -> List<Text> {
+  extraction = grammar.extract(source)
+  lines = Lines(source)
+  var entries = List<Text>()
+  for found in extraction.matches {
+    parts = found.captures.map(capture => "{capture.name}=<{capture.span.text_in(source)}>")
+    entries.push("{lines.number_at(found.span.start)}: {found.island} {parts.join(" ")}")
+  }
+
+  for miss in extraction.near_misses {
+    entries.push("{lines.number_at(miss.span.start)}: almost a {miss.island}: {miss.reason}")
+  }
+
+  for span in extraction.unclosed {
+    entries.push("{lines.number_at(span.start)}: a string is never closed")
+  }
+
+  entries
+}
+
+fn main() -> u8 {
+  paths = Env.args()
+  if paths.is_empty() {
+    Log.line("usage: demo FILE.py...")
+    return 2
+  }
+
+  grammar = python_grammar()
+  for path in paths {
+    for entry in report(grammar, io.read_text("{path}")) { Console.print("{path}:{entry}") }
+  }
+
+  0
+}
