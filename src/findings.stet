@@ -29,10 +29,11 @@ pub data Match {
 // is empty, and lies just after the token before it.
 pub data Capture { name: Text, span: Span }
 
-// Returns what $name captured. The island's pattern has to have that name.
+// Returns what the pattern's $name captured.
 pub fn Match.capture(self, name: Str) -> Span {
-  found = @captures.first_where(capture => capture.name == name)
-  found?.span else panic("the island's pattern has no capture of that name")
+  require @captures.any(capture => capture.name == name)
+
+  @captures.first_where(capture => capture.name == name)?.span else panic("required above")
 }
 
 // A place that fitted an island's pattern as far as its first spelled-out token, or further, but

@@ -1,0 +1,75 @@
+// Sources and descriptions that nobody would write on purpose.
+import islands { Comment, Escape, Grammar, Island, Quote, Reach, Syntax }
+
+// A small alphabet makes delimiters overlap each other, and turn up in the source.
+table Mark  | written: Str {
+  letter    | "a"
+  accent    | "é"
+  guillemet | "«"
+  quote     | "'"
+  backslash | `\`
+  open      | "("
+  close     | ")"
+  star      | "*"
+  space     | " "
+  newline   | "\r\n"
+  dollar    | "$"
+  kind      | ":word"
+}
+
+type Delimiter = (Mark, Mark?)
+
+fn spelled(marks: [Mark]) -> Text { marks.map(mark => mark.written).join("") }
+fn delimiter(marks: Delimiter) -> Text { "{marks.0.written}{marks.1?.written else ""}" }
+
+fn expect_readable_spans(grammar: Grammar, source: Str) {
+  extraction = grammar.extract(source)
+  var spans =
+    extraction.unclosed + extraction.near_misses.flat_map(miss => [miss.span, miss.obstacle])
+  for found in extraction.matches {
+    spans.push(found.span)
+    for capture in found.captures {
+      expect found.span.start <= capture.span.start and capture.span.end <= found.span.end
+      spans.push(capture.span)
+    }
+  }
+
+  for span in spans {
+    text = span.text_in(source)  // This panics if the span splits a character.
+    if grammar.unquote(text) is some(contents) { expect contents.size <= text.size - 2 }
+  }
+}
+
+const any_islands: List<Island> = [
+  Island { name: "group", pattern: "( $inside )" },
+  Island { name: "label", pattern: "$name:word $between $text:string" },
+]
+
+test "odd delimiters never split a character" (
+  opener: Delimiter,
+  closer: Delimiter,
+  reach: Reach,
+  source: List<Mark>,
+) {
+  (open, close) = (delimiter(opener), delimiter(closer))
+  escape: Escape = each(:prefix('\\'), :prefix('«'), :doubled, :raw)
+  comment: Comment = each(:line(open), :block(open, close), :nested(open, close))
+  for syntax in [
+    Syntax { quotes: [Quote { open, close, escape, reach }] },
+    Syntax { comments: [comment] },
+  ] {
+    grammar = Grammar(syntax, any_islands) catch _ { continue }
+    expect_readable_spans(grammar, spelled(source))
+    expect_readable_spans(grammar, "a {open}{spelled(source)}{close}")
+  }
+}
+
+test "any pattern is either refused or usable" (text: List<Mark>, source: List<Mark>) {
+  grammar = Grammar(Syntax {}, [Island { name: "odd", pattern: spelled(text) }]) catch _ { return }
+  expect_readable_spans(grammar, spelled(source + text))
+}
+
+test "any text is a source" (source: Text) {
+  syntax = Syntax { comments: [:block("/*", "*/")], quotes: [Quote { open: `"`, close: `"` }] }
+  expect_readable_spans(Grammar(syntax, any_islands), source)
+}
