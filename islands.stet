@@ -68,6 +68,8 @@ pub fn Grammar.new(syntax: Syntax, islands: [Island], choices: [Choice] = []) ->
 
 // Finds the islands in a source. It accepts any text, however broken.
 pub fn Grammar.extract(self, source: Str) -> Extraction {
+  claim nesting.is_nested(result.matches)
+
   scan = @lexer.scan(source)
   outline = Outline(take scan.tokens)
   var attempts = Attempts {}

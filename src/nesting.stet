@@ -1,36 +1,80 @@
 // Chooses the matches from the candidates, so that any two are separate or nested.
 import ./findings { Match, NearMiss }
+import ./span { Span }
 
 // Keeps each candidate unless it crosses a match that starts before it, and reports the rest. Of
 // two with the same span, the earlier candidate holds the later.
 pub fn nest(take candidates: List<Match>, edit near_misses: List<NearMiss>) -> List<Match> {
+  claim is_nested(result)
+
   candidates.sort_by(candidate => (candidate.span.start, -candidate.span.end))
+  spec sorted = candidates
   var matches = List<Match>()
   var open = List<Size>()  // The matches that haven't ended yet, outermost first.
-  for candidate in take candidates {
-    span = candidate.span
-    while open.last() is some(index) and matches[index].span.end <= span.start { _ = open.pop() }
-
-    parent = open.last()
-    if parent is some(index) {
-      obstacle = matches[index].span
-      if obstacle.end < span.end {
-        near_misses.push(NearMiss {
-          island: candidate.island,
-          span,
-          reason: :crosses_match,
-          obstacle,
-        })
-
-        continue
-      }
-
-      matches[index].children.push(matches.size)
+  for done, candidate in take candidates {
+    invariant is_nested(matches)
+    invariant if done == 0 {
+      matches.is_empty() and open.is_empty()
+    } else {
+      are_open(open, matches, sorted[done - 1].span)
     }
 
-    open.push(matches.size)
-    matches.push(Match { ..candidate, parent })
+    span = candidate.span
+    close_ended(edit open, matches, span)
+    if open.last() is some(index) and matches[index].span.end < span.end {
+      obstacle = matches[index].span
+      near_misses.push(NearMiss {
+        island: candidate.island,
+        span,
+        reason: :crosses_match,
+        obstacle,
+      })
+    } else {
+      keep(edit matches, edit open, candidate)
+    }
   }
 
   matches
+}
+
+fn close_ended(edit open: List<Size>, matches: [Match], next: Span) {
+  proved require are_open(open, matches, next)
+  claim are_open(open, matches, next)
+  claim if open.last() is some(index) { next.start < matches[index].span.end }
+
+  while open.last() is some(index) and matches[index].span.end <= next.start {
+    invariant are_open(open, matches, next)
+
+    _ = open.pop()
+  }
+}
+
+fn keep(edit matches: List<Match>, edit open: List<Size>, take candidate: Match) {
+  proved require is_nested(matches) and are_open(open, matches, candidate.span)
+  proved require if open.last() is some(index) { candidate.span.end <= matches[index].span.end }
+  claim is_nested(matches) and are_open(open, matches, (old candidate).span)
+
+  parent = open.last()
+  if parent is some(index) { matches[index].children.push(matches.size) }
+  open.push(matches.size)
+  matches.push(Match { ..candidate, parent })
+}
+
+pub spec fn is_nested(matches: [Match]) -> Bool {
+  every j in 0..matches.size {
+    every i in 0..j { matches[i].span.precedes_or_holds(matches[j].span) }
+  }
+}
+
+// Every match sorts before `next`, and those that reach into it are in `open`, one inside another.
+spec fn are_open(open: [Size], matches: [Match], next: Span) -> Bool {
+  (every index in open { index < matches.size })
+    and (every j in 0..open.size {
+      every i in 0..j { matches[open[j]].span.end <= matches[open[i]].span.end }
+    })
+    and every index, found in matches {
+      (found.span.start < next.start
+          or (found.span.start == next.start and next.end <= found.span.end))
+        and (found.span.end <= next.start or open.has(index))
+    }
 }

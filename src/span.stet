@@ -8,3 +8,13 @@ pub fn Span.text_in(self, source: Str) -> Str {
 
   source[@start..@end]
 }
+
+// Whether `later` starts inside this span and ends outside it.
+pub spec fn Span.is_crossed_by(self, later: Span) -> Bool {
+  @start < later.start < @end < later.end
+}
+
+// Whether `later` is either wholly after this span or wholly inside it.
+pub spec fn Span.precedes_or_holds(self, later: Span) -> Bool {
+  @start <= later.start and (@end <= later.start or later.end <= @end)
+}
