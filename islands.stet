@@ -8,7 +8,7 @@ import ./src/balance { Outline }
 import ./src/findings
 import ./src/lexer { Lexer }
 import ./src/lines
-import ./src/matcher { Attempts, Pattern }
+import ./src/matcher { Pattern }
 import ./src/nesting
 import ./src/pattern
 import ./src/span
@@ -72,8 +72,7 @@ pub fn Grammar.extract(self, source: Str) -> Extraction {
 
   scan = @lexer.scan(source)
   outline = Outline(take scan.tokens)
-  var attempts = Attempts {}
-  for each in @patterns { each.search(source, outline, edit attempts) }
+  var attempts = matcher.search_all(@patterns, source, outline)
   matches = nesting.nest(take attempts.candidates, edit attempts.near_misses)
   attempts.near_misses.sort_by(miss => miss.span.start)
   Extraction { matches, near_misses: attempts.near_misses, unclosed: scan.unclosed }

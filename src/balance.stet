@@ -1,5 +1,6 @@
 // Works out which brackets enclose balanced text, so that a hole can pass over them in one step.
 import ./lexer { Kind, Token }
+import ./pattern { Wanted }
 
 pub type Outline {
   pub readonly tokens: List<Token>,
@@ -7,10 +8,15 @@ pub type Outline {
   // For each position, where the longest balanced run of tokens that starts there ends.
   run_ends: List<Size>,
 }
+  claim are_run_ends(@run_ends, @tokens, 0)
 
 pub fn Outline.new(take tokens: List<Token>) -> Outline {
+  claim result.tokens == old tokens
+
   var run_ends = List<Size>.filled(tokens.size + 1, tokens.size)
   for at in reverse 0..tokens.size {
+    invariant are_run_ends(run_ends, tokens, at)
+
     run_ends[at] = if unit_end(tokens, run_ends, at) is some(next) { run_ends[next] } else { at }
   }
 
@@ -18,13 +24,21 @@ pub fn Outline.new(take tokens: List<Token>) -> Outline {
 }
 
 // Returns, for each position, where a hole that starts there stops. That's the first token outside
-// the hole's own brackets that's expected or can't be balanced, or else the end of the tokens.
+// the hole's own brackets that's wanted or can't be balanced, or else the end of the tokens.
 // Having them all at once keeps a source full of failed attempts from taking quadratic time.
-pub fn Outline.hole_ends(self, is_expected: pure fn(Token) -> Bool) -> List<Size> {
+pub fn Outline.hole_ends(self, wanted: Wanted, source: Str) -> List<Size> {
+  require if @tokens.last() is some(last) { last.span.end <= source.size }
+  claim result.size == @tokens.size + 1
+  claim every at, end in result { end == hole_end(@tokens, at, wanted, source) }
+
   var ends = List<Size>.filled(@tokens.size + 1, @tokens.size)
   for at in reverse 0..@tokens.size {
+    invariant every later in at..ends.size {
+      ends[later] == hole_end(@tokens, later, wanted, source)
+    }
+
     ends[at] = at
-    if not is_expected(@tokens[at]) and unit_end(@tokens, @run_ends, at) is some(next) {
+    if not wanted.accepts(@tokens[at], source) and unit_end(@tokens, @run_ends, at) is some(next) {
       ends[at] = ends[next]
     }
   }
@@ -43,4 +57,66 @@ fn unit_end(tokens: [Token], run_ends: [Size], at: Size) -> Size? {
       if last < tokens.size and tokens[last].kind == :closer(number) { last + 1 } else { none }
     }
   }
+}
+
+// The textbook definition: balanced text is empty, or begins with a token that isn't a bracket or
+// with a pair around balanced text, and goes on with balanced text.
+pub spec fn is_balanced(tokens: [Token], start: Int, end: Int) -> Bool {
+  decreases max(end - start, 0)
+
+  if not (0 <= start < end <= tokens.size) { return start == end }
+  match tokens[start].kind {
+    :closer(_) => false
+    :opener(number) => any last in start + 1..end {
+      tokens[last].kind == :closer(number)
+        and is_balanced(tokens, start + 1, last)
+        and is_balanced(tokens, last + 1, end)
+    }
+    else => is_balanced(tokens, start + 1, end)
+  }
+}
+
+// These two say what the tables hold, by walking forward from `at`.
+spec fn run_end(tokens: [Token], at: Int) -> Int {
+  decreases max(tokens.size - at, 0)
+  claim at <= result <= max(at, tokens.size) and is_balanced(tokens, at, result)
+
+  token = tokens.get(at) else return at
+  match token.kind {
+    :closer(_) => at
+    :opener(number) => {
+      last = run_end(tokens, at + 1)
+      if last < tokens.size and tokens[last].kind == :closer(number) {
+        run_end(tokens, last + 1)
+      } else {
+        at
+      }
+    }
+    else => run_end(tokens, at + 1)
+  }
+}
+
+pub spec fn hole_end(tokens: [Token], at: Int, wanted: Wanted, source: Str) -> Int {
+  decreases max(tokens.size - at, 0)
+  claim at <= result <= max(at, tokens.size) and is_balanced(tokens, at, result)
+
+  token = tokens.get(at) else return at
+  if wanted.accepts(token, source) { return at }
+  match token.kind {
+    :closer(_) => at
+    :opener(number) => {
+      last = run_end(tokens, at + 1)
+      if last < tokens.size and tokens[last].kind == :closer(number) {
+        hole_end(tokens, last + 1, wanted, source)
+      } else {
+        at
+      }
+    }
+    else => hole_end(tokens, at + 1, wanted, source)
+  }
+}
+
+spec fn are_run_ends(ends: [Size], tokens: [Token], first: Int) -> Bool {
+  ends.size == tokens.size + 1
+    and every at in max(first, 0)..ends.size { ends[at] == run_end(tokens, at) }
 }

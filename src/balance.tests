@@ -1,10 +1,11 @@
 import ./lexer { Lexer }
+import ./pattern { Literal }
 import ./syntax { Syntax }
 
 // Returns what a hole swallows on its way to a semicolon. Each character has to be a token.
 fn swallowed(source: Str) -> Str {
   outline = Outline(Lexer(Syntax {}).scan(source).tokens)
-  source[..outline.hole_ends(token => token.span.text_in(source) == ";")[0]]
+  source[..outline.hole_ends(:one_of([Literal { kind: :symbol, text: ";" }]), source)[0]]
 }
 
 test "a hole stops at the first expected token outside its brackets" {

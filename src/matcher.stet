@@ -1,21 +1,53 @@
-// Tries one pattern at every token of a source. No attempt affects another, which is why a failed
+// Tries each pattern at every token of a source. No attempt affects another, which is why a failed
 // one can't hide anything.
-import ./balance { Outline }
+import ./balance { Outline, hole_end, is_balanced }
 import ./findings { Capture, Match, MissReason, NearMiss }
 import ./lexer { Token }
 import ./pattern { Step }
 import ./span { Span }
 
-pub data Pattern { island: Text, steps: List<Step> }
+pub data Pattern { island: Text, steps: List<Step> } where steps.size > 0 and not steps[0].is_hole
 
 // A candidate is a place where a pattern fits, whether or not it overlaps another.
 pub data Attempts { candidates: List<Match> = [], near_misses: List<NearMiss> = [] }
 
-pub fn Pattern.search(self, source: Str, outline: Outline, edit attempts: Attempts) {
-  hole_ends = @steps.map(step => hole_ends_for(step, source, outline))
+pub fn search_all(patterns: [Pattern], source: Str, outline: Outline) -> Attempts {
+  spec tokens = outline.tokens
+
+  claim every found in result.candidates { is_sound(found.span, found.captures, tokens) }
+  claim every each in patterns {
+    each.are_all_found(source, tokens, tokens.size, result.candidates)
+  }
+
+  var all = Attempts {}
+  for done, next in patterns {
+    invariant every found in all.candidates { is_sound(found.span, found.captures, tokens) }
+    invariant every index in 0..done {
+      patterns[index].are_all_found(source, tokens, tokens.size, all.candidates)
+    }
+
+    attempts = next.search(source, outline)
+    all.candidates.append(attempts.candidates)
+    all.near_misses.append(attempts.near_misses)
+  }
+
+  all
+}
+
+fn Pattern.search(self, source: Str, outline: Outline) -> Attempts {
+  claim every found in result.candidates { is_sound(found.span, found.captures, outline.tokens) }
+  claim @are_all_found(source, outline.tokens, outline.tokens.size, result.candidates)
+
+  hole_ends = @hole_tables(source, outline)
   first_spelled_out = @steps.find_where(step => not step.is_hole and step.wanted.is_spelled_out())
-  var marks = List<Size>()
+  var attempts = Attempts {}, marks = List<Size>()
   for start in 0..outline.tokens.size {
+    invariant every found in attempts.candidates {
+      is_sound(found.span, found.captures, outline.tokens)
+    }
+
+    invariant @are_all_found(source, outline.tokens, start, attempts.candidates)
+
     @attempt(source, outline.tokens, hole_ends, start, edit marks)
     steps_taken = marks.size - 1
     if steps_taken == @steps.size {
@@ -24,14 +56,14 @@ pub fn Pattern.search(self, source: Str, outline: Outline, edit attempts: Attemp
       attempts.near_misses.push(@near_miss_at(source, outline.tokens, marks))
     }
   }
+
+  attempts
 }
 
-fn hole_ends_for(step: Step, source: Str, outline: Outline) -> List<Size> {
-  if step.is_hole {
-    outline.hole_ends(token => step.wanted.accepts(token, source))
-  } else {
-    []
-  }
+fn Pattern.hole_tables(self, source: Str, outline: Outline) -> List<List<Size>> {
+  claim are_hole_tables(result, @steps, source, outline.tokens)
+
+  @steps.map(step => if step.is_hole { outline.hole_ends(step.wanted, source) } else { [] })
 }
 
 // Takes steps until one fails. Leaves `start` in `marks`, and then the position after each step
@@ -44,23 +76,43 @@ fn Pattern.attempt(
   start: Size,
   edit marks: List<Size>,
 ) {
+  proved require start < tokens.size and are_hole_tables(hole_ends, @steps, source, tokens)
+  claim @are_marks(marks, source, tokens, start)
+  claim (marks.size > @steps.size) == (@position(source, tokens, start, @steps.size) is not none)
+
   marks.clear()
   marks.push(start)
   for index, step in @steps {
+    invariant marks.size == index + 1 and @are_marks(marks, source, tokens, start)
+
     at = marks[index]
     if step.is_hole {
       marks.push(hole_ends[index][at])
     } else if at < tokens.size and step.wanted.accepts(tokens[at], source) {
       marks.push(at + 1)
     } else {
+      prove every count in index + 1..@steps.size + 1 {
+        @position(source, tokens, start, count) is none
+      }
+
       return
     }
   }
 }
 
 fn Pattern.match_at(self, tokens: [Token], marks: [Size]) -> Match {
+  proved require marks.size == @steps.size + 1 and marks[0] < marks[@steps.size]
+  proved require every index, step in @steps {
+    step.name is none or is_balanced(tokens, marks[index], marks[index + 1])
+  }
+
+  claim is_sound(result.span, result.captures, tokens)
+  claim result.island == @island and covers(result.span, tokens, marks[0], marks[@steps.size])
+
   var captures = List<Capture>()
   for index, step in @steps {
+    invariant every capture in captures { has_balanced_brackets(capture.span, tokens) }
+
     name = step.name else continue
     captures.push(Capture { name, span: span_of(tokens, marks[index], marks[index + 1]) })
   }
@@ -88,4 +140,65 @@ fn Pattern.near_miss_at(self, source: Str, tokens: [Token], marks: [Size]) -> Ne
 fn span_of(tokens: [Token], start: Size, end: Size) -> Span {
   last = tokens[end - 1].span
   Span { start: if start < end { tokens[start].span.start } else { last.end }, end: last.end }
+}
+
+// What it means for a pattern to fit. This is where an attempt from `start` has got to after
+// `count` steps, or none if one of them fails.
+pub spec fn Pattern.position(self, source: Str, tokens: [Token], start: Int, count: Int) -> Int? {
+  claim if result is some(at) and count > 0 { start < at <= tokens.size }
+
+  if count <= 0 { return start }
+  at = try @position(source, tokens, start, count - 1)
+  step = try @steps.get(count - 1)
+  if step.is_hole { return hole_end(tokens, at, step.wanted, source) }
+  if step.wanted.accepts(try tokens.get(at), source) { at + 1 } else { none }
+}
+
+// Every island that starts in the first `count` tokens is a candidate.
+pub spec fn Pattern.are_all_found(
+  self,
+  source: Str,
+  tokens: [Token],
+  count: Int,
+  candidates: [Match],
+) -> Bool {
+  every start in 0..count {
+    if @position(source, tokens, start, @steps.size) is some(end) {
+      any found in candidates {
+        found.island == @island and covers(found.span, tokens, start, end)
+      }
+    }
+  }
+}
+
+// A match starts where a token does, and all that it captures is balanced.
+pub spec fn is_sound(span: Span, captures: [Capture], tokens: [Token]) -> Bool {
+  (any token in tokens { token.span.start == span.start })
+    and every capture in captures { has_balanced_brackets(capture.span, tokens) }
+}
+
+spec fn has_balanced_brackets(span: Span, tokens: [Token]) -> Bool {
+  span.start == span.end or any start in 0..tokens.size {
+    any end in 0..=tokens.size {
+      covers(span, tokens, start, end) and is_balanced(tokens, start, end)
+    }
+  }
+}
+
+pub spec fn covers(span: Span, tokens: [Token], start: Int, end: Int) -> Bool {
+  0 <= start < end <= tokens.size
+    and span.start == tokens[start].span.start
+    and span.end == tokens[end - 1].span.end
+}
+
+spec fn Pattern.are_marks(self, marks: [Size], source: Str, tokens: [Token], start: Int) -> Bool {
+  1 <= marks.size <= @steps.size + 1 and every count, mark in marks {
+    @position(source, tokens, start, count) is some(at) and at == mark
+  }
+}
+
+spec fn are_hole_tables(tables: [List<Size>], steps: [Step], source: Str, tokens: [Token]) -> Bool {
+  tables.size == steps.size and every index, step in steps {
+    every at, end in tables[index] { end == hole_end(tokens, at, step.wanted, source) }
+  }
 }

@@ -4,6 +4,7 @@ import ./lexer { Kind, Lexer, Token }
 // A hole swallows balanced text and stops before the token that's wanted. Any other step takes
 // that token. If a step has a name, what it passed over is captured.
 pub data Step { wanted: Wanted, is_hole: Bool = false, name: Text? = none }
+  where is_hole or name is none or not wanted.may_be_bracket()
 
 pub type Wanted = word | string | one_of(List<Literal>)
 pub data Literal { kind: Kind, text: Text }
