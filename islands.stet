@@ -68,7 +68,27 @@ pub fn Grammar.new(syntax: Syntax, islands: [Island], choices: [Choice] = []) ->
 
 // Finds the islands in a source. It accepts any text, however broken.
 pub fn Grammar.extract(self, source: Str) -> Extraction {
+  spec tokens = @lexer.scan(source).tokens
+
+  // Any two matches are separate or nested.
   claim nesting.is_nested(result.matches)
+
+  // Each match starts at a token, and its captures have balanced brackets.
+  claim every found in result.matches { matcher.is_sound(found.span, found.captures, tokens) }
+
+  // Wherever a pattern fits, only a match that it crosses can keep it from being a match.
+  claim every each in @patterns {
+    every start in 0..tokens.size {
+      if each.position(source, tokens, start, each.steps.size) is some(end) {
+        nesting.is_reported(
+          each.island,
+          Span { start: tokens[start].span.start, end: tokens[end - 1].span.end },
+          result.matches,
+          result.near_misses,
+        )
+      }
+    }
+  }
 
   scan = @lexer.scan(source)
   outline = Outline(take scan.tokens)

@@ -6,6 +6,10 @@ import ./span { Span }
 // two with the same span, the earlier candidate holds the later.
 pub fn nest(take candidates: List<Match>, edit near_misses: List<NearMiss>) -> List<Match> {
   claim is_nested(result)
+  claim every found in result { has_same(old candidates, found) }
+  claim every candidate in old candidates {
+    is_reported(candidate.island, candidate.span, result, near_misses)
+  }
 
   candidates.sort_by(candidate => (candidate.span.start, -candidate.span.end))
   spec sorted = candidates
@@ -13,6 +17,11 @@ pub fn nest(take candidates: List<Match>, edit near_misses: List<NearMiss>) -> L
   var open = List<Size>()  // The matches that haven't ended yet, outermost first.
   for done, candidate in take candidates {
     invariant is_nested(matches)
+    invariant every found in matches { has_same(sorted, found) }
+    invariant every index in 0..done {
+      is_reported(sorted[index].island, sorted[index].span, matches, near_misses)
+    }
+
     invariant if done == 0 {
       matches.is_empty() and open.is_empty()
     } else {
@@ -53,6 +62,8 @@ fn keep(edit matches: List<Match>, edit open: List<Size>, take candidate: Match)
   proved require is_nested(matches) and are_open(open, matches, candidate.span)
   proved require if open.last() is some(index) { candidate.span.end <= matches[index].span.end }
   claim is_nested(matches) and are_open(open, matches, (old candidate).span)
+  claim matches.size == old matches.size + 1 and is_same(matches[old matches.size], old candidate)
+  claim every index, found in old matches { is_same(matches[index], found) }
 
   parent = open.last()
   if parent is some(index) { matches[index].children.push(matches.size) }
@@ -64,6 +75,32 @@ pub spec fn is_nested(matches: [Match]) -> Bool {
   every j in 0..matches.size {
     every i in 0..j { matches[i].span.precedes_or_holds(matches[j].span) }
   }
+}
+
+// The island at `span` is a match, or else it's a near miss because it crosses one.
+pub spec fn is_reported(
+  island: Str,
+  span: Span,
+  matches: [Match],
+  near_misses: [NearMiss],
+) -> Bool {
+  (any found in matches { found.island == island and found.span == span })
+    or any miss in near_misses {
+      miss.island == island
+        and miss.span == span
+        and miss.reason is :crosses_match
+        and miss.obstacle.is_crossed_by(span)
+        and any found in matches { found.span == miss.obstacle }
+    }
+}
+
+spec fn has_same(candidates: [Match], found: Match) -> Bool {
+  any candidate in candidates { is_same(candidate, found) }
+}
+
+// Two matches are the same apart from their places in the tree.
+spec fn is_same(a: Match, b: Match) -> Bool {
+  a.island == b.island and a.span == b.span and identical(a.captures, b.captures)
 }
 
 // Every match sorts before `next`, and those that reach into it are in `open`, one inside another.
