@@ -48,6 +48,8 @@ pub fn string_ending(source: [u8], start: Size, quote: Quote) -> Ending {
     rest = source[at..]
     if escape_size(rest, quote) is some(size) {
       at += size
+    } else if at == start and quote.reach is :one_char and rest.starts_with(quote.close) {
+      at += 1  // The character is itself a quote, as in Ada's '''.
     } else if rest.starts_with(quote.close) {
       return Ending { at: at + quote.close.size, is_closed: true }
     } else if line_breaks.has(rest[0]) and quote.reach is not :many_lines {

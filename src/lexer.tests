@@ -73,7 +73,7 @@ test "a closer may be doubled, or have no escape" {
 
 test "a character's quote may have other uses" {
   expect texts(c_like, "<'a>('b')") == ["<", "'", "a", ">", "(", "'b'", ")"]
-  expect kinds(c_like, each(`'"'`, "'('", "'é'", `'\''`, `'\x41'`)) == [:string]
+  expect kinds(c_like, each(`'"'`, "'('", "'''", "'é'", `'\''`, `'\x41'`)) == [:string]
 }
 
 test "what's never closed runs as far as it may, and is reported" {
