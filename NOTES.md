@@ -12,3 +12,13 @@
 4. Any two matches are either separate or wholly nested.
 5. No island is lost silently: one that gives way to another is reported, and so is a comment or a string that's never closed.
 6. No source, however broken or deeply nested, crashes the extractor or stalls it.
+
+## Other rules
+- Every pattern is tried at every token, so a match may lie anywhere inside another, and not only in its holes. Of two with the same span, the island that's listed first is the parent.
+- A capture runs from its first token to its last. An empty hole's span is just after the token before it.
+- A choice that has a bracket can't be captured, since that would break rule 2.
+- Where several delimiters start at one place, the longest wins. None starts in the middle of a word, and one that ends in a letter or a digit has to end a word too.
+- A word that's a bracket doesn't match `$name:word`. A number does.
+- Beyond ASCII, all but spaces, punctuation and symbols count as letters. A byte order mark is a space.
+- A line ends at LF, CR LF or a lone CR. Nothing continues a line comment.
+- A comment or a string with no closer runs to the end of the source, or of the line if it can't span lines. A hole may swallow such a string, but `$name:string` doesn't match it.
