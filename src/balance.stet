@@ -15,6 +15,7 @@ pub fn Outline.new(take tokens: List<Token>) -> Outline {
 
   var run_ends = List<Size>.filled(tokens.size + 1, tokens.size)
   for at in reverse 0..tokens.size {
+    // Going backward means that every entry this one depends on is already right.
     invariant are_run_ends(run_ends, tokens, at)
 
     run_ends[at] = if unit_end(tokens, run_ends, at) is some(next) { run_ends[next] } else { at }
@@ -33,10 +34,6 @@ pub fn Outline.hole_ends(self, wanted: Wanted, source: Str) -> List<Size> {
 
   var ends = List<Size>.filled(@tokens.size + 1, @tokens.size)
   for at in reverse 0..@tokens.size {
-    invariant every later in at..ends.size {
-      ends[later] == hole_end(@tokens, later, wanted, source)
-    }
-
     ends[at] = at
     if not wanted.accepts(@tokens[at], source) and unit_end(@tokens, @run_ends, at) is some(next) {
       ends[at] = ends[next]

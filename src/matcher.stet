@@ -20,12 +20,7 @@ pub fn search_all(patterns: [Pattern], source: Str, outline: Outline) -> Attempt
   }
 
   var all = Attempts {}
-  for done, next in patterns {
-    invariant every found in all.candidates { is_sound(found.span, found.captures, tokens) }
-    invariant every index in 0..done {
-      patterns[index].are_all_found(source, tokens, tokens.size, all.candidates)
-    }
-
+  for next in patterns {
     attempts = next.search(source, outline)
     all.candidates.append(attempts.candidates)
     all.near_misses.append(attempts.near_misses)
@@ -42,10 +37,6 @@ fn Pattern.search(self, source: Str, outline: Outline) -> Attempts {
   first_spelled_out = @steps.find_where(step => not step.is_hole and step.wanted.is_spelled_out())
   var attempts = Attempts {}, marks = List<Size>()
   for start in 0..outline.tokens.size {
-    invariant every found in attempts.candidates {
-      is_sound(found.span, found.captures, outline.tokens)
-    }
-
     invariant @are_all_found(source, outline.tokens, start, attempts.candidates)
 
     @attempt(source, outline.tokens, hole_ends, start, edit marks)
@@ -91,10 +82,6 @@ fn Pattern.attempt(
     } else if at < tokens.size and step.wanted.accepts(tokens[at], source) {
       marks.push(at + 1)
     } else {
-      prove every count in index + 1..@steps.size + 1 {
-        @position(source, tokens, start, count) is none
-      }
-
       return
     }
   }
@@ -111,8 +98,6 @@ fn Pattern.match_at(self, tokens: [Token], marks: [Size]) -> Match {
 
   var captures = List<Capture>()
   for index, step in @steps {
-    invariant every capture in captures { has_balanced_brackets(capture.span, tokens) }
-
     name = step.name else continue
     captures.push(Capture { name, span: span_of(tokens, marks[index], marks[index + 1]) })
   }

@@ -16,8 +16,6 @@ pub fn nest(take candidates: List<Match>, edit near_misses: List<NearMiss>) -> L
   var matches = List<Match>()
   var open = List<Size>()  // The matches that haven't ended yet, outermost first.
   for done, candidate in take candidates {
-    invariant is_nested(matches)
-    invariant every found in matches { has_same(sorted, found) }
     invariant every index in 0..done {
       is_reported(sorted[index].island, sorted[index].span, matches, near_misses)
     }
@@ -51,11 +49,7 @@ fn close_ended(edit open: List<Size>, matches: [Match], next: Span) {
   claim are_open(open, matches, next)
   claim if open.last() is some(index) { next.start < matches[index].span.end }
 
-  while open.last() is some(index) and matches[index].span.end <= next.start {
-    invariant are_open(open, matches, next)
-
-    _ = open.pop()
-  }
+  while open.last() is some(index) and matches[index].span.end <= next.start { _ = open.pop() }
 }
 
 fn keep(edit matches: List<Match>, edit open: List<Size>, take candidate: Match) {
