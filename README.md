@@ -51,7 +51,7 @@ A quote's `escape` is `:prefix('\\')` (the default), `:doubled` or `:raw`. Its `
 Delimiters are fixed text, so they can't describe here-documents, regular expression literals, or quotes nested in a string's interpolation.
 
 ## Patterns
-A pattern is written as the source would be. It matches whole tokens, in the same case, whatever spaces, line breaks and comments lie between them.
+A pattern is written as the source would be. It matches whole tokens, in the same case, whatever spaces, line breaks and comments lie between them. Put one that has a `{` in backticks, so that Stet takes it as it is.
 
 | Write | To match |
 |-|-|
@@ -72,7 +72,7 @@ Spans are byte offsets into the source.
 - **`near_misses`** fitted a pattern at least as far as its first spelled-out token, and then failed. Each has the `span` that fitted, a `reason`, and the `obstacle` that stopped it. An island that starts inside a match and ends outside it is a near miss too.
 - **`unclosed`** has the spans of comments and strings with no closer, which may have hidden islands.
 
-Time and memory grow in step with the source, apart from sorting the results, however broken it is. The demo reads 128 MB of Python in about 2 seconds and 1.1 GB.
+For a given grammar, time and memory grow in step with the source, apart from sorting the results, however broken it is. The demo reads 128 MB of Python in about 2 seconds and 1.1 GB.
 
 ## What's proved
 For every grammar and source, taking the split into tokens as given:
@@ -81,4 +81,4 @@ For every grammar and source, taking the split into tokens as given:
 - Wherever a pattern fits, the island is a match, or else it crosses an earlier match and is reported as a near miss. So a failed attempt hides nothing.
 - Every match starts where a token does.
 
-The rest is only tested: finding the tokens, comments and strings (and so that no match starts inside a comment or a string), reading patterns, that matches and captures are just what their patterns describe, the other near misses, `parent` and `children`, and that nothing crashes or stalls. tests/model.tests compares whole extractions with a slow model on random patterns and sources, and test/large.stet tries a million levels of nesting and a million failed attempts.
+The rest is only tested: finding the tokens, comments and strings (and so that no match starts inside a comment or a string), reading patterns, telling whether one token is the one that a pattern asks for, that matches and captures are just what their patterns describe, the other near misses, `parent` and `children`, and that nothing crashes or stalls. tests/model.tests compares whole extractions with a slow model on random patterns and sources, and test/large.stet tries a million levels of nesting and a million failed attempts.
