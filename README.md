@@ -72,7 +72,7 @@ Spans are byte offsets into the source.
 - **`near_misses`** fitted a pattern at least as far as its first spelled-out token, and then failed. Each has the `span` that fitted, a `reason`, and the `obstacle` that stopped it. An island that starts inside a match and ends outside it is a near miss too.
 - **`unclosed`** has the spans of comments and strings with no closer, which may have hidden islands.
 
-For a given grammar, time and memory grow in step with the source, apart from sorting the results, however broken it is. The demo reads 128 MB of Python in about 2 seconds and 1.1 GB.
+For a given grammar, time and memory grow in step with the source, apart from sorting the results, however broken it is. The demo reads 128 MB of Python in 2 to 3 seconds and 1.1 GB.
 
 ## What's proved
 For every grammar and source, taking the split into tokens as given:
