@@ -1,57 +1,14 @@
-// Compares the package with a slow model that shares none of its code. Each source is built from
-// pieces, so the model knows where the tokens, strings and comments are without having to lex it.
-import islands { Choice, Grammar, Island, Quote, Syntax }
+// Compares the package with a slow model that shares none of its code.
+import islands { Choice, Grammar, Island }
 import random
+import ./samples { Piece, Range, Sample, language, pairs, random_plain_token, random_sample, words }
 
-const language = Syntax {
-  comments: [:line("#"), :block("/*", "*/"), :nested("(*", "*)")],
-  quotes: [
-    Quote { open: `"`, close: `"` },
-    Quote { open: "«", close: "»", escape: :doubled, reach: :many_lines },
-  ],
-  brackets: pairs,
-}
-
-const pairs: List<(Text, Text)> = [("(", ")"), ("[", "]"), ("do", "end"), ("if", "end")]
-const words: List<Text> = ["a", "b", "é"]
-const strings: List<Text> = [`"a(b) \" # /*"`, "«a;\n»»[»"]
-const comments: List<Text> = ["# a(\"\n", "/* a; « (* */", "(* a (* ] *) a() *)"]
 const stops: List<Text> = [";", "["]
 
-// Some are listed twice so that patterns often fit.
-const plain_tokens: List<Text> =
-  words + ["a", "a", "b", ";", ";", "(", "(", ")", ")", "[", "]", "do", "if", "end"]
-
 type Element = literal(Text) | word | string | stop | hole
-type Range = (Int, Int)
-data Piece { text: Text, start: Int, end: Int }
-data Sample { source: Text = "", tokens: List<Piece> = [] }
-data Found { island: Text, range: Range, captures: List<Range> }
+data Found { island: Text, range: Range, captures: List<(Text, Range)> }
 data Missed { island: Text, range: Range, reason: Text, obstacle: Range }
 data Outcome { found: List<Found> = [], missed: List<Missed> = [] }
-
-fn pick(edit rng: random.Rng, texts: [Text]) -> Text { texts[rng.below(texts.size)] }
-
-fn random_sample(edit rng: random.Rng) -> Sample {
-  var sample = Sample {}
-  for _ in 0..rng.below(30) {
-    text = match rng.below(10) {
-      0 => pick(edit rng, comments)
-      1 => pick(edit rng, strings)
-      else => pick(edit rng, plain_tokens)
-    }
-
-    // Only a word needs a space to set it apart.
-    if text[0].is_letter() or words.has(text) or rng.below(3) == 0 { sample.source.add(" ") }
-    start = sample.source.size
-    sample.source.add(text)
-    if not comments.has(text) {
-      sample.tokens.push(Piece { text, start, end: sample.source.size })
-    }
-  }
-
-  sample
-}
 
 fn random_pattern(edit rng: random.Rng) -> List<Element> {
   var elements = List<Element>()
@@ -61,7 +18,7 @@ fn random_pattern(edit rng: random.Rng) -> List<Element> {
       0 | 1 => :word
       2 => :string
       3 => :stop
-      else => :literal(pick(edit rng, plain_tokens))
+      else => :literal(random_plain_token(edit rng))
     })
   }
 
@@ -101,7 +58,7 @@ fn fits(element: Element, tokens: [Piece], at: Int) -> Bool {
   match element {
     :literal(text) => token.text == text
     :word => words.has(token.text)
-    :string => strings.has(token.text)
+    :string => token.contents is not none
     :stop => stops.has(token.text)
     :hole => panic("a hole isn't a token")
   }
@@ -127,7 +84,7 @@ fn range_of(tokens: [Piece], start: Int, end: Int) -> Range {
 fn Outcome.attempt(edit self, elements: [Element], sample: Sample, start: Int) {
   tokens = sample.tokens
   island = written(elements)
-  var at = start, captures = List<Range>()
+  var at = start, captures = List<(Text, Range)>()
   for index, element in elements {
     if element is not :hole and not fits(element, tokens, at) {
       if not elements[..index].any(earlier => earlier is :literal(_) | :stop) { return }
@@ -145,7 +102,7 @@ fn Outcome.attempt(edit self, elements: [Element], sample: Sample, start: Int) {
     }
 
     end = if element is :hole { hole_end(tokens, at, elements[index + 1]) } else { at + 1 }
-    if element is :hole | :word | :string { captures.push(range_of(tokens, at, end)) }
+    if element is :hole | :word | :string { captures.push(("c{index}", range_of(tokens, at, end))) }
     at = end
   }
 
@@ -171,7 +128,7 @@ fn modeled(patterns: [List<Element>], sample: Sample) -> Outcome {
 fn as_range(span: islands.Span) -> Range { (span.start, span.end) }
 
 fn as_found(found: islands.Match) -> Found {
-  captures = found.captures.map(capture => as_range(capture.span))
+  captures = found.captures.map(capture => (capture.name, as_range(capture.span)))
   Found { island: found.island, range: as_range(found.span), captures }
 }
 
@@ -191,7 +148,7 @@ fn as_missed(miss: islands.NearMiss) -> Missed {
   }
 }
 
-fn compare_with_model(seed: u64) -> Outcome {
+fn compare_with_model(seed: u64) -> (Sample, Outcome) {
   var rng = random.new(seed)
   sample = random_sample(edit rng)
   patterns = List.filled_by(1 + rng.below(3), _ => random_pattern(edit rng))
@@ -202,13 +159,14 @@ fn compare_with_model(seed: u64) -> Outcome {
   actual = grammar.extract(sample.source)
   expected = modeled(patterns, sample)
   expect actual.matches.map(as_found) == expected.found
-  expect actual.unclosed.is_empty()
+  expect actual.unclosed.map(as_range) == sample.unclosed
   expect_tree(actual.matches)
+  for token in sample.tokens { expect grammar.unquote(token.text) == token.contents }
 
   missed = actual.near_misses.map(as_missed)
   expect missed.size == expected.missed.size and expected.missed.all(miss => missed.has(miss))
   expect missed.map(miss => miss.range.0).is_sorted()
-  expected
+  (sample, expected)
 }
 
 fn expect_tree(matches: [islands.Match]) {
@@ -226,13 +184,18 @@ fn expect_tree(matches: [islands.Match]) {
 
 test "any patterns and source give the model's answer" (seed: u64) { _ = compare_with_model(seed) }
 
-test "a fixed run of samples agrees with the model, and reaches every kind of outcome" {
-  var counts = Map<Text, Int>()
+test "a fixed run of samples agrees with the model, and reaches every kind of piece and outcome" {
+  var counts = Map<Text, Int>(), features = Map<Text, Int>()
   for seed in 0..15_000 {
-    outcome = compare_with_model(u64(seed))
+    (sample, outcome) = compare_with_model(u64(seed))
+    for feature in sample.features { features.increment(feature) }
     for _ in outcome.found { counts.increment("match") }
     for miss in outcome.missed { counts.increment(miss.reason) }
   }
 
   expect counts.size == 5 and counts.all((_, count) => count >= 100)
+
+  // 7 kinds are closed, 4 run to the end of the source, and 4 stop at each of a line's 4 endings.
+  // There are also 4 operators, and the apostrophe that opens nothing.
+  expect features.size == 7 + 4 + 4 * 4 + 4 + 1 and features.all((_, count) => count >= 50)
 }
