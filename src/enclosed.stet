@@ -1,4 +1,5 @@
 // Finds where a comment or a string ends. Throughout, `start` is the offset just after its opener.
+import ./chars { has_text_at, is_boundary }
 import ./syntax { Comment, Quote }
 
 // `at` is just after the closer. If there's none, it's as far as the comment or string may reach.
@@ -6,26 +7,54 @@ pub data Ending { at: Size, is_closed: Bool }
 
 const line_breaks = ascii_set("\r\n")
 
-pub fn comment_ending(source: [u8], start: Size, comment: Comment) -> Ending {
+pub fn comment_ending(source: Str, start: Size, comment: Comment) -> Ending {
+  require start <= source.size
+  proved require comment.has_delimiters()
+  claim result == comment_end(source, start, comment)
+
   match comment {
-    :line(_) => Ending { at: start + source[start..].find_in_or_end(line_breaks), is_closed: true }
+    :line(_) => line_ending(source, start)
     :block(_, closer) => block_ending(source, start, closer)
     :nested(opener, closer) => nested_ending(source, start, opener, closer)
   }
 }
 
-fn block_ending(source: [u8], start: Size, closer: [u8]) -> Ending {
-  size = source[start..].find_bytes(closer) else return Ending { at: source.size, is_closed: false }
-  Ending { at: start + size + closer.size, is_closed: true }
+fn line_ending(source: Str, start: Size) -> Ending {
+  require start <= source.size
+  claim result.is_closed and result.at == line_end(source, start)
+
+  Ending { at: start + source.bytes[start..].find_in_or_end(line_breaks), is_closed: true }
 }
 
-fn nested_ending(source: [u8], start: Size, opener: [u8], closer: [u8]) -> Ending {
+fn block_ending(source: Str, start: Size, closer: Str) -> Ending {
+  require start <= source.size
+  proved require closer.size > 0
+  claim result == block_end(source, start, closer)
+
+  prove every at in start..=source.size {
+    has_text_at(source, at, closer) == appears_at(source.bytes[start..], closer, at - start)
+  }
+
+  match source.bytes[start..].find_bytes(closer) {
+    some(size) => Ending { at: start + size + closer.size, is_closed: true }
+    none => Ending { at: source.size, is_closed: false }
+  }
+}
+
+fn nested_ending(source: Str, start: Size, opener: Str, closer: Str) -> Ending {
+  require start <= source.size, opener.size > 0, closer.size > 0
+  claim result == nested_end(source, start, opener, closer, 1)
+
   var at = start, depth = 1
   while at < source.size and depth > 0 {
-    if source[at..].starts_with(closer) {
+    invariant 0 <= depth <= at + 1 and at <= source.size
+    invariant nested_end(source, at, opener, closer, depth)
+      == nested_end(source, start, opener, closer, 1)
+
+    if source.bytes[at..].starts_with(closer) {
       depth -= 1
       at += closer.size
-    } else if source[at..].starts_with(opener) {
+    } else if source.bytes[at..].starts_with(opener) {
       depth += 1
       at += opener.size
     } else {
@@ -36,18 +65,27 @@ fn nested_ending(source: [u8], start: Size, opener: [u8], closer: [u8]) -> Endin
   Ending { at, is_closed: depth == 0 }
 }
 
-pub fn opens_string(source: [u8], start: Size, quote: Quote) -> Bool {
+pub fn opens_string(source: Str, start: Size, quote: Quote) -> Bool {
+  proved require quote.close.size > 0
+  claim result == may_open(source, start, quote)
+
   if quote.reach is not :one_char { return true }
-  (first, size) = source.decode_char(start) else return false
-  quote.escape == :prefix(first) or source[start + size..].starts_with(quote.close)
+  (first, size) = source.bytes.decode_char(start) else return false
+  quote.escape == :prefix(first) or source.bytes[start + size..].starts_with(quote.close)
 }
 
-pub fn string_ending(source: [u8], start: Size, quote: Quote) -> Ending {
+pub fn string_ending(source: Str, start: Size, quote: Quote) -> Ending {
+  require start <= source.size, quote.close.size > 0
+  claim result == string_end(source, start, start, quote)
+
   var at = start
   while at < source.size {
-    rest = source[at..]
-    if escape_size(rest, quote) is some(size) {
-      at += size
+    invariant start <= at <= source.size
+    invariant string_end(source, start, at, quote) == string_end(source, start, start, quote)
+
+    rest = source.bytes[at..]
+    if skip_escape(source, at, quote) is some(next) {
+      at = next
     } else if at == start and quote.reach is :one_char and rest.starts_with(quote.close) {
       at += 1  // The character is itself a quote, as in Ada's '''.
     } else if rest.starts_with(quote.close) {
@@ -62,20 +100,147 @@ pub fn string_ending(source: [u8], start: Size, quote: Quote) -> Ending {
   Ending { at, is_closed: false }
 }
 
-// If `rest` begins with an escape, returns its size along with what it protects.
-fn escape_size(rest: [u8], quote: Quote) -> Size? {
+// If an escape begins at `at`, returns the offset after what it protects.
+fn skip_escape(source: Str, at: Size, quote: Quote) -> Size? {
+  require at <= source.size, quote.close.size > 0
+  claim if result is some(next) { at < next <= source.size }
+  claim result == escape_end(source, at, quote)
+
   match quote.escape {
     :prefix(prefix) => {
-      (first, size) = try rest.decode_char(0)
+      (first, size) = try source.bytes.decode_char(at)
       if first != prefix { return none }
-      if rest[size..].starts_with("\r\n") { return size + 2 }
-      (_, protected_size) = try rest.decode_char(size)
-      size + protected_size
+      if source.bytes[at + size..].starts_with("\r\n") { return at + size + 2 }
+      (_, protected_size) = try source.bytes.decode_char(at + size)
+      at + size + protected_size
     }
     :doubled => {
-      after = try rest.strip_prefix(quote.close)
-      if after.starts_with(quote.close) { 2 * quote.close.size } else { none }
+      after = try source.bytes[at..].strip_prefix(quote.close)
+      if after.starts_with(quote.close) { at + 2 * quote.close.size } else { none }
     }
     :raw => none
   }
+}
+
+// The rest of this file defines where comments and strings end, for the claims to use.
+pub spec fn comment_end(source: Str, start: Int, comment: Comment) -> Ending {
+  require 0 <= start <= source.size
+  claim start <= result.at and is_boundary(source, result.at)
+
+  // What's closed ends in its closer, and anything else takes the rest of the source.
+  claim match comment {
+    :line(_) => result.is_closed
+    :block(_, closer) | :nested(_, closer) => if result.is_closed {
+      result.follows(closer, source, start)
+    } else {
+      result.at == source.size
+    }
+  }
+
+  match comment {
+    :line(_) => Ending { at: line_end(source, start), is_closed: true }
+    :block(_, closer) => block_end(source, start, closer)
+    :nested(opener, closer) => nested_end(source, start, opener, closer, 1)
+  }
+}
+
+spec fn line_end(source: Str, at: Int) -> Size {
+  require 0 <= at <= source.size
+  decreases source.size - at
+  claim at <= result and ends_line(source, result)
+  claim every earlier in at..result { not ends_line(source, earlier) }
+
+  if ends_line(source, at) { at } else { line_end(source, at + 1) }
+}
+
+spec fn block_end(source: Str, at: Int, closer: Str) -> Ending {
+  require 0 <= at <= source.size
+  decreases source.size - at
+  claim if result.is_closed { result.follows(closer, source, at) } else { result.at == source.size }
+  claim every other in at..source.size {
+    if has_text_at(source, other, closer) { result.is_closed and result.at <= other + closer.size }
+  }
+
+  if at == source.size { return Ending { at, is_closed: false } }
+  if has_text_at(source, at, closer) { return Ending { at: at + closer.size, is_closed: true } }
+  block_end(source, at + 1, closer)
+}
+
+// `depth` comments are open at `at`.
+spec fn nested_end(source: Str, at: Int, opener: Str, closer: Str, depth: Int) -> Ending {
+  require 0 <= at <= source.size
+  decreases source.size - at
+  claim if depth > 0 {
+    if result.is_closed { result.follows(closer, source, at) } else { result.at == source.size }
+  }
+
+  if depth == 0 or at == source.size {
+    Ending { at, is_closed: depth == 0 }
+  } else if has_text_at(source, at, closer) {
+    nested_end(source, at + closer.size, opener, closer, depth - 1)
+  } else if has_text_at(source, at, opener) {
+    nested_end(source, at + opener.size, opener, closer, depth + 1)
+  } else {
+    nested_end(source, at + 1, opener, closer, depth)
+  }
+}
+
+// A one-character quote opens a string only before an escape, or a character and the closer.
+pub spec fn may_open(source: Str, start: Size, quote: Quote) -> Bool {
+  quote.reach is not :one_char
+    or (source.bytes.decode_char(start) is some((first, size))
+      and (quote.escape == :prefix(first) or has_text_at(source, start + size, quote.close)))
+}
+
+// The string has been read as far as `at`.
+pub spec fn string_end(source: Str, start: Int, at: Int, quote: Quote) -> Ending {
+  require 0 <= at <= source.size
+  decreases source.size - at
+  claim at <= result.at and is_boundary(source, result.at)
+
+  // What's closed ends in its closer, and anything else runs as far as it may.
+  claim if result.is_closed {
+    result.follows(quote.close, source, at)
+  } else {
+    is_limit(source, result.at, quote)
+  }
+
+  if escape_end(source, at, quote) is some(next) { return string_end(source, start, next, quote) }
+  if has_text_at(source, at, quote.close) {
+    if at == start and quote.reach is :one_char { return string_end(source, start, at + 1, quote) }
+    return Ending { at: at + quote.close.size, is_closed: true }
+  }
+
+  if is_limit(source, at, quote) { return Ending { at, is_closed: false } }
+  string_end(source, start, at + 1, quote)
+}
+
+spec fn escape_end(source: Str, at: Size, quote: Quote) -> Size? {
+  claim if result is some(next) { at < next <= source.size }
+
+  second = at + quote.close.size
+  if quote.escape is :doubled
+      and has_text_at(source, at, quote.close)
+      and has_text_at(source, second, quote.close) {
+    return second + quote.close.size
+  }
+
+  (char, size) = try source.bytes.decode_char(at)
+  if quote.escape != :prefix(char) { return none }
+  if has_text_at(source, at + size, "\r\n") { return at + size + 2 }
+  (_, protected_size) = try source.bytes.decode_char(at + size)
+  at + size + protected_size
+}
+
+spec fn is_limit(source: Str, at: Int, quote: Quote) -> Bool {
+  if quote.reach is :many_lines { at == source.size } else { ends_line(source, at) }
+}
+
+spec fn ends_line(source: Str, at: Int) -> Bool {
+  at == source.size or (0 <= at < source.size and source[at] is '\r' | '\n')
+}
+
+// Whether this is just after a closer that doesn't overlap the opener.
+pub spec fn Ending.follows(self, closer: Str, source: Str, start: Int) -> Bool {
+  start <= @at - closer.size and has_text_at(source, @at - closer.size, closer)
 }

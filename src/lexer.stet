@@ -27,6 +27,17 @@ pub type Lexer {
   word_chars: List<Char>,
   ascii_word_chars: AsciiSet,
 } where delimiters.size == 256
+  claim every rivals in @delimiters {
+    every delimiter in rivals { delimiter.meaning.can_end() }
+  }
+
+spec fn Meaning.can_end(self) -> Bool {
+  match self {
+    :token(_) => true
+    :comment(comment) => comment.has_delimiters()
+    :quote(quote) => quote.close.size > 0
+  }
+}
 
 const ascii_blanks = ascii_set_where(c => c is ' ' | 9..=13)
 const byte_order_mark = '\u{feff}'
@@ -65,6 +76,8 @@ pub fn Lexer.new(syntax: Syntax) -> Lexer fails SyntaxError {
 }
 
 fn Lexer.define(edit self, text: Str, meaning: Meaning) fails SyntaxError {
+  proved require text.is_empty() or meaning.can_end()
+
   check_not_blank(text)
   edit rivals = @delimiters[text[0]]
   if rivals.any(rival => rival.text == text and rival.meaning != meaning) {

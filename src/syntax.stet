@@ -19,6 +19,13 @@ pub data Syntax {
 // closer, while a `nested` one counts the openers inside it.
 pub type Comment = line(Text) | block(Text, Text) | nested(Text, Text)
 
+pub spec fn Comment.has_delimiters(self) -> Bool {
+  match self {
+    :line(opener) => opener.size > 0
+    :block(opener, closer) | :nested(opener, closer) => opener.size > 0 and closer.size > 0
+  }
+}
+
 // One way to write a string. The opener may have a prefix, as r" does.
 pub data Quote { open: Text, close: Text, escape: Escape = :prefix('\\'), reach: Reach = :one_line }
 
