@@ -1,4 +1,20 @@
 // Characters, and the offsets that lie between them.
+import unicode
+
+const byte_order_mark = '\u{feff}'
+
+pub fn is_blank(char: Char) -> Bool { char.is_space() or char == byte_order_mark }
+
+// Beyond ASCII this takes in accents and joiners too, so that they don't split a word.
+pub fn is_alphanumeric(char: Char) -> Bool {
+  if Int(char) < 128 { return char is 'a'..='z' | 'A'..='Z' | '0'..='9' }
+  not is_blank(char) and not unicode.is_punctuation_or_symbol(char)
+}
+
+pub fn ends_in_alphanumeric(text: Str) -> Bool {
+  var rest = text
+  rest.next_back() is some(last) and is_alphanumeric(last)
+}
 
 // Whether the source has `text` at this offset. An empty text is never found.
 pub spec fn has_text_at(source: Str, at: Int, text: Str) -> Bool {

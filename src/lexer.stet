@@ -1,8 +1,9 @@
 // Splits a source into tokens, as a Syntax directs.
-import unicode
+import ./chars { ends_in_alphanumeric, is_alphanumeric, is_blank }
+import ./delimiters { Delimiters }
 import ./enclosed
 import ./span { Span }
-import ./syntax { Comment, Quote, Syntax, SyntaxError }
+import ./syntax { Syntax, SyntaxError }
 
 // An opener is closed by a closer that has the same number.
 pub type Kind = word | symbol | string | unclosed_string | opener(Int) | closer(Int)
@@ -17,85 +18,18 @@ pub data Scan {
   unclosed: List<Span> = [],
 }
 
-type Delimiter { text: Text, meaning: Meaning }
-type Meaning = token(Kind) | comment(Comment) | quote(Quote)
 type Piece = token(Kind) | comment | unclosed_comment
 
-pub type Lexer {
-  // For each byte, the delimiters that begin with it, longest first.
-  delimiters: List<List<Delimiter>>,
-  word_chars: List<Char>,
-  ascii_word_chars: AsciiSet,
-} where delimiters.size == 256
-  claim every rivals in @delimiters {
-    every delimiter in rivals { delimiter.meaning.can_end() }
-  }
-
-spec fn Meaning.can_end(self) -> Bool {
-  match self {
-    :token(_) => true
-    :comment(comment) => comment.has_delimiters()
-    :quote(quote) => quote.close.size > 0
-  }
-}
+pub type Lexer { delimiters: Delimiters, word_chars: List<Char>, ascii_word_chars: AsciiSet }
 
 const ascii_blanks = ascii_set_where(c => c is ' ' | 9..=13)
-const byte_order_mark = '\u{feff}'
 
 pub fn Lexer.new(syntax: Syntax) -> Lexer fails SyntaxError {
-  var lexer = Lexer {
-    delimiters: List.filled_by(256, _ => List<Delimiter>()),
+  Lexer {
+    delimiters: Delimiters(syntax),
     word_chars: syntax.word_chars.char_list(),
     ascii_word_chars: ascii_set_where(c => is_alphanumeric(Char(c)) or syntax.word_chars.has(c)),
   }
-
-  var closer_numbers = Map<Text, Int>()
-  for index, (opener, closer) in syntax.brackets {
-    number = closer_numbers.get_or_insert(closer, index)
-    lexer.define(opener, :token(:opener(number)))
-    lexer.define(closer, :token(:closer(number)))
-  }
-
-  for operator in syntax.operators { lexer.define(operator, :token(:symbol)) }
-  for quote in syntax.quotes {
-    check_closer(quote.close)
-    lexer.define(quote.open, :quote(quote))
-  }
-
-  for comment in syntax.comments {
-    match comment {
-      :line(opener) => lexer.define(opener, :comment(comment))
-      :block(opener, closer) | :nested(opener, closer) => {
-        check_closer(closer)
-        lexer.define(opener, :comment(comment))
-      }
-    }
-  }
-
-  lexer
-}
-
-fn Lexer.define(edit self, text: Str, meaning: Meaning) fails SyntaxError {
-  proved require text.is_empty() or meaning.can_end()
-
-  check_not_blank(text)
-  edit rivals = @delimiters[text[0]]
-  if rivals.any(rival => rival.text == text and rival.meaning != meaning) {
-    fail :ambiguous_delimiter(text)
-  }
-
-  rivals.push(Delimiter { text, meaning })
-  rivals.sort_by(rival => -rival.text.size)
-}
-
-// White space is skipped before delimiters are looked for, so such a one would never be found.
-fn check_not_blank(delimiter: Str) fails SyntaxError {
-  if delimiter.is_empty() or is_blank(char_at(delimiter, 0)) { fail :blank_delimiter(delimiter) }
-}
-
-// The closer of a comment or a string may begin with white space, as Ruby's "\n=end" does.
-fn check_closer(closer: Str) fails SyntaxError {
-  if closer.is_empty() { fail :blank_delimiter(closer) }
 }
 
 pub fn Lexer.scan(self, source: Str) -> Scan {
@@ -117,7 +51,7 @@ pub fn Lexer.scan(self, source: Str) -> Scan {
 
 // Returns what begins at `start`, and where it ends.
 fn Lexer.read_piece(self, source: Str, start: Size) -> (Piece, Size) {
-  for delimiter in @delimiters[source[start]] {
+  for delimiter in @delimiters.by_first_byte[source[start]] {
     if not @is_at(source, start, delimiter.text) { continue }
     after = start + delimiter.text.size
     match delimiter.meaning {
@@ -142,7 +76,7 @@ fn Lexer.read_piece(self, source: Str, start: Size) -> (Piece, Size) {
 pub fn Lexer.unquote(self, text: Str) -> Str? {
   from text
 
-  for delimiter in @delimiters[try text.get(0)] {
+  for delimiter in @delimiters.by_first_byte[try text.get(0)] {
     :quote(quote) = delimiter.meaning else continue
     start = quote.open.size
     if @is_at(text, 0, quote.open) and enclosed.opens_string(text, start, quote) {
@@ -174,19 +108,6 @@ fn skip_blanks(source: [u8], start: Size) -> Size {
   var at = source.skip(start, ascii_blanks)
   while source.decode_char(at) is some((char, size)) and is_blank(char) { at += size }
   at
-}
-
-fn is_blank(char: Char) -> Bool { char.is_space() or char == byte_order_mark }
-
-// Beyond ASCII this takes in accents and joiners too, so that they don't split a word.
-fn is_alphanumeric(char: Char) -> Bool {
-  if Int(char) < 128 { return char is 'a'..='z' | 'A'..='Z' | '0'..='9' }
-  not is_blank(char) and not unicode.is_punctuation_or_symbol(char)
-}
-
-fn ends_in_alphanumeric(text: Str) -> Bool {
-  var rest = text
-  rest.next_back() is some(last) and is_alphanumeric(last)
 }
 
 fn char_at(text: [u8], at: Size) -> Char {

@@ -1,3 +1,5 @@
+import ./syntax { Quote }
+
 fn texts(syntax: Syntax, source: Str) -> List<Text> {
   Lexer(syntax).scan(source).tokens.map(token => "{token.span.text_in(source)}")
 }

@@ -19,7 +19,13 @@ pub data Syntax {
 // closer, while a `nested` one counts the openers inside it.
 pub type Comment = line(Text) | block(Text, Text) | nested(Text, Text)
 
-pub spec fn Comment.has_delimiters(self) -> Bool {
+internal fn Comment.opener(self) -> Text {
+  match self {
+    :line(opener) | :block(opener, _) | :nested(opener, _) => opener
+  }
+}
+
+internal spec fn Comment.has_delimiters(self) -> Bool {
   match self {
     :line(opener) => opener.size > 0
     :block(opener, closer) | :nested(opener, closer) => opener.size > 0 and closer.size > 0
