@@ -29,3 +29,14 @@ pub spec fn has_text_at(source: Str, at: Int, text: Str) -> Bool {
 
 // Whether the offset is within the source, or at its end, and doesn't split a character.
 pub spec fn is_boundary(source: Str, at: Int) -> Bool { source.bytes.is_boundary(at) }
+
+pub proof fn boundary_starts_char(source: Str, at: Int) {
+  claim if is_boundary(source, at) and at < source.size {
+    utf8_whole(source, at) and is_boundary(source, at + utf8_width(source[at]))
+  }
+
+  if is_boundary(source, at) and at < source.size {
+    utf8_part(source, at, source.size)
+    utf8_rest(source.bytes[at..])
+  }
+}

@@ -123,7 +123,7 @@ spec fn Delimiter.is_half_of(self, pair: (Text, Text), pairs: [(Text, Text)]) ->
   }
 }
 
-spec fn Delimiter.is_usable(self) -> Bool {
+pub spec fn Delimiter.is_usable(self) -> Bool {
   @text.size > 0 and match @meaning {
     :token(_) => true
     :comment(comment) => comment.has_delimiters()

@@ -1,9 +1,11 @@
 // Splits a source into tokens, as a Syntax directs.
-import ./chars { ends_in_alphanumeric, is_alphanumeric, is_blank }
-import ./delimiters { Delimiters }
+import ./chars { ends_in_alphanumeric, has_text_at, is_alphanumeric, is_blank, is_boundary }
+import ./delimiters { Delimiter, Delimiters, are_described }
 import ./enclosed
 import ./span { Span }
 import ./syntax { Syntax, SyntaxError }
+
+part reading
 
 // An opener is closed by a closer that has the same number.
 pub type Kind = word | symbol | string | unclosed_string | opener(Int) | closer(Int)
@@ -18,58 +20,92 @@ pub data Scan {
   unclosed: List<Span> = [],
 }
 
-type Piece = token(Kind) | comment | unclosed_comment
+// A token or a comment.
+pub data Piece { kind: PieceKind, span: Span }
+pub type PieceKind = token(Kind) | comment | unclosed_comment
 
 pub type Lexer { delimiters: Delimiters, word_chars: List<Char>, ascii_word_chars: AsciiSet }
+  claim every byte: u8 { not @ascii_word_chars.has(byte) or @is_word_char(Char(byte)) }
 
 const ascii_blanks = ascii_set_where(c => c is ' ' | 9..=13)
 
 pub fn Lexer.new(syntax: Syntax) -> Lexer fails SyntaxError {
-  Lexer {
-    delimiters: Delimiters(syntax),
-    word_chars: syntax.word_chars.char_list(),
-    ascii_word_chars: ascii_set_where(c => is_alphanumeric(Char(c)) or syntax.word_chars.has(c)),
-  }
+  claim if succeeds { result.follows(syntax) }
+
+  word_chars = syntax.word_chars.char_list()
+  ascii_word_chars = ascii_set_where(c => is_alphanumeric(Char(c)) or word_chars.has(Char(c)))
+  Lexer { delimiters: Delimiters(syntax), word_chars, ascii_word_chars }
 }
 
 pub fn Lexer.scan(self, source: Str) -> Scan {
+  claim result.tokens == @tokens(source) and result.unclosed == @unclosed(source)
+
   var scan = Scan {}, at = skip_blanks(source, 0)
+  spec var done: [Piece] = []
   while at < source.size {
-    (piece, end) = @read_piece(source, at)
-    span = Span { start: at, end }
-    match piece {
-      :token(kind) => scan.tokens.push(Token { kind, span })
+    invariant is_boundary(source, at) and at == blanks_end(source, at)
+    invariant done + @pieces(source, at) == @pieces(source, 0)
+    invariant scan.tokens == tokens_among(done) and scan.unclosed == unclosed_among(done)
+
+    piece = @read_piece(source, at)
+    match piece.kind {
+      :token(kind) => scan.tokens.push(Token { kind, span: piece.span })
       :comment | :unclosed_comment => scan.has_comments = true
     }
 
-    if piece is :token(:unclosed_string) | :unclosed_comment { scan.unclosed.push(span) }
-    at = skip_blanks(source, end)
+    if piece.kind is :token(:unclosed_string) | :unclosed_comment { scan.unclosed.push(piece.span) }
+    at = skip_blanks(source, piece.span.end)
+    spec done = done + [piece]
   }
 
   scan
 }
 
-// Returns what begins at `start`, and where it ends.
-fn Lexer.read_piece(self, source: Str, start: Size) -> (Piece, Size) {
-  for delimiter in @delimiters.by_first_byte[source[start]] {
-    if not @is_at(source, start, delimiter.text) { continue }
-    after = start + delimiter.text.size
-    match delimiter.meaning {
-      :token(kind) => return (:token(kind), after)
-      :comment(comment) => {
-        ending = enclosed.comment_ending(source, after, comment)
-        return (if ending.is_closed { :comment } else { :unclosed_comment }, ending.at)
-      }
-      :quote(quote) => if enclosed.opens_string(source, after, quote) {
-        ending = enclosed.string_ending(source, after, quote)
-        return (:token(if ending.is_closed { :string } else { :unclosed_string }), ending.at)
-      }
-    }
+fn Lexer.read_piece(self, source: Str, start: Size) -> Piece {
+  require start < source.size
+  proved require is_boundary(source, start)
+  claim result == @piece_at(source, start)
+
+  if @find_delimiter(source, start) is some(delimiter) {
+    return read_delimited(source, start, delimiter)
   }
 
-  end = @word_end(source, start)
-  if end > start { return (:token(:word), end) }
-  (:token(:symbol), start + char_at(source, start).utf8_size())
+  end = @skip_word(source, start)
+  if end > start {
+    return Piece { kind: :token(:word), span: Span { start, end } }
+  }
+
+  proof chars.boundary_starts_char(source, start)
+  (_, size) = source.bytes.decode_char(start) else never
+  Piece { kind: :token(:symbol), span: Span { start, end: start + size } }
+}
+
+fn read_delimited(source: Str, start: Size, delimiter: Delimiter) -> Piece {
+  proved require delimiter.is_usable() and has_text_at(source, start, delimiter.text)
+  claim result == piece_begun_by(delimiter, source, start)
+
+  after = start + delimiter.text.size
+  match delimiter.meaning {
+    :token(kind) => Piece { kind: :token(kind), span: Span { start, end: after } }
+    :comment(comment) => {
+      ending = enclosed.comment_ending(source, after, comment)
+      kind: PieceKind = if ending.is_closed { :comment } else { :unclosed_comment }
+      Piece { kind, span: Span { start, end: ending.at } }
+    }
+    :quote(quote) => {
+      ending = enclosed.string_ending(source, after, quote)
+      kind: Kind = if ending.is_closed { :string } else { :unclosed_string }
+      Piece { kind: :token(kind), span: Span { start, end: ending.at } }
+    }
+  }
+}
+
+fn Lexer.find_delimiter(self, source: Str, start: Size) -> read Delimiter? {
+  from self
+  require start < source.size
+  claim result == @delimiter_at(source, start)
+
+  @delimiters.by_first_byte[source[start]].first_where(each => @is_at(source, start, each))
 }
 
 // If `text` is exactly one string, returns what's between its quotes.
@@ -79,7 +115,7 @@ pub fn Lexer.unquote(self, text: Str) -> Str? {
   for delimiter in @delimiters.by_first_byte[try text.get(0)] {
     :quote(quote) = delimiter.meaning else continue
     start = quote.open.size
-    if @is_at(text, 0, quote.open) and enclosed.opens_string(text, start, quote) {
+    if @is_at(text, 0, delimiter) {
       ending = enclosed.string_ending(text, start, quote)
       is_whole = ending.is_closed and ending.at == text.size
       return if is_whole { text[start..text.size - quote.close.size] } else { none }
@@ -90,27 +126,39 @@ pub fn Lexer.unquote(self, text: Str) -> Str? {
 }
 
 // A delimiter such as "end" isn't found at the front of a longer word, such as "ending".
-fn Lexer.is_at(self, source: Str, start: Size, delimiter: Str) -> Bool {
-  if not source.bytes[start..].starts_with(delimiter) { return false }
-  (next, _) = source.bytes.decode_char(start + delimiter.size) else return true
-  not (ends_in_alphanumeric(delimiter) and @is_word_char(next))
+fn Lexer.is_at(self, source: Str, start: Size, delimiter: Delimiter) -> Bool {
+  require start <= source.size
+  proved require delimiter.is_usable()
+  claim result == @applies(delimiter, source, start)
+
+  if not source.bytes[start..].starts_with(delimiter.text) { return false }
+  after = start + delimiter.text.size
+  if delimiter.meaning is :quote(quote) and not enclosed.opens_string(source, after, quote) {
+    return false
+  }
+
+  (next, _) = source.bytes.decode_char(after) else return true
+  not (ends_in_alphanumeric(delimiter.text) and @is_word_char(next))
 }
 
-fn Lexer.word_end(self, source: [u8], start: Size) -> Size {
-  var at = source.skip(start, @ascii_word_chars)
-  while source.decode_char(at) is some((char, size)) and @is_word_char(char) { at += size }
+fn Lexer.skip_word(self, source: Str, start: Size) -> Size {
+  require start <= source.size
+  claim result == @word_end(source, start)
+
+  proof word_passes_ascii(self, source, start)
+  var at = source.bytes.skip(start, @ascii_word_chars)
+  while source.bytes.decode_char(at) is some((char, size)) and @is_word_char(char) { at += size }
   at
 }
 
 fn Lexer.is_word_char(self, char: Char) -> Bool { is_alphanumeric(char) or @word_chars.has(char) }
 
-fn skip_blanks(source: [u8], start: Size) -> Size {
-  var at = source.skip(start, ascii_blanks)
-  while source.decode_char(at) is some((char, size)) and is_blank(char) { at += size }
-  at
-}
+fn skip_blanks(source: Str, start: Size) -> Size {
+  require start <= source.size
+  claim result == blanks_end(source, start)
 
-fn char_at(text: [u8], at: Size) -> Char {
-  (char, _) = text.decode_char(at) else panic("text is only split between characters")
-  char
+  proof blanks_pass_ascii(source, start)
+  var at = source.bytes.skip(start, ascii_blanks)
+  while source.bytes.decode_char(at) is some((char, size)) and is_blank(char) { at += size }
+  at
 }

@@ -1,3 +1,5 @@
+import ./chars { is_boundary }
+
 // A part of the source, as byte offsets. It includes `start` and stops before `end`.
 pub data Span { start: Size, end: Size }
 
@@ -7,6 +9,11 @@ pub fn Span.text_in(self, source: Str) -> Str {
   require source.slice(@start, @end) is not none
 
   source[@start..@end]
+}
+
+// Whether the span is within the source and splits no character, as `text_in` requires.
+pub spec fn Span.is_text_of(self, source: Str) -> Bool {
+  @start <= @end and is_boundary(source, @start) and is_boundary(source, @end)
 }
 
 // Whether `later` starts inside this span and ends outside it.
