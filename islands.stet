@@ -53,6 +53,8 @@ pub type Grammar { lexer: Lexer, patterns: List<Pattern> }
 // Islands may share a name, if one construct has several forms.
 pub fn Grammar.new(syntax: Syntax, islands: [Island], choices: [Choice] = []) -> Grammar
     fails SyntaxError | PatternError {
+  claim if succeeds { result.lexer.follows(syntax) }
+
   lexer = Lexer(syntax)
   var patterns = List<Pattern>()
   for island in islands {
@@ -68,7 +70,14 @@ pub fn Grammar.new(syntax: Syntax, islands: [Island], choices: [Choice] = []) ->
 
 // Finds the islands in a source. It accepts any text, however broken.
 pub fn Grammar.extract(self, source: Str) -> Extraction {
-  spec tokens = @lexer.scan(source).tokens
+  spec tokens = @lexer.tokens(source)
+
+  // No match starts in a comment or a string, and those that aren't closed are reported.
+  claim every found in result.matches {
+    not @lexer.is_in_comment_or_string(source, found.span.start)
+  }
+
+  claim result.unclosed == @lexer.unclosed(source)
 
   // Any two matches are separate or nested.
   claim nesting.is_nested(result.matches)

@@ -6,16 +6,58 @@ pub spec fn Lexer.follows(self, syntax: Syntax) -> Bool {
   are_described(@delimiters.all, syntax) and @word_chars == syntax.word_chars.char_list()
 }
 
-pub spec fn Lexer.tokens(self, source: Str) -> [Token] { tokens_among(@pieces(source, 0)) }
+// A string's opening quote isn't inside it, since an island may begin with a whole string.
+pub spec fn Lexer.is_in_comment_or_string(self, source: Str, offset: Int) -> Bool {
+  any piece in @pieces(source, 0) {
+    match piece.kind {
+      :comment | :unclosed_comment => piece.span.start <= offset < piece.span.end
+      :token(:string | :unclosed_string) => piece.span.start < offset < piece.span.end
+      :token(_) => false
+    }
+  }
+}
+
+pub spec fn Lexer.tokens(self, source: Str) -> [Token] {
+  opaque
+
+  claim are_tokens_of(result, source)
+  claim every token in result { not @is_in_comment_or_string(source, token.span.start) }
+
+  tokens_among(@pieces(source, 0))
+}
+
+// Whether the tokens are in order, apart, and each one or more whole characters of the source.
+pub spec fn are_tokens_of(tokens: [Token], source: Str) -> Bool {
+  (every token in tokens {
+    token.span.start < token.span.end and token.span.is_text_of(source)
+  })
+    and every j in 0..tokens.size {
+      every i in 0..j { tokens[i].span.end <= tokens[j].span.start }
+    }
+}
 
 pub spec fn Lexer.unclosed(self, source: Str) -> [Span] { unclosed_among(@pieces(source, 0)) }
 
+spec fn are_in_order(pieces: [Piece]) -> Bool {
+  every j in 0..pieces.size {
+    every i in 0..j { pieces[i].span.end <= pieces[j].span.start }
+  }
+}
+
 spec fn tokens_among(pieces: [Piece]) -> [Token] {
-  pieces.filter_map(piece => if piece.kind is :token(kind) {
-    Token { kind, span: piece.span }
-  } else {
-    none
-  })
+  claim every token in result {
+    any piece in pieces { piece.span == token.span and piece.kind is :token(_) }
+  }
+
+  claim if are_in_order(pieces) {
+    every j in 0..result.size {
+      every i in 0..j { result[i].span.end <= result[j].span.start }
+    }
+  }
+
+  last = pieces.last() else return []
+  earlier = tokens_among(pieces[..pieces.size - 1])
+  if last.kind is :token(kind) { earlier + [Token { kind, span: last.span }] } else { earlier }
 }
 
 spec fn unclosed_among(pieces: [Piece]) -> [Span] {
@@ -27,6 +69,11 @@ spec fn unclosed_among(pieces: [Piece]) -> [Span] {
 pub spec fn Lexer.pieces(self, source: Str, at: Size) -> [Piece] {
   require is_boundary(source, at)
   decreases source.size - at
+  claim every each in result {
+    at <= each.span.start < each.span.end and each.span.is_text_of(source)
+  }
+
+  claim are_in_order(result)
 
   start = blanks_end(source, at)
   if start == source.size { return [] }
