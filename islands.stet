@@ -111,6 +111,7 @@ pub fn Grammar.extract(self, source: Str) -> Extraction {
 // caller knows what those mean. Returns none unless `text` is exactly one string.
 pub fn Grammar.unquote(self, text: Str) -> Str? {
   from text
+  claim (result is not none) == @lexer.is_one_string(text)
 
   @lexer.unquote(text)
 }

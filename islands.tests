@@ -148,6 +148,13 @@ test "a string's own quotes can be taken off" {
   expect grammar.unquote(each("", "a", "'", `'a\'`, "'a' 'b'")) is none
 }
 
+test "what extraction reads as a comment isn't unquoted as a string" {
+  quotes = [Quote { open: "'", close: "'", escape: :doubled }]
+  grammar = Grammar(Syntax { comments: [:block("'''", "'''")], quotes }, [])
+  expect grammar.unquote("'''a'''") is none
+  expect grammar.unquote("'a'''") == "a''"
+}
+
 test "an offset has a line number, however lines end" {
   numbers = Lines("a\nb\r\nc\rd")
   expect List.filled_by(9, offset => numbers.number_at(offset)) == [1, 1, 2, 2, 2, 3, 3, 4, 4]

@@ -69,6 +69,7 @@ fn list_brackets(pairs: [(Text, Text)]) -> List<Delimiter> {
 
 fn Delimiters.define(edit self, delimiter: Delimiter) fails SyntaxError {
   proved require if delimiter.meaning is :comment(comment) { delimiter.text == comment.opener() }
+  proved require if delimiter.meaning is :token(kind) { kind is :symbol | :opener(_) | :closer(_) }
   claim if succeeds { @all == old @all + [delimiter] }
 
   match delimiter.meaning {
@@ -125,7 +126,7 @@ spec fn Delimiter.is_half_of(self, pair: (Text, Text), pairs: [(Text, Text)]) ->
 
 pub spec fn Delimiter.is_usable(self) -> Bool {
   @text.size > 0 and match @meaning {
-    :token(_) => true
+    :token(kind) => kind is :symbol | :opener(_) | :closer(_)
     :comment(comment) => comment.has_delimiters()
     :quote(quote) => quote.close.size > 0
   }

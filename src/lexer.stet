@@ -111,18 +111,15 @@ fn Lexer.find_delimiter(self, source: Str, start: Size) -> read Delimiter? {
 // If `text` is exactly one string, returns what's between its quotes.
 pub fn Lexer.unquote(self, text: Str) -> Str? {
   from text
+  claim (result is not none) == @is_one_string(text)
 
-  for delimiter in @delimiters.by_first_byte[try text.get(0)] {
-    :quote(quote) = delimiter.meaning else continue
-    start = quote.open.size
-    if @is_at(text, 0, delimiter) {
-      ending = enclosed.string_ending(text, start, quote)
-      is_whole = ending.is_closed and ending.at == text.size
-      return if is_whole { text[start..text.size - quote.close.size] } else { none }
-    }
-  }
-
-  none
+  if text.is_empty() { return none }
+  delimiter = try @find_delimiter(text, 0)
+  :quote(quote) = delimiter.meaning else return none
+  start = delimiter.text.size
+  ending = enclosed.string_ending(text, start, quote)
+  is_whole = ending.is_closed and ending.at == text.size
+  if is_whole { text[start..text.size - quote.close.size] } else { none }
 }
 
 // A delimiter such as "end" isn't found at the front of a longer word, such as "ending".

@@ -38,6 +38,12 @@ pub spec fn are_tokens_of(tokens: [Token], source: Str) -> Bool {
 
 pub spec fn Lexer.unclosed(self, source: Str) -> [Span] { unclosed_among(@pieces(source, 0)) }
 
+pub spec fn Lexer.is_one_string(self, text: Str) -> Bool {
+  if text.is_empty() { return false }
+  first = @piece_at(text, 0)
+  first.kind is :token(:string) and first.span.end == text.size
+}
+
 spec fn are_in_order(pieces: [Piece]) -> Bool {
   every j in 0..pieces.size {
     every i in 0..j { pieces[i].span.end <= pieces[j].span.start }
