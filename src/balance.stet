@@ -1,5 +1,5 @@
 // Works out which brackets enclose balanced text, so that a hole can pass over them in one step.
-import ./lexer { Kind, Token }
+import ./lexer { Token, are_tokens_of }
 import ./pattern { Wanted }
 
 pub type Outline {
@@ -28,7 +28,7 @@ pub fn Outline.new(take tokens: List<Token>) -> Outline {
 // the hole's own brackets that's wanted or can't be balanced, or else the end of the tokens.
 // Having them all at once keeps a source full of failed attempts from taking quadratic time.
 pub fn Outline.hole_ends(self, wanted: Wanted, source: Str) -> List<Size> {
-  require if @tokens.last() is some(last) { last.span.end <= source.size }
+  proved require are_tokens_of(@tokens, source)
   claim result.size == @tokens.size + 1
   claim every at, end in result { end == hole_end(@tokens, at, wanted, source) }
 
@@ -98,7 +98,7 @@ pub spec fn hole_end(tokens: [Token], at: Int, wanted: Wanted, source: Str) -> I
   claim at <= result <= max(at, tokens.size) and is_balanced(tokens, at, result)
 
   token = tokens.get(at) else return at
-  if wanted.accepts(token, source) { return at }
+  if wanted.describes(token, source) { return at }
   match token.kind {
     :closer(_) => at
     :opener(number) => {
@@ -110,6 +110,56 @@ pub spec fn hole_end(tokens: [Token], at: Int, wanted: Wanted, source: Str) -> I
       }
     }
     else => hole_end(tokens, at + 1, wanted, source)
+  }
+}
+
+// A hole stops at the first expected token that balanced text leads to. So it neither runs past
+// one, nor gives up before one.
+pub proof fn hole_stops_at_first(
+  tokens: [Token],
+  start: Int,
+  end: Int,
+  wanted: Wanted,
+  source: Str,
+) {
+  require is_balanced(tokens, start, end),
+    0 <= end < tokens.size,
+    wanted.describes(tokens[end], source)
+  decreases max(end - start, 0)
+
+  spec stop = hole_end(tokens, start, wanted, source)
+  claim 0 <= stop <= end and wanted.describes(tokens[stop], source)
+
+  if start == end { return }
+  if tokens[start].kind is :opener(_) {
+    prove every last in start + 1..end {
+      if is_balanced(tokens, start + 1, last) {
+        run_end(tokens, start + 1) == run_end(tokens, last)
+      }
+    } by {
+      run_passes_balanced(tokens, start + 1, last)
+    }
+
+    hole_stops_at_first(tokens, run_end(tokens, start + 1) + 1, end, wanted, source)
+  } else {
+    hole_stops_at_first(tokens, start + 1, end, wanted, source)
+  }
+}
+
+proof fn run_passes_balanced(tokens: [Token], start: Int, end: Int) {
+  decreases max(end - start, 0)
+  claim if is_balanced(tokens, start, end) { run_end(tokens, start) == run_end(tokens, end) }
+
+  if start >= end { return }
+  run_passes_balanced(tokens, start + 1, end)
+  prove every last in start + 1..end {
+    if is_balanced(tokens, start + 1, last) and is_balanced(tokens, last + 1, end) {
+      run_end(tokens, start + 1) == run_end(tokens, last)
+        and run_end(tokens, last + 1) == run_end(tokens, end)
+    }
+  } by {
+    run_passes_balanced(tokens, start + 1, last)
+    run_passes_balanced(tokens, last + 1, end)
   }
 }
 

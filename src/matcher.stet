@@ -2,7 +2,7 @@
 // one can't hide anything.
 import ./balance { Outline, hole_end, is_balanced }
 import ./findings { Capture, Match, MissReason, NearMiss }
-import ./lexer { Token }
+import ./lexer { Token, are_tokens_of }
 import ./pattern { Step }
 import ./span { Span }
 
@@ -14,6 +14,7 @@ pub data Attempts { candidates: List<Match> = [], near_misses: List<NearMiss> = 
 pub fn search_all(patterns: [Pattern], source: Str, outline: Outline) -> Attempts {
   spec tokens = outline.tokens
 
+  proved require are_tokens_of(tokens, source)
   claim every found in result.candidates { is_sound(found.span, found.captures, tokens) }
   claim every each in patterns {
     each.are_all_found(source, tokens, tokens.size, result.candidates)
@@ -30,6 +31,7 @@ pub fn search_all(patterns: [Pattern], source: Str, outline: Outline) -> Attempt
 }
 
 fn Pattern.search(self, source: Str, outline: Outline) -> Attempts {
+  proved require are_tokens_of(outline.tokens, source)
   claim every found in result.candidates { is_sound(found.span, found.captures, outline.tokens) }
   claim @are_all_found(source, outline.tokens, outline.tokens.size, result.candidates)
 
@@ -52,6 +54,7 @@ fn Pattern.search(self, source: Str, outline: Outline) -> Attempts {
 }
 
 fn Pattern.hole_tables(self, source: Str, outline: Outline) -> List<List<Size>> {
+  proved require are_tokens_of(outline.tokens, source)
   claim are_hole_tables(result, @steps, source, outline.tokens)
 
   @steps.map(step => if step.is_hole { outline.hole_ends(step.wanted, source) } else { [] })
@@ -67,6 +70,7 @@ fn Pattern.attempt(
   start: Size,
   edit marks: List<Size>,
 ) {
+  proved require are_tokens_of(tokens, source)
   proved require start < tokens.size and are_hole_tables(hole_ends, @steps, source, tokens)
   claim @are_marks(marks, source, tokens, start)
   claim (marks.size > @steps.size) == (@position(source, tokens, start, @steps.size) is not none)
@@ -136,7 +140,7 @@ pub spec fn Pattern.position(self, source: Str, tokens: [Token], start: Int, cou
   at = try @position(source, tokens, start, count - 1)
   step = try @steps.get(count - 1)
   if step.is_hole { return hole_end(tokens, at, step.wanted, source) }
-  if step.wanted.accepts(try tokens.get(at), source) { at + 1 } else { none }
+  if step.wanted.describes(try tokens.get(at), source) { at + 1 } else { none }
 }
 
 // Every island that starts in the first `count` tokens is a candidate.

@@ -149,7 +149,10 @@ fn capture_name(name: Str) -> Text? {
   if name == "_" { none } else { name }
 }
 
-pub fn Wanted.accepts(self, token: Token, source: [u8]) -> Bool {
+pub fn Wanted.accepts(self, token: Token, source: Str) -> Bool {
+  proved require token.span.is_text_of(source)
+  claim result == @describes(token, source)
+
   match self {
     :word => token.kind is :word
     :string => token.kind is :string
@@ -157,8 +160,26 @@ pub fn Wanted.accepts(self, token: Token, source: [u8]) -> Bool {
   }
 }
 
-fn Literal.accepts(self, token: Token, source: [u8]) -> Bool {
-  token.kind == @kind and source[token.span.start..token.span.end] == @text.bytes
+fn Literal.accepts(self, token: Token, source: Str) -> Bool {
+  proved require token.span.is_text_of(source)
+  claim result == @describes(token, source)
+
+  token.kind == @kind and source.bytes[token.span.start..token.span.end] == @text.bytes
+}
+
+pub spec fn Wanted.describes(self, token: Token, source: Str) -> Bool {
+  match self {
+    :word => token.kind is :word
+    :string => token.kind is :string
+    :one_of(literals) => any literal in literals { literal.describes(token, source) }
+  }
+}
+
+spec fn Literal.describes(self, token: Token, source: Str) -> Bool {
+  span = token.span
+  token.kind == @kind
+    and span.end - span.start == @text.size
+    and appears_at(source, @text, span.start)
 }
 
 fn Wanted.may_be_bracket(self) -> Bool {
