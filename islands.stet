@@ -82,6 +82,11 @@ pub fn Grammar.extract(self, source: Str) -> Extraction {
   // Any two matches are separate or nested.
   claim nesting.is_nested(result.matches)
 
+  // Each match is a place where its island's pattern fits, and has just that pattern's captures.
+  claim every found in result.matches {
+    matcher.is_fit(@patterns, source, tokens, found.island, found.span, found.captures)
+  }
+
   // Each match starts at a token, and its captures have balanced brackets.
   claim every found in result.matches { matcher.is_sound(found.span, found.captures, tokens) }
 

@@ -6,6 +6,8 @@ import ./lexer { Token, are_tokens_of }
 import ./pattern { Step }
 import ./span { Span }
 
+part fitting
+
 pub data Pattern { island: Text, steps: List<Step> } where steps.size > 0 and not steps[0].is_hole
 
 // A candidate is a place where a pattern fits, whether or not it overlaps another.
@@ -16,6 +18,10 @@ pub fn search_all(patterns: [Pattern], source: Str, outline: Outline) -> Attempt
 
   proved require are_tokens_of(tokens, source)
   claim every found in result.candidates { is_sound(found.span, found.captures, tokens) }
+  claim every found in result.candidates {
+    is_fit(patterns, source, tokens, found.island, found.span, found.captures)
+  }
+
   claim every each in patterns {
     each.are_all_found(source, tokens, tokens.size, result.candidates)
   }
@@ -33,6 +39,10 @@ pub fn search_all(patterns: [Pattern], source: Str, outline: Outline) -> Attempt
 fn Pattern.search(self, source: Str, outline: Outline) -> Attempts {
   proved require are_tokens_of(outline.tokens, source)
   claim every found in result.candidates { is_sound(found.span, found.captures, outline.tokens) }
+  claim every found in result.candidates {
+    found.island == @island and @fits(source, outline.tokens, found.span, found.captures)
+  }
+
   claim @are_all_found(source, outline.tokens, outline.tokens.size, result.candidates)
 
   hole_ends = @hole_tables(source, outline)
@@ -44,7 +54,7 @@ fn Pattern.search(self, source: Str, outline: Outline) -> Attempts {
     @attempt(source, outline.tokens, hole_ends, start, edit marks)
     steps_taken = marks.size - 1
     if steps_taken == @steps.size {
-      attempts.candidates.push(@match_at(outline.tokens, marks))
+      attempts.candidates.push(@match_at(source, outline.tokens, marks))
     } else if first_spelled_out is some(index) and steps_taken > index {
       attempts.near_misses.push(@near_miss_at(source, outline.tokens, marks))
     }
@@ -91,17 +101,24 @@ fn Pattern.attempt(
   }
 }
 
-fn Pattern.match_at(self, tokens: [Token], marks: [Size]) -> Match {
-  proved require marks.size == @steps.size + 1 and marks[0] < marks[@steps.size]
+fn Pattern.match_at(self, source: Str, tokens: [Token], marks: [Size]) -> Match {
+  proved require marks.size == @steps.size + 1 and @are_marks(marks, source, tokens, marks[0])
   proved require every index, step in @steps {
     step.name is none or is_balanced(tokens, marks[index], marks[index + 1])
   }
 
   claim is_sound(result.span, result.captures, tokens)
   claim result.island == @island and covers(result.span, tokens, marks[0], marks[@steps.size])
+  claim @fits_from(source, tokens, marks[0], result.span, result.captures)
 
   var captures = List<Capture>()
   for index, step in @steps {
+    invariant captures.size == @named_steps(index).size
+    invariant every at, named in @named_steps(index) {
+      @steps[named].name == captures[at].name
+        and is_span_of(captures[at].span, tokens, marks[named], marks[named + 1])
+    }
+
     name = step.name else continue
     captures.push(Capture { name, span: span_of(tokens, marks[index], marks[index + 1]) })
   }
@@ -110,6 +127,8 @@ fn Pattern.match_at(self, tokens: [Token], marks: [Size]) -> Match {
 }
 
 fn Pattern.near_miss_at(self, source: Str, tokens: [Token], marks: [Size]) -> NearMiss {
+  proved require 1 < marks.size <= @steps.size and @are_marks(marks, source, tokens, marks[0])
+
   failed = marks.size - 1
   expected = @steps[failed].wanted.description()
   found = tokens.get(marks[failed])
@@ -127,57 +146,11 @@ fn Pattern.near_miss_at(self, source: Str, tokens: [Token], marks: [Size]) -> Ne
 
 // An empty run always has a token before it, since no pattern starts with a hole.
 fn span_of(tokens: [Token], start: Size, end: Size) -> Span {
+  proved require start <= end and 0 < end <= tokens.size
+  claim is_span_of(result, tokens, start, end)
+
   last = tokens[end - 1].span
   Span { start: if start < end { tokens[start].span.start } else { last.end }, end: last.end }
-}
-
-// What it means for a pattern to fit. This is where an attempt from `start` has got to after
-// `count` steps, or none if one of them fails.
-pub spec fn Pattern.position(self, source: Str, tokens: [Token], start: Int, count: Int) -> Int? {
-  claim if result is some(at) and count > 0 { start < at <= tokens.size }
-
-  if count <= 0 { return start }
-  at = try @position(source, tokens, start, count - 1)
-  step = try @steps.get(count - 1)
-  if step.is_hole { return hole_end(tokens, at, step.wanted, source) }
-  if step.wanted.describes(try tokens.get(at), source) { at + 1 } else { none }
-}
-
-// Every island that starts in the first `count` tokens is a candidate.
-pub spec fn Pattern.are_all_found(
-  self,
-  source: Str,
-  tokens: [Token],
-  count: Int,
-  candidates: [Match],
-) -> Bool {
-  every start in 0..count {
-    if @position(source, tokens, start, @steps.size) is some(end) {
-      any found in candidates {
-        found.island == @island and covers(found.span, tokens, start, end)
-      }
-    }
-  }
-}
-
-// A match starts where a token does, and all that it captures is balanced.
-pub spec fn is_sound(span: Span, captures: [Capture], tokens: [Token]) -> Bool {
-  (any token in tokens { token.span.start == span.start })
-    and every capture in captures { has_balanced_brackets(capture.span, tokens) }
-}
-
-spec fn has_balanced_brackets(span: Span, tokens: [Token]) -> Bool {
-  span.start == span.end or any start in 0..tokens.size {
-    any end in 0..=tokens.size {
-      covers(span, tokens, start, end) and is_balanced(tokens, start, end)
-    }
-  }
-}
-
-pub spec fn covers(span: Span, tokens: [Token], start: Int, end: Int) -> Bool {
-  0 <= start < end <= tokens.size
-    and span.start == tokens[start].span.start
-    and span.end == tokens[end - 1].span.end
 }
 
 spec fn Pattern.are_marks(self, marks: [Size], source: Str, tokens: [Token], start: Int) -> Bool {

@@ -1,0 +1,127 @@
+// Defines where a pattern fits and what it captures there, for the claims to use.
+part of matcher
+
+// What it means for a pattern to fit. This is where an attempt from `start` has got to after
+// `count` steps, or none if one of them fails.
+pub spec fn Pattern.position(self, source: Str, tokens: [Token], start: Int, count: Int) -> Int? {
+  claim if result is some(at) and count > 0 { start < at <= tokens.size }
+  claim if result is some(at) {
+    every fewer in 0..count {
+      @position(source, tokens, start, fewer) is some(before) and start <= before <= at
+    }
+  }
+
+  if count <= 0 { return start }
+  at = try @position(source, tokens, start, count - 1)
+  step = try @steps.get(count - 1)
+  if step.is_hole { return hole_end(tokens, at, step.wanted, source) }
+  if step.wanted.describes(try tokens.get(at), source) { at + 1 } else { none }
+}
+
+// Whether one of the patterns fits at `span`, with this island's name and just these captures.
+pub spec fn is_fit(
+  patterns: [Pattern],
+  source: Str,
+  tokens: [Token],
+  island: Str,
+  span: Span,
+  captures: [Capture],
+) -> Bool {
+  any each in patterns {
+    each.island == island and each.fits(source, tokens, span, captures)
+  }
+}
+
+spec fn Pattern.fits(self, source: Str, tokens: [Token], span: Span, captures: [Capture]) -> Bool {
+  any start in 0..tokens.size { @fits_from(source, tokens, start, span, captures) }
+}
+
+// Each step that has a name captures what it passed over, in the pattern's order.
+spec fn Pattern.fits_from(
+  self,
+  source: Str,
+  tokens: [Token],
+  start: Int,
+  span: Span,
+  captures: [Capture],
+) -> Bool {
+  named = @named_steps(@steps.size)
+  @passes_over(source, tokens, start, 0, @steps.size, span)
+    and captures.size == named.size
+    and every at, index in named {
+      @steps[index].name == captures[at].name
+        and @passes_over(source, tokens, start, index, index + 1, captures[at].span)
+    }
+}
+
+// The indexes of the steps that capture, among the first `count`.
+spec fn Pattern.named_steps(self, count: Int) -> [Int] {
+  require count <= @steps.size
+  claim every index in result { 0 <= index < count }
+  claim every j in 0..result.size {
+    every i in 0..j { result[i] < result[j] }
+  }
+
+  if count <= 0 { return [] }
+  @named_steps(count - 1) + if @steps[count - 1].name is none { [] } else { [count - 1] }
+}
+
+// Whether an attempt from `start` takes the steps `first..end`, and they pass over just `span`.
+spec fn Pattern.passes_over(
+  self,
+  source: Str,
+  tokens: [Token],
+  start: Int,
+  first: Int,
+  end: Int,
+  span: Span,
+) -> Bool {
+  before = @position(source, tokens, start, first) else return false
+  after = @position(source, tokens, start, end) else return false
+  is_span_of(span, tokens, before, after)
+}
+
+// An empty run of tokens lies just after the token before it.
+spec fn is_span_of(span: Span, tokens: [Token], start: Int, end: Int) -> Bool {
+  covers(span, tokens, start, end)
+    or (start == end
+      and 0 < end <= tokens.size
+      and span.start == span.end == tokens[end - 1].span.end)
+}
+
+// Every island that starts in the first `count` tokens is a candidate.
+pub spec fn Pattern.are_all_found(
+  self,
+  source: Str,
+  tokens: [Token],
+  count: Int,
+  candidates: [Match],
+) -> Bool {
+  every start in 0..count {
+    if @position(source, tokens, start, @steps.size) is some(end) {
+      any found in candidates {
+        found.island == @island and covers(found.span, tokens, start, end)
+      }
+    }
+  }
+}
+
+// A match starts where a token does, and all that it captures is balanced.
+pub spec fn is_sound(span: Span, captures: [Capture], tokens: [Token]) -> Bool {
+  (any token in tokens { token.span.start == span.start })
+    and every capture in captures { has_balanced_brackets(capture.span, tokens) }
+}
+
+spec fn has_balanced_brackets(span: Span, tokens: [Token]) -> Bool {
+  span.start == span.end or any start in 0..tokens.size {
+    any end in 0..=tokens.size {
+      covers(span, tokens, start, end) and is_balanced(tokens, start, end)
+    }
+  }
+}
+
+pub spec fn covers(span: Span, tokens: [Token], start: Int, end: Int) -> Bool {
+  0 <= start < end <= tokens.size
+    and span.start == tokens[start].span.start
+    and span.end == tokens[end - 1].span.end
+}
