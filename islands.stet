@@ -87,6 +87,13 @@ pub fn Grammar.extract(self, source: Str) -> Extraction {
     matcher.is_fit(@patterns, source, tokens, found.island, found.span, found.captures)
   }
 
+  // Captures lie inside their match, and `text_in` accepts every span.
+  claim every found in result.matches { matcher.is_well_formed(found.span, found.captures, source) }
+  claim every each in result.unclosed { each.is_text_of(source) }
+  claim every miss in result.near_misses {
+    miss.span.is_text_of(source) and miss.obstacle.is_text_of(source)
+  }
+
   // Each match starts at a token, and its captures have balanced brackets.
   claim every found in result.matches { matcher.is_sound(found.span, found.captures, tokens) }
 
@@ -104,9 +111,14 @@ pub fn Grammar.extract(self, source: Str) -> Extraction {
     }
   }
 
+  // Nothing is reported twice.
+  claim result.matches.size + nesting.count_crossings(result.near_misses)
+    == @patterns.sum(each => each.count_fits(source, tokens, tokens.size))
+
   scan = @lexer.scan(source)
   outline = Outline(take scan.tokens)
   var attempts = matcher.search_all(@patterns, source, outline)
+  prove nesting.count_crossings(attempts.near_misses) == 0
   matches = nesting.nest(take attempts.candidates, edit attempts.near_misses)
   attempts.near_misses.sort_by(miss => miss.span.start)
   Extraction { matches, near_misses: attempts.near_misses, unclosed: scan.unclosed }

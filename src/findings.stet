@@ -40,6 +40,10 @@ pub fn Match.capture(self, name: Str) -> Span {
 // isn't a match. The span is the part that fitted, and the obstacle is what was in the way.
 pub data NearMiss { island: Text, span: Span, reason: MissReason, obstacle: Span }
 
+internal spec fn NearMiss.is_text_of(self, source: Str) -> Bool {
+  @span.is_text_of(source) and @obstacle.is_text_of(source)
+}
+
 // What the obstacle is. Each Text describes the token that was expected.
 pub type MissReason =
   | wrong_token(Text)

@@ -106,6 +106,26 @@ pub spec fn Pattern.are_all_found(
   }
 }
 
+pub spec fn Pattern.count_fits(self, source: Str, tokens: [Token], token_count: Int) -> Int {
+  range_list(0, token_count)
+    .count(start => @position(source, tokens, start, @steps.size) is not none)
+}
+
+// A match isn't empty, its captures lie inside it one after another, and no span splits a
+// character.
+pub spec fn is_well_formed(span: Span, captures: [Capture], source: Str) -> Bool {
+  span.start < span.end
+    and span.is_text_of(source)
+    and (every capture in captures {
+      capture.span.is_text_of(source)
+        and span.start <= capture.span.start
+        and capture.span.end <= span.end
+    })
+    and every j in 0..captures.size {
+      every i in 0..j { captures[i].span.end <= captures[j].span.start }
+    }
+}
+
 // A match starts where a token does, and all that it captures is balanced.
 pub spec fn is_sound(span: Span, captures: [Capture], tokens: [Token]) -> Bool {
   (any token in tokens { token.span.start == span.start })

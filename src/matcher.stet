@@ -22,6 +22,12 @@ pub fn search_all(patterns: [Pattern], source: Str, outline: Outline) -> Attempt
     is_fit(patterns, source, tokens, found.island, found.span, found.captures)
   }
 
+  claim every found in result.candidates { is_well_formed(found.span, found.captures, source) }
+  claim every miss in result.near_misses {
+    miss.is_text_of(source) and miss.reason is not :crosses_match
+  }
+
+  claim result.candidates.size == patterns.sum(each => each.count_fits(source, tokens, tokens.size))
   claim every each in patterns {
     each.are_all_found(source, tokens, tokens.size, result.candidates)
   }
@@ -43,12 +49,19 @@ fn Pattern.search(self, source: Str, outline: Outline) -> Attempts {
     found.island == @island and @fits(source, outline.tokens, found.span, found.captures)
   }
 
+  claim every found in result.candidates { is_well_formed(found.span, found.captures, source) }
+  claim every miss in result.near_misses {
+    miss.is_text_of(source) and miss.reason is not :crosses_match
+  }
+
+  claim result.candidates.size == @count_fits(source, outline.tokens, outline.tokens.size)
   claim @are_all_found(source, outline.tokens, outline.tokens.size, result.candidates)
 
   hole_ends = @hole_tables(source, outline)
   first_spelled_out = @steps.find_where(step => not step.is_hole and step.wanted.is_spelled_out())
   var attempts = Attempts {}, marks = List<Size>()
   for start in 0..outline.tokens.size {
+    invariant attempts.candidates.size == @count_fits(source, outline.tokens, start)
     invariant @are_all_found(source, outline.tokens, start, attempts.candidates)
 
     @attempt(source, outline.tokens, hole_ends, start, edit marks)
@@ -102,6 +115,7 @@ fn Pattern.attempt(
 }
 
 fn Pattern.match_at(self, source: Str, tokens: [Token], marks: [Size]) -> Match {
+  proved require are_tokens_of(tokens, source)
   proved require marks.size == @steps.size + 1 and @are_marks(marks, source, tokens, marks[0])
   proved require every index, step in @steps {
     step.name is none or is_balanced(tokens, marks[index], marks[index + 1])
@@ -109,6 +123,7 @@ fn Pattern.match_at(self, source: Str, tokens: [Token], marks: [Size]) -> Match 
 
   claim is_sound(result.span, result.captures, tokens)
   claim result.island == @island and covers(result.span, tokens, marks[0], marks[@steps.size])
+  claim is_well_formed(result.span, result.captures, source)
   claim @fits_from(source, tokens, marks[0], result.span, result.captures)
 
   var captures = List<Capture>()
@@ -127,7 +142,9 @@ fn Pattern.match_at(self, source: Str, tokens: [Token], marks: [Size]) -> Match 
 }
 
 fn Pattern.near_miss_at(self, source: Str, tokens: [Token], marks: [Size]) -> NearMiss {
+  proved require are_tokens_of(tokens, source)
   proved require 1 < marks.size <= @steps.size and @are_marks(marks, source, tokens, marks[0])
+  claim result.is_text_of(source) and result.reason is not :crosses_match
 
   failed = marks.size - 1
   expected = @steps[failed].wanted.description()

@@ -11,6 +11,14 @@ pub fn nest(take candidates: List<Match>, edit near_misses: List<NearMiss>) -> L
     is_reported(candidate.island, candidate.span, result, near_misses)
   }
 
+  // It only adds near misses, one for each candidate that it leaves out.
+  claim result.size + count_crossings(near_misses)
+    == old candidates.size + count_crossings(old near_misses)
+  claim near_misses[..old near_misses.size] == old near_misses
+  claim every index in old near_misses.size..near_misses.size {
+    is_crossing(near_misses[index], old candidates)
+  }
+
   candidates.sort_by(candidate => (candidate.span.start, -candidate.span.end))
   spec sorted = candidates
   var matches = List<Match>()
@@ -86,6 +94,16 @@ pub spec fn is_reported(
         and miss.obstacle.is_crossed_by(span)
         and any found in matches { found.span == miss.obstacle }
     }
+}
+
+pub spec fn count_crossings(near_misses: [NearMiss]) -> Int {
+  near_misses.count(miss => miss.reason is :crosses_match)
+}
+
+spec fn is_crossing(miss: NearMiss, candidates: [Match]) -> Bool {
+  miss.reason is :crosses_match
+    and (any candidate in candidates { candidate.span == miss.span })
+    and any candidate in candidates { candidate.span == miss.obstacle }
 }
 
 spec fn has_same(candidates: [Match], found: Match) -> Bool {
