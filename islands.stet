@@ -4,6 +4,9 @@
 
 pub module
 
+must not panic
+must terminate
+
 import ./src/balance { Outline }
 import ./src/findings
 import ./src/lexer { Lexer }

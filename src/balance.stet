@@ -46,6 +46,8 @@ pub fn Outline.hole_ends(self, wanted: Wanted, source: Str) -> List<Size> {
 // A unit is a token that isn't a bracket, or a pair of brackets around balanced text. This returns
 // the end of the one that starts at `at`, if there is one. It reads `run_ends` only after `at`.
 fn unit_end(tokens: [Token], run_ends: [Size], at: Size) -> Size? {
+  proved require at < tokens.size and run_ends.size == tokens.size + 1
+
   match tokens[at].kind {
     :word | :symbol | :string | :unclosed_string => at + 1
     :closer(_) => none

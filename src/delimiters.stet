@@ -59,7 +59,7 @@ fn list_brackets(pairs: [(Text, Text)]) -> List<Delimiter> {
       brackets.has(each) == any index in 0..done { each.is_half_of(pairs[index], pairs) }
     }
 
-    number = pairs.find_where(other => other.1 == closer) else never
+    number = pairs[..done].find_where(earlier => earlier.1 == closer) else done
     brackets.push(Delimiter { text: opener, meaning: :token(:opener(number)) })
     brackets.push(Delimiter { text: closer, meaning: :token(:closer(number)) })
   }

@@ -33,7 +33,13 @@ pub data Capture { name: Text, span: Span }
 pub fn Match.capture(self, name: Str) -> Span {
   require @captures.any(capture => capture.name == name)
 
-  @captures.first_where(capture => capture.name == name)?.span else panic("required above")
+  @find_capture(name) else never
+}
+
+fn Match.find_capture(self, name: Str) -> Span? {
+  claim (result is not none) == @captures.any(capture => capture.name == name)
+
+  @captures.first_where(capture => capture.name == name)?.span
 }
 
 // A place that fitted an island's pattern as far as its first spelled-out token, or further, but

@@ -21,7 +21,7 @@ pub data Scan {
 }
 
 // A token or a comment.
-pub data Piece { kind: PieceKind, span: Span }
+pub data Piece { kind: PieceKind, span: Span } where span.start < span.end
 pub type PieceKind = token(Kind) | comment | unclosed_comment
 
 pub type Lexer { delimiters: Delimiters, word_chars: List<Char>, ascii_word_chars: AsciiSet }
@@ -43,6 +43,7 @@ pub fn Lexer.scan(self, source: Str) -> Scan {
   var scan = Scan {}, at = skip_blanks(source, 0)
   spec var done: [Piece] = []
   while at < source.size {
+    decreases source.size - at
     invariant is_boundary(source, at) and at == blanks_end(source, at)
     invariant done + @pieces(source, at) == @pieces(source, 0)
     invariant scan.tokens == tokens_among(done) and scan.unclosed == unclosed_among(done)
@@ -64,6 +65,7 @@ pub fn Lexer.scan(self, source: Str) -> Scan {
 fn Lexer.read_piece(self, source: Str, start: Size) -> Piece {
   require start < source.size
   proved require is_boundary(source, start)
+  claim result.span.start == start
   claim result == @piece_at(source, start)
 
   if @find_delimiter(source, start) is some(delimiter) {
@@ -82,6 +84,7 @@ fn Lexer.read_piece(self, source: Str, start: Size) -> Piece {
 
 fn read_delimited(source: Str, start: Size, delimiter: Delimiter) -> Piece {
   proved require delimiter.is_usable() and has_text_at(source, start, delimiter.text)
+  claim result.span.start == start
   claim result == piece_begun_by(delimiter, source, start)
 
   after = start + delimiter.text.size
@@ -152,6 +155,7 @@ fn Lexer.is_word_char(self, char: Char) -> Bool { is_alphanumeric(char) or @word
 
 fn skip_blanks(source: Str, start: Size) -> Size {
   require start <= source.size
+  claim start <= result <= source.size
   claim result == blanks_end(source, start)
 
   proof blanks_pass_ascii(source, start)

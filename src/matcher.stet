@@ -178,6 +178,7 @@ spec fn Pattern.are_marks(self, marks: [Size], source: Str, tokens: [Token], sta
 
 spec fn are_hole_tables(tables: [List<Size>], steps: [Step], source: Str, tokens: [Token]) -> Bool {
   tables.size == steps.size and every index, step in steps {
-    every at, end in tables[index] { end == hole_end(tokens, at, step.wanted, source) }
+    (not step.is_hole or tables[index].size == tokens.size + 1)
+      and every at, end in tables[index] { end == hole_end(tokens, at, step.wanted, source) }
   }
 }

@@ -44,11 +44,14 @@ PatternProblem is Shown {
 }
 
 // A pattern as it's written, before each hole is joined to the token after it.
-type Element = hole(Text) | token(Step)
+type Element = hole(Text) | token(TokenStep)
+type TokenStep = Step where not it.is_hole
 
 const name_chars = ascii_set_where(c => c is 'a'..='z' | 'A'..='Z' | '0'..='9' | '_')
 
 pub fn parse(pattern: Str, lexer: Lexer, choices: [Choice]) -> List<Step> fails PatternProblem {
+  claim if succeeds { result.size > 0 and not result[0].is_hole }
+
   elements = read_elements(pattern, lexer, choices)
   first = elements.first() else fail :empty
   if first is :hole(_) { fail :starts_with_hole }
@@ -77,6 +80,8 @@ fn read_elements(pattern: Str, lexer: Lexer, choices: [Choice]) -> List<Element>
     fails PatternProblem {
   var elements = List<Element>(), rest = pattern
   while not rest.is_empty() {
+    decreases rest.size
+
     for literal in read_literals(take_plain_text(edit rest), lexer) {
       elements.push(:token(Step { wanted: :one_of([literal]) }))
     }
@@ -89,6 +94,8 @@ fn read_elements(pattern: Str, lexer: Lexer, choices: [Choice]) -> List<Element>
 
 // Takes the text before the next capture, with each $$ as one dollar sign.
 fn take_plain_text(edit rest: Str) -> Text {
+  claim rest.size <= old rest.size
+
   var text = ""
   loop {
     (before, _) = rest.cut('$')
@@ -108,6 +115,8 @@ fn read_literals(text: Str, lexer: Lexer) -> List<Literal> fails PatternProblem 
 }
 
 fn take_capture(edit rest: Str, lexer: Lexer, choices: [Choice]) -> Element fails PatternProblem {
+  claim if succeeds { rest.size < old rest.size }
+
   name = take_name_after("$", edit rest) else fail :missing_name
   kind = take_name_after(":", edit rest) else return :hole(name)
   wanted = find_kind(kind, lexer, choices)
@@ -138,6 +147,8 @@ fn Choice.literals(self, lexer: Lexer) -> List<Literal> fails PatternProblem {
 
 // Takes nothing unless both the mark and a name are there.
 fn take_name_after(mark: Str, edit rest: Str) -> Text? {
+  claim if result is none { rest.size == old rest.size } else { rest.size < old rest.size }
+
   after = try rest.strip_prefix(mark)
   size = after.bytes.skip(0, name_chars)
   if size == 0 { return none }
