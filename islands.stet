@@ -56,7 +56,14 @@ pub type Grammar { lexer: Lexer, patterns: List<Pattern> }
 // Islands may share a name, if one construct has several forms.
 pub fn Grammar.new(syntax: Syntax, islands: [Island], choices: [Choice] = []) -> Grammar
     fails SyntaxError | PatternError {
+  // These tie what's claimed of `extract` to the caller's own description.
   claim if succeeds { result.lexer.follows(syntax) }
+  claim if succeeds {
+    result.patterns.size == islands.size and every index, island in islands {
+      result.patterns[index].island == island.name
+        and result.patterns[index].steps == pattern.parse(island.pattern, result.lexer, choices)
+    }
+  }
 
   lexer = Lexer(syntax)
   var patterns = List<Pattern>()
