@@ -34,6 +34,26 @@ test "a bracket that's a word isn't found inside a longer one" {
   expect kinds(syntax, each("done", "undo", "end_", "endé")) == [:word]
 }
 
+// The claims take the classes of characters from the code, so only tests can check those.
+test "each ASCII character is a space, part of a word, or a symbol" {
+  char = "{Char(u8(each(0..128)))}"
+  in_words = "abcdefghijklmnopqrstuvwxyzABCDEFGHIJKLMNOPQRSTUVWXYZ0123456789_"
+  found = texts(Syntax {}, "a{char}b")
+  if " \t\n\u{b}\u{c}\r".contains(char) {
+    expect found == ["a", "b"]
+  } else if in_words.contains(char) {
+    expect found == ["a{char}b"]
+  } else {
+    expect found == ["a", char, "b"]
+  }
+}
+
+test "only a delimiter that ends in a letter or a digit has to end a word" {
+  syntax = Syntax { comments: [:line("%0"), :line("%é"), :line("c«"), :line("%_")] }
+  expect texts(syntax, "%01 %éa %0_") == ["%", "01", "%", "éa", "%", "0_"]
+  expect texts(syntax, each("%0", "%0+a", "%é a", "c«a", "%_a")).is_empty()
+}
+
 test "a delimiter that's blank or has two meanings is refused" {
   expect Lexer(Syntax { operators: [each("", " +")] }) fails :blank_delimiter(_)
   expect Lexer(Syntax { brackets: [("|", "|")] }) fails :ambiguous_delimiter("|")
@@ -52,6 +72,11 @@ fn unclosed(syntax: Syntax, source: Str) -> List<Text> {
 test "comments are skipped, whatever they hold" {
   expect texts(c_like, "a // b \" ({each("\n", "\r\n", "\r")}c") == ["a", "c"]
   expect texts(c_like, `a /*/ " /* */ b / c // d`) == ["a", "b", "/", "c"]
+}
+
+test "a comment or a string ends at its first closer, even inside a word" {
+  expect texts(Syntax { comments: [:block("<", "end")] }, "< bends") == ["s"]
+  expect texts(Syntax { quotes: [Quote { open: "<", close: "end" }] }, "< bends") == ["< bend", "s"]
 }
 
 test "a nested comment counts its openers" {

@@ -165,6 +165,7 @@ fn compare_with_model(seed: u64) -> (Sample, Outcome) {
 
   missed = actual.near_misses.map(as_missed)
   expect missed.size == expected.missed.size and expected.missed.all(miss => missed.has(miss))
+  expect missed.all(miss => expected.missed.has(miss))
   expect missed.map(miss => miss.range.0).is_sorted()
   (sample, expected)
 }
