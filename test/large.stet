@@ -1,12 +1,21 @@
 // Sources that would take hours if the work were quadratic, or overflow the stack if it recursed.
-import islands { Grammar, Island, Syntax }
+import islands { Grammar, Island, Quote, Syntax }
 
 const count = 1_000_000
 
-data WrongCounts { title: Text, matches: Int, near_misses: Int }
+const syntax = Syntax {
+  comments: [:nested("/*", "*/"), :block("<!--", "-->"), :line("#")],
+  quotes: [
+    Quote { open: `"`, close: `"` },
+    Quote { open: "«", close: "»", escape: :doubled, reach: :many_lines },
+    Quote { open: "'", close: "'", reach: :one_char },
+  ],
+}
 
-fn check(title: Str, source: Str, matches: Int, near_misses: Int) {
-  grammar = Grammar(Syntax { comments: [:nested("/*", "*/")] }, [
+data WrongCounts { title: Text, matches: Int, near_misses: Int, unclosed: Int }
+
+fn check(title: Str, source: Str, matches: Int, near_misses: Int, unclosed: Int = 0) {
+  grammar = Grammar(syntax, [
     Island { name: "call", pattern: "$name:word($arguments)" },
     Island { name: "binding", pattern: "let $rest;" },
     Island { name: "question", pattern: "why $rest?" },
@@ -15,8 +24,9 @@ fn check(title: Str, source: Str, matches: Int, near_misses: Int) {
   started = Clock.monotonic()
   found = grammar.extract(source)
   Console.print("{title}: {Clock.monotonic() - started}")
-  if found.matches.size != matches or found.near_misses.size != near_misses {
-    fail WrongCounts { title, matches: found.matches.size, near_misses: found.near_misses.size }
+  counts = (found.matches.size, found.near_misses.size, found.unclosed.size)
+  if counts != (matches, near_misses, unclosed) {
+    fail WrongCounts { title, matches: counts.0, near_misses: counts.1, unclosed: counts.2 }
   }
 }
 
@@ -32,4 +42,12 @@ fn main() {
     matches: 1,
     near_misses: 0,
   )
+
+  for opener in ["/* ", "<!-- ", "«»»", `\"`] {
+    check("{opener} with no closer", opener.repeat(count), matches: 0, near_misses: 0, unclosed: 1)
+  }
+
+  check("unclosed lines", "f() \"\r".repeat(count), matches: count, near_misses: 0, unclosed: count)
+  check("line comments", "f() # g()\r".repeat(count), matches: count, near_misses: 0)
+  check("lone apostrophes", "'f() ".repeat(count), matches: count, near_misses: 0)
 }
