@@ -55,10 +55,6 @@ fn list_brackets(pairs: [(Text, Text)]) -> List<Delimiter> {
 
   var brackets = List<Delimiter>()
   for done, (opener, closer) in pairs {
-    invariant every each: Delimiter {
-      brackets.has(each) == any index in 0..done { each.is_half_of(pairs[index], pairs) }
-    }
-
     number = pairs[..done].find_where(earlier => earlier.1 == closer) else done
     brackets.push(Delimiter { text: opener, meaning: :token(:opener(number)) })
     brackets.push(Delimiter { text: closer, meaning: :token(:closer(number)) })

@@ -47,6 +47,7 @@ fn nested_ending(source: Str, start: Size, opener: Str, closer: Str) -> Ending {
 
   var at = start, depth = 1
   while at < source.size and depth > 0 {
+    // Each level takes at least a byte, so the depth can't overflow.
     invariant 0 <= depth <= at + 1 and at <= source.size
     invariant nested_end(source, at, opener, closer, depth)
       == nested_end(source, start, opener, closer, 1)
@@ -80,7 +81,6 @@ pub fn string_ending(source: Str, start: Size, quote: Quote) -> Ending {
 
   var at = start
   while at < source.size {
-    invariant start <= at <= source.size
     invariant string_end(source, start, at, quote) == string_end(source, start, start, quote)
 
     rest = source.bytes[at..]

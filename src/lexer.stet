@@ -77,6 +77,7 @@ fn Lexer.read_piece(self, source: Str, start: Size) -> Piece {
     return Piece { kind: :token(:word), span: Span { start, end } }
   }
 
+  // Pieces only ever end between characters, so a whole one starts here.
   proof chars.boundary_starts_char(source, start)
   (_, size) = source.bytes.decode_char(start) else never
   Piece { kind: :token(:symbol), span: Span { start, end: start + size } }

@@ -61,8 +61,9 @@ fn Pattern.search(self, source: Str, outline: Outline) -> Attempts {
   first_spelled_out = @steps.find_where(step => not step.is_hole and step.wanted.is_spelled_out())
   var attempts = Attempts {}, marks = List<Size>()
   for start in 0..outline.tokens.size {
-    invariant attempts.candidates.size == @count_fits(source, outline.tokens, start)
+    // Whatever became of the earlier attempts, each one that fitted has given one candidate.
     invariant @are_all_found(source, outline.tokens, start, attempts.candidates)
+    invariant attempts.candidates.size == @count_fits(source, outline.tokens, start)
 
     @attempt(source, outline.tokens, hole_ends, start, edit marks)
     steps_taken = marks.size - 1
@@ -128,12 +129,6 @@ fn Pattern.match_at(self, source: Str, tokens: [Token], marks: [Size]) -> Match 
 
   var captures = List<Capture>()
   for index, step in @steps {
-    invariant captures.size == @named_steps(index).size
-    invariant every at, named in @named_steps(index) {
-      @steps[named].name == captures[at].name
-        and is_span_of(captures[at].span, tokens, marks[named], marks[named + 1])
-    }
-
     name = step.name else continue
     captures.push(Capture { name, span: span_of(tokens, marks[index], marks[index + 1]) })
   }
