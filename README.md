@@ -75,10 +75,23 @@ Spans are byte offsets into the source.
 For a given grammar, time and memory grow in step with the source, apart from sorting the results, however broken it is. The demo reads 128 MB of Python in 2 to 3 seconds and 1.1 GB.
 
 ## What's proved
-For every grammar and source, taking the split into tokens as given:
+For every grammar and source:
+- No match starts inside a comment or a string, though one may start with a whole string. `unclosed` has exactly those that have no closer.
+- Each match is a place where its island's pattern fits. It has just that pattern's captures, with their names and exact spans, in order and inside the match.
+- Every capture has balanced brackets. A hole stops at the first expected token that balanced text leads to.
+- Wherever a pattern fits, the island is a match, or else it crosses an earlier match and is reported as a near miss. So a failed attempt hides nothing. Together, there are just as many of those as there are fits.
 - Any two matches are either separate or wholly nested.
-- Every capture has balanced brackets. For a capture of a single token, this rests on a check that's made as the grammar is built.
-- Wherever a pattern fits, the island is a match, or else it crosses an earlier match and is reported as a near miss. So a failed attempt hides nothing.
-- Every match starts where a token does.
+- Every span in an extraction is within the source and splits no character.
+- No call panics or loops forever, unless you ask `capture` for a name that the match doesn't have, or give `text_in` a span that doesn't fit the text. Those two are checked at run time. This doesn't cover running out of memory.
 
-The rest is only tested: finding the tokens, comments and strings (and so that no match starts inside a comment or a string), reading patterns, telling whether one token is the one that a pattern asks for, that matches and captures are just what their patterns describe, the other near misses, `parent` and `children`, and that nothing crashes or stalls. tests/model.tests compares whole extractions with a slow model on random patterns and sources, and test/large.stet tries a million levels of nesting and a million failed attempts.
+The claims are in islands.stet. They use the definitions of a comment, a string and a token in src/reading.stet and src/enclosed.stet, applied to just the delimiters in your `Syntax`, and the definition of a fit in src/fitting.stet.
+
+## What's only tested
+- Which characters are letters, digits and spaces, and so where words end. The definitions share that with the code.
+- That a pattern's text is turned into the right steps. The proofs take those steps as given.
+- That `Grammar` accepts a good description, and gives the right error for a bad one.
+- Which failed attempts are near misses, with their reasons, obstacles and order.
+- `parent` and `children`, line numbers, and the text that `unquote` returns.
+- That time grows in step with the source. test/large.stet tries a million levels of nesting, a million failed attempts, and a million unclosed comments and strings. Memory was only measured by hand.
+
+A definition could share a mistake with the code, so tests/model.tests compares whole extractions with a slow model that uses neither. Its random sources have every kind of comment, quote and line break, along with operators and unclosed comments and strings.
