@@ -28,6 +28,7 @@ pub fn Outline.new(take tokens: List<Token>) -> Outline {
 // the hole's own brackets that's wanted or can't be balanced, or else the end of the tokens.
 // Having them all at once keeps a source full of failed attempts from taking quadratic time.
 pub fn Outline.hole_ends(self, wanted: Wanted, source: Str) -> List<Size> {
+  require if @tokens.last() is some(last) { last.span.end <= source.size }
   proved require are_tokens_of(@tokens, source)
   claim result.size == @tokens.size + 1
   claim every at, end in result { end == hole_end(@tokens, at, wanted, source) }
