@@ -84,7 +84,7 @@ For every grammar and source:
 - Every span in an extraction is within the source and splits no character.
 - No call panics or loops forever, unless you ask `capture` for a name that the match doesn't have, or give `text_in` a span that doesn't fit the text. Those two are checked at run time. This doesn't cover running out of memory.
 
-The claims are in islands.stet. They use the definitions of a comment, a string and a token in src/reading.stet and src/enclosed.stet, applied to just the delimiters in your `Syntax`, and the definition of a fit in src/fitting.stet.
+The claims are in islands.stet, apart from where a hole stops, which is in src/balance.stet. They use the definitions of a comment, a string and a token in src/reading.stet and src/enclosed.stet, applied to just the delimiters in your `Syntax`, and the definition of a fit in src/fitting.stet.
 
 ## What's only tested
 - Which characters are letters, digits and spaces, and so where words end. The definitions share that with the code.
