@@ -39,6 +39,30 @@ test "nothing is found in a comment or a string" {
   expect matched([call], "/* a(1) */ \"b(2)\" c(3) // d(4)") == ["c(3)"]
 }
 
+fn calls_in(syntax: Syntax, source: Str) -> List<Text> {
+  found = Grammar(syntax, [Island { name: "call", pattern: call }]).extract(source)
+  expect found.unclosed.is_empty()
+  found.matches.map(each => "{each.span.text_in(source)}")
+}
+
+test "a longer word doesn't close a comment or a string" {
+  ruby = Syntax {
+    comments: [:block("=begin", "\n=end")],
+    quotes: [Quote { open: "<<SQL", close: "\nSQL", reach: :many_lines }],
+  }
+
+  expect calls_in(ruby, "=begin\n=ending\nold(1)\n=end\nnew(2)") == ["new(2)"]
+  expect calls_in(ruby, "<<SQL\nSQL_MODE count(1)\nSQL\nnew(2)") == ["new(2)"]
+
+  algol = Syntax { comments: [:block("co", "co")] }
+  expect calls_in(algol, "co {each("compute", "disco")} old(1) co new(2)") == ["new(2)"]
+}
+
+test "a longer word doesn't open a comment inside another" {
+  syntax = Syntax { comments: [:nested("comment", "endcomment")] }
+  expect calls_in(syntax, "comment uncommented endcomment new(2)") == ["new(2)"]
+}
+
 test "brackets and expected tokens don't count in a comment or a string" {
   expect captured("f($a, $b)", `f(",)" /* ,( */ x, "(")`) == [`a=",)" /* ,( */ x`, `b="("`]
 }
