@@ -1,0 +1,59 @@
+// Comments and strings whose delimiters are words, and whose text has words that resemble those.
+import islands { Grammar, Island, Quote, Syntax }
+
+table Letter | written: Str {
+  plain      | "a"
+  digit      | "1"
+  accent     | "é"
+  underscore | "_"
+  chosen     | "′"
+}
+
+table Gap   | written: Str {
+  space     | " "
+  newline   | "\n"
+  wide      | "\u{a0}"
+  dot       | "."
+  guillemet | "«"
+}
+
+// A delimiter is a word, which may have a symbol on one side.
+table Shape    | left: Str | right: Str {
+  word         | ""        | ""
+  symbol_first | "="       | ""
+  symbol_last  | ""        | "="
+}
+
+data Lookalike { is_opener: Bool, is_letter_first: Bool, letter: Letter, gap: Gap }
+
+// Returns a delimiter with a letter joined to its word.
+fn Lookalike.written(self, shape: Shape) -> Text {
+  word = if @is_opener { "begin" } else { "end" }
+  is_letter_first = shape is :symbol_last or (shape is :word and @is_letter_first)
+  longer = if is_letter_first { "{@letter.written}{word}" } else { "{word}{@letter.written}" }
+  "{shape.left}{longer}{shape.right}{@gap.written}"
+}
+
+test "a comment or a string ends at the first closer that's not part of a longer word" (
+  shape: Shape,
+  lookalikes: List<Lookalike>,
+  gap: Gap,
+) {
+  (open, close) = ("{shape.left}begin{shape.right}", "{shape.left}end{shape.right}")
+  plain = Syntax { word_chars: "_′" }
+  syntax = each(
+    Syntax { ..plain, comments: [:block(open, close)] },
+    Syntax { ..plain, comments: [:nested(open, close)] },
+    Syntax { ..plain, quotes: [Quote { open, close, reach: :many_lines }] },
+  )
+
+  // A symbol needs no gap to part it from a word.
+  before = if shape is :symbol_first { "" } else { gap.written }
+  after = if shape is :symbol_last { "" } else { gap.written }
+  text = lookalikes.map(each => each.written(shape)).join("")
+  source = "{open}{after}{text}inside{before}{close}{after}outside"
+
+  found = Grammar(syntax, [Island { name: "word", pattern: "$_:word" }]).extract(source)
+  expect found.matches.map(each => "{each.span.text_in(source)}") == ["outside"]
+  expect found.unclosed.is_empty()
+}
