@@ -4,7 +4,6 @@
 - **Which of two valid islands wins if they overlap and neither holds the other?** They can't both be matches. The one that starts first is kept, and the other is reported as a near miss.
 - **Does a hole try again if the rest of the pattern fails?** No. "Up to the next expected token" is read as the first such token outside the hole's own brackets.
 - **How much has to fit before a failure "began like an island"?** The pattern up to and including its first spelled-out token. Otherwise `$name:word($arguments)` would report every word.
-- **Should a comment's or a string's closer count inside a longer word?** Today it does, since the text in them isn't read as words. So with Ruby's `"\n=end"`, a line that begins `=ending` closes the comment, where Ruby would read on.
 
 ## Rules that must always hold
 1. A match never starts inside a comment or a string.
@@ -18,7 +17,8 @@
 - Every pattern is tried at every token, so a match may lie anywhere inside another, and not only in its holes. Of two with the same span, the island that's listed first is the parent.
 - A capture runs from its first token to its last. An empty hole's span is just after the token before it.
 - A choice that has a bracket can't be captured, since that would break rule 2.
-- Where several delimiters start at one place, the longest wins. None starts in the middle of a word, and one that ends in a letter or a digit has to end a word too. That's outside comments and strings. For their closers, see the last question above.
+- Where several delimiters start at one place, the longest wins. None starts in the middle of a word, and one that ends in a letter or a digit has to end a word too.
+- Inside a comment or a string, a closer or a nested opener doesn't count if a letter or a digit at its edge touches more of a word. So `=ending` doesn't close Ruby's `=begin`.
 - A word that's a bracket doesn't match `$name:word`. A number does.
 - Beyond ASCII, all but spaces, punctuation and symbols count as letters. A byte order mark is a space.
 - A line ends at LF, CR LF or a lone CR. Nothing continues a line comment.

@@ -11,9 +11,20 @@ pub fn is_alphanumeric(char: Char) -> Bool {
   not is_blank(char) and not unicode.is_punctuation_or_symbol(char)
 }
 
-pub fn ends_in_alphanumeric(text: Str) -> Bool {
+// `word_chars` is what a word may contain besides letters and digits.
+pub fn is_word_char(char: Char, word_chars: [Char]) -> Bool {
+  is_alphanumeric(char) or word_chars.has(char)
+}
+
+pub fn first_char(text: Str) -> Char? { text.bytes.decode_char(0)?.0 }
+
+pub fn last_char(text: Str) -> Char? {
   var rest = text
-  rest.next_back() is some(last) and is_alphanumeric(last)
+  rest.next_back()
+}
+
+pub fn ends_in_alphanumeric(text: Str) -> Bool {
+  last_char(text) is some(last) and is_alphanumeric(last)
 }
 
 // Whether the source has `text` at this offset. An empty text is never found.

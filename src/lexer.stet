@@ -69,7 +69,7 @@ fn Lexer.read_piece(self, source: Str, start: Size) -> Piece {
   claim result == @piece_at(source, start)
 
   if @find_delimiter(source, start) is some(delimiter) {
-    return read_delimited(source, start, delimiter)
+    return @read_delimited(source, start, delimiter)
   }
 
   end = @skip_word(source, start)
@@ -83,21 +83,21 @@ fn Lexer.read_piece(self, source: Str, start: Size) -> Piece {
   Piece { kind: :token(:symbol), span: Span { start, end: start + size } }
 }
 
-fn read_delimited(source: Str, start: Size, delimiter: Delimiter) -> Piece {
+fn Lexer.read_delimited(self, source: Str, start: Size, delimiter: Delimiter) -> Piece {
   proved require delimiter.is_usable() and has_text_at(source, start, delimiter.text)
   claim result.span.start == start
-  claim result == piece_begun_by(delimiter, source, start)
+  claim result == @piece_begun_by(delimiter, source, start)
 
   after = start + delimiter.text.size
   match delimiter.meaning {
     :token(kind) => Piece { kind: :token(kind), span: Span { start, end: after } }
     :comment(comment) => {
-      ending = enclosed.comment_ending(source, after, comment)
+      ending = enclosed.comment_ending(source, after, comment, @word_chars)
       kind: PieceKind = if ending.is_closed { :comment } else { :unclosed_comment }
       Piece { kind, span: Span { start, end: ending.at } }
     }
     :quote(quote) => {
-      ending = enclosed.string_ending(source, after, quote)
+      ending = enclosed.string_ending(source, after, quote, @word_chars)
       kind: Kind = if ending.is_closed { :string } else { :unclosed_string }
       Piece { kind: :token(kind), span: Span { start, end: ending.at } }
     }
@@ -121,7 +121,7 @@ pub fn Lexer.unquote(self, text: Str) -> Str? {
   delimiter = try @find_delimiter(text, 0)
   :quote(quote) = delimiter.meaning else return none
   start = delimiter.text.size
-  ending = enclosed.string_ending(text, start, quote)
+  ending = enclosed.string_ending(text, start, quote, @word_chars)
   is_whole = ending.is_closed and ending.at == text.size
   if is_whole { text[start..text.size - quote.close.size] } else { none }
 }
@@ -152,7 +152,7 @@ fn Lexer.skip_word(self, source: Str, start: Size) -> Size {
   at
 }
 
-fn Lexer.is_word_char(self, char: Char) -> Bool { is_alphanumeric(char) or @word_chars.has(char) }
+fn Lexer.is_word_char(self, char: Char) -> Bool { chars.is_word_char(char, @word_chars) }
 
 fn skip_blanks(source: Str, start: Size) -> Size {
   require start <= source.size

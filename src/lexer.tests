@@ -74,9 +74,13 @@ test "comments are skipped, whatever they hold" {
   expect texts(c_like, `a /*/ " /* */ b / c // d`) == ["a", "b", "/", "c"]
 }
 
-test "a comment or a string ends at its first closer, even inside a word" {
-  expect texts(Syntax { comments: [:block("<", "end")] }, "< bends") == ["s"]
-  expect texts(Syntax { quotes: [Quote { open: "<", close: "end" }] }, "< bends") == ["< bend", "s"]
+test "a closer isn't found inside a word" {
+  expect unclosed(Syntax { comments: [:block("<", "end")] }, "< bends") == ["< bends"]
+  expect unclosed(Syntax { quotes: [Quote { open: "<", close: "end" }] }, "< bends") == ["< bends"]
+}
+
+test "a closer's symbols may touch a word, even if words can contain them" {
+  expect texts(Syntax { comments: [:block(`{-`, `-}`)], word_chars: "-" }, `{-a-}b`) == ["b"]
 }
 
 test "a nested comment counts its openers" {

@@ -97,7 +97,7 @@ spec fn Lexer.piece_at(self, source: Str, start: Size) -> Piece {
   }
 
   if @delimiter_at(source, start) is some(delimiter) {
-    return piece_begun_by(delimiter, source, start)
+    return @piece_begun_by(delimiter, source, start)
   }
 
   end = @word_end(source, start)
@@ -108,7 +108,7 @@ spec fn Lexer.piece_at(self, source: Str, start: Size) -> Piece {
   Piece { kind: :token(:symbol), span: Span { start, end: start + utf8_width(source[start]) } }
 }
 
-spec fn piece_begun_by(delimiter: Delimiter, source: Str, start: Size) -> Piece {
+spec fn Lexer.piece_begun_by(self, delimiter: Delimiter, source: Str, start: Size) -> Piece {
   opaque
 
   require has_text_at(source, start, delimiter.text)
@@ -118,12 +118,12 @@ spec fn piece_begun_by(delimiter: Delimiter, source: Str, start: Size) -> Piece 
   match delimiter.meaning {
     :token(kind) => Piece { kind: :token(kind), span: Span { start, end: after } }
     :comment(comment) => {
-      ending = enclosed.comment_end(source, after, comment)
+      ending = enclosed.comment_end(source, after, comment, @word_chars)
       span = Span { start, end: ending.at }
       Piece { kind: if ending.is_closed { :comment } else { :unclosed_comment }, span }
     }
     :quote(quote) => {
-      ending = enclosed.string_end(source, after, after, quote)
+      ending = enclosed.string_end(source, after, after, quote, @word_chars)
       span = Span { start, end: ending.at }
       Piece { kind: :token(if ending.is_closed { :string } else { :unclosed_string }), span }
     }

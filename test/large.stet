@@ -4,7 +4,7 @@ import islands { Grammar, Island, Quote, Syntax }
 const count = 1_000_000
 
 const syntax = Syntax {
-  comments: [:nested("/*", "*/"), :block("<!--", "-->"), :line("#")],
+  comments: [:nested("/*", "*/"), :block("<!--", "-->"), :block("co", "co"), :line("#")],
   quotes: [
     Quote { open: `"`, close: `"` },
     Quote { open: "«", close: "»", escape: :doubled, reach: :many_lines },
@@ -47,6 +47,12 @@ fn main() {
     check("{opener} with no closer", opener.repeat(count), matches: 0, near_misses: 0, unclosed: 1)
   }
 
+  check(
+    "closers inside words",
+    "co " + "coco ".repeat(count) + "co f()",
+    matches: 1,
+    near_misses: 0,
+  )
   check("unclosed lines", "f() \"\r".repeat(count), matches: count, near_misses: 0, unclosed: count)
   check("line comments", "f() # g()\r".repeat(count), matches: count, near_misses: 0)
   check("lone apostrophes", "'f() ".repeat(count), matches: count, near_misses: 0)
