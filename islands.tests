@@ -63,6 +63,16 @@ test "a longer word doesn't open a comment inside another" {
   expect calls_in(syntax, "comment uncommented endcomment new(2)") == ["new(2)"]
 }
 
+test "a string's closer may begin with its escape" {
+  latex = Syntax { quotes: [Quote { open: `\(`, close: `\)` }] }
+  expect calls_in(latex, `\( a(1) \\) b(2) \) c(3)`) == ["c(3)"]
+}
+
+test "a string's closer can't be its escape" {
+  sql = Syntax { quotes: [Quote { open: "'", close: "'", escape: :prefix('\'') }] }
+  expect Grammar(sql, []) fails SyntaxError.ambiguous_delimiter("'")
+}
+
 test "brackets and expected tokens don't count in a comment or a string" {
   expect captured("f($a, $b)", `f(",)" /* ,( */ x, "(")`) == [`a=",)" /* ,( */ x`, `b="("`]
 }
