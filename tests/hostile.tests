@@ -1,5 +1,5 @@
 // Sources and descriptions that nobody would write on purpose.
-import islands { Comment, Escape, Grammar, Island, Quote, Reach, Syntax }
+import islands { Comment, Escape, Grammar, Island, Quote, Reach, Syntax, SyntaxError }
 
 // A small alphabet makes delimiters overlap each other, and turn up in the source.
 table Mark  | written: Str {
@@ -61,6 +61,21 @@ test "odd delimiters never split a character" (
     grammar = Grammar(syntax, any_islands) catch _ { continue }
     expect_readable_spans(grammar, spelled(source))
     expect_readable_spans(grammar, "a {open}{spelled(source)}{close}")
+  }
+}
+
+test "any quote is either refused for a reason, or can be closed" (
+  opener: Delimiter,
+  closer: Delimiter,
+  reach: Reach,
+) {
+  (open, close) = (delimiter(opener), delimiter(closer))
+  escape: Escape = each(:prefix('\\'), :prefix('«'), :prefix('\''), :doubled, :raw)
+  syntax = Syntax { quotes: [Quote { open, close, escape, reach }], brackets: [] }
+  if opener.0 is :space | :newline or (escape is :prefix(prefix) and close == "{prefix}") {
+    expect Grammar(syntax, []) fails SyntaxError(_)
+  } else {
+    expect Grammar(syntax, []).unquote("{open}+{close}") == "+"
   }
 }
 
