@@ -22,5 +22,6 @@
 - A word that's a bracket doesn't match `$name:word`. A number does.
 - Beyond ASCII, all but spaces, punctuation and symbols count as letters. A byte order mark is a space.
 - A line ends at LF, CR LF or a lone CR. Nothing continues a line comment.
+- A string's closer is never read as an escape, so `\)` can close one whose escape is `\`. A closer that's just the escape is refused, since it's not clear whether `:doubled` or `:raw` was meant.
 - Once a `:one_char` quote has opened, it's read as a one-line string. So `'\x41'` is a string, and one whose character is a line break is unclosed.
 - A comment or a string with no closer runs to the end of the source, or of the line if it can't span lines. A hole may swallow such a string, but `$name:string` doesn't match it.

@@ -69,7 +69,10 @@ fn Delimiters.define(edit self, delimiter: Delimiter) fails SyntaxError {
   claim if succeeds { @all == old @all + [delimiter] }
 
   match delimiter.meaning {
-    :quote(quote) => check_closer(quote.close)
+    :quote(quote) => {
+      check_closer(quote.close)
+      check_escape(quote)
+    }
     :comment(:block(_, closer) | :nested(_, closer)) => check_closer(closer)
     :comment(:line(_)) | :token(_) => {}
   }
@@ -94,6 +97,13 @@ fn check_not_blank(delimiter: Str) fails SyntaxError {
 // The closer of a comment or a string may begin with white space, as Ruby's "\n=end" does.
 fn check_closer(closer: Str) fails SyntaxError {
   if closer.is_empty() { fail :blank_delimiter(closer) }
+}
+
+// A closer that's also the escape would end a string wherever it was meant to protect something.
+fn check_escape(quote: Quote) fails SyntaxError {
+  if quote.escape is :prefix(prefix) and quote.close.char_list() == [prefix] {
+    fail :ambiguous_delimiter(quote.close)
+  }
 }
 
 // Whether these are all the delimiters that the caller described, and no others.

@@ -130,7 +130,7 @@ fn skip_escape(source: Str, at: Size, quote: Quote) -> Size? {
   match quote.escape {
     :prefix(prefix) => {
       (first, size) = try source.bytes.decode_char(at)
-      if first != prefix { return none }
+      if first != prefix or source.bytes[at..].starts_with(quote.close) { return none }
       if source.bytes[at + size..].starts_with("\r\n") { return at + size + 2 }
       (_, protected_size) = try source.bytes.decode_char(at + size)
       at + size + protected_size
@@ -300,7 +300,7 @@ spec fn escape_end(source: Str, at: Size, quote: Quote) -> Size? {
   }
 
   (char, size) = try source.bytes.decode_char(at)
-  if quote.escape != :prefix(char) { return none }
+  if quote.escape != :prefix(char) or has_text_at(source, at, quote.close) { return none }
   if has_text_at(source, at + size, "\r\n") { return at + size + 2 }
   (_, protected_size) = try source.bytes.decode_char(at + size)
   at + size + protected_size

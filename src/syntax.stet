@@ -36,7 +36,7 @@ internal spec fn Comment.has_delimiters(self) -> Bool {
 pub data Quote { open: Text, close: Text, escape: Escape = :prefix('\\'), reach: Reach = :one_line }
 
 // How a string can hold its own closer: after a character such as a backslash, written twice as
-// in SQL, or not at all.
+// in SQL, or not at all. A closer may begin with the prefix, as LaTeX's \) does.
 pub type Escape = prefix(Char) | doubled | raw
 
 // How far a string may run. A `one_line` string goes past a line break only if that's escaped.
