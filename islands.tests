@@ -82,6 +82,11 @@ test "a capture leaves out the spaces and comments around it" {
   expect extract(["f($a)"], "f( /**/ )").matches[0].capture("a") == Span { start: 2, end: 2 }
 }
 
+test "a capture's name may have letters beyond ASCII" {
+  expect captured("f($größe)", "f(1) f(2 öße)") == ["größe=1", "größe=2 öße"]
+  expect captured("def $année:word(", "def f(") == ["année=f"]
+}
+
 test "a pattern matches only whole tokens" {
   expect matched(["f($_)"], "if(1) fn(2) f(3)") == ["f(3)"]
   expect captured("let $a = $b;", "let x == y = z;") == ["a=x == y", "b=z"]
