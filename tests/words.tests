@@ -1,5 +1,5 @@
-// Comments and strings whose delimiters are words, and whose text has words that resemble those.
-import islands { Grammar, Island, Quote, Syntax }
+// A word is read whole wherever it is: in a comment, in a string, or as a name in a pattern.
+import islands { Choice, Grammar, Island, Quote, Syntax }
 
 table Letter | written: Str {
   plain      | "a"
@@ -56,4 +56,20 @@ test "a comment or a string ends at the first closer that's not part of a longer
   found = Grammar(syntax, [Island { name: "word", pattern: "$_:word" }]).extract(source)
   expect found.matches.map(each => "{each.span.text_in(source)}") == ["outside"]
   expect found.unclosed.is_empty()
+}
+
+test "any word can name a capture or a choice" (text: Text, gap: Gap) {
+  word_finder = Grammar(Syntax {}, [Island { name: "word", pattern: "$_:word" }])
+  is_hole = each(true, false)
+  for word in word_finder.extract(text).matches {
+    name = "{word.span.text_in(text)}"
+    if name is "_" | "word" | "string" { continue }  // These have meanings of their own.
+
+    kind = if is_hole { "" } else { ":{name}" }
+    pattern = "<${name}{kind}{gap.written}>"
+    grammar = Grammar(Syntax {}, [Island { name, pattern }], [Choice { name, tokens: ["a"] }])
+    source = "<a{gap.written}>"
+    captures = grammar.extract(source).matches.flat_map(found => found.captures)
+    expect captures.map(each => (each.name, "{each.span.text_in(source)}")) == [(name, "a")]
+  }
 }
