@@ -62,7 +62,7 @@ A pattern is written as the source would be. It matches whole tokens, in the sam
 | `$_`, `$_:kind` | The same, without capturing it |
 | `$$` | A dollar sign |
 
-A hole needs a token on each side. A pattern's own brackets needn't balance, so a heading can be `fn $name:word($parameters) $result {`. If some headings end in `;`, finish with a choice of `{` and `;`, or `$result` will run on into the next function.
+A name is made of `_` and letters or digits in any script. A hole needs a token on each side. A pattern's own brackets needn't balance, so a heading can be `fn $name:word($parameters) $result {`. If some headings end in `;`, finish with a choice of `{` and `;`, or `$result` will run on into the next function.
 
 `Grammar` fails with a `SyntaxError` or a `PatternError` that says what to mend. `extract` accepts any text.
 

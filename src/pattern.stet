@@ -1,4 +1,5 @@
 // Turns a pattern's text into the steps that a match takes.
+import ./chars { is_word_char }
 import ./lexer { Kind, Lexer, Token }
 
 // A hole swallows balanced text and stops before the token that's wanted. Any other step takes
@@ -46,8 +47,6 @@ PatternProblem is Shown {
 // A pattern as it's written, before each hole is joined to the token after it.
 type Element = hole(Text) | token(TokenStep)
 type TokenStep = Step where not it.is_hole
-
-const name_chars = ascii_set_where(c => c is 'a'..='z' | 'A'..='Z' | '0'..='9' | '_')
 
 pub fn parse(pattern: Str, lexer: Lexer, choices: [Choice]) -> List<Step> fails PatternProblem {
   claim if succeeds { result.size > 0 and not result[0].is_hole }
@@ -150,7 +149,14 @@ fn take_name_after(mark: Str, edit rest: Str) -> Text? {
   claim if result is none { rest.size == old rest.size } else { rest.size < old rest.size }
 
   after = try rest.strip_prefix(mark)
-  size = after.bytes.skip(0, name_chars)
+  var size = 0
+  while after.bytes.decode_char(size) is some((char, width)) and is_word_char(char, ['_']) {
+    invariant chars.is_boundary(after, size)
+
+    proof chars.boundary_starts_char(after, size)
+    size += width
+  }
+
   if size == 0 { return none }
   rest = after[size..]
   after[..size]
