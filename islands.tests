@@ -178,6 +178,18 @@ test "a choice matches any of its tokens, and a hole stops at the first of them"
   expect found.near_misses.map(miss => miss.reason) == [:end_of_source(`'{' or ';'`)]
 }
 
+// Gives the reasons for the near misses of a pattern whose choice is m0, m1 and so on.
+fn reasons_with_choice(size: Size, text: Str, source: Str) -> List<Text> {
+  method = Choice { name: "method", tokens: List.filled_by(size, index => "m{index}") }
+  grammar = Grammar(c_like, [Island { name: "call", pattern: text }], [method])
+  grammar.extract(source).near_misses.map(miss => "{miss.reason}")
+}
+
+test "a near miss doesn't list all of a long choice" {
+  expect reasons_with_choice(300, ".$name:method(", "order.total")
+    == ["expected 'm0' or 'm1' or 'm2' or 'm3' or one of 296 others"]
+}
+
 test "a string's own quotes can be taken off" {
   quotes = [Quote { open: "'", close: "'" }, Quote { open: "'''", close: "'''" }]
   grammar = Grammar(Syntax { quotes }, [])
