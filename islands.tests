@@ -190,6 +190,14 @@ test "a near miss doesn't list all of a long choice" {
     == ["expected 'm0' or 'm1' or 'm2' or 'm3' or one of 296 others"]
 }
 
+type ChoiceSize = Int where 1 <= it <= 2000
+
+test "a near miss's reason is short, however long its choice is" (size: ChoiceSize) {
+  text = each(".$_:method", ". $_ $_:method")
+  [reason] = reasons_with_choice(size, text, each(". x", ". )", ".")) else panic("one near miss")
+  expect reason.starts_with("expected 'm0'") and reason.size <= 100
+}
+
 test "a string's own quotes can be taken off" {
   quotes = [Quote { open: "'", close: "'" }, Quote { open: "'''", close: "'''" }]
   grammar = Grammar(Syntax { quotes }, [])
