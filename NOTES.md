@@ -16,6 +16,7 @@
 ## Other rules
 - Every pattern is tried at every token, so a match may lie anywhere inside another, and not only in its holes. Of two with the same span, the island that's listed first is the parent.
 - A capture runs from its first token to its last. An empty hole's span is just after the token before it.
+- A near miss that expected a choice of more than five tokens names the first four, and counts the rest.
 - A choice that has a bracket can't be captured, since that would break rule 2.
 - Where several delimiters start at one place, the longest wins. None starts in the middle of a word, and one that ends in a letter or a digit has to end a word too.
 - Inside a comment or a string, a closer or a nested opener doesn't count if a letter or a digit at its edge touches more of a word. So `=ending` doesn't close Ruby's `=begin`.

@@ -188,6 +188,8 @@ fn reasons_with_choice(size: Size, text: Str, source: Str) -> List<Text> {
 test "a near miss doesn't list all of a long choice" {
   expect reasons_with_choice(300, ".$name:method(", "order.total")
     == ["expected 'm0' or 'm1' or 'm2' or 'm3' or one of 296 others"]
+  expect reasons_with_choice(5, ".$name:method(", "order.total")
+    == ["expected 'm0' or 'm1' or 'm2' or 'm3' or 'm4'"]
 }
 
 type ChoiceSize = Int where 1 <= it <= 2000

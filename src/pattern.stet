@@ -205,10 +205,19 @@ fn Wanted.may_be_bracket(self) -> Bool {
 
 pub fn Wanted.is_spelled_out(self) -> Bool { self is :one_of(_) }
 
+// Every near miss holds a description, so it mustn't grow with the size of a choice.
+const max_alternatives = 5
+
 pub fn Wanted.description(self) -> Text {
   match self {
     :word => "a word"
     :string => "a string"
-    :one_of(literals) => literals.map(literal => "'{literal.text}'").join(" or ")
+    :one_of(literals) if literals.size <= max_alternatives => listed(literals)
+    :one_of(literals) => {
+      shown = max_alternatives - 1
+      "{listed(literals[..shown])} or one of {literals.size - shown} others"
+    }
   }
 }
+
+fn listed(literals: [Literal]) -> Text { literals.map(literal => "'{literal.text}'").join(" or ") }
