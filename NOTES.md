@@ -4,6 +4,11 @@
 - **Which of two valid islands wins if they overlap and neither holds the other?** They can't both be matches. The one that starts first is kept, and the other is reported as a near miss.
 - **Does a hole try again if the rest of the pattern fails?** No. "Up to the next expected token" is read as the first such token outside the hole's own brackets.
 - **How much has to fit before a failure "began like an island"?** The pattern up to and including its first spelled-out token. Otherwise `$name:word($arguments)` would report every word.
+- **Should a Syntax be able to describe more than fixed delimiters?** It can't today, and a wrong reading needn't give a warning. In JavaScript, `/https?:\/\//; f(1)` loses the call to a comment, and a string nested in a template's `${…}` is read as code. Ruby's `=begin` can't be tied to the start of a line, so `x=begin` opens a comment.
+- **Should a pattern that joins a word to a capture be refused, or match part of a word?** Today `test_$name:word` means two words, so it doesn't find `test_a`, and nothing says so.
+- **Should a delimiter that ends in one of `word_chars` have to end a word?** Today it needn't, which suits `--` where words may contain `-`. But a comment that opens with `__END__` also opens at `__END__x`.
+- **Should an invisible character begin a word?** Today it does. So `tr("a")` is lost without a warning straight after a zero-width space, a direction mark, or an emoji such as ⚠️ that ends in a variation selector.
+- **Should a hole that meets an enclosing closer have a reason of its own?** Today `f($a, $b)` on `f(1)` says "expected ',' before an unbalanced bracket", though the source's brackets balance.
 
 ## Rules that must always hold
 1. A match never starts inside a comment or a string.

@@ -48,7 +48,7 @@ demo/main.stet is a whole tool to start from. It lists the headings and translat
 
 A quote's `escape` is `:prefix('\\')` (the default), `:doubled` or `:raw`. Its `reach` is `:one_line` (the default), `:many_lines`, or `:one_char` for a mark that has other uses, as in Rust's `'a'` and `&'a str`.
 
-Delimiters are fixed text, so they can't describe here-documents, regular expression literals, or quotes nested in a string's interpolation.
+Delimiters are fixed text, so they can't describe here-documents, regular expression literals, or quotes nested in a string's interpolation. Those can hide an island or give a false one, with no warning.
 
 ## Patterns
 A pattern is written as the source would be. It matches whole tokens, in the same case, whatever spaces, line breaks and comments lie between them. Put one that has a `{` in backticks, so that Stet takes it as it is.
@@ -72,10 +72,10 @@ Spans are byte offsets into the source.
 - **`near_misses`** fitted a pattern at least as far as its first spelled-out token, and then failed. Each has the `span` that fitted, a `reason`, and the `obstacle` that stopped it. An island that starts inside a match and ends outside it is a near miss too.
 - **`unclosed`** has the spans of comments and strings with no closer, which may have hidden islands.
 
-For a given grammar, time and memory grow in step with the source, apart from sorting the results, however broken it is. The demo reads 128 MB of Python in 2 to 3 seconds and 1.1 GB.
+For a given grammar, time and memory grow in step with the source, apart from sorting the results, however broken it is. A choice's tokens are tried one by one, so time grows with their number too. The demo reads 128 MB of Python in 2 to 3 seconds and 1.1 GB.
 
 ## What's proved
-For every grammar and source:
+For every grammar and source, where a comment or a string is what your `Syntax` describes:
 - No match starts inside a comment or a string, though one may start with a whole string. `unclosed` has exactly those that have no closer.
 - Each match is a place where its island's pattern fits. It has just that pattern's captures, with their names and exact spans, in order and inside the match.
 - Every capture has balanced brackets. A hole stops at the first expected token that balanced text leads to.
@@ -87,11 +87,11 @@ For every grammar and source:
 The claims are in islands.stet, apart from where a hole stops, which is in src/balance.stet. They use the definitions of a comment, a string and a token in src/reading.stet and src/enclosed.stet, applied to just the delimiters in your `Syntax`, and the definition of a fit in src/fitting.stet.
 
 ## What's only tested
-- Which characters are letters, digits and spaces, and so where words end. The definitions share that with the code.
+- Which characters are letters, digits and spaces, and so where words end, and whether a closer is part of a longer word. The definitions share that with the code.
 - That a pattern's text is turned into the right steps. The proofs take those steps as given.
 - That `Grammar` accepts a good description, and gives the right error for a bad one.
 - Which failed attempts are near misses, with their reasons, obstacles and order.
 - `parent` and `children`, line numbers, and the text that `unquote` returns.
 - That time grows in step with the source. test/large.stet tries a million levels of nesting, a million failed attempts, and a million unclosed comments and strings. Memory was only measured by hand.
 
-A definition could share a mistake with the code, so tests/model.tests compares whole extractions with a slow model that uses neither. Its random sources have every kind of comment, quote and line break, along with operators and unclosed comments and strings.
+A definition could share a mistake with the code, so tests/model.tests compares whole extractions with a slow model that uses neither. Its random sources have every kind of comment, quote and line break, along with operators and unclosed comments and strings. Their delimiters all end in symbols, so tests/words.tests draws those that are words.
