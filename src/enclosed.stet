@@ -35,6 +35,8 @@ fn block_ending(source: Str, start: Size, closer: Str, word_chars: [Char]) -> En
   var at = start
   while find_text(source, at, closer) is some(found) {
     decreases source.size - at
+
+    // Each closer that was passed over was part of a longer word.
     invariant every earlier in start..at { not stands_at(source, earlier, closer, word_chars) }
 
     if is_at(source, found, closer, word_chars) {
@@ -150,7 +152,6 @@ fn is_at(source: Str, at: Size, delimiter: Str, word_chars: [Char]) -> Bool {
   claim result == stands_at(source, at, delimiter, word_chars)
 
   if not source.bytes[at..].starts_with(delimiter) { return false }
-  prove has_text_at(source, at, delimiter)
   if are_joined(first_char(delimiter), last_char(source[..at]), word_chars) { return false }
   not are_joined(last_char(delimiter), first_char(source[at + delimiter.size..]), word_chars)
 }

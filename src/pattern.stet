@@ -151,8 +151,6 @@ fn take_name_after(mark: Str, edit rest: Str) -> Text? {
   after = try rest.strip_prefix(mark)
   var size = 0
   while after.bytes.decode_char(size) is some((char, width)) and is_word_char(char, ['_']) {
-    invariant chars.is_boundary(after, size)
-
     proof chars.boundary_starts_char(after, size)
     size += width
   }
