@@ -126,8 +126,24 @@ test "a near miss says how far it got and what stopped it" {
   expect missed(["_($text:string)"], `_(name) _("a" + b) _("c")`)
     == ["_(|expected a string|name", `_("a"|expected ')'|+`]
   expect missed(["let $a;"], "let b (];") == ["let b|expected ';' before an unbalanced bracket|("]
-  expect missed(["let $a;"], "(let b);") == ["let b|expected ';' before an unbalanced bracket|)"]
+  expect missed(["let $a;"], "(let b);") == ["let b|expected ';' before the closing bracket|)"]
   expect missed(["let $a;"], "let b ") == ["let b|expected ';' before the end of the source|"]
+}
+
+test "a missing argument isn't blamed on brackets that balance" {
+  found = extract(["f($a, $b)"], "f(1) f(2]")
+  expect found.matches.is_empty()
+  [short, broken] = found.near_misses else panic("two near misses")
+  expect short.span == Span { start: 0, end: 3 } and short.obstacle == Span { start: 3, end: 4 }
+  expect "{short.reason}" == "expected ',' before the closing bracket"
+  expect broken.span == Span { start: 5, end: 8 } and broken.obstacle == Span { start: 8, end: 9 }
+  expect "{broken.reason}" == "expected ',' before an unbalanced bracket"
+}
+
+test "a closer has its own opener only if the text between them is balanced" {
+  expect missed(["let $a;"], "] ([] let b)") == ["let b|expected ';' before the closing bracket|)"]
+  expect missed(["let $a;"], each("let b);", "/* ( */ let b)", "(] let b)"))
+    == ["let b|expected ';' before an unbalanced bracket|)"]
 }
 
 test "an attempt isn't a near miss until a spelled-out token has fitted" {
