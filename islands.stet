@@ -7,7 +7,7 @@ pub module
 must not panic
 must terminate
 
-import ./src/balance { Outline }
+import ./src/balance { Outline, is_balanced }
 import ./src/findings
 import ./src/lexer { Lexer }
 import ./src/lines
@@ -72,7 +72,7 @@ pub fn Grammar.new(syntax: Syntax, islands: [Island], choices: [Choice] = []) ->
       fail PatternError { island: island.name, problem }
     }
 
-    patterns.push(Pattern { island: island.name, steps })
+    patterns.push(Pattern(island.name, steps))
   }
 
   Grammar { lexer, patterns }
@@ -119,6 +119,12 @@ pub fn Grammar.extract(self, source: Str) -> Extraction {
         )
       }
     }
+  }
+
+  // A bracket is called unbalanced only if it has no partner, so never in a source that balances.
+  claim every miss in result.near_misses { matcher.blames_rightly(miss, tokens) }
+  claim if is_balanced(tokens, 0, tokens.size) {
+    every miss in result.near_misses { miss.reason is not :unbalanced_bracket(_) }
   }
 
   // Nothing is reported twice.

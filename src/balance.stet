@@ -76,6 +76,27 @@ pub spec fn is_balanced(tokens: [Token], start: Int, end: Int) -> Bool {
   }
 }
 
+// Two brackets are partners if they make a pair, with only balanced text between them.
+spec fn are_partners(tokens: [Token], first: Int, last: Int) -> Bool {
+  0 <= first < last < tokens.size
+    and tokens[first].kind is :opener(number)
+    and tokens[last].kind == :closer(number)
+    and is_balanced(tokens, first + 1, last)
+}
+
+pub spec fn closes_pair(tokens: [Token], at: Int) -> Bool {
+  any first in 0..at { are_partners(tokens, first, at) }
+}
+
+pub spec fn is_lone_bracket(tokens: [Token], at: Int) -> Bool {
+  token = tokens.get(at) else return false
+  match token.kind {
+    :opener(_) => every last in at + 1..tokens.size { not are_partners(tokens, at, last) }
+    :closer(_) => not closes_pair(tokens, at)
+    else => false
+  }
+}
+
 // These two say what the tables hold, by walking forward from `at`.
 spec fn run_end(tokens: [Token], at: Int) -> Int {
   decreases max(tokens.size - at, 0)

@@ -50,9 +50,11 @@ internal spec fn NearMiss.is_text_of(self, source: Str) -> Bool {
   @span.is_text_of(source) and @obstacle.is_text_of(source)
 }
 
-// What the obstacle is. Each Text describes the token that was expected.
+// What the obstacle is. Each Text describes the token that was expected. A bracket that stops a
+// hole is a `closing_bracket` if it ends a pair around the hole, and otherwise has no partner.
 pub type MissReason =
   | wrong_token(Text)
+  | closing_bracket(Text)
   | unbalanced_bracket(Text)
   | end_of_source(Text)
   | crosses_match
@@ -61,6 +63,7 @@ MissReason is Shown {
   fn text(self) -> Text {
     match self {
       :wrong_token(expected) => "expected {expected}"
+      :closing_bracket(expected) => "expected {expected} before the closing bracket"
       :unbalanced_bracket(expected) => "expected {expected} before an unbalanced bracket"
       :end_of_source(expected) => "expected {expected} before the end of the source"
       :crosses_match => "it starts inside a match and ends outside it"

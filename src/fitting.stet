@@ -140,6 +140,19 @@ spec fn has_balanced_brackets(span: Span, tokens: [Token]) -> Bool {
   }
 }
 
+// If a near miss blames a bracket, its obstacle is a bracket of just that sort.
+pub spec fn blames_rightly(miss: NearMiss, tokens: [Token]) -> Bool {
+  match miss.reason {
+    :closing_bracket(_) => any at in 0..tokens.size {
+      tokens[at].span == miss.obstacle and closes_pair(tokens, at)
+    }
+    :unbalanced_bracket(_) => any at in 0..tokens.size {
+      tokens[at].span == miss.obstacle and is_lone_bracket(tokens, at)
+    }
+    else => true
+  }
+}
+
 pub spec fn covers(span: Span, tokens: [Token], start: Int, end: Int) -> Bool {
   0 <= start < end <= tokens.size
     and span.start == tokens[start].span.start

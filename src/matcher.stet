@@ -1,14 +1,23 @@
 // Tries each pattern at every token of a source. No attempt affects another, which is why a failed
 // one can't hide anything.
-import ./balance { Outline, hole_end, is_balanced }
+import ./balance { Outline, closes_pair, hole_end, is_balanced, is_lone_bracket }
 import ./findings { Capture, Match, MissReason, NearMiss }
 import ./lexer { Token, are_tokens_of }
-import ./pattern { Step }
+import ./pattern { Step, holes_wait_for_next }
 import ./span { Span }
 
 part fitting
 
-pub data Pattern { island: Text, steps: List<Step> } where steps.size > 0 and not steps[0].is_hole
+pub type Pattern { pub readonly island: Text, pub readonly steps: List<Step> }
+  where steps.size > 0 and not steps[0].is_hole
+  claim holes_wait_for_next(@steps)
+
+pub fn Pattern.new(island: Str, take steps: List<Step>) -> Pattern {
+  require steps.size > 0, not steps[0].is_hole
+  proved require holes_wait_for_next(steps)
+
+  Pattern { island, steps }
+}
 
 // A candidate is a place where a pattern fits, whether or not it overlaps another.
 pub data Attempts { candidates: List<Match> = [], near_misses: List<NearMiss> = [] }
@@ -27,6 +36,7 @@ pub fn search_all(patterns: [Pattern], source: Str, outline: Outline) -> Attempt
     miss.is_text_of(source) and miss.reason is not :crosses_match
   }
 
+  claim every miss in result.near_misses { blames_rightly(miss, tokens) }
   claim result.candidates.size == patterns.sum(each => each.count_fits(source, tokens, tokens.size))
   claim every each in patterns {
     each.are_all_found(source, tokens, tokens.size, result.candidates)
@@ -54,6 +64,7 @@ fn Pattern.search(self, source: Str, outline: Outline) -> Attempts {
     miss.is_text_of(source) and miss.reason is not :crosses_match
   }
 
+  claim every miss in result.near_misses { blames_rightly(miss, outline.tokens) }
   claim result.candidates.size == @count_fits(source, outline.tokens, outline.tokens.size)
   claim @are_all_found(source, outline.tokens, outline.tokens.size, result.candidates)
 
@@ -97,6 +108,7 @@ fn Pattern.attempt(
   proved require are_tokens_of(tokens, source)
   proved require start < tokens.size and are_hole_tables(hole_ends, @steps, source, tokens)
   claim @are_marks(marks, source, tokens, start)
+  claim @position(source, tokens, start, marks.size) is none
   claim (marks.size > @steps.size) == (@position(source, tokens, start, @steps.size) is not none)
 
   marks.clear()
@@ -139,7 +151,9 @@ fn Pattern.match_at(self, source: Str, tokens: [Token], marks: [Size]) -> Match 
 fn Pattern.near_miss_at(self, source: Str, tokens: [Token], marks: [Size]) -> NearMiss {
   proved require are_tokens_of(tokens, source)
   proved require 1 < marks.size <= @steps.size and @are_marks(marks, source, tokens, marks[0])
+  proved require @position(source, tokens, marks[0], marks.size) is none
   claim result.is_text_of(source) and result.reason is not :crosses_match
+  claim blames_rightly(result, tokens)
 
   failed = marks.size - 1
   expected = @steps[failed].wanted.description()

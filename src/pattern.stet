@@ -50,6 +50,7 @@ type TokenStep = Step where not it.is_hole
 
 pub fn parse(pattern: Str, lexer: Lexer, choices: [Choice]) -> List<Step> fails PatternProblem {
   claim if succeeds { result.size > 0 and not result[0].is_hole }
+  claim if succeeds { holes_wait_for_next(result) }
 
   elements = read_elements(pattern, lexer, choices)
   first = elements.first() else fail :empty
@@ -73,6 +74,13 @@ pub fn parse(pattern: Str, lexer: Lexer, choices: [Choice]) -> List<Step> fails 
   }
 
   steps
+}
+
+// Whether each hole has a step after it, which wants the token that the hole stops at.
+pub spec fn holes_wait_for_next(steps: [Step]) -> Bool {
+  every at, step in steps {
+    not step.is_hole or (at + 1 < steps.size and steps[at + 1].wanted == step.wanted)
+  }
 }
 
 fn read_elements(pattern: Str, lexer: Lexer, choices: [Choice]) -> List<Element>

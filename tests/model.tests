@@ -76,6 +76,17 @@ fn hole_end(tokens: [Piece], start: Int, next: Element) -> Int {
   longest
 }
 
+// Why the bracket at `at` stopped a hole.
+fn bracket_reason(tokens: [Piece], at: Int) -> Str {
+  for first in 0..at {
+    if pairs.has((tokens[first].text, tokens[at].text)) and is_balanced(tokens[first + 1..at]) {
+      return "closing"
+    }
+  }
+
+  "unbalanced"
+}
+
 fn range_of(tokens: [Piece], start: Int, end: Int) -> Range {
   if start == end { return (tokens[start - 1].end, tokens[start - 1].end) }
   (tokens[start].start, tokens[end - 1].end)
@@ -92,7 +103,7 @@ fn Outcome.attempt(edit self, elements: [Element], sample: Sample, start: Int) {
         ("end", (sample.source.size, sample.source.size))
       } else {
         (
-          if elements[index - 1] is :hole { "bracket" } else { "token" },
+          if elements[index - 1] is :hole { bracket_reason(tokens, at) } else { "token" },
           range_of(tokens, at, at + 1),
         )
       }
@@ -135,7 +146,8 @@ fn as_found(found: islands.Match) -> Found {
 fn as_missed(miss: islands.NearMiss) -> Missed {
   reason = match miss.reason {
     :wrong_token(_) => "token"
-    :unbalanced_bracket(_) => "bracket"
+    :closing_bracket(_) => "closing"
+    :unbalanced_bracket(_) => "unbalanced"
     :end_of_source(_) => "end"
     :crosses_match => "crosses"
   }
@@ -194,7 +206,7 @@ test "a fixed run of samples agrees with the model, and reaches every kind of pi
     for miss in outcome.missed { counts.increment(miss.reason) }
   }
 
-  expect counts.size == 5 and counts.all((_, count) => count >= 100)
+  expect counts.size == 6 and counts.all((_, count) => count >= 100)
 
   // 7 kinds are closed, 4 run to the end of the source, and 4 stop at each of a line's 4 endings.
   // There are also 4 operators, and the apostrophe that opens nothing.
