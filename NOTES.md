@@ -8,7 +8,6 @@
 - **Should a pattern that joins a word to a capture be refused, or match part of a word?** Today `test_$name:word` means two words, so it doesn't find `test_a`, and nothing says so.
 - **Should a delimiter that ends in one of `word_chars` have to end a word?** Today it needn't, which suits `--` where words may contain `-`. But a comment that opens with `__END__` also opens at `__END__x`.
 - **Should an invisible character begin a word?** Today it does. So `tr("a")` is lost without a warning straight after a zero-width space, a direction mark, or an emoji such as ⚠️ that ends in a variation selector.
-- **Should a hole that meets an enclosing closer have a reason of its own?** Today `f($a, $b)` on `f(1)` says "expected ',' before an unbalanced bracket", though the source's brackets balance.
 
 ## Rules that must always hold
 1. A match never starts inside a comment or a string.
@@ -17,6 +16,7 @@
 4. Any two matches are either separate or wholly nested.
 5. No island is lost silently: one that gives way to another is reported, and so is a comment or a string that's never closed.
 6. No source, however broken or deeply nested, crashes the extractor or stalls it.
+7. A near miss blames an unbalanced bracket only if that bracket has no partner with balanced text between them. So a source whose brackets all balance never gets that reason.
 
 ## Other rules
 - Every pattern is tried at every token, so a match may lie anywhere inside another, and not only in its holes. Of two with the same span, the island that's listed first is the parent.

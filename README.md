@@ -69,7 +69,7 @@ A name is made of `_` and letters or digits in any script. A hole needs a token 
 ## Results
 Spans are byte offsets into the source.
 - **`matches`** are in order of where they start, outer before inner. Each has its `island`'s name, a `span`, `captures`, and the indexes of its `parent` and `children`.
-- **`near_misses`** fitted a pattern at least as far as its first spelled-out token, and then failed. Each has the `span` that fitted, a `reason`, and the `obstacle` that stopped it. An island that starts inside a match and ends outside it is a near miss too.
+- **`near_misses`** fitted a pattern at least as far as its first spelled-out token, and then failed. Each has the `span` that fitted, a `reason`, and the `obstacle` that stopped it. If a hole meets a closer that has its own opener, as when `f($a, $b)` is tried on `f(1)`, the reason is `:closing_bracket`. Any other bracket that stops a hole is an `:unbalanced_bracket`. An island that starts inside a match and ends outside it is a near miss too.
 - **`unclosed`** has the spans of comments and strings with no closer, which may have hidden islands.
 
 For a given grammar, time and memory grow in step with the source, apart from sorting the results, however broken it is. A choice's tokens are tried one by one, so time grows with their number too. The demo reads 128 MB of Python in 2 to 3 seconds and 1.1 GB.
@@ -81,6 +81,7 @@ For every grammar and source, where a comment or a string is what your `Syntax` 
 - Every capture has balanced brackets. A hole stops at the first expected token that balanced text leads to.
 - Wherever a pattern fits, the island is a match, or else it crosses an earlier match and is reported as a near miss. So a failed attempt hides nothing. Together, there are just as many of those as there are fits.
 - Any two matches are either separate or wholly nested.
+- A near miss blames an unbalanced bracket only if its obstacle is a bracket that has no partner with balanced text between them. So a source whose brackets all balance never gets that reason. It blames the closing bracket only if its obstacle is a closer that has such a partner.
 - Every span in an extraction is within the source and splits no character.
 - No call panics or loops forever, unless you ask `capture` for a name that the match doesn't have, or give `text_in` a span that doesn't fit the text. Those two are checked at run time. This doesn't cover running out of memory.
 
@@ -90,7 +91,7 @@ The claims are in islands.stet, apart from where a hole stops, which is in src/b
 - Which characters are letters, digits and spaces, and so where words end, and whether a closer is part of a longer word. The definitions share that with the code.
 - That a pattern's text is turned into the right steps. The proofs take those steps as given.
 - That `Grammar` accepts a good description, and gives the right error for a bad one.
-- Which failed attempts are near misses, with their reasons, obstacles and order.
+- Which failed attempts are near misses, with their reasons, obstacles and order, beyond what's said above.
 - `parent` and `children`, line numbers, and the text that `unquote` returns.
 - That time grows in step with the source. test/large.stet tries a million levels of nesting, a million failed attempts, and a million unclosed comments and strings. Memory was only measured by hand.
 

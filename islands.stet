@@ -125,6 +125,8 @@ pub fn Grammar.extract(self, source: Str) -> Extraction {
   claim every miss in result.near_misses { matcher.blames_rightly(miss, tokens) }
   claim if is_balanced(tokens, 0, tokens.size) {
     every miss in result.near_misses { miss.reason is not :unbalanced_bracket(_) }
+  } by {
+    balance.balanced_has_no_lone_bracket(tokens, 0, tokens.size)
   }
 
   // Nothing is reported twice.

@@ -212,7 +212,8 @@ type ChoiceSize = Int where 1 <= it <= 2000
 
 test "a near miss's reason is short, however long its choice is" (size: ChoiceSize) {
   text = each(".$_:method", ". $_ $_:method")
-  [reason] = reasons_with_choice(size, text, each(". x", ". )", ".")) else panic("one near miss")
+  source = each(". x", ". )", "(. )", ".")
+  [reason] = reasons_with_choice(size, text, source) else panic("one near miss")
   expect reason.starts_with("expected 'm0'") and reason.size <= 100
 }
 

@@ -7,8 +7,13 @@ pub type Outline {
 
   // For each position, where the longest balanced run of tokens that starts there ends.
   run_ends: List<Size>,
+
+  // For each token, whether it's a closer that has its own opener.
+  pub readonly has_opener: List<Bool>,
 }
   claim are_run_ends(@run_ends, @tokens, 0)
+  claim @has_opener.size == @tokens.size
+  claim every at in 0..@tokens.size { @has_opener[at] == closes_pair(@tokens, at) }
 
 pub fn Outline.new(take tokens: List<Token>) -> Outline {
   claim result.tokens == old tokens
@@ -21,7 +26,28 @@ pub fn Outline.new(take tokens: List<Token>) -> Outline {
     run_ends[at] = if unit_end(tokens, run_ends, at) is some(next) { run_ends[next] } else { at }
   }
 
-  Outline { tokens, run_ends }
+  has_opener = mark_paired_closers(tokens, run_ends)
+  Outline { tokens, run_ends, has_opener }
+}
+
+fn mark_paired_closers(tokens: [Token], run_ends: [Size]) -> List<Bool> {
+  proved require are_run_ends(run_ends, tokens, 0)
+  claim result.size == tokens.size
+  claim every at in 0..tokens.size { result[at] == closes_pair(tokens, at) }
+
+  var has_opener = List.filled(tokens.size, false)
+  for at, token in tokens {
+    invariant every last in 0..tokens.size {
+      has_opener[last] == any first in 0..at { are_partners(tokens, first, last) }
+    }
+
+    proof partner_ends_run(tokens, at)
+    if token.kind is :opener(_) and unit_end(tokens, run_ends, at) is some(end) {
+      has_opener[end - 1] = true
+    }
+  }
+
+  has_opener
 }
 
 // Returns, for each position, where a hole that starts there stops. That's the first token outside
@@ -167,6 +193,52 @@ pub proof fn hole_stops_at_first(
     hole_stops_at_first(tokens, run_end(tokens, start + 1) + 1, end, wanted, source)
   } else {
     hole_stops_at_first(tokens, start + 1, end, wanted, source)
+  }
+}
+
+// Short of an expected token, only a closer or an opener with no partner stops a hole.
+pub proof fn hole_stops_at_bracket(tokens: [Token], start: Int, wanted: Wanted, source: Str) {
+  require start >= 0
+  decreases max(tokens.size - start, 0)
+
+  spec stop = hole_end(tokens, start, wanted, source)
+  claim if stop < tokens.size and not wanted.describes(tokens[stop], source) {
+    closes_pair(tokens, stop) or is_lone_bracket(tokens, stop)
+  }
+
+  if start == stop {
+    partner_ends_run(tokens, start)
+  } else if tokens[start].kind is :opener(_) {
+    hole_stops_at_bracket(tokens, run_end(tokens, start + 1) + 1, wanted, source)
+  } else {
+    hole_stops_at_bracket(tokens, start + 1, wanted, source)
+  }
+}
+
+pub proof fn balanced_has_no_lone_bracket(tokens: [Token], start: Int, end: Int) {
+  decreases max(end - start, 0)
+  claim if is_balanced(tokens, start, end) {
+    every at in start..end { not is_lone_bracket(tokens, at) }
+  }
+
+  if start >= end or not is_balanced(tokens, start, end) { return }
+  if tokens[start].kind is :opener(_) {
+    partner_ends_run(tokens, start)
+    last = run_end(tokens, start + 1)
+    prove last < end and are_partners(tokens, start, last)
+    balanced_has_no_lone_bracket(tokens, start + 1, last)
+    balanced_has_no_lone_bracket(tokens, last + 1, end)
+  } else {
+    balanced_has_no_lone_bracket(tokens, start + 1, end)
+  }
+}
+
+// An opener's partner can only be where the balanced run after it ends.
+proof fn partner_ends_run(tokens: [Token], first: Int) {
+  claim every last in 0..tokens.size {
+    if are_partners(tokens, first, last) { last == run_end(tokens, first + 1) }
+  } by {
+    run_passes_balanced(tokens, first + 1, last)
   }
 }
 

@@ -81,7 +81,7 @@ fn Pattern.search(self, source: Str, outline: Outline) -> Attempts {
     if steps_taken == @steps.size {
       attempts.candidates.push(@match_at(source, outline.tokens, marks))
     } else if first_spelled_out is some(index) and steps_taken > index {
-      attempts.near_misses.push(@near_miss_at(source, outline.tokens, marks))
+      attempts.near_misses.push(@near_miss_at(source, outline, marks))
     }
   }
 
@@ -148,7 +148,9 @@ fn Pattern.match_at(self, source: Str, tokens: [Token], marks: [Size]) -> Match 
   Match { island: @island, span: span_of(tokens, marks[0], marks[@steps.size]), captures }
 }
 
-fn Pattern.near_miss_at(self, source: Str, tokens: [Token], marks: [Size]) -> NearMiss {
+fn Pattern.near_miss_at(self, source: Str, outline: Outline, marks: [Size]) -> NearMiss {
+  spec tokens = outline.tokens
+
   proved require are_tokens_of(tokens, source)
   proved require 1 < marks.size <= @steps.size and @are_marks(marks, source, tokens, marks[0])
   proved require @position(source, tokens, marks[0], marks.size) is none
@@ -156,18 +158,21 @@ fn Pattern.near_miss_at(self, source: Str, tokens: [Token], marks: [Size]) -> Ne
   claim blames_rightly(result, tokens)
 
   failed = marks.size - 1
+  at = marks[failed]
   expected = @steps[failed].wanted.description()
-  found = tokens.get(marks[failed])
+  found = outline.tokens.get(at)
   reason: MissReason = if found is none {
     :end_of_source(expected)
   } else if @steps[failed - 1].is_hole {
-    :unbalanced_bracket(expected)  // Nothing else stops a hole short of its token.
+    // Nothing but a bracket stops a hole short of its token.
+    proof balance.hole_stops_at_bracket(tokens, marks[failed - 1], @steps[failed].wanted, source)
+    if outline.has_opener[at] { :closing_bracket(expected) } else { :unbalanced_bracket(expected) }
   } else {
     :wrong_token(expected)
   }
 
   obstacle = found?.span else Span { start: source.size, end: source.size }
-  NearMiss { island: @island, span: span_of(tokens, marks[0], marks[failed]), reason, obstacle }
+  NearMiss { island: @island, span: span_of(outline.tokens, marks[0], at), reason, obstacle }
 }
 
 // An empty run always has a token before it, since no pattern starts with a hole.

@@ -35,6 +35,8 @@ fn main() {
   check("unclosed calls", "f(".repeat(count) + ")", matches: 1, near_misses: count - 1)
   check("holes with no end", "let ".repeat(count), matches: 0, near_misses: count)
   check("holes with one end", "let ".repeat(count) + ";", matches: count, near_misses: 0)
+  check("holes with one closer", "({"let ".repeat(count)})", matches: 0, near_misses: count)
+  check("deep closers", "[let ".repeat(count) + "]".repeat(count), matches: 0, near_misses: count)
   check("crossings", "let " + "why ".repeat(count) + ";?", matches: 1, near_misses: count)
   check(
     "deep comments",
