@@ -122,6 +122,43 @@ test "a bad pattern's error names its island" {
     == "the pattern for 'call' can't be used: the hole $a needs a token after it, to stop at"
 }
 
+fn grammar_for(text: Str, syntax: Syntax = c_like) -> Grammar {
+  kind = Choice { name: "kind", tokens: ["Name", "+"] }
+  sign = Choice { name: "sign", tokens: ["+", "-"] }
+  Grammar(syntax, [Island { name: "sought", pattern: text }], [kind, sign])
+}
+
+fn refusal(text: Str, syntax: Syntax = c_like) -> Text? {
+  _ = grammar_for(text, syntax) catch error { return "{error}" }
+  none
+}
+
+fn touching_error(name: Str) -> Text {
+  "the pattern for 'sought' can't be used: ${name} touches a word, but a capture can't match "
+    + "part of a word, so put a space there if two tokens are meant"
+}
+
+test "a pattern is refused if a word touches what could capture one" {
+  expect refusal(each("def test_$name:word(", "def test_$name(")) == touching_error("name")
+  expect refusal("get$_:word(") == touching_error("_")
+  expect refusal("get$k:kind(") == touching_error("k")
+  expect refusal("$name:word-mode", Syntax { word_chars: "_-" }) == touching_error("name")
+  expect refusal("do$body end", Syntax { brackets: [("do", "end")] }) == touching_error("body")
+}
+
+test "a word may touch a string or a choice of symbols, and a symbol may touch anything" {
+  (text, source, capture) = each(
+    ("u$text:string", `u"x"`, `"x"`),
+    ("x$op:sign 1", "x+1", "+"),
+    ("$name:word-mode", "c-mode", "c"),
+    ("def test_ $name:word(", "def test_ a(", "a"),
+  )
+
+  [found] = grammar_for(text).extract(source).matches else panic("one match")
+  expect found.span.text_in(source) == source
+  expect found.captures[0].span.text_in(source) == capture
+}
+
 test "a near miss says how far it got and what stopped it" {
   expect missed(["_($text:string)"], `_(name) _("a" + b) _("c")`)
     == ["_(|expected a string|name", `_("a"|expected ')'|+`]
