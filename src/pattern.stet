@@ -23,6 +23,7 @@ pub type PatternProblem =
   | unknown_kind(Text)
   | invalid_choice(Text)
   | captures_bracket(Text)
+  | touches_word(Text)
   | has_comment
   | unclosed_string
 
@@ -38,6 +39,8 @@ PatternProblem is Shown {
       :invalid_choice(name) =>
         "the choice '{name}' needs a name of its own and a list of single tokens"
       :captures_bracket(name) => "${name} could capture a lone bracket, so call it $_"
+      :touches_word(name) => "${name} touches a word, but a capture can't match part of a word, "
+        + "so put a space there if two tokens are meant"
       :has_comment => "part of it is a comment, which can never be matched"
       :unclosed_string => "a string in it isn't closed, or has a $ inside (try $name:string or $$)"
     }
