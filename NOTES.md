@@ -5,7 +5,6 @@
 - **Does a hole try again if the rest of the pattern fails?** No. "Up to the next expected token" is read as the first such token outside the hole's own brackets.
 - **How much has to fit before a failure "began like an island"?** The pattern up to and including its first spelled-out token. Otherwise `$name:word($arguments)` would report every word.
 - **Should a Syntax be able to describe more than fixed delimiters?** It can't today, and a wrong reading needn't give a warning. In JavaScript, `/https?:\/\//; f(1)` loses the call to a comment, and a string nested in a template's `${…}` is read as code. Ruby's `=begin` can't be tied to the start of a line, so `x=begin` opens a comment.
-- **Should a pattern that joins a word to a capture be refused, or match part of a word?** Today `test_$name:word` means two words, so it doesn't find `test_a`, and nothing says so.
 - **Should a delimiter that ends in one of `word_chars` have to end a word?** Today it needn't, which suits `--` where words may contain `-`. But a comment that opens with `__END__` also opens at `__END__x`.
 - **Should an invisible character begin a word?** Today it does. So `tr("a")` is lost without a warning straight after a zero-width space, a direction mark, or an emoji such as ⚠️ that ends in a variation selector.
 
@@ -23,6 +22,8 @@
 - A capture runs from its first token to its last. An empty hole's span is just after the token before it.
 - A near miss that expected a choice of more than five tokens names the first four, and counts the rest.
 - A choice that has a bracket can't be captured, since that would break rule 2.
+- A capture may touch another capture, an operator even if it's made of letters, or a bracket such as `#if` that has more than word characters.
+- A pattern is refused for touching a word only if it has no other problem. The error names the first capture that does so.
 - Where several delimiters start at one place, the longest wins. None starts in the middle of a word, and one that ends in a letter or a digit has to end a word too.
 - Inside a comment or a string, a closer or a nested opener doesn't count if a letter or a digit at its edge touches more of a word. So `=ending` doesn't close Ruby's `=begin`.
 - A word that's a bracket doesn't match `$name:word`. A number does.

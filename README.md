@@ -64,6 +64,8 @@ A pattern is written as the source would be. It matches whole tokens, in the sam
 
 A name is made of `_` and letters or digits in any script. A hole needs a token on each side. A pattern's own brackets needn't balance, so a heading can be `fn $name:word($parameters) $result {`. If some headings end in `;`, finish with a choice of `{` and `;`, or `$result` will run on into the next function.
 
+A capture can't match part of a word, so `def test_$name:word(` is refused. A word that a pattern spells out needs a space between it and a hole, a `:word` capture or a choice that has a word, on either side. Here a bracket such as `do` is a word too. A word may touch a `:string` capture, as in `u$text:string`, or a choice with no word in it.
+
 `Grammar` fails with a `SyntaxError` or a `PatternError` that says what to mend. `extract` accepts any text.
 
 ## Results

@@ -42,7 +42,8 @@ pub type Lines = lines.Lines
 //     $name:kind     one of the tokens of the Choice that's called kind
 //     $$             a dollar sign
 //
-// Use _ as the name of anything that needn't be captured.
+// Use _ as the name of anything that needn't be captured. Only whole tokens match, so a word needs
+// a space between it and a capture that could take one.
 pub data Island { name: Text, pattern: Text }
 
 pub data PatternError { island: Text, problem: PatternProblem }

@@ -152,7 +152,7 @@ fn Lexer.skip_word(self, source: Str, start: Size) -> Size {
   at
 }
 
-fn Lexer.is_word_char(self, char: Char) -> Bool { chars.is_word_char(char, @word_chars) }
+pub fn Lexer.is_word_char(self, char: Char) -> Bool { chars.is_word_char(char, @word_chars) }
 
 fn skip_blanks(source: Str, start: Size) -> Size {
   require start <= source.size

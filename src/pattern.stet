@@ -55,7 +55,7 @@ pub fn parse(pattern: Str, lexer: Lexer, choices: [Choice]) -> List<Step> fails 
   claim if succeeds { result.size > 0 and not result[0].is_hole }
   claim if succeeds { holes_wait_for_next(result) }
 
-  elements = read_elements(pattern, lexer, choices)
+  (elements, touching) = read_elements(pattern, lexer, choices)
   first = elements.first() else fail :empty
   if first is :hole(_) { fail :starts_with_hole }
 
@@ -76,6 +76,8 @@ pub fn parse(pattern: Str, lexer: Lexer, choices: [Choice]) -> List<Step> fails 
     steps.push(step)
   }
 
+  // This comes last, since a space wouldn't mend a pattern that has another problem.
+  if touching is some(name) { fail :touches_word(name) }
   steps
 }
 
@@ -86,20 +88,39 @@ pub spec fn holes_wait_for_next(steps: [Step]) -> Bool {
   }
 }
 
-fn read_elements(pattern: Str, lexer: Lexer, choices: [Choice]) -> List<Element>
+// Also returns the name of the first capture that could take a word, and touches a spelled-out one.
+fn read_elements(pattern: Str, lexer: Lexer, choices: [Choice]) -> (List<Element>, Text?)
     fails PatternProblem {
-  var elements = List<Element>(), rest = pattern
+  var elements = List<Element>(), touching: Text? = none, rest = pattern
+  var word_taker: Text? = none  // The latest capture's name, if it could take a word.
   while not rest.is_empty() {
     decreases rest.size
 
-    for literal in read_literals(take_plain_text(edit rest), lexer) {
-      elements.push(:token(Step { wanted: :one_of([literal]) }))
+    text = take_plain_text(edit rest)
+    literals = read_literals(text, lexer)
+    for literal in literals { elements.push(:token(Step { wanted: :one_of([literal]) })) }
+    if literals.first() is some(first) and first.is_word(lexer) and text.starts_with(first.text) {
+      touching = touching else word_taker
     }
 
-    if not rest.is_empty() { elements.push(take_capture(edit rest, lexer, choices)) }
+    if rest.is_empty() { break }
+    capture = take_capture(edit rest, lexer, choices)
+    word_taker = name_if_takes_word(capture, lexer)
+    elements.push(capture)
+    if literals.last() is some(last) and last.is_word(lexer) and text.ends_with(last.text) {
+      touching = touching else word_taker
+    }
   }
 
-  elements
+  (elements, touching)
+}
+
+fn name_if_takes_word(capture: Element, lexer: Lexer) -> Text? {
+  match capture {
+    :hole(name) => name
+    :token(step) if step.wanted.may_be_word(lexer) => step.name else "_"
+    :token(_) => none
+  }
 }
 
 // Takes the text before the next capture, with each $$ as one dollar sign.
@@ -210,6 +231,19 @@ spec fn Literal.describes(self, token: Token, source: Str) -> Bool {
 
 fn Wanted.may_be_bracket(self) -> Bool {
   self is :one_of(literals) and literals.any(literal => literal.kind is :opener(_) | :closer(_))
+}
+
+fn Wanted.may_be_word(self, lexer: Lexer) -> Bool {
+  match self {
+    :word => true
+    :string => false
+    :one_of(literals) => literals.any(literal => literal.is_word(lexer))
+  }
+}
+
+// A bracket such as "do" counts here, though $name:word doesn't match it.
+fn Literal.is_word(self, lexer: Lexer) -> Bool {
+  @kind is :word | :opener(_) | :closer(_) and @text.chars.all(char => lexer.is_word_char(char))
 }
 
 pub fn Wanted.is_spelled_out(self) -> Bool { self is :one_of(_) }

@@ -38,6 +38,19 @@ test "a pattern that can't mean what it says is refused" {
   expect steps_of(each(`f("$a")`, `f "`)) fails PatternProblem.unclosed_string
 }
 
+test "the first capture that touches a word is named, unless there's another problem" {
+  expect steps_of("a $b:word, c$d:word, e$f;") fails PatternProblem.touches_word("d")
+  expect steps_of("f$a") fails PatternProblem.hole_without_end("a")
+  expect steps_of("f$a, $a;") fails PatternProblem.repeated_name("a")
+  expect steps_of("f$a, $b:wrod") fails PatternProblem.unknown_kind("wrod")
+}
+
+test "captures may touch each other, an operator, and a bracket that's not a word" {
+  lexer = Lexer(Syntax { brackets: [("#if", "#endif")], operators: ["mod"] })
+  before = each("$a:word", "f $a", "mod", "#if")
+  expect parse("{before}$b:word", lexer, []) == parse("{before} $b:word", lexer, [])
+}
+
 test "a choice has its own name, and is made of single tokens" {
   sign = Choice { name: "sign", tokens: ["+", "-"] }
   expect steps_of("$a:sign", [sign, sign]) fails PatternProblem.invalid_choice("sign")
