@@ -92,6 +92,42 @@ test "a pattern matches only whole tokens" {
   expect captured("let $a = $b;", "let x == y = z;") == ["a=x == y", "b=z"]
 }
 
+const translation = "tr($a:string)"
+
+test "a character that can't be seen doesn't hide an island" {
+  (source, start, end) = each(
+    ("\u{200b}tr(\"a\")", 3, 10),
+    ("tr\u{200e}(\u{2066}\"a\")", 0, 13),
+    ("\u{26a0}\u{fe0f}tr(\"a\")", 6, 13),
+  )
+
+  extraction = extract([translation], source)
+  expect extraction.matches.map(found => found.span) == [Span { start, end }]
+  expect extraction.matches[0].capture("a") == Span { start: end - 4, end: end - 1 }
+  expect extraction.near_misses.is_empty()
+}
+
+test "a character that can't be seen doesn't keep a comment open" {
+  syntax = Syntax { ..c_like, comments: [:block("comment", "end")] }
+  source = "comment f(1) \u{200f}end f(2)"
+  found = grammar_for("f($a)", syntax).extract(source)
+  expect found.matches.map(each => "{each.span.text_in(source)}") == ["f(2)"]
+  expect found.unclosed.is_empty()
+}
+
+test "a joiner or an accent is part of its word" {
+  found = extract([translation], "{each("x\u{200c}", "x\u{200d}", "e\u{301}")}tr(\"a\")")
+  expect found.matches.is_empty() and found.near_misses.is_empty()
+}
+
+test "a string keeps a space that can't be seen" {
+  source = "tr(\"a\u{200b}b\")"
+  grammar = grammar_for(translation)
+  text = grammar.extract(source).matches[0].capture("a")
+  expect text == Span { start: 3, end: 10 }
+  expect grammar.unquote(text.text_in(source)) == "a\u{200b}b"
+}
+
 test "a hole doesn't try a later token when the rest of the pattern fails" {
   expect matched(["a $_ , b"], "a , c , b").is_empty()
 }
