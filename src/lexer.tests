@@ -1,3 +1,4 @@
+import unicode
 import ./syntax { Quote }
 
 fn texts(syntax: Syntax, source: Str) -> List<Text> {
@@ -46,6 +47,22 @@ test "each ASCII character is a space, part of a word, or a symbol" {
   } else {
     expect found == ["a", char, "b"]
   }
+}
+
+test "only the listed characters are spaces or symbols where Unicode doesn't say so" {
+  lexer = Lexer(Syntax {})
+  var spaces = List<Int>(), symbols = List<Int>()
+  for code in 0x80..=0xffff {
+    char = Char.of(u32(code)) else continue
+    if char.is_space() or unicode.is_punctuation_or_symbol(char) { continue }
+    token_count = lexer.scan("a{char}b").tokens.size
+    if token_count == 2 { spaces.push(code) }
+    if token_count == 3 { symbols.push(code) }
+  }
+
+  expect spaces.map(code => code.hex(4)).join(" ")
+    == "061c 200b 200e 200f 202a 202b 202c 202d 202e 2060 2066 2067 2068 2069 feff"
+  expect symbols.map(code => code.hex(4)).join(" ") == "20e3 fe0e fe0f"
 }
 
 test "only a delimiter that ends in a letter or a digit has to end a word" {

@@ -21,14 +21,20 @@ pub const words: List<Text> = ["a", "b", "é", "done"]
 
 // Each begins as a shorter token or a comment does.
 const operators: List<Text> = ["==", "===", "(|", "#!"]
-const symbols: List<Text> = operators + ["=", `\`, "→"]
+const symbols: List<Text> = operators + ["=", `\`, "→"] + emoji_endings
+
+pub const emoji_endings: List<Text> = ["\u{fe0e}", "\u{fe0f}", "\u{20e3}"]
 
 // Some are listed twice so that patterns often fit.
 const common_tokens: List<Text> =
   words + ["a", "a", "b", ";", ";", "(", "(", ")", ")", "[", "]", "do", "if", "end"]
 
 const line_breaks: List<Text> = ["\n", "\r\n", "\r"]
-const blanks: List<Text> = line_breaks + [" ", " ", "\t", "\u{a0}", "\u{feff}"]
+const blanks: List<Text> = line_breaks + [" ", " ", "\t", "\u{a0}"] + unseen_spaces
+
+pub const unseen_spaces: List<Text> = ["\u{feff}", "\u{61c}", "\u{200b}", "\u{200e}", "\u{200f}"]
+  + ["\u{202a}", "\u{202b}", "\u{202c}", "\u{202d}", "\u{202e}"]
+  + ["\u{2060}", "\u{2066}", "\u{2067}", "\u{2068}", "\u{2069}"]
 
 // What would mean something outside a comment or a string.
 const decoys: List<Text> = [

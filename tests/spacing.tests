@@ -17,7 +17,7 @@ table Slot | kind: Str   | filling: Str | may_be_named: Bool {
   block    | ":block"    | "if"         | false
 }
 
-const gaps: List<Text> = ["", " ", "\u{a0}"]
+const gaps: List<Text> = ["", " ", "\u{a0}", "\u{200b}"]
 
 fn grammar_for(syntax: Syntax, pattern: Str) -> Grammar {
   Grammar(syntax, [Island { name: "sought", pattern }], choices)
