@@ -6,7 +6,6 @@
 - **How much has to fit before a failure "began like an island"?** The pattern up to and including its first spelled-out token. Otherwise `$name:word($arguments)` would report every word.
 - **Should a Syntax be able to describe more than fixed delimiters?** It can't today, and a wrong reading needn't give a warning. In JavaScript, `/https?:\/\//; f(1)` loses the call to a comment, and a string nested in a template's `${…}` is read as code. Ruby's `=begin` can't be tied to the start of a line, so `x=begin` opens a comment.
 - **Should a delimiter that ends in one of `word_chars` have to end a word?** Today it needn't, which suits `--` where words may contain `-`. But a comment that opens with `__END__` also opens at `__END__x`.
-- **Should an invisible character begin a word?** Today it does. So `tr("a")` is lost without a warning straight after a zero-width space, a direction mark, or an emoji such as ⚠️ that ends in a variation selector.
 
 ## Rules that must always hold
 1. A match never starts inside a comment or a string.
@@ -16,6 +15,7 @@
 5. No island is lost silently: one that gives way to another is reported, and so is a comment or a string that's never closed.
 6. No source, however broken or deeply nested, crashes the extractor or stalls it.
 7. A near miss blames an unbalanced bracket only if that bracket has no partner with balanced text between them. So a source whose brackets all balance never gets that reason.
+8. Between two tokens, any of the unseen spaces listed below gives the same islands as an ordinary space does.
 
 ## Other rules
 - Every pattern is tried at every token, so a match may lie anywhere inside another, and not only in its holes. Of two with the same span, the island that's listed first is the parent.
@@ -27,7 +27,8 @@
 - Where several delimiters start at one place, the longest wins. None starts in the middle of a word, and one that ends in a letter or a digit has to end a word too.
 - Inside a comment or a string, a closer or a nested opener doesn't count if a letter or a digit at its edge touches more of a word. So `=ending` doesn't close Ruby's `=begin`.
 - A word that's a bracket doesn't match `$name:word`. A number does.
-- Beyond ASCII, all but spaces, punctuation and symbols count as letters. A byte order mark is a space.
+- Beyond ASCII, all but spaces, punctuation and symbols count as letters, and so do accents and the joiners U+200C and U+200D. That holds in patterns and beside a closer too.
+- These unseen characters are spaces: a byte order mark, U+061C, U+200B, U+200E, U+200F, U+202A to U+202E, U+2060, and U+2066 to U+2069. These, which end an emoji, are symbols: U+FE0E, U+FE0F and U+20E3.
 - A line ends at LF, CR LF or a lone CR. Nothing continues a line comment.
 - A string's closer is never read as an escape, so `\)` can close one whose escape is `\`. A closer that's just the escape is refused, since it's not clear whether `:doubled` or `:raw` was meant.
 - Once a `:one_char` quote has opened, it's read as a one-line string. So `'\x41'` is a string, and one whose character is a line break is unclosed.

@@ -90,7 +90,7 @@ For every grammar and source, where a comment or a string is what your `Syntax` 
 The claims are in islands.stet, apart from where a hole stops, which is in src/balance.stet. They use the definitions of a comment, a string and a token in src/reading.stet and src/enclosed.stet, applied to just the delimiters in your `Syntax`, and the definition of a fit in src/fitting.stet.
 
 ## What's only tested
-- Which characters are letters, digits and spaces, and so where words end, and whether a closer is part of a longer word. The definitions share that with the code.
+- Which characters are letters, digits and spaces, and so where words end, and whether a closer is part of a longer word. The definitions share that with the code. tests/unseen.tests checks that a zero-width space or a direction mark gives the same islands as an ordinary space.
 - That a pattern's text is turned into the right steps. The proofs take those steps as given.
 - That `Grammar` accepts a good description, and gives the right error for a bad one.
 - Which failed attempts are near misses, with their reasons, obstacles and order, beyond what's said above.

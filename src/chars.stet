@@ -1,14 +1,25 @@
 // Characters, and the offsets that lie between them.
 import unicode
 
-const byte_order_mark = '\u{feff}'
+pub fn is_blank(char: Char) -> Bool { char.is_space() or is_unseen_space(char) }
 
-pub fn is_blank(char: Char) -> Bool { char.is_space() or char == byte_order_mark }
+// Unicode doesn't count these as spaces, but they're no part of the word beside them.
+fn is_unseen_space(char: Char) -> Bool {
+  match char {
+    '\u{200b}' | '\u{2060}' | '\u{feff}' => true  // Zero-width spaces and the byte order mark
+    '\u{61c}' | '\u{200e}' | '\u{200f}' => true  // Direction marks
+    '\u{202a}'..='\u{202e}' | '\u{2066}'..='\u{2069}' => true  // Embeddings, overrides and isolates
+    else => false
+  }
+}
+
+// These are the two variation selectors that an emoji may have, and the keycap.
+fn ends_emoji(char: Char) -> Bool { char is '\u{fe0e}' | '\u{fe0f}' | '\u{20e3}' }
 
 // Beyond ASCII this takes in accents and joiners too, so that they don't split a word.
 pub fn is_alphanumeric(char: Char) -> Bool {
   if Int(char) < 128 { return char is 'a'..='z' | 'A'..='Z' | '0'..='9' }
-  not is_blank(char) and not unicode.is_punctuation_or_symbol(char)
+  not is_blank(char) and not unicode.is_punctuation_or_symbol(char) and not ends_emoji(char)
 }
 
 // `word_chars` is what a word may contain besides letters and digits.
