@@ -1,11 +1,7 @@
 # Notes
 
 ## Open questions
-- **Which of two valid islands wins if they overlap and neither holds the other?** They can't both be matches. The one that starts first is kept, and the other is reported as a near miss.
-- **Does a hole try again if the rest of the pattern fails?** No. "Up to the next expected token" is read as the first such token outside the hole's own brackets.
-- **How much has to fit before a failure "began like an island"?** The pattern up to and including its first spelled-out token. Otherwise `$name:word($arguments)` would report every word.
-- **Should a Syntax be able to describe more than fixed delimiters?** It can't today, and a wrong reading needn't give a warning. In JavaScript, `/https?:\/\//; f(1)` loses the call to a comment, and a string nested in a template's `${…}` is read as code. Ruby's `=begin` can't be tied to the start of a line, so `x=begin` opens a comment.
-- **Should a delimiter that ends in one of `word_chars` have to end a word?** Today it needn't, which suits `--` where words may contain `-`. But a comment that opens with `__END__` also opens at `__END__x`.
+None.
 
 ## Rules that must always hold
 1. A match never starts inside a comment or a string.
@@ -18,13 +14,17 @@
 8. Between two tokens, any of the unseen spaces listed below gives the same islands as an ordinary space does.
 
 ## Other rules
+- Of two islands that cross, the one that starts first is the match, and the other is a near miss.
+- A hole stops at the first expected token outside its own brackets, and doesn't try again if the rest of the pattern fails.
+- A failed attempt is a near miss only if it fits up to and including the pattern's first spelled-out token.
+- Delimiters are fixed text, and an opener can't be tied to the start of a line.
 - Every pattern is tried at every token, so a match may lie anywhere inside another, and not only in its holes. Of two with the same span, the island that's listed first is the parent.
 - A capture runs from its first token to its last. An empty hole's span is just after the token before it.
 - A near miss that expected a choice of more than five tokens names the first four, and counts the rest.
 - A choice that has a bracket can't be captured, since that would break rule 2.
 - A capture may touch another capture, an operator even if it's made of letters, or a bracket such as `#if` that has more than word characters.
 - A pattern is refused for touching a word only if it has no other problem. The error names the first capture that does so.
-- Where several delimiters start at one place, the longest wins. None starts in the middle of a word, and one that ends in a letter or a digit has to end a word too.
+- Where several delimiters start at one place, the longest wins. None starts in the middle of a word, and one that ends in a letter or a digit has to end a word too. One that ends in one of `word_chars` needn't.
 - Inside a comment or a string, a closer or a nested opener doesn't count if a letter or a digit at its edge touches more of a word. So `=ending` doesn't close Ruby's `=begin`.
 - A word that's a bracket doesn't match `$name:word`. A number does.
 - Beyond ASCII, all but spaces, punctuation and symbols count as letters, and so do accents and the joiners U+200C and U+200D. That holds in patterns and beside a closer too.

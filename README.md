@@ -48,7 +48,9 @@ demo/main.stet is a whole tool to start from. It lists the headings and translat
 
 A quote's `escape` is `:prefix('\\')` (the default), `:doubled` or `:raw`. Its `reach` is `:one_line` (the default), `:many_lines`, or `:one_char` for a mark that has other uses, as in Rust's `'a'` and `&'a str`.
 
-Delimiters are fixed text, so they can't describe here-documents, regular expression literals, or quotes nested in a string's interpolation. Those can hide an island or give a false one, with no warning.
+Delimiters are fixed text, so they can't describe here-documents, regular expression literals, or quotes nested in a string's interpolation. Nor can an opener be tied to the start of a line, so Ruby's `=begin` also opens a comment in `x=begin`. Those can hide an island or give a false one, with no warning.
+
+A delimiter that ends in one of `word_chars` needn't end a word. That suits `--` where words may contain `-`, but a comment that opens with `__END__` also opens at `__END__x`.
 
 ## Patterns
 A pattern is written as the source would be. It matches whole tokens, in the same case, whatever spaces, line breaks and comments lie between them. Put one that has a `{` in backticks, so that Stet takes it as it is.
