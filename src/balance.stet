@@ -19,35 +19,24 @@ pub fn Outline.new(take tokens: List<Token>) -> Outline {
   claim result.tokens == old tokens
 
   var run_ends = List<Size>.filled(tokens.size + 1, tokens.size)
+  var has_opener = List.filled(tokens.size, false)
   for at in reverse 0..tokens.size {
     // Going backward means that every entry this one depends on is already right.
     invariant are_run_ends(run_ends, tokens, at)
-
-    run_ends[at] = if unit_end(tokens, run_ends, at) is some(next) { run_ends[next] } else { at }
-  }
-
-  has_opener = mark_paired_closers(tokens, run_ends)
-  Outline { tokens, run_ends, has_opener }
-}
-
-fn mark_paired_closers(tokens: [Token], run_ends: [Size]) -> List<Bool> {
-  proved require are_run_ends(run_ends, tokens, 0)
-  claim result.size == tokens.size
-  claim every at in 0..tokens.size { result[at] == closes_pair(tokens, at) }
-
-  var has_opener = List.filled(tokens.size, false)
-  for at, token in tokens {
     invariant every last in 0..tokens.size {
-      has_opener[last] == any first in 0..at { are_partners(tokens, first, last) }
+      has_opener[last] == any first in at..last { are_partners(tokens, first, last) }
     }
 
     proof partner_ends_run(tokens, at)
-    if token.kind is :opener(_) and unit_end(tokens, run_ends, at) is some(end) {
-      has_opener[end - 1] = true
+    if unit_end(tokens, run_ends, at) is some(next) {
+      run_ends[at] = run_ends[next]
+      if tokens[at].kind is :opener(_) { has_opener[next - 1] = true }
+    } else {
+      run_ends[at] = at
     }
   }
 
-  has_opener
+  Outline { tokens, run_ends, has_opener }
 }
 
 // Returns, for each position, where a hole that starts there stops. That's the first token outside
