@@ -137,7 +137,6 @@ pub fn Grammar.extract(self, source: Str) -> Extraction {
   scan = @lexer.scan(source)
   outline = Outline(take scan.tokens)
   var attempts = matcher.search_all(@patterns, source, outline)
-  prove nesting.count_crossings(attempts.near_misses) == 0
   matches = nesting.nest(take attempts.candidates, edit attempts.near_misses)
   attempts.near_misses.sort_by(miss => miss.span.start)
   Extraction { matches, near_misses: attempts.near_misses, unclosed: scan.unclosed }

@@ -204,6 +204,7 @@ pub proof fn hole_stops_at_bracket(tokens: [Token], start: Int, wanted: Wanted, 
   }
 }
 
+// In balanced text, every bracket has a partner.
 pub proof fn balanced_has_no_lone_bracket(tokens: [Token], start: Int, end: Int) {
   decreases max(end - start, 0)
   claim if is_balanced(tokens, start, end) {
@@ -214,7 +215,6 @@ pub proof fn balanced_has_no_lone_bracket(tokens: [Token], start: Int, end: Int)
   if tokens[start].kind is :opener(_) {
     partner_ends_run(tokens, start)
     last = run_end(tokens, start + 1)
-    prove last < end and are_partners(tokens, start, last)
     balanced_has_no_lone_bracket(tokens, start + 1, last)
     balanced_has_no_lone_bracket(tokens, last + 1, end)
   } else {

@@ -72,8 +72,10 @@ fn Pattern.search(self, source: Str, outline: Outline) -> Attempts {
   first_spelled_out = @steps.find_where(step => not step.is_hole and step.wanted.is_spelled_out())
   var attempts = Attempts {}, marks = List<Size>()
   for start in 0..outline.tokens.size {
-    // Whatever became of the earlier attempts, each one that fitted has given one candidate.
+    // Whatever became of the earlier attempts, each one that fitted has given a candidate.
     invariant @are_all_found(source, outline.tokens, start, attempts.candidates)
+
+    // None has given two.
     invariant attempts.candidates.size == @count_fits(source, outline.tokens, start)
 
     @attempt(source, outline.tokens, hole_ends, start, edit marks)
