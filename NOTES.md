@@ -1,7 +1,8 @@
 # Notes
 
 ## Open questions
-None.
+1. Does what the failed first round of a `+` part took count toward a near miss? Such a part "fails as its first round did", but "a dropped round took nothing". Today it counts, as if the round were written out. So `$w:word $( . $m:word $)+` on `a . ;` is a near miss with the span `a .`, though with `*` it would just match `a`.
+2. May a choice be a separator? Today `$/ $_:kind` is refused, like any other capture there, though a choice counts as a spelled-out token for near misses.
 
 ## Rules that must always hold
 1. A match never starts inside a comment or a string.
@@ -12,18 +13,23 @@ None.
 6. No source, however broken or deeply nested, crashes the extractor or stalls it.
 7. A near miss blames an unbalanced bracket only if that bracket has no partner with balanced text between them. So a source whose brackets all balance never gets that reason.
 8. Between two tokens, any of the unseen spaces listed below gives the same islands as an ordinary space does.
+9. Whatever a match captures comes from the rounds that it took: each capture once, in source order, inside the match, and with balanced brackets.
+10. For a given grammar, extracting takes time and memory in step with the source, even where many attempts or matches share one long list. Reading one match's captures may take time in step with all that it took.
 
 ## Other rules
 - Of two islands that cross, the one that starts first is the match, and the other is a near miss.
-- A hole stops at the first expected token outside its own brackets, and doesn't try again if the rest of the pattern fails.
-- A failed attempt is a near miss only if it fits up to and including the pattern's first spelled-out token.
+- A part takes as many rounds as fit, and never gives one back. A round, with the separator before it, is taken whole or dropped, and one that would take no token besides the separator is dropped.
+- A hole stops at the first token outside its own brackets that could come next, whichever parts are skipped or repeated, and doesn't try again if the rest of the pattern fails.
+- What could come next never lies beyond an empty round, or beyond a `+` part with no round. So in `a $x $( $( b $)? $)+ ;` the hole stops only at `b`.
+- A failed attempt is a near miss only if it took a spelled-out token, which may be a separator or one of a choice's. A dropped round took nothing.
+- A near miss blames a bracket only if a hole that the attempt took stopped there without expecting it. A hole in an empty round wasn't taken, so `f( $( $x $/ , $)+ )` on `f(]` just "expected an item".
 - Delimiters are fixed text, and an opener can't be tied to the start of a line.
 - Every pattern is tried at every token, so a match may lie anywhere inside another, and not only in its holes. Of two with the same span, the island that's listed first is the parent.
 - A capture runs from its first token to its last. An empty hole's span is just after the token before it.
 - A near miss that expected a choice of more than five tokens names the first four, and counts the rest.
 - A choice that has a bracket can't be captured, since that would break rule 2.
 - A capture may touch another capture, an operator even if it's made of letters, or a bracket such as `#if` that has more than word characters.
-- A pattern is refused for touching a word only if it has no other problem. The error names the first capture that does so.
+- A pattern is refused for touching a word only if it has no other problem. The error names the first capture or pair of words that does so. What touches goes by the pattern's text, so `a $(b$)*` is accepted, and finds `a b b`.
 - Where several delimiters start at one place, the longest wins. None starts in the middle of a word, and one that ends in a letter or a digit has to end a word too. One that ends in one of `word_chars` needn't.
 - Inside a comment or a string, a closer or a nested opener doesn't count if a letter or a digit at its edge touches more of a word. So `=ending` doesn't close Ruby's `=begin`.
 - A word that's a bracket doesn't match `$name:word`. A number does.
