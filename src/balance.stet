@@ -1,6 +1,6 @@
 // Works out which brackets enclose balanced text, so that a hole can pass over them in one step.
 import ./lexer { Token, are_tokens_of }
-import ./pattern { Wanted }
+import ./pattern { Wanted, is_among }
 
 pub type Outline {
   pub readonly tokens: List<Token>,
@@ -40,20 +40,20 @@ pub fn Outline.new(take tokens: List<Token>) -> Outline {
 }
 
 // Returns, for each position, where a hole that starts there stops. That's the first token outside
-// the hole's own brackets that's wanted or can't be balanced, or else the end of the tokens.
-// Having them all at once keeps a source full of failed attempts from taking quadratic time.
-pub fn Outline.hole_ends(self, wanted: Wanted, source: Str) -> List<Size> {
+// the hole's own brackets that's one of `stops` or can't be balanced, or else the end of the
+// tokens. Having them all at once keeps a source full of failed attempts from taking quadratic
+// time.
+pub fn Outline.hole_ends(self, stops: [Wanted], source: Str) -> List<Size> {
   require if @tokens.last() is some(last) { last.span.end <= source.size }
   proved require are_tokens_of(@tokens, source)
   claim result.size == @tokens.size + 1
-  claim every at, end in result { end == hole_end(@tokens, at, wanted, source) }
+  claim every at, end in result { end == hole_end(@tokens, at, stops, source) }
 
   var ends = List<Size>.filled(@tokens.size + 1, @tokens.size)
   for at in reverse 0..@tokens.size {
     ends[at] = at
-    if not wanted.accepts(@tokens[at], source) and unit_end(@tokens, @run_ends, at) is some(next) {
-      ends[at] = ends[next]
-    }
+    is_stop = pattern.any_accepts(stops, @tokens[at], source)
+    if not is_stop and unit_end(@tokens, @run_ends, at) is some(next) { ends[at] = ends[next] }
   }
 
   ends
@@ -132,23 +132,23 @@ spec fn run_end(tokens: [Token], at: Int) -> Int {
   }
 }
 
-pub spec fn hole_end(tokens: [Token], at: Int, wanted: Wanted, source: Str) -> Int {
+pub spec fn hole_end(tokens: [Token], at: Int, stops: [Wanted], source: Str) -> Int {
   decreases max(tokens.size - at, 0)
   claim at <= result <= max(at, tokens.size) and is_balanced(tokens, at, result)
 
   token = tokens.get(at) else return at
-  if wanted.describes(token, source) { return at }
+  if is_among(stops, token, source) { return at }
   match token.kind {
     :closer(_) => at
     :opener(number) => {
       last = run_end(tokens, at + 1)
       if last < tokens.size and tokens[last].kind == :closer(number) {
-        hole_end(tokens, last + 1, wanted, source)
+        hole_end(tokens, last + 1, stops, source)
       } else {
         at
       }
     }
-    else => hole_end(tokens, at + 1, wanted, source)
+    else => hole_end(tokens, at + 1, stops, source)
   }
 }
 
@@ -158,16 +158,16 @@ pub proof fn hole_stops_at_first(
   tokens: [Token],
   start: Int,
   end: Int,
-  wanted: Wanted,
+  stops: [Wanted],
   source: Str,
 ) {
   require is_balanced(tokens, start, end),
     0 <= end < tokens.size,
-    wanted.describes(tokens[end], source)
+    is_among(stops, tokens[end], source)
   decreases max(end - start, 0)
 
-  spec stop = hole_end(tokens, start, wanted, source)
-  claim 0 <= stop <= end and wanted.describes(tokens[stop], source)
+  spec stop = hole_end(tokens, start, stops, source)
+  claim 0 <= stop <= end and is_among(stops, tokens[stop], source)
 
   if start == end { return }
   if tokens[start].kind is :opener(_) {
@@ -179,28 +179,28 @@ pub proof fn hole_stops_at_first(
       run_passes_balanced(tokens, start + 1, last)
     }
 
-    hole_stops_at_first(tokens, run_end(tokens, start + 1) + 1, end, wanted, source)
+    hole_stops_at_first(tokens, run_end(tokens, start + 1) + 1, end, stops, source)
   } else {
-    hole_stops_at_first(tokens, start + 1, end, wanted, source)
+    hole_stops_at_first(tokens, start + 1, end, stops, source)
   }
 }
 
 // Short of an expected token, only a closer or an opener with no partner stops a hole.
-pub proof fn hole_stops_at_bracket(tokens: [Token], start: Int, wanted: Wanted, source: Str) {
+pub proof fn hole_stops_at_bracket(tokens: [Token], start: Int, stops: [Wanted], source: Str) {
   require start >= 0
   decreases max(tokens.size - start, 0)
 
-  spec stop = hole_end(tokens, start, wanted, source)
-  claim if stop < tokens.size and not wanted.describes(tokens[stop], source) {
+  spec stop = hole_end(tokens, start, stops, source)
+  claim if stop < tokens.size and not is_among(stops, tokens[stop], source) {
     closes_pair(tokens, stop) or is_lone_bracket(tokens, stop)
   }
 
   if start == stop {
     partner_ends_run(tokens, start)
   } else if tokens[start].kind is :opener(_) {
-    hole_stops_at_bracket(tokens, run_end(tokens, start + 1) + 1, wanted, source)
+    hole_stops_at_bracket(tokens, run_end(tokens, start + 1) + 1, stops, source)
   } else {
-    hole_stops_at_bracket(tokens, start + 1, wanted, source)
+    hole_stops_at_bracket(tokens, start + 1, stops, source)
   }
 }
 

@@ -2,10 +2,12 @@ import ./lexer { Lexer }
 import ./pattern { Literal }
 import ./syntax { Syntax }
 
-// Returns what a hole swallows on its way to a semicolon. Each character has to be a token.
+// Returns what a hole swallows on its way to a semicolon or a comma. Each character has to be a
+// token.
 fn swallowed(source: Str) -> Str {
   outline = Outline(Lexer(Syntax {}).scan(source).tokens)
-  source[..outline.hole_ends(:one_of([Literal { kind: :symbol, text: ";" }]), source)[0]]
+  stops: List<Wanted> = [";", ","].map(text => Wanted.one_of([Literal { kind: :symbol, text }]))
+  source[..outline.hole_ends(stops, source)[0]]
 }
 
 test "a hole stops at the first expected token outside its brackets" {
@@ -13,6 +15,10 @@ test "a hole stops at the first expected token outside its brackets" {
   expect swallowed("a(;[;])[];b") == "a(;[;])[]"
   expect swallowed(each(";a", "")) == ""
   expect swallowed("a(;)") == "a(;)"
+}
+
+test "a hole stops at whichever expected token comes first" {
+  expect swallowed(each("a(,;),b;", "a(,;);b,")) == "a(,;)"
 }
 
 test "a hole stops at a bracket that it can't balance" {

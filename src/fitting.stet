@@ -14,8 +14,10 @@ pub spec fn Pattern.position(self, source: Str, tokens: [Token], start: Int, cou
   if count <= 0 { return start }
   at = try @position(source, tokens, start, count - 1)
   step = try @steps.get(count - 1)
-  if step.is_hole { return hole_end(tokens, at, step.wanted, source) }
-  if step.wanted.describes(try tokens.get(at), source) { at + 1 } else { none }
+  match step.action {
+    :token(wanted) => if wanted.describes(try tokens.get(at), source) { at + 1 } else { none }
+    :hole(stops) => hole_end(tokens, at, stops, source)
+  }
 }
 
 // Whether one of the patterns fits at `span`, with this island's name and just these captures.

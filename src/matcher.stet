@@ -9,11 +9,11 @@ import ./span { Span }
 part fitting
 
 pub type Pattern { pub readonly island: Text, pub readonly steps: List<Step> }
-  where steps.size > 0 and not steps[0].is_hole
+  where steps.size > 0 and steps[0].action is :token(_)
   claim holes_wait_for_next(@steps)
 
 pub fn Pattern.new(island: Str, take steps: List<Step>) -> Pattern {
-  require steps.size > 0, not steps[0].is_hole
+  require steps.size > 0, steps[0].action is :token(_)
   proved require holes_wait_for_next(steps)
 
   Pattern { island, steps }
@@ -69,7 +69,8 @@ fn Pattern.search(self, source: Str, outline: Outline) -> Attempts {
   claim @are_all_found(source, outline.tokens, outline.tokens.size, result.candidates)
 
   hole_ends = @hole_tables(source, outline)
-  first_spelled_out = @steps.find_where(step => not step.is_hole and step.wanted.is_spelled_out())
+  first_spelled_out =
+    @steps.find_where(step => step.action is :token(wanted) and wanted.is_spelled_out())
   var attempts = Attempts {}, marks = List<Size>()
   for start in 0..outline.tokens.size {
     // Whatever became of the earlier attempts, each one that fitted has given a candidate.
@@ -94,7 +95,11 @@ fn Pattern.hole_tables(self, source: Str, outline: Outline) -> List<List<Size>> 
   proved require are_tokens_of(outline.tokens, source)
   claim are_hole_tables(result, @steps, source, outline.tokens)
 
-  @steps.map(step => if step.is_hole { outline.hole_ends(step.wanted, source) } else { [] })
+  @steps.map(step => if step.action is :hole(stops) {
+    outline.hole_ends(stops, source)
+  } else {
+    []
+  })
 }
 
 // Takes steps until one fails. Leaves `start` in `marks`, and then the position after each step
@@ -119,12 +124,12 @@ fn Pattern.attempt(
     invariant marks.size == index + 1 and @are_marks(marks, source, tokens, start)
 
     at = marks[index]
-    if step.is_hole {
-      marks.push(hole_ends[index][at])
-    } else if at < tokens.size and step.wanted.accepts(tokens[at], source) {
-      marks.push(at + 1)
-    } else {
-      return
+    match step.action {
+      :token(wanted) => {
+        if at == tokens.size or not wanted.accepts(tokens[at], source) { return }
+        marks.push(at + 1)
+      }
+      :hole(_) => marks.push(hole_ends[index][at])
     }
   }
 }
@@ -161,13 +166,14 @@ fn Pattern.near_miss_at(self, source: Str, outline: Outline, marks: [Size]) -> N
 
   failed = marks.size - 1
   at = marks[failed]
-  expected = @steps[failed].wanted.description()
+  :token(wanted) = @steps[failed].action else never
+  expected = wanted.description()
   found = outline.tokens.get(at)
   reason: MissReason = if found is none {
     :end_of_source(expected)
-  } else if @steps[failed - 1].is_hole {
+  } else if @steps[failed - 1].action is :hole(_) {
     // Nothing but a bracket stops a hole short of its token.
-    proof balance.hole_stops_at_bracket(tokens, marks[failed - 1], @steps[failed].wanted, source)
+    proof balance.hole_stops_at_bracket(tokens, marks[failed - 1], [wanted], source)
     if outline.has_opener[at] { :closing_bracket(expected) } else { :unbalanced_bracket(expected) }
   } else {
     :wrong_token(expected)
@@ -194,7 +200,9 @@ spec fn Pattern.are_marks(self, marks: [Size], source: Str, tokens: [Token], sta
 
 spec fn are_hole_tables(tables: [List<Size>], steps: [Step], source: Str, tokens: [Token]) -> Bool {
   tables.size == steps.size and every index, step in steps {
-    (not step.is_hole or tables[index].size == tokens.size + 1)
-      and every at, end in tables[index] { end == hole_end(tokens, at, step.wanted, source) }
+    if step.action is :hole(stops) {
+      tables[index].size == tokens.size + 1
+        and every at, end in tables[index] { end == hole_end(tokens, at, stops, source) }
+    }
   }
 }

@@ -2,10 +2,12 @@
 import ./chars { is_word_char }
 import ./lexer { Kind, Lexer, Token }
 
-// A hole swallows balanced text and stops before the token that's wanted. Any other step takes
-// that token. If a step has a name, what it passed over is captured.
-pub data Step { wanted: Wanted, is_hole: Bool = false, name: Text? = none }
-  where is_hole or name is none or not wanted.may_be_bracket()
+// If a step has a name, what it passed over is captured.
+pub data Step { action: Action, name: Text? = none }
+  where name is none or action.is_always_balanced()
+
+// A step takes one token, or swallows balanced text and stops before any of several.
+pub type Action = token(Wanted) | hole(List<Wanted>)
 
 pub type Wanted = word | string | one_of(List<Literal>)
 pub data Literal { kind: Kind, text: Text }
@@ -49,10 +51,10 @@ PatternProblem is Shown {
 
 // A pattern as it's written, before each hole is joined to the token after it.
 type Element = hole(Text) | token(TokenStep)
-type TokenStep = Step where not it.is_hole
+type TokenStep = Step where it.action is :token(_)
 
 pub fn parse(pattern: Str, lexer: Lexer, choices: [Choice]) -> List<Step> fails PatternProblem {
-  claim if succeeds { result.size > 0 and not result[0].is_hole }
+  claim if succeeds { result.size > 0 and result[0].action is :token(_) }
   claim if succeeds { holes_wait_for_next(result) }
 
   (elements, touching) = read_elements(pattern, lexer, choices)
@@ -64,8 +66,9 @@ pub fn parse(pattern: Str, lexer: Lexer, choices: [Choice]) -> List<Step> fails 
     step = match element {
       :token(single) => single
       :hole(name) => {
-        some(:token(next)) = elements.get(at + 1) else fail :hole_without_end(name)
-        Step { wanted: next.wanted, is_hole: true, name: capture_name(name) }
+        some(:token(Step { action: :token(next), .. })) =
+          elements.get(at + 1) else fail :hole_without_end(name)
+        Step { action: :hole([next]), name: capture_name(name) }
       }
     }
 
@@ -84,7 +87,9 @@ pub fn parse(pattern: Str, lexer: Lexer, choices: [Choice]) -> List<Step> fails 
 // Whether each hole has a step after it, which wants the token that the hole stops at.
 pub spec fn holes_wait_for_next(steps: [Step]) -> Bool {
   every at, step in steps {
-    not step.is_hole or (at + 1 < steps.size and steps[at + 1].wanted == step.wanted)
+    if step.action is :hole(stops) {
+      at + 1 < steps.size and steps[at + 1].action is :token(next) and stops == [next]
+    }
   }
 }
 
@@ -98,7 +103,10 @@ fn read_elements(pattern: Str, lexer: Lexer, choices: [Choice]) -> (List<Element
 
     text = take_plain_text(edit rest)
     literals = read_literals(text, lexer)
-    for literal in literals { elements.push(:token(Step { wanted: :one_of([literal]) })) }
+    for literal in literals {
+      elements.push(:token(Step { action: :token(:one_of([literal])) }))
+    }
+
     if literals.first() is some(first) and first.is_word(lexer) and text.starts_with(first.text) {
       touching = touching else word_taker
     }
@@ -118,7 +126,8 @@ fn read_elements(pattern: Str, lexer: Lexer, choices: [Choice]) -> (List<Element
 fn name_if_takes_word(capture: Element, lexer: Lexer) -> Text? {
   match capture {
     :hole(name) => name
-    :token(step) if step.wanted.may_be_word(lexer) => step.name else "_"
+    :token(step) if step.action is :token(wanted) and wanted.may_be_word(lexer) =>
+      step.name else "_"
     :token(_) => none
   }
 }
@@ -152,7 +161,7 @@ fn take_capture(edit rest: Str, lexer: Lexer, choices: [Choice]) -> Element fail
   kind = take_name_after(":", edit rest) else return :hole(name)
   wanted = find_kind(kind, lexer, choices)
   if name != "_" and wanted.may_be_bracket() { fail :captures_bracket(name) }
-  :token(Step { wanted, name: capture_name(name) })
+  :token(Step { action: :token(wanted), name: capture_name(name) })
 }
 
 fn find_kind(kind: Str, lexer: Lexer, choices: [Choice]) -> Wanted fails PatternProblem {
@@ -196,6 +205,13 @@ fn capture_name(name: Str) -> Text? {
   if name == "_" { none } else { name }
 }
 
+pub fn any_accepts(stops: [Wanted], token: Token, source: Str) -> Bool {
+  proved require token.span.is_text_of(source)
+  claim result == is_among(stops, token, source)
+
+  stops.any(wanted => wanted.accepts(token, source))
+}
+
 pub fn Wanted.accepts(self, token: Token, source: Str) -> Bool {
   proved require token.span.is_text_of(source)
   claim result == @describes(token, source)
@@ -214,6 +230,10 @@ fn Literal.accepts(self, token: Token, source: Str) -> Bool {
   token.kind == @kind and source.bytes[token.span.start..token.span.end] == @text.bytes
 }
 
+pub spec fn is_among(stops: [Wanted], token: Token, source: Str) -> Bool {
+  any wanted in stops { wanted.describes(token, source) }
+}
+
 pub spec fn Wanted.describes(self, token: Token, source: Str) -> Bool {
   match self {
     :word => token.kind is :word
@@ -227,6 +247,13 @@ spec fn Literal.describes(self, token: Token, source: Str) -> Bool {
   token.kind == @kind
     and span.end - span.start == @text.size
     and appears_at(source, @text, span.start)
+}
+
+fn Action.is_always_balanced(self) -> Bool {
+  match self {
+    :token(wanted) => not wanted.may_be_bracket()
+    :hole(_) => true
+  }
 }
 
 fn Wanted.may_be_bracket(self) -> Bool {

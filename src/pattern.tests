@@ -10,20 +10,20 @@ fn exactly(kind: Kind, text: Str) -> Wanted { :one_of([Literal { kind, text }]) 
 
 test "a hole waits for the token after it" {
   expect steps_of("def $name:word $rest: $_ $_:string") == [
-    Step { wanted: exactly(:word, "def") },
-    Step { wanted: :word, name: "name" },
-    Step { wanted: exactly(:symbol, ":"), is_hole: true, name: "rest" },
-    Step { wanted: exactly(:symbol, ":") },
-    Step { wanted: :string, is_hole: true },
-    Step { wanted: :string },
+    Step { action: :token(exactly(:word, "def")) },
+    Step { action: :token(:word), name: "name" },
+    Step { action: :hole([exactly(:symbol, ":")]), name: "rest" },
+    Step { action: :token(exactly(:symbol, ":")) },
+    Step { action: :hole([:string]) },
+    Step { action: :token(:string) },
   ]
 }
 
 test "two dollar signs stand for one, even in a string" {
   expect steps_of(`$$$name:word "$$5"`) == [
-    Step { wanted: exactly(:symbol, "$") },
-    Step { wanted: :word, name: "name" },
-    Step { wanted: exactly(:string, `"$5"`) },
+    Step { action: :token(exactly(:symbol, "$")) },
+    Step { action: :token(:word), name: "name" },
+    Step { action: :token(exactly(:string, `"$5"`)) },
   ]
 }
 
