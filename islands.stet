@@ -62,18 +62,18 @@ pub fn Grammar.new(syntax: Syntax, islands: [Island], choices: [Choice] = []) ->
   claim if succeeds {
     result.patterns.size == islands.size and every index, island in islands {
       result.patterns[index].island == island.name
-        and result.patterns[index].steps == pattern.parse(island.pattern, result.lexer, choices)
+        and result.patterns[index].parts == pattern.parse(island.pattern, result.lexer, choices)
     }
   }
 
   lexer = Lexer(syntax)
   var patterns = List<Pattern>()
   for island in islands {
-    steps = pattern.parse(island.pattern, lexer, choices) catch problem {
+    parts = pattern.parse(island.pattern, lexer, choices) catch problem {
       fail PatternError { island: island.name, problem }
     }
 
-    patterns.push(Pattern(island.name, steps))
+    patterns.push(Pattern(island.name, parts))
   }
 
   Grammar { lexer, patterns }
@@ -111,7 +111,7 @@ pub fn Grammar.extract(self, source: Str) -> Extraction {
   // Wherever a pattern fits, only a match that it crosses can keep it from being a match.
   claim every each in @patterns {
     every start in 0..tokens.size {
-      if each.position(source, tokens, start, each.steps.size) is some(end) {
+      if each.match_end(source, tokens, start) is some(end) {
         nesting.is_reported(
           each.island,
           Span { start: tokens[start].span.start, end: tokens[end - 1].span.end },

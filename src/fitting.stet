@@ -1,23 +1,39 @@
 // Defines where a pattern fits and what it captures there, for the claims to use.
 part of matcher
 
-// What it means for a pattern to fit. This is where an attempt from `start` has got to after
-// `count` steps, or none if one of them fails.
-pub spec fn Pattern.position(self, source: Str, tokens: [Token], start: Int, count: Int) -> Int? {
-  claim if result is some(at) and count > 0 { start < at <= tokens.size }
-  claim if result is some(at) {
-    every fewer in 0..count {
-      @position(source, tokens, start, fewer) is some(before) and start <= before <= at
-    }
-  }
+// What it means for a pattern to fit. This is where its match from `start` ends, if there is one.
+pub spec fn Pattern.match_end(self, source: Str, tokens: [Token], start: Int) -> Int? {
+  @round_end(source, tokens, @whole(), start)
+}
+
+// Where a round of the part numbered `level` has got to after `count` steps from `start`, or none
+// if one of them fails.
+spec fn Pattern.position(
+  self,
+  source: Str,
+  tokens: [Token],
+  level: Int,
+  start: Int,
+  count: Int,
+) -> Int? {
+  decreases (max(level, 0), 0, max(count, 0))
 
   if count <= 0 { return start }
-  at = try @position(source, tokens, start, count - 1)
-  step = try @steps.get(count - 1)
+  at = try @position(source, tokens, level, start, count - 1)
+  step = try (try @parts.get(level)).steps.get(count - 1)
   match step.action {
     :token(wanted) => if wanted.describes(try tokens.get(at), source) { at + 1 } else { none }
     :hole(stops) => hole_end(tokens, at, stops, source)
+    :rounds(inner) => @round_end(source, tokens, inner, at) else at
   }
+}
+
+// A round is taken if all its steps fit, and they take a token.
+spec fn Pattern.round_end(self, source: Str, tokens: [Token], level: Int, start: Int) -> Int? {
+  decreases (max(level, 0), 1, 0)
+
+  end = try @position(source, tokens, level, start, (try @parts.get(level)).steps.size)
+  if end > start { end } else { none }
 }
 
 // Whether one of the patterns fits at `span`, with this island's name and just these captures.
@@ -38,7 +54,8 @@ spec fn Pattern.fits(self, source: Str, tokens: [Token], span: Span, captures: [
   any start in 0..tokens.size { @fits_from(source, tokens, start, span, captures) }
 }
 
-// Each step that has a name captures what it passed over, in the pattern's order.
+// Each step that has a name and isn't in a part captures what it passed over, in the pattern's
+// order.
 spec fn Pattern.fits_from(
   self,
   source: Str,
@@ -47,25 +64,26 @@ spec fn Pattern.fits_from(
   span: Span,
   captures: [Capture],
 ) -> Bool {
-  named = @named_steps(@steps.size)
-  @passes_over(source, tokens, start, 0, @steps.size, span)
+  steps = @parts[@whole()].steps
+  named = named_steps(steps, steps.size)
+  @passes_over(source, tokens, start, 0, steps.size, span)
     and captures.size == named.size
     and every at, index in named {
-      @steps[index].name == captures[at].name
+      steps[index].name == captures[at].name
         and @passes_over(source, tokens, start, index, index + 1, captures[at].span)
     }
 }
 
 // The indexes of the steps that capture, among the first `count`.
-spec fn Pattern.named_steps(self, count: Int) -> [Int] {
-  require count <= @steps.size
+spec fn named_steps(steps: [pattern.Step], count: Int) -> [Int] {
+  require count <= steps.size
   claim every index in result { 0 <= index < count }
   claim every j in 0..result.size {
     every i in 0..j { result[i] < result[j] }
   }
 
   if count <= 0 { return [] }
-  @named_steps(count - 1) + if @steps[count - 1].name is none { [] } else { [count - 1] }
+  named_steps(steps, count - 1) + if steps[count - 1].name is none { [] } else { [count - 1] }
 }
 
 // Whether an attempt from `start` takes the steps `first..end`, and they pass over just `span`.
@@ -78,8 +96,8 @@ spec fn Pattern.passes_over(
   end: Int,
   span: Span,
 ) -> Bool {
-  before = @position(source, tokens, start, first) else return false
-  after = @position(source, tokens, start, end) else return false
+  before = @position(source, tokens, @whole(), start, first) else return false
+  after = @position(source, tokens, @whole(), start, end) else return false
   is_span_of(span, tokens, before, after)
 }
 
@@ -100,7 +118,7 @@ pub spec fn Pattern.are_all_found(
   candidates: [Match],
 ) -> Bool {
   every start in 0..count {
-    if @position(source, tokens, start, @steps.size) is some(end) {
+    if @match_end(source, tokens, start) is some(end) {
       any found in candidates {
         found.island == @island and covers(found.span, tokens, start, end)
       }
@@ -109,8 +127,7 @@ pub spec fn Pattern.are_all_found(
 }
 
 pub spec fn Pattern.count_fits(self, source: Str, tokens: [Token], token_count: Int) -> Int {
-  range_list(0, token_count)
-    .count(start => @position(source, tokens, start, @steps.size) is not none)
+  range_list(0, token_count).count(start => @match_end(source, tokens, start) is not none)
 }
 
 // A match isn't empty, its captures lie inside it one after another, and no span splits a

@@ -3,21 +3,23 @@
 import ./balance { Outline, closes_pair, hole_end, is_balanced, is_lone_bracket }
 import ./findings { Capture, Match, MissReason, NearMiss }
 import ./lexer { Token, are_tokens_of }
-import ./pattern { Step, holes_wait_for_next }
+import ./pattern { Part, holes_wait_for_next, is_pattern }
 import ./span { Span }
 
-part fitting
+part fitting, tables
 
-pub type Pattern { pub readonly island: Text, pub readonly steps: List<Step> }
-  where steps.size > 0 and steps[0].action is :token(_)
-  claim holes_wait_for_next(@steps)
+pub type Pattern { pub readonly island: Text, pub readonly parts: List<Part> }
+  claim is_pattern(@parts)
+  claim holes_wait_for_next(@parts)
 
-pub fn Pattern.new(island: Str, take steps: List<Step>) -> Pattern {
-  require steps.size > 0, steps[0].action is :token(_)
-  proved require holes_wait_for_next(steps)
+pub fn Pattern.new(island: Str, take parts: List<Part>) -> Pattern {
+  proved require is_pattern(parts) and holes_wait_for_next(parts)
 
-  Pattern { island, steps }
+  Pattern { island, parts }
 }
+
+// The number of the part that's the whole pattern.
+fn Pattern.whole(self) -> Size { @parts.size - 1 }
 
 // A candidate is a place where a pattern fits, whether or not it overlaps another.
 pub data Attempts { candidates: List<Match> = [], near_misses: List<NearMiss> = [] }
@@ -68,10 +70,7 @@ fn Pattern.search(self, source: Str, outline: Outline) -> Attempts {
   claim result.candidates.size == @count_fits(source, outline.tokens, outline.tokens.size)
   claim @are_all_found(source, outline.tokens, outline.tokens.size, result.candidates)
 
-  hole_ends = @hole_tables(source, outline)
-  first_spelled_out =
-    @steps.find_where(step => step.action is :token(wanted) and wanted.is_spelled_out())
-  var attempts = Attempts {}, marks = List<Size>()
+  var tables = @new_tables(source, outline), attempts = Attempts {}, marks = List<Size>()
   for start in 0..outline.tokens.size {
     // Whatever became of the earlier attempts, each one that fitted has given a candidate.
     invariant @are_all_found(source, outline.tokens, start, attempts.candidates)
@@ -79,101 +78,129 @@ fn Pattern.search(self, source: Str, outline: Outline) -> Attempts {
     // None has given two.
     invariant attempts.candidates.size == @count_fits(source, outline.tokens, start)
 
-    @attempt(source, outline.tokens, hole_ends, start, edit marks)
-    steps_taken = marks.size - 1
-    if steps_taken == @steps.size {
+    place = Place { level: @whole(), start }
+    while @attempt(source, outline.tokens, tables, place, edit marks) is some(missing) {
+      @settle(source, outline.tokens, edit tables, missing)
+    }
+
+    if marks.size > @parts[place.level].steps.size {
       attempts.candidates.push(@match_at(source, outline.tokens, marks))
-    } else if first_spelled_out is some(index) and steps_taken > index {
-      attempts.near_misses.push(@near_miss_at(source, outline, marks))
+    } else if marks.size > 1 {
+      progress = @progress(source, outline.tokens, tables, place.level, marks)
+      if progress.has_spelled_out {
+        attempts.near_misses.push(@near_miss_at(source, outline, marks, progress))
+      }
     }
   }
 
   attempts
 }
 
-fn Pattern.hole_tables(self, source: Str, outline: Outline) -> List<List<Size>> {
-  proved require are_tokens_of(outline.tokens, source)
-  claim are_hole_tables(result, @steps, source, outline.tokens)
-
-  @steps.map(step => if step.action is :hole(stops) {
-    outline.hole_ends(stops, source)
-  } else {
-    []
-  })
-}
-
-// Takes steps until one fails. Leaves `start` in `marks`, and then the position after each step
-// that was taken.
+// Takes a part's steps until one fails. Leaves the start in `marks`, and then the position after
+// each step that was taken. If it gets to an inner part that hasn't been tried there, it stops and
+// returns that place, and has to be run again once that's settled.
 fn Pattern.attempt(
   self,
   source: Str,
   tokens: [Token],
-  hole_ends: [List<Size>],
-  start: Size,
+  tables: Tables,
+  place: Place,
   edit marks: List<Size>,
-) {
+) -> Place? {
   proved require are_tokens_of(tokens, source)
-  proved require start < tokens.size and are_hole_tables(hole_ends, @steps, source, tokens)
-  claim @are_marks(marks, source, tokens, start)
-  claim @position(source, tokens, start, marks.size) is none
-  claim (marks.size > @steps.size) == (@position(source, tokens, start, @steps.size) is not none)
 
   marks.clear()
-  marks.push(start)
-  for index, step in @steps {
-    invariant marks.size == index + 1 and @are_marks(marks, source, tokens, start)
-
+  marks.push(place.start)
+  for index, step in @parts[place.level].steps {
     at = marks[index]
     match step.action {
       :token(wanted) => {
-        if at == tokens.size or not wanted.accepts(tokens[at], source) { return }
+        if at == tokens.size or not wanted.accepts(tokens[at], source) { return none }
         marks.push(at + 1)
       }
-      :hole(_) => marks.push(hole_ends[index][at])
+      :hole(_) => marks.push(tables.hole_ends[place.level][index][at])
+      :rounds(inner) => {
+        outcome = tables.outcomes[inner].get(at) else return Place { level: inner, start: at }
+        marks.push(outcome.progress.at)
+      }
     }
   }
+
+  none
+}
+
+// What a near miss needs to know of the steps that were taken up to `at`. They're blocked if the
+// last is a hole that didn't find any token that it expected.
+data Progress { at: Size, has_spelled_out: Bool = false, is_blocked: Bool = false }
+
+fn Progress.then(self, later: Progress) -> Progress {
+  Progress {
+    at: later.at,
+    has_spelled_out: @has_spelled_out or later.has_spelled_out,
+    is_blocked: later.is_blocked or (@is_blocked and later.at == @at),
+  }
+}
+
+fn Pattern.progress(
+  self,
+  source: Str,
+  tokens: [Token],
+  tables: Tables,
+  level: Size,
+  marks: [Size],
+) -> Progress {
+  var progress = Progress { at: marks[0] }
+  for index in 0..marks.size - 1 {
+    at = marks[index + 1]
+    progress = progress.then(match @parts[level].steps[index].action {
+      :token(wanted) => Progress { at, has_spelled_out: wanted.is_spelled_out() }
+      :hole(stops) => {
+        is_blocked = at < tokens.size and not pattern.any_accepts(stops, tokens[at], source)
+        Progress { at, is_blocked }
+      }
+      :rounds(inner) => tables.outcome(inner, marks[index]).progress
+    })
+  }
+
+  progress
 }
 
 fn Pattern.match_at(self, source: Str, tokens: [Token], marks: [Size]) -> Match {
   proved require are_tokens_of(tokens, source)
-  proved require marks.size == @steps.size + 1 and @are_marks(marks, source, tokens, marks[0])
-  proved require every index, step in @steps {
-    step.name is none or is_balanced(tokens, marks[index], marks[index + 1])
-  }
-
   claim is_sound(result.span, result.captures, tokens)
-  claim result.island == @island and covers(result.span, tokens, marks[0], marks[@steps.size])
+  claim result.island == @island and covers(result.span, tokens, marks[0], marks[marks.size - 1])
   claim is_well_formed(result.span, result.captures, source)
   claim @fits_from(source, tokens, marks[0], result.span, result.captures)
 
   var captures = List<Capture>()
-  for index, step in @steps {
+  for index, step in @parts[@whole()].steps {
     name = step.name else continue
     captures.push(Capture { name, span: span_of(tokens, marks[index], marks[index + 1]) })
   }
 
-  Match { island: @island, span: span_of(tokens, marks[0], marks[@steps.size]), captures }
+  Match { island: @island, span: span_of(tokens, marks[0], marks[marks.size - 1]), captures }
 }
 
-fn Pattern.near_miss_at(self, source: Str, outline: Outline, marks: [Size]) -> NearMiss {
+fn Pattern.near_miss_at(
+  self,
+  source: Str,
+  outline: Outline,
+  marks: [Size],
+  progress: Progress,
+) -> NearMiss {
   spec tokens = outline.tokens
 
   proved require are_tokens_of(tokens, source)
-  proved require 1 < marks.size <= @steps.size and @are_marks(marks, source, tokens, marks[0])
-  proved require @position(source, tokens, marks[0], marks.size) is none
   claim result.is_text_of(source) and result.reason is not :crosses_match
   claim blames_rightly(result, tokens)
 
-  failed = marks.size - 1
-  at = marks[failed]
-  :token(wanted) = @steps[failed].action else never
+  at = progress.at
+  :token(wanted) = @parts[@whole()].steps[marks.size - 1].action else never
   expected = wanted.description()
   found = outline.tokens.get(at)
   reason: MissReason = if found is none {
     :end_of_source(expected)
-  } else if @steps[failed - 1].action is :hole(_) {
-    // Nothing but a bracket stops a hole short of its token.
-    proof balance.hole_stops_at_bracket(tokens, marks[failed - 1], [wanted], source)
+  } else if progress.is_blocked {
     if outline.has_opener[at] { :closing_bracket(expected) } else { :unbalanced_bracket(expected) }
   } else {
     :wrong_token(expected)
@@ -190,19 +217,4 @@ fn span_of(tokens: [Token], start: Size, end: Size) -> Span {
 
   last = tokens[end - 1].span
   Span { start: if start < end { tokens[start].span.start } else { last.end }, end: last.end }
-}
-
-spec fn Pattern.are_marks(self, marks: [Size], source: Str, tokens: [Token], start: Int) -> Bool {
-  1 <= marks.size <= @steps.size + 1 and every count, mark in marks {
-    @position(source, tokens, start, count) is some(at) and at == mark
-  }
-}
-
-spec fn are_hole_tables(tables: [List<Size>], steps: [Step], source: Str, tokens: [Token]) -> Bool {
-  tables.size == steps.size and every index, step in steps {
-    if step.action is :hole(stops) {
-      tables[index].size == tokens.size + 1
-        and every at, end in tables[index] { end == hole_end(tokens, at, stops, source) }
-    }
-  }
 }

@@ -2,12 +2,17 @@
 import ./chars { is_word_char }
 import ./lexer { Kind, Lexer, Token }
 
+// What's between $( and $). The whole pattern counts as a part too. Parts are numbered in the order
+// that they end, so each comes after those inside it, and none has to be walked by recursion.
+pub data Part { steps: List<Step> }
+
 // If a step has a name, what it passed over is captured.
 pub data Step { action: Action, name: Text? = none }
   where name is none or action.is_always_balanced()
 
-// A step takes one token, or swallows balanced text and stops before any of several.
-pub type Action = token(Wanted) | hole(List<Wanted>)
+// A step takes one token, or swallows balanced text and stops before any of several, or takes the
+// rounds of the part that has this number.
+pub type Action = token(Wanted) | hole(List<Wanted>) | rounds(Size)
 
 pub type Wanted = word | string | one_of(List<Literal>)
 pub data Literal { kind: Kind, text: Text }
@@ -19,7 +24,12 @@ pub data Choice { name: Text, tokens: List<Text> }
 pub type PatternProblem =
   | empty
   | starts_with_hole
+  | starts_with_part
   | hole_without_end(Text)
+  | empty_part
+  | unclosed_part
+  | unopened_part
+  | missing_repeat
   | missing_name
   | repeated_name(Text)
   | unknown_kind(Text)
@@ -34,7 +44,13 @@ PatternProblem is Shown {
     match self {
       :empty => "it's empty"
       :starts_with_hole => "it starts with a hole, so nothing says where an island begins"
+      :starts_with_part => "it starts with a part, which would find one construct several times, "
+        + "so start with a token that's always there, or write an island for each form"
       :hole_without_end(name) => "the hole ${name} needs a token after it, to stop at"
+      :empty_part => "a part is empty, so put something after its $( or take it out"
+      :unclosed_part => "a $( needs a $) to close it, or write $$( for a dollar sign and a bracket"
+      :unopened_part => "a $) needs a $( before it, or write $$) for a dollar sign and a bracket"
+      :missing_repeat => "a $) needs a ?, * or + straight after it"
       :missing_name => "a $ needs a name after it, or write $$ for a dollar sign"
       :repeated_name(name) => "it captures ${name} twice"
       :unknown_kind(kind) => "no kind of token is called '{kind}'"
@@ -49,48 +65,137 @@ PatternProblem is Shown {
   }
 }
 
-// A pattern as it's written, before each hole is joined to the token after it.
-type Element = hole(Text) | token(TokenStep)
+// A pattern as it's written, before its parts are gathered and each hole is given its stops.
+type Element = hole(Text) | token(TokenStep) | open | close
 type TokenStep = Step where it.action is :token(_)
 
-pub fn parse(pattern: Str, lexer: Lexer, choices: [Choice]) -> List<Step> fails PatternProblem {
-  claim if succeeds { result.size > 0 and result[0].action is :token(_) }
+// A part whose end hasn't been reached, and the steps that came before it.
+data OpenPart { steps_before: List<Step> }
+
+// Returns the pattern's parts, of which the last is the whole pattern.
+pub fn parse(pattern: Str, lexer: Lexer, choices: [Choice]) -> List<Part> fails PatternProblem {
+  claim if succeeds { is_pattern(result) }
   claim if succeeds { holes_wait_for_next(result) }
 
   (elements, touching) = read_elements(pattern, lexer, choices)
   first = elements.first() else fail :empty
   if first is :hole(_) { fail :starts_with_hole }
+  if first is :open { fail :starts_with_part }
 
-  var steps = List<Step>()
+  var parts = List<Part>(), open = List<OpenPart>(), steps = List<Step>(), names = List<Text>()
   for at, element in elements {
     step = match element {
       :token(single) => single
       :hole(name) => {
-        some(:token(Step { action: :token(next), .. })) =
-          elements.get(at + 1) else fail :hole_without_end(name)
-        Step { action: :hole([next]), name: capture_name(name) }
+        stops = stops_after(elements, at, open) else fail :hole_without_end(name)
+        Step { action: :hole(stops), name: capture_name(name) }
+      }
+      :open => {
+        open.push(OpenPart { steps_before: replace(edit steps, []) })
+        continue
+      }
+      :close => {
+        opened = open.pop() else fail :unopened_part
+        if steps.is_empty() { fail :empty_part }
+        parts.push(Part { steps: replace(edit steps, opened.steps_before) })
+        Step { action: :rounds(parts.size - 1) }
       }
     }
 
-    if step.name is some(name) and steps.any(earlier => earlier.name == name) {
-      fail :repeated_name(name)
+    if step.name is some(name) {
+      if names.has(name) { fail :repeated_name(name) }
+      names.push(name)
     }
 
     steps.push(step)
   }
 
+  if not open.is_empty() { fail :unclosed_part }
+
   // This comes last, since a space wouldn't mend a pattern that has another problem.
   if touching is some(name) { fail :touches_word(name) }
-  steps
+  parts.push(Part { steps })
+  parts
 }
 
-// Whether each hole has a step after it, which wants the token that the hole stops at.
-pub spec fn holes_wait_for_next(steps: [Step]) -> Bool {
-  every at, step in steps {
-    if step.action is :hole(stops) {
-      at + 1 < steps.size and steps[at + 1].action is :token(next) and stops == [next]
+// The whole pattern starts with a token, and each part holds only earlier ones.
+pub spec fn is_pattern(parts: [Part]) -> Bool {
+  parts.last() is some(whole)
+    and whole.steps.first() is some(first)
+    and first.action is :token(_)
+    and every level, each in parts { holds_only_before(each.steps, level) }
+}
+
+spec fn holds_only_before(steps: [Step], level: Int) -> Bool {
+  every step in steps {
+    if step.action is :rounds(inner) { inner < level }
+  }
+}
+
+// No hole is last or straight before a hole, and one that's before a token stops just at that.
+pub spec fn holes_wait_for_next(parts: [Part]) -> Bool {
+  (every each in parts { are_joined(each.steps) })
+    and parts.last() is some(whole)
+    and whole.steps.last() is some(last)
+    and last.action is not :hole(_)
+}
+
+spec fn are_joined(steps: [Step]) -> Bool {
+  every at in 1..steps.size { may_follow(steps[at - 1], steps[at].action) }
+}
+
+spec fn may_follow(step: Step, next: Action) -> Bool {
+  :hole(stops) = step.action else return true
+  match next {
+    :token(wanted) => stops == [wanted]
+    :hole(_) => false
+    :rounds(_) => true
+  }
+}
+
+// Returns the tokens that could come next after the hole at `hole`, which is inside the parts that
+// are `open`. Returns none if another hole could, or the end of the pattern.
+fn stops_after(elements: [Element], hole: Size, open: [OpenPart]) -> List<Wanted>? {
+  require hole < elements.size
+
+  var stops = List<Wanted>(), at = hole
+  for _ in 0..=open.size {
+    match look_ahead(elements, at + 1, edit stops) {
+      :token => return stops
+      :no_token => return none
+      :close(close) => at = close
     }
   }
+
+  stops  // This is past a $) that has no $(, which is refused for that.
+}
+
+// What's reached by skipping every part that can be skipped.
+type Ahead = token | no_token | close(Size)
+
+// Adds each token that could be the first to be taken, from `start` to the end of its part.
+fn look_ahead(elements: [Element], start: Size, edit stops: List<Wanted>) -> Ahead {
+  var depth = 0
+  var taken_at: Int? = none  // The depth of a round that has to have taken a token by now.
+  for at in start..elements.size {
+    match elements[at] {
+      :hole(_) => if taken_at is none { return :no_token }
+      :token(step) => if taken_at is none and step.action is :token(wanted) {
+        stops.push(wanted)
+        taken_at = depth
+      }
+      :open => depth += 1
+      :close => {
+        if depth == 0 { return :close(at) }
+        if taken_at == depth { taken_at = none }
+        depth -= 1
+      }
+    }
+
+    if taken_at == 0 { return :token }
+  }
+
+  if depth > 0 { :token } else { :no_token }  // An unclosed part is refused for that.
 }
 
 // Also returns the name of the first capture that could take a word, and touches a spelled-out one.
@@ -112,6 +217,11 @@ fn read_elements(pattern: Str, lexer: Lexer, choices: [Choice]) -> (List<Element
     }
 
     if rest.is_empty() { break }
+    if take_mark(edit rest) is some(mark) {
+      elements.push(mark)
+      continue
+    }
+
     capture = take_capture(edit rest, lexer, choices)
     word_taker = name_if_takes_word(capture, lexer)
     elements.push(capture)
@@ -128,7 +238,7 @@ fn name_if_takes_word(capture: Element, lexer: Lexer) -> Text? {
     :hole(name) => name
     :token(step) if step.action is :token(wanted) and wanted.may_be_word(lexer) =>
       step.name else "_"
-    :token(_) => none
+    else => none
   }
 }
 
@@ -152,6 +262,25 @@ fn read_literals(text: Str, lexer: Lexer) -> List<Literal> fails PatternProblem 
   if scan.has_comments { fail :has_comment }
   if not scan.unclosed.is_empty() { fail :unclosed_string }
   scan.tokens.map(token => Literal { kind: token.kind, text: token.span.text_in(text) })
+}
+
+// Takes nothing unless a part starts or ends here.
+fn take_mark(edit rest: Str) -> Element? fails PatternProblem {
+  claim if succeeds {
+    rest.size <= old rest.size and (result is none or rest.size < old rest.size)
+  }
+
+  if skip("$(", edit rest) { return :open }
+  if not skip("$)", edit rest) { return none }
+  if not skip("?", edit rest) { fail :missing_repeat }
+  :close
+}
+
+fn skip(mark: Str, edit rest: Str) -> Bool {
+  claim rest.size == old rest.size - if result { mark.size } else { 0 }
+
+  rest = rest.strip_prefix(mark) else return false
+  true
 }
 
 fn take_capture(edit rest: Str, lexer: Lexer, choices: [Choice]) -> Element fails PatternProblem {
@@ -253,6 +382,7 @@ fn Action.is_always_balanced(self) -> Bool {
   match self {
     :token(wanted) => not wanted.may_be_bracket()
     :hole(_) => true
+    :rounds(_) => false
   }
 }
 

@@ -3,7 +3,8 @@ import ./syntax { Quote, Syntax }
 const script = Syntax { comments: [:line("#")], quotes: [Quote { open: `"`, close: `"` }] }
 
 fn steps_of(pattern: Str, choices: [Choice] = []) -> List<Step> {
-  parse(pattern, Lexer(script), choices)
+  parts = parse(pattern, Lexer(script), choices)
+  copy parts[parts.size - 1].steps
 }
 
 fn exactly(kind: Kind, text: Str) -> Wanted { :one_of([Literal { kind, text }]) }
