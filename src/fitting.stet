@@ -24,7 +24,10 @@ spec fn Pattern.position(
   match step.action {
     :token(wanted) => if wanted.describes(try tokens.get(at), source) { at + 1 } else { none }
     :hole(stops) => hole_end(tokens, at, stops, source)
-    :rounds(inner) => @round_end(source, tokens, inner, at) else at
+    :rounds(inner) => {
+      if @rounds_end(source, tokens, inner, at) is some(end) { return end }
+      if @parts[inner].repeat is :at_least_one { none } else { at }
+    }
   }
 }
 
@@ -34,6 +37,22 @@ spec fn Pattern.round_end(self, source: Str, tokens: [Token], level: Int, start:
 
   end = try @position(source, tokens, level, start, (try @parts.get(level)).steps.size)
   if end > start { end } else { none }
+}
+
+// Where a part's last round ends, if it takes a first one at `start`. A separator is only taken
+// along with the round after it.
+spec fn Pattern.rounds_end(self, source: Str, tokens: [Token], level: Int, start: Int) -> Int? {
+  decreases (max(level, 0), 2, max(tokens.size - start, 0))
+
+  end = try @round_end(source, tokens, level, start)
+  next = after_separator(@parts[level], source, tokens, end) else return end
+  @rounds_end(source, tokens, level, next) else end
+}
+
+spec fn after_separator(repeated: Part, source: Str, tokens: [Token], end: Int) -> Int? {
+  if repeated.repeat is :optional { return none }
+  separator = repeated.separator else return end
+  if separator.describes(try tokens.get(end), source) { end + 1 } else { none }
 }
 
 // Whether one of the patterns fits at `span`, with this island's name and just these captures.

@@ -86,9 +86,9 @@ fn Pattern.search(self, source: Str, outline: Outline) -> Attempts {
     if marks.size > @parts[place.level].steps.size {
       attempts.candidates.push(@match_at(source, outline.tokens, marks))
     } else if marks.size > 1 {
-      progress = @progress(source, outline.tokens, tables, place.level, marks)
-      if progress.has_spelled_out {
-        attempts.near_misses.push(@near_miss_at(source, outline, marks, progress))
+      failure = @failure(source, outline.tokens, tables, place.level, marks)
+      if failure.progress.has_spelled_out {
+        attempts.near_misses.push(@near_miss_at(source, outline, start, failure))
       }
     }
   }
@@ -121,7 +121,11 @@ fn Pattern.attempt(
       :hole(_) => marks.push(tables.hole_ends[place.level][index][at])
       :rounds(inner) => {
         outcome = tables.outcomes[inner].get(at) else return Place { level: inner, start: at }
-        marks.push(outcome.progress.at)
+        match outcome {
+          :taken(progress) => marks.push(progress.at)
+          :dropped(_) if @parts[inner].repeat is :at_least_one => return none
+          :dropped(_) => marks.push(at)
+        }
       }
     }
   }
@@ -158,11 +162,42 @@ fn Pattern.progress(
         is_blocked = at < tokens.size and not pattern.any_accepts(stops, tokens[at], source)
         Progress { at, is_blocked }
       }
-      :rounds(inner) => tables.outcome(inner, marks[index]).progress
+      :rounds(inner) => match tables.outcome(inner, marks[index]) {
+        :taken(rounds) => rounds
+        :dropped(_) => Progress { at }
+      }
     })
   }
 
   progress
+}
+
+// How far a round got, and the token that it then lacked, unless it was just empty.
+data Failure { progress: Progress, lacked: StepId? }
+data StepId { level: Size, index: Size }
+
+// Says why the step after those in `marks` failed.
+fn Pattern.failure(
+  self,
+  source: Str,
+  tokens: [Token],
+  tables: Tables,
+  level: Size,
+  marks: [Size],
+) -> Failure {
+  progress = @progress(source, tokens, tables, level, marks)
+  index = marks.size - 1
+  :rounds(inner) = @parts[level].steps[index].action
+    else return Failure { progress, lacked: StepId { level, index } }
+
+  :dropped(first_round) = tables.outcome(inner, progress.at) else never
+  Failure { ..first_round, progress: progress.then(first_round.progress) }
+}
+
+fn Pattern.describe(self, lacked: StepId?) -> Text {
+  step = lacked else return "an item"
+  :token(wanted) = @parts[step.level].steps[step.index].action else never
+  wanted.description()
 }
 
 fn Pattern.match_at(self, source: Str, tokens: [Token], marks: [Size]) -> Match {
@@ -185,8 +220,8 @@ fn Pattern.near_miss_at(
   self,
   source: Str,
   outline: Outline,
-  marks: [Size],
-  progress: Progress,
+  start: Size,
+  failure: Failure,
 ) -> NearMiss {
   spec tokens = outline.tokens
 
@@ -194,20 +229,19 @@ fn Pattern.near_miss_at(
   claim result.is_text_of(source) and result.reason is not :crosses_match
   claim blames_rightly(result, tokens)
 
-  at = progress.at
-  :token(wanted) = @parts[@whole()].steps[marks.size - 1].action else never
-  expected = wanted.description()
+  at = failure.progress.at
+  expected = @describe(failure.lacked)
   found = outline.tokens.get(at)
   reason: MissReason = if found is none {
     :end_of_source(expected)
-  } else if progress.is_blocked {
+  } else if failure.progress.is_blocked {
     if outline.has_opener[at] { :closing_bracket(expected) } else { :unbalanced_bracket(expected) }
   } else {
     :wrong_token(expected)
   }
 
   obstacle = found?.span else Span { start: source.size, end: source.size }
-  NearMiss { island: @island, span: span_of(outline.tokens, marks[0], at), reason, obstacle }
+  NearMiss { island: @island, span: span_of(outline.tokens, start, at), reason, obstacle }
 }
 
 // An empty run always has a token before it, since no pattern starts with a hole.

@@ -4,7 +4,13 @@ import ./lexer { Kind, Lexer, Token }
 
 // What's between $( and $). The whole pattern counts as a part too. Parts are numbered in the order
 // that they end, so each comes after those inside it, and none has to be walked by recursion.
-pub data Part { steps: List<Step> }
+pub data Part { steps: List<Step>, repeat: Repeat = :optional, separator: Wanted? = none }
+
+pub table Repeat | mark: Str {
+  optional       | "?"
+  any_number     | "*"
+  at_least_one   | "+"
+}
 
 // If a step has a name, what it passed over is captured.
 pub data Step { action: Action, name: Text? = none }
@@ -30,6 +36,7 @@ pub type PatternProblem =
   | unclosed_part
   | unopened_part
   | missing_repeat
+  | invalid_separator
   | missing_name
   | repeated_name(Text)
   | unknown_kind(Text)
@@ -51,6 +58,7 @@ PatternProblem is Shown {
       :unclosed_part => "a $( needs a $) to close it, or write $$( for a dollar sign and a bracket"
       :unopened_part => "a $) needs a $( before it, or write $$) for a dollar sign and a bracket"
       :missing_repeat => "a $) needs a ?, * or + straight after it"
+      :invalid_separator => "a $/ needs just one spelled-out token after it, and then $)* or $)+"
       :missing_name => "a $ needs a name after it, or write $$ for a dollar sign"
       :repeated_name(name) => "it captures ${name} twice"
       :unknown_kind(kind) => "no kind of token is called '{kind}'"
@@ -66,11 +74,11 @@ PatternProblem is Shown {
 }
 
 // A pattern as it's written, before its parts are gathered and each hole is given its stops.
-type Element = hole(Text) | token(TokenStep) | open | close
+type Element = hole(Text) | token(TokenStep) | open | close(Repeat, Wanted?)
 type TokenStep = Step where it.action is :token(_)
 
-// A part whose end hasn't been reached, and the steps that came before it.
-data OpenPart { steps_before: List<Step> }
+// A part whose end hasn't been reached: where its $( is, and the steps that came before that.
+data OpenPart { at: Size, steps_before: List<Step> }
 
 // Returns the pattern's parts, of which the last is the whole pattern.
 pub fn parse(pattern: Str, lexer: Lexer, choices: [Choice]) -> List<Part> fails PatternProblem {
@@ -91,13 +99,13 @@ pub fn parse(pattern: Str, lexer: Lexer, choices: [Choice]) -> List<Part> fails 
         Step { action: :hole(stops), name: capture_name(name) }
       }
       :open => {
-        open.push(OpenPart { steps_before: replace(edit steps, []) })
+        open.push(OpenPart { at, steps_before: replace(edit steps, []) })
         continue
       }
-      :close => {
+      :close(repeat, separator) => {
         opened = open.pop() else fail :unopened_part
         if steps.is_empty() { fail :empty_part }
-        parts.push(Part { steps: replace(edit steps, opened.steps_before) })
+        parts.push(Part { steps: replace(edit steps, opened.steps_before), repeat, separator })
         Step { action: :rounds(parts.size - 1) }
       }
     }
@@ -159,19 +167,24 @@ fn stops_after(elements: [Element], hole: Size, open: [OpenPart]) -> List<Wanted
   require hole < elements.size
 
   var stops = List<Wanted>(), at = hole
-  for _ in 0..=open.size {
-    match look_ahead(elements, at + 1, edit stops) {
-      :token => return stops
-      :no_token => return none
-      :close(close) => at = close
+  for around in reverse open {
+    ahead = look_ahead(elements, at + 1, edit stops)
+    :close(close, repeat, separator) = ahead else return if ahead is :token { stops } else { none }
+    if separator is some(wanted) {
+      stops.push(wanted)
+    } else if repeat is not :optional {
+      if look_ahead(elements, around.at + 1, edit stops) is :no_token { return none }
     }
+
+    at = close
   }
 
-  stops  // This is past a $) that has no $(, which is refused for that.
+  // A $) here has no $(, and is refused for that.
+  if look_ahead(elements, at + 1, edit stops) is :no_token { none } else { stops }
 }
 
 // What's reached by skipping every part that can be skipped.
-type Ahead = token | no_token | close(Size)
+type Ahead = token | no_token | close(Size, Repeat, Wanted?)
 
 // Adds each token that could be the first to be taken, from `start` to the end of its part.
 fn look_ahead(elements: [Element], start: Size, edit stops: List<Wanted>) -> Ahead {
@@ -185,9 +198,14 @@ fn look_ahead(elements: [Element], start: Size, edit stops: List<Wanted>) -> Ahe
         taken_at = depth
       }
       :open => depth += 1
-      :close => {
-        if depth == 0 { return :close(at) }
-        if taken_at == depth { taken_at = none }
+      :close(repeat, separator) => {
+        if depth == 0 { return :close(at, repeat, separator) }
+
+        // An empty round is dropped, so what follows a + part can't be first, nor can a separator.
+        if taken_at is none or taken_at == depth {
+          taken_at = if repeat is :at_least_one { depth - 1 } else { none }
+        }
+
         depth -= 1
       }
     }
@@ -217,7 +235,7 @@ fn read_elements(pattern: Str, lexer: Lexer, choices: [Choice]) -> (List<Element
     }
 
     if rest.is_empty() { break }
-    if take_mark(edit rest) is some(mark) {
+    if take_mark(edit rest, lexer) is some(mark) {
       elements.push(mark)
       continue
     }
@@ -265,15 +283,29 @@ fn read_literals(text: Str, lexer: Lexer) -> List<Literal> fails PatternProblem 
 }
 
 // Takes nothing unless a part starts or ends here.
-fn take_mark(edit rest: Str) -> Element? fails PatternProblem {
+fn take_mark(edit rest: Str, lexer: Lexer) -> Element? fails PatternProblem {
   claim if succeeds {
     rest.size <= old rest.size and (result is none or rest.size < old rest.size)
   }
 
   if skip("$(", edit rest) { return :open }
-  if not skip("$)", edit rest) { return none }
-  if not skip("?", edit rest) { fail :missing_repeat }
-  :close
+  if skip("$)", edit rest) { return :close(take_repeat(edit rest), none) }
+  if not skip("$/", edit rest) { return none }
+  [separator] = read_literals(take_plain_text(edit rest), lexer) else fail :invalid_separator
+  if not skip("$)", edit rest) { fail :invalid_separator }
+  repeat = take_repeat(edit rest)
+  if repeat is :optional { fail :invalid_separator }
+  :close(repeat, Wanted.one_of([separator]))
+}
+
+fn take_repeat(edit rest: Str) -> Repeat fails PatternProblem {
+  claim rest.size <= old rest.size
+
+  for repeat in Repeat.all {
+    if skip(repeat.mark, edit rest) { return repeat }
+  }
+
+  fail :missing_repeat
 }
 
 fn skip(mark: Str, edit rest: Str) -> Bool {

@@ -13,7 +13,9 @@ type Tables {
   outcomes: List<Map<Size, Outcome>>,
 }
 
-data Outcome { progress: Progress }
+// Either all the rounds that a part takes from a position, or why it takes none. What a list does
+// from its second round on is the outcome at that round's start, so lists share their tails.
+type Outcome = taken(Progress) | dropped(Failure)
 
 fn Pattern.new_tables(self, source: Str, outline: Outline) -> Tables {
   proved require are_tokens_of(outline.tokens, source)
@@ -40,19 +42,52 @@ fn Pattern.settle(self, source: Str, tokens: [Token], edit tables: Tables, first
 
   var pending: List<Place> = [first], marks = List<Size>()
   while pending.last() is some(place) {
-    if @attempt(source, tokens, tables, place, edit marks) is some(missing) {
-      pending.push(missing)
-      continue
+    match @try_round(source, tokens, tables, place, edit marks) {
+      :needs(missing) => pending.push(missing)
+      :known(outcome) => {
+        tables.outcomes[place.level][place.start] = outcome
+        _ = pending.pop()
+      }
     }
-
-    is_taken = marks.size > @parts[place.level].steps.size and marks[marks.size - 1] > place.start
-    progress = if is_taken {
-      @progress(source, tokens, tables, place.level, marks)
-    } else {
-      Progress { at: place.start }
-    }
-
-    tables.outcomes[place.level][place.start] = Outcome { progress }
-    _ = pending.pop()
   }
+}
+
+type Trial = known(Outcome) | needs(Place)
+
+fn Pattern.try_round(
+  self,
+  source: Str,
+  tokens: [Token],
+  tables: Tables,
+  place: Place,
+  edit marks: List<Size>,
+) -> Trial {
+  proved require are_tokens_of(tokens, source)
+
+  Place { level, start } = place
+  if @attempt(source, tokens, tables, place, edit marks) is some(missing) { return :needs(missing) }
+  if marks.size <= @parts[level].steps.size {
+    return :known(:dropped(@failure(source, tokens, tables, level, marks)))
+  }
+
+  round = @progress(source, tokens, tables, level, marks)
+  if round.at == start {
+    return :known(:dropped(Failure { progress: Progress { at: start }, lacked: none }))
+  }
+
+  next = next_start(@parts[level], source, tokens, round.at) else return :known(:taken(round))
+  later = tables.outcomes[level].get(next) else return :needs(Place { level, start: next })
+  :taken(rest) = later else return :known(:taken(round))
+  separator = Progress { at: next, has_spelled_out: next > round.at }
+  :known(:taken(round.then(separator).then(rest)))
+}
+
+// Where another round could start, if one has ended at `end`.
+fn next_start(repeated: Part, source: Str, tokens: [Token], end: Size) -> Size? {
+  proved require are_tokens_of(tokens, source)
+  claim result == after_separator(repeated, source, tokens, end)
+
+  if repeated.repeat is :optional { return none }
+  separator = repeated.separator else return end
+  if separator.accepts(try tokens.get(end), source) { end + 1 } else { none }
 }

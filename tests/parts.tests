@@ -3,6 +3,14 @@ import islands { Extraction, Grammar, Island, PatternError, PatternProblem, Quot
 
 const syntax = Syntax { comments: [:block("/*", "*/")], quotes: [Quote { open: `"`, close: `"` }] }
 
+const message = "_( $( $( $prefix:word $)? $text:string $)+ $( , $)? )"
+const calls: List<Text> = ["f( $( $arg $/ , $)* )", "f($($arg$/,$)*)"]
+
+const heading =
+  "def $name:word( $( $param:word $( : $type $)? $( = $default $)? $/ , $)* $( , $)? )"
+
+const imports = "import $( $( $step:word $/ . $)+ $( as $alias:word $)? $/ , $)+"
+
 fn extract(pattern: Str, source: Str) -> Extraction {
   Grammar(syntax, [Island { name: "sought", pattern }]).extract(source)
 }
@@ -37,7 +45,51 @@ test "an optional part is taken whole or dropped, and the match ends with what i
   expect matched("a $( b $( c d $)? $)? c", "a b c") == [(0, 5)]
 }
 
+test "a repeated part takes as many rounds as fit" {
+  expect matched(message, `_("a" /* b */ u"c",)`) == [(0, 20)]
+  expect matched(message, `_("a")`) == [(0, 6)]
+  expect missed(message, `_("a" x)`) == "0-5 6-7 expected ')'"
+  expect matched(each(calls), "f()") == [(0, 3)]
+  expect matched(heading, "def f(a, b: M[x, y] = g(1, 2), c=0,)") == [(0, 36)]
+  expect matched(imports, "import a.b as c, d\nx = 1") == [(0, 18)]
+}
+
+test "a separator goes only between rounds that take a token" {
+  expect matched(imports, "import a.*") == [(0, 8)]
+  expect missed(each(calls), each("f(1,)", "f(1,,2)")) == "0-3 3-4 expected ')'"
+  expect missed(each(calls), "f(,1)") == "0-2 2-3 expected ')'"
+}
+
+test "a + part with no round fails as its first round did" {
+  expect missed(message, "_()") == "0-2 2-3 expected a string"
+  expect missed(message, "_(u)") == "0-3 3-4 expected a string"
+  expect missed(imports, "import *") == "0-6 7-8 expected a word"
+  expect missed("$w:word $( . $m:word $)+", "a . ;") == "0-3 4-5 expected a word"
+  expect missed("f( $( $k : $v $/ , $)+ )", "f(a)")
+    == "0-3 3-4 expected ':' before the closing bracket"
+}
+
+test "a + part whose first round is empty expected an item" {
+  pattern = each(calls).replace("*", "+")
+  expect missed(pattern, each("f()", "f(]")) == "0-2 2-3 expected an item"
+  expect missed(pattern, "f(") == "0-2 2-2 expected an item before the end of the source"
+}
+
+test "an attempt is a near miss if a round that it took has a spelled-out token" {
+  expect missed("$w:word $( . $m:word $)* (", "a.b;") == "0-3 3-4 expected '('"
+  expect missed("$_:string $( $w:word $/ . $)* (", `"" a.b;`) == "0-6 6-7 expected '('"
+  expect matched("$_:string $( $w:word $/ . $)* (", `"" a.;`).is_empty()
+}
+
+test "a hole stops at the start of the next round, but at nothing beyond an empty one" {
+  expect matched("a $( + - $x $)* ;", "a + - 1 + - 2 ;") == [(0, 15)]
+  expect missed("a $( + - $x $)* ;", "a + - 1 + 2 ;") == "0-7 8-9 expected ';'"
+  expect matched("a $x $( $( b $)? $)+ ;", "a 1 ; b ;") == [(0, 9)]
+  expect matched("a $x $( $( b $)? $/ , $)* ;", "a 1 , 2 ;") == [(0, 9)]
+}
+
 test "a part never gives a round back" {
+  expect missed("let $( $w:word $)* $last:word ;", "let a b;") == "0-7 7-8 expected a word"
   expect missed("a $( b $)? b ;", "a b ;") == "0-3 4-5 expected 'b'"
 }
 
@@ -56,10 +108,11 @@ test "a hole stops at whatever could come next" {
 test "a dropped round took nothing" {
   expect missed("fn $a $( ( $n:word ) $)? ;", "fn x (1 2);") == "0-4 5-6 expected ';'"
   expect missed("let $( = $value ! $)? ;", "let = 1]") == "0-3 4-5 expected ';'"
-  expect matched("$w:word $( . $m:word $)? (", "a . ;").is_empty()
+  expect matched("$w:word $( . $m:word $){each("?", "*")} (", "a . ;").is_empty()
 }
 
 test "a bracket is blamed if a hole that was taken didn't expect it" {
+  expect missed(each(calls), "f(1, 2]") == "0-6 6-7 expected ')' before an unbalanced bracket"
   expect missed("f( $a $( , $)? )", "f(1]") == "0-3 3-4 expected ')' before an unbalanced bracket"
   expect missed("f $( = $a $)? ;", "(f =)") == "1-4 4-5 expected ';' before the closing bracket"
   expect missed("f( $( $a $)? )", "f(]") == "0-2 2-3 expected ')'"
@@ -68,14 +121,24 @@ test "a bracket is blamed if a hole that was taken didn't expect it" {
 test "a part that's badly written is refused" {
   expect refusal("$( async $)? def") == :starts_with_part
   expect refusal(each("a $( b", "a $( $( b $)?", "a $x $( b")) == :unclosed_part
-  expect refusal(each("a b $)?", "$)? a", "a $x $)? ;")) == :unopened_part
+  expect refusal(each("a b $)*", "$)? a", "a $x $)? ;")) == :unopened_part
   expect refusal(each("a $( b $)", "a $( b $) ?")) == :missing_repeat
-  expect refusal(each("a $( $)?", "a $( b $($)? $)?")) == :empty_part
-  expect refusal("a $x:word $( , $x:word $)?") == :repeated_name("x")
+  expect refusal(each("a $( $)*", "a $( $/ , $)*", "a $( b $($)? $)?")) == :empty_part
+  expect refusal("a $x:word $( , $x:word $)*") == :repeated_name("x")
   expect matched("a $$( b", "a $( b") == [(0, 6)]
+}
+
+test "a separator has to be one spelled-out token at the end of a repeated part" {
+  expect refusal(each("a $/ b", "a $( b $/ , $)?", "a $( b $/ , , $)*", "a $( b $/ $s:word $)*"))
+    == :invalid_separator
+  expect refusal(each("a $( b $/ $)*", "a $( b $/ , $/ ; $)*", "a $( b $/ , $( c $)? $)*"))
+    == :invalid_separator
+  expect matched("a $( b $/$$$)* $( c $//$)+", "a b$b c/c") == [(0, 9)]
 }
 
 test "a hole that could come last or before a hole is refused" {
   pattern = each("a $x $( ; $)?", "a $x $( , $)? $y ;", "a $( , $x $)?", "a $x $( $y , $)? ;")
   expect refusal(pattern) == :hole_without_end("x")
+  expect refusal(each("a $( $x $)* ;", "a $( $x $/ , $)+", "a $( $y , $x $)* ;"))
+    == :hole_without_end("x")
 }
