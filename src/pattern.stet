@@ -43,6 +43,7 @@ pub type PatternProblem =
   | invalid_choice(Text)
   | captures_bracket(Text)
   | touches_word(Text)
+  | words_touch(Text, Text)
   | has_comment
   | unclosed_string
 
@@ -67,6 +68,8 @@ PatternProblem is Shown {
       :captures_bracket(name) => "${name} could capture a lone bracket, so call it $_"
       :touches_word(name) => "${name} touches a word, but a capture can't match part of a word, "
         + "so put a space there if two tokens are meant"
+      :words_touch(first, second) => "'{first}' touches '{second}', but a part can't be part of a "
+        + "word, so put a space there if two tokens are meant"
       :has_comment => "part of it is a comment, which can never be matched"
       :unclosed_string => "a string in it isn't closed, or has a $ inside (try $name:string or $$)"
     }
@@ -121,7 +124,7 @@ pub fn parse(pattern: Str, lexer: Lexer, choices: [Choice]) -> List<Part> fails 
   if not open.is_empty() { fail :unclosed_part }
 
   // This comes last, since a space wouldn't mend a pattern that has another problem.
-  if touching is some(name) { fail :touches_word(name) }
+  if touching is some(problem) { fail problem }
   parts.push(Part { steps })
   parts
 }
@@ -216,51 +219,79 @@ fn look_ahead(elements: [Element], start: Size, edit stops: List<Wanted>) -> Ahe
   if depth > 0 { :token } else { :no_token }  // An unclosed part is refused for that.
 }
 
-// Also returns the name of the first capture that could take a word, and touches a spelled-out one.
-fn read_elements(pattern: Str, lexer: Lexer, choices: [Choice]) -> (List<Element>, Text?)
+// Also returns the problem with the first word that touches what it shouldn't.
+fn read_elements(pattern: Str, lexer: Lexer, choices: [Choice]) -> (List<Element>, PatternProblem?)
     fails PatternProblem {
-  var elements = List<Element>(), touching: Text? = none, rest = pattern
-  var word_taker: Text? = none  // The latest capture's name, if it could take a word.
+  var elements = List<Element>(), spacing = Spacing {}, rest = pattern
   while not rest.is_empty() {
     decreases rest.size
 
-    text = take_plain_text(edit rest)
-    literals = read_literals(text, lexer)
-    for literal in literals {
+    for literal in take_literals(edit rest, lexer, edit spacing) {
       elements.push(:token(Step { action: :token(:one_of([literal])) }))
     }
 
-    if literals.first() is some(first) and first.is_word(lexer) and text.starts_with(first.text) {
-      touching = touching else word_taker
-    }
-
     if rest.is_empty() { break }
-    if take_mark(edit rest, lexer) is some(mark) {
+    if take_mark(edit rest, lexer, edit spacing) is some(mark) {
       elements.push(mark)
-      continue
-    }
-
-    capture = take_capture(edit rest, lexer, choices)
-    word_taker = name_if_takes_word(capture, lexer)
-    elements.push(capture)
-    if literals.last() is some(last) and last.is_word(lexer) and text.ends_with(last.text) {
-      touching = touching else word_taker
+    } else {
+      capture = take_capture(edit rest, lexer, choices)
+      spacing.add(capture.edge(lexer))
+      elements.push(capture)
     }
   }
 
-  (elements, touching)
+  (elements, spacing.problem)
 }
 
-fn name_if_takes_word(capture: Element, lexer: Lexer) -> Text? {
-  match capture {
-    :hole(name) => name
-    :token(step) if step.action is :token(wanted) and wanted.may_be_word(lexer) =>
-      step.name else "_"
+// Watches for words that touch. It isn't told of a part's marks, since they keep nothing apart.
+data Spacing { last: Edge = :other, problem: PatternProblem? = none }
+
+// What a piece of a pattern has at one end. A word taker is a capture that could take a word.
+type Edge = word(Text) | word_taker(Text) | other
+
+fn Spacing.add(edit self, take edge: Edge) {
+  @problem = @problem else match (@last, edge) {
+    (:word(first), :word(second)) => PatternProblem.words_touch(first, second)
+    (:word(_), :word_taker(name)) | (:word_taker(name), :word(_)) =>
+      PatternProblem.touches_word(name)
     else => none
   }
+
+  @last = edge
 }
 
-// Takes the text before the next capture, with each $$ as one dollar sign.
+fn Element.edge(self, lexer: Lexer) -> Edge {
+  match self {
+    :hole(name) => :word_taker(name)
+    :token(step) if step.action is :token(wanted) and wanted.may_be_word(lexer) =>
+      :word_taker(step.name else "_")
+    else => :other
+  }
+}
+
+// Takes the tokens that are spelled out before the next capture or mark.
+fn take_literals(edit rest: Str, lexer: Lexer, edit spacing: Spacing) -> List<Literal>
+    fails PatternProblem {
+  claim rest.size <= old rest.size
+
+  text = take_plain_text(edit rest)
+  if text.is_empty() { return [] }
+  literals = read_literals(text, lexer)
+  var front = Edge.other, back = Edge.other
+  if literals.first() is some(first) and first.is_word(lexer) and text.starts_with(first.text) {
+    front = :word(first.text)
+  }
+
+  if literals.last() is some(last) and last.is_word(lexer) and text.ends_with(last.text) {
+    back = :word(last.text)
+  }
+
+  spacing.add(front)
+  spacing.last = back
+  literals
+}
+
+// Takes the text before the next capture or mark, with each $$ as one dollar sign.
 fn take_plain_text(edit rest: Str) -> Text {
   claim rest.size <= old rest.size
 
@@ -283,7 +314,7 @@ fn read_literals(text: Str, lexer: Lexer) -> List<Literal> fails PatternProblem 
 }
 
 // Takes nothing unless a part starts or ends here.
-fn take_mark(edit rest: Str, lexer: Lexer) -> Element? fails PatternProblem {
+fn take_mark(edit rest: Str, lexer: Lexer, edit spacing: Spacing) -> Element? fails PatternProblem {
   claim if succeeds {
     rest.size <= old rest.size and (result is none or rest.size < old rest.size)
   }
@@ -291,7 +322,7 @@ fn take_mark(edit rest: Str, lexer: Lexer) -> Element? fails PatternProblem {
   if skip("$(", edit rest) { return :open }
   if skip("$)", edit rest) { return :close(take_repeat(edit rest), none) }
   if not skip("$/", edit rest) { return none }
-  [separator] = read_literals(take_plain_text(edit rest), lexer) else fail :invalid_separator
+  [separator] = take_literals(edit rest, lexer, edit spacing) else fail :invalid_separator
   if not skip("$)", edit rest) { fail :invalid_separator }
   repeat = take_repeat(edit rest)
   if repeat is :optional { fail :invalid_separator }

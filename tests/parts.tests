@@ -142,3 +142,19 @@ test "a hole that could come last or before a hole is refused" {
   expect refusal(each("a $( $x $)* ;", "a $( $x $/ , $)+", "a $( $y , $x $)* ;"))
     == :hole_without_end("x")
 }
+
+test "a part's marks don't keep a word apart from a word, or from what could capture one" {
+  expect refusal("colo$(u$)?r") == :words_touch("colo", "u")
+  expect refusal(each("x $(a$)?b", "x $( a$)*$($(b $)+ $)?", "x $( a$/b $)*", "x $( ; $/ a$)+b"))
+    == :words_touch("a", "b")
+  expect refusal(each("test_$($n:word$)?", "x $( $n:word$)?a", "x $( $n$/and $)* ;", "x $(a$)?$n;"))
+    == :touches_word("n")
+  expect refusal("colo$(u$)") == :missing_repeat
+}
+
+test "elsewhere the marks need no spaces" {
+  expect matched(`u$($s:string$/and $)+$(,$)?b`, `u"a"and"b",b`) == [(0, 12)]
+  expect matched("a $(b$)*", "a b b") == [(0, 5)]
+  expect matched("a$( b $)?$( c$)? d", "a b c d") == [(0, 7)]
+  expect matched("=$a:word$($b:word$)?", "=a b") == [(0, 4)]
+}

@@ -60,6 +60,18 @@ test "whatever is before a capture, a pattern is refused just if it can't find i
   expect_found_or_refused("{each("", "x ", "+")}{token}{each(gaps)}", ";")
 }
 
+test "a part's marks make no difference to whether a capture touches a word" {
+  syntax = Syntax {
+    quotes: [Quote { open: `"`, close: `"` }],
+    brackets: [("[", "]"), ("if", "end")],
+  }
+
+  capture = "$_{each(Slot.all).kind}"
+  before = "{each("a", "é", "end", "+", `"a"`)}{each(gaps)}"
+  marked = each("{before}$({capture} ;$)?", "x $({before}$)+$($({capture}$)?;$)*")
+  expect refusal(syntax, marked) == refusal(syntax, "{before}{capture} ;")
+}
+
 // A letter straight after a capture would be part of its name or its kind.
 test "whatever is after a capture, a pattern is refused just if it can't find its own spelling" {
   token = each("-a", "′", "$a", "+", ")", `"a"`, " a", " end")
