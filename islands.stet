@@ -14,6 +14,7 @@ import ./src/lines
 import ./src/matcher { Pattern }
 import ./src/nesting
 import ./src/pattern
+import ./src/rounds
 import ./src/span
 import ./src/syntax as description
 
@@ -29,6 +30,8 @@ pub type PatternProblem = pattern.PatternProblem
 pub type Extraction = findings.Extraction
 pub type Match = findings.Match
 pub type Capture = findings.Capture
+pub type Captured = rounds.Captured
+pub type RoundLog = rounds.RoundLog
 pub type NearMiss = findings.NearMiss
 pub type MissReason = findings.MissReason
 pub type Span = span.Span
@@ -136,10 +139,11 @@ pub fn Grammar.extract(self, source: Str) -> Extraction {
 
   scan = @lexer.scan(source)
   outline = Outline(take scan.tokens)
-  var attempts = matcher.search_all(@patterns, source, outline)
+  var log = rounds.RoundLog.new()
+  var attempts = matcher.search_all(@patterns, source, outline, edit log)
   matches = nesting.nest(take attempts.candidates, edit attempts.near_misses)
   attempts.near_misses.sort_by(miss => miss.span.start)
-  Extraction { matches, near_misses: attempts.near_misses, unclosed: scan.unclosed }
+  Extraction { matches, near_misses: attempts.near_misses, unclosed: scan.unclosed, log }
 }
 
 // Returns what's between a string's quotes, with its escapes as they're written, since only the

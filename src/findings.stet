@@ -1,4 +1,5 @@
 // What an extraction returns.
+import ./rounds { Captured, Item, RoundLog }
 import ./span { Span }
 
 pub data Extraction {
@@ -10,6 +11,18 @@ pub data Extraction {
 
   // The comments and strings that have no closer. Each hid any islands in its span.
   unclosed: List<Span>,
+
+  // What was captured in parts, which `captured` reads.
+  log: RoundLog = RoundLog.new(),
+}
+
+// Gives all that one of these matches captured, inside its pattern's parts as well as outside.
+pub fn Extraction.captured(self, found: Match) -> Captured {
+  from self
+  require if found.log_index is some(index) { index < @log.size() }
+
+  if found.log_index is some(index) { return @log.captured_at(index) }
+  @log.captured(found.captures.map(capture => Item.capture(capture)))
 }
 
 pub data Match {
@@ -17,19 +30,22 @@ pub data Match {
   island: Text,
   span: Span,
 
-  // These are in the pattern's order.
+  // Those outside the pattern's parts, in the pattern's order. `Extraction.captured` has them all.
   captures: List<Capture>,
 
   // The match directly around this one and those directly inside it, as indexes into `matches`.
   parent: Size? = none,
   children: List<Size> = [],
+
+  // If the pattern has parts, where the extraction's log has this match.
+  log_index: Size? = none,
 }
 
 // The span runs from the first captured token to the last. If a hole swallowed nothing, its span
 // is empty, and lies just after the token before it.
 pub data Capture { name: Text, span: Span }
 
-// Returns what the pattern's $name captured.
+// Returns what the pattern's $name captured, if that's outside its parts.
 pub fn Match.capture(self, name: Str) -> Span {
   require @captures.any(capture => capture.name == name)
 

@@ -4,6 +4,7 @@ import ./balance { Outline, closes_pair, hole_end, is_balanced, is_lone_bracket 
 import ./findings { Capture, Match, MissReason, NearMiss }
 import ./lexer { Token, are_tokens_of }
 import ./pattern { Part, holes_wait_for_next, is_pattern }
+import ./rounds { Item, Round, RoundLog }
 import ./span { Span }
 
 part fitting, tables
@@ -24,7 +25,12 @@ fn Pattern.whole(self) -> Size { @parts.size - 1 }
 // A candidate is a place where a pattern fits, whether or not it overlaps another.
 pub data Attempts { candidates: List<Match> = [], near_misses: List<NearMiss> = [] }
 
-pub fn search_all(patterns: [Pattern], source: Str, outline: Outline) -> Attempts {
+pub fn search_all(
+  patterns: [Pattern],
+  source: Str,
+  outline: Outline,
+  edit log: RoundLog,
+) -> Attempts {
   spec tokens = outline.tokens
 
   proved require are_tokens_of(tokens, source)
@@ -46,7 +52,7 @@ pub fn search_all(patterns: [Pattern], source: Str, outline: Outline) -> Attempt
 
   var all = Attempts {}
   for next in patterns {
-    attempts = next.search(source, outline)
+    attempts = next.search(source, outline, edit log)
     all.candidates.append(attempts.candidates)
     all.near_misses.append(attempts.near_misses)
   }
@@ -54,7 +60,7 @@ pub fn search_all(patterns: [Pattern], source: Str, outline: Outline) -> Attempt
   all
 }
 
-fn Pattern.search(self, source: Str, outline: Outline) -> Attempts {
+fn Pattern.search(self, source: Str, outline: Outline, edit log: RoundLog) -> Attempts {
   proved require are_tokens_of(outline.tokens, source)
   claim every found in result.candidates { is_sound(found.span, found.captures, outline.tokens) }
   claim every found in result.candidates {
@@ -80,11 +86,17 @@ fn Pattern.search(self, source: Str, outline: Outline) -> Attempts {
 
     place = Place { level: @whole(), start }
     while @attempt(source, outline.tokens, tables, place, edit marks) is some(missing) {
-      @settle(source, outline.tokens, edit tables, missing)
+      @settle(source, outline.tokens, edit tables, edit log, missing)
     }
 
     if marks.size > @parts[place.level].steps.size {
-      attempts.candidates.push(@match_at(source, outline.tokens, marks))
+      log_index = if @parts.size > 1 {
+        some(log.add(@round_at(outline.tokens, tables, place.level, marks)))
+      } else {
+        none
+      }
+
+      attempts.candidates.push(Match { ..@match_at(source, outline.tokens, marks), log_index })
     } else if marks.size > 1 {
       failure = @failure(source, outline.tokens, tables, place.level, marks)
       if failure.progress.has_spelled_out {
@@ -122,7 +134,7 @@ fn Pattern.attempt(
       :rounds(inner) => {
         outcome = tables.outcomes[inner].get(at) else return Place { level: inner, start: at }
         match outcome {
-          :taken(progress) => marks.push(progress.at)
+          :taken(progress, _) => marks.push(progress.at)
           :dropped(_) if @parts[inner].repeat is :at_least_one => return none
           :dropped(_) => marks.push(at)
         }
@@ -163,7 +175,7 @@ fn Pattern.progress(
         Progress { at, is_blocked }
       }
       :rounds(inner) => match tables.outcome(inner, marks[index]) {
-        :taken(rounds) => rounds
+        :taken(rounds, _) => rounds
         :dropped(_) => Progress { at }
       }
     })
@@ -198,6 +210,20 @@ fn Pattern.describe(self, lacked: StepId?) -> Text {
   step = lacked else return "an item"
   :token(wanted) = @parts[step.level].steps[step.index].action else never
   wanted.description()
+}
+
+fn Pattern.round_at(self, tokens: [Token], tables: Tables, level: Size, marks: [Size]) -> Round {
+  var items = List<Item>()
+  for index, step in @parts[level].steps {
+    if step.name is some(name) {
+      items.push(:capture(Capture { name, span: span_of(tokens, marks[index], marks[index + 1]) }))
+    } else if step.action is :rounds(inner)
+        and tables.outcome(inner, marks[index]) is :taken(_, first) {
+      items.push(:rounds(first))
+    }
+  }
+
+  Round { names: @parts[level].names, items }
 }
 
 fn Pattern.match_at(self, source: Str, tokens: [Token], marks: [Size]) -> Match {

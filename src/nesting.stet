@@ -112,7 +112,10 @@ spec fn has_same(candidates: [Match], found: Match) -> Bool {
 
 // Two matches are the same apart from their places in the tree.
 spec fn is_same(a: Match, b: Match) -> Bool {
-  a.island == b.island and a.span == b.span and identical(a.captures, b.captures)
+  a.island == b.island
+    and a.span == b.span
+    and identical(a.captures, b.captures)
+    and a.log_index == b.log_index
 }
 
 // Every match sorts before `next`, and those that reach into it are in `open`, one inside another.

@@ -4,7 +4,12 @@ import ./lexer { Kind, Lexer, Token }
 
 // What's between $( and $). The whole pattern counts as a part too. Parts are numbered in the order
 // that they end, so each comes after those inside it, and none has to be walked by recursion.
-pub data Part { steps: List<Step>, repeat: Repeat = :optional, separator: Wanted? = none }
+pub data Part {
+  steps: List<Step>,
+  names: Frozen<List<Text>>,  // These include the names in the parts inside it.
+  repeat: Repeat = :optional,
+  separator: Wanted? = none,
+}
 
 pub table Repeat | mark: Str {
   optional       | "?"
@@ -80,8 +85,8 @@ PatternProblem is Shown {
 type Element = hole(Text) | token(TokenStep) | open | close(Repeat, Wanted?)
 type TokenStep = Step where it.action is :token(_)
 
-// A part whose end hasn't been reached: where its $( is, and the steps that came before that.
-data OpenPart { at: Size, steps_before: List<Step> }
+// A part whose end hasn't been reached: where its $( is, and what came before that.
+data OpenPart { at: Size, steps_before: List<Step>, names_before: Size }
 
 // Returns the pattern's parts, of which the last is the whole pattern.
 pub fn parse(pattern: Str, lexer: Lexer, choices: [Choice]) -> List<Part> fails PatternProblem {
@@ -102,13 +107,19 @@ pub fn parse(pattern: Str, lexer: Lexer, choices: [Choice]) -> List<Part> fails 
         Step { action: :hole(stops), name: capture_name(name) }
       }
       :open => {
-        open.push(OpenPart { at, steps_before: replace(edit steps, []) })
+        open.push(OpenPart { at, steps_before: replace(edit steps, []), names_before: names.size })
         continue
       }
       :close(repeat, separator) => {
         opened = open.pop() else fail :unopened_part
         if steps.is_empty() { fail :empty_part }
-        parts.push(Part { steps: replace(edit steps, opened.steps_before), repeat, separator })
+        parts.push(Part {
+          steps: replace(edit steps, opened.steps_before),
+          names: Frozen.of(copy names[opened.names_before..]),
+          repeat,
+          separator,
+        })
+
         Step { action: :rounds(parts.size - 1) }
       }
     }
@@ -125,7 +136,7 @@ pub fn parse(pattern: Str, lexer: Lexer, choices: [Choice]) -> List<Part> fails 
 
   // This comes last, since a space wouldn't mend a pattern that has another problem.
   if touching is some(problem) { fail problem }
-  parts.push(Part { steps })
+  parts.push(Part { steps, names: Frozen.of(names) })
   parts
 }
 

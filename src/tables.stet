@@ -13,9 +13,10 @@ type Tables {
   outcomes: List<Map<Size, Outcome>>,
 }
 
-// Either all the rounds that a part takes from a position, or why it takes none. What a list does
-// from its second round on is the outcome at that round's start, so lists share their tails.
-type Outcome = taken(Progress) | dropped(Failure)
+// Either all the rounds that a part takes from a position, with the first one's index in the log,
+// or why it takes none. What a list does from its second round on is the outcome at that round's
+// start, so lists share their tails.
+type Outcome = taken(Progress, Size) | dropped(Failure)
 
 fn Pattern.new_tables(self, source: Str, outline: Outline) -> Tables {
   proved require are_tokens_of(outline.tokens, source)
@@ -37,12 +38,19 @@ fn Tables.outcome(self, level: Size, start: Size) -> Outcome {
 }
 
 // Works out a part's outcome at a place, and first any others that it depends on.
-fn Pattern.settle(self, source: Str, tokens: [Token], edit tables: Tables, first: Place) {
+fn Pattern.settle(
+  self,
+  source: Str,
+  tokens: [Token],
+  edit tables: Tables,
+  edit log: RoundLog,
+  first: Place,
+) {
   proved require are_tokens_of(tokens, source)
 
   var pending: List<Place> = [first], marks = List<Size>()
   while pending.last() is some(place) {
-    match @try_round(source, tokens, tables, place, edit marks) {
+    match @try_round(source, tokens, tables, edit log, place, edit marks) {
       :needs(missing) => pending.push(missing)
       :known(outcome) => {
         tables.outcomes[place.level][place.start] = outcome
@@ -59,6 +67,7 @@ fn Pattern.try_round(
   source: Str,
   tokens: [Token],
   tables: Tables,
+  edit log: RoundLog,
   place: Place,
   edit marks: List<Size>,
 ) -> Trial {
@@ -70,16 +79,22 @@ fn Pattern.try_round(
     return :known(:dropped(@failure(source, tokens, tables, level, marks)))
   }
 
-  round = @progress(source, tokens, tables, level, marks)
-  if round.at == start {
+  var progress = @progress(source, tokens, tables, level, marks), next: Size? = none
+  end = progress.at
+  if end == start {
     return :known(:dropped(Failure { progress: Progress { at: start }, lacked: none }))
   }
 
-  next = next_start(@parts[level], source, tokens, round.at) else return :known(:taken(round))
-  later = tables.outcomes[level].get(next) else return :needs(Place { level, start: next })
-  :taken(rest) = later else return :known(:taken(round))
-  separator = Progress { at: next, has_spelled_out: next > round.at }
-  :known(:taken(round.then(separator).then(rest)))
+  if next_start(@parts[level], source, tokens, end) is some(at) {
+    later = tables.outcomes[level].get(at) else return :needs(Place { level, start: at })
+    if later is :taken(rest, index) {
+      separator = Progress { at, has_spelled_out: at > end }
+      progress = progress.then(separator).then(rest)
+      next = index
+    }
+  }
+
+  :known(:taken(progress, log.add(Round { ..@round_at(tokens, tables, level, marks), next })))
 }
 
 // Where another round could start, if one has ended at `end`.

@@ -158,3 +158,82 @@ test "elsewhere the marks need no spaces" {
   expect matched("a$( b $)?$( c$)? d", "a b c d") == [(0, 7)]
   expect matched("=$a:word$($b:word$)?", "=a b") == [(0, 4)]
 }
+
+fn texts(captured: islands.Captured, name: Str, source: Str) -> List<Text> {
+  captured.named(name).map(span => "{span.text_in(source)}")
+}
+
+fn shown(captured: islands.Captured, source: Str) -> Text {
+  captured.all().map(capture => "{capture.name}={capture.span.text_in(source)}").join(" ")
+}
+
+// Shows all that each match captured.
+fn captures(pattern: Str, source: Str) -> List<Text> {
+  extraction = extract(pattern, source)
+  extraction.matches.map(found => shown(extraction.captured(found), source))
+}
+
+// Shows what was captured in each round of the first match's part that has `name`.
+fn rounds(pattern: Str, source: Str, name: Str) -> List<Text> {
+  extraction = extract(pattern, source)
+  extraction.captured(extraction.matches[0]).rounds(name).map(round => shown(round, source))
+}
+
+test "a name captures in each round that reaches it" {
+  source = `f(g(1, 2), "x,y", f(3))`
+  extraction = extract(each(calls), source)
+  [outer, inner] = extraction.matches else panic("two matches")
+  expect outer.children == [1] and extraction.near_misses.is_empty()
+  expect texts(extraction.captured(outer), "arg", source) == ["g(1, 2)", `"x,y"`, "f(3)"]
+  expect texts(extraction.captured(inner), "arg", source) == ["3"]
+}
+
+test "a name whose part was skipped has no captures" {
+  (pattern, source, name) = each((calls[0], "f()", "arg"), (message, `_("a")`, "prefix"))
+  extraction = extract(pattern, source)
+  expect extraction.captured(extraction.matches[0]).named(name).is_empty()
+  expect rounds(calls[0], "f()", "arg").is_empty()
+}
+
+test "a dropped round leaves no capture" {
+  expect captures("x $( ( $a:word ) $)?", "x (x (y) z)") == ["", "a=y"]
+  expect captures("x $( $k:word $( = $v:word ! $)? $/ , $)*", "x a, b = c") == ["k=a k=b"]
+}
+
+test "captures stay with their round" {
+  expect rounds(message, `_("a" /* b */ u"c",)`, each("prefix", "text"))
+    == [`text="a"`, `prefix=u text="c"`]
+  expect rounds(heading, "def f(a, b: M[x, y] = g(1, 2), c=0,)", each("param", "type", "default"))
+    == ["param=a", "param=b type=M[x, y] default=g(1, 2)", "param=c default=0"]
+  expect rounds("a $( $b:word $)* ; $( $c:word $)*", "a 1 ; 2 3", "c") == ["c=2", "c=3"]
+}
+
+test "a round has the rounds of the parts inside it" {
+  source = "import a.b as c, d\nx = 1"
+  expect rounds(imports, source, "step") == ["step=a step=b alias=c", "step=d"]
+  extraction = extract(imports, source)
+  [first, second] = extraction.captured(extraction.matches[0]).rounds("step") else panic("two")
+  expect first.rounds("step").map(round => shown(round, source)) == ["step=a", "step=b"]
+  expect first.rounds("alias").size == 1 and second.rounds("alias").is_empty()
+}
+
+test "captures outside parts are read as they are without parts" {
+  source = "a b c; d"
+  extraction = extract("a $x:word $( $y:word $)* ; $z:word", source)
+  [found] = extraction.matches else panic("one match")
+  expect found.captures.map(capture => capture.name) == ["x", "z"]
+  expect found.capture("z").text_in(source) == "d"
+  expect shown(extraction.captured(found), source) == "x=b y=c z=d"
+  expect captures("a $x:word $y;", source) == ["x=b y=c"]
+}
+
+test "an empty hole in a round lies just after the token before it" {
+  extraction = extract("a $( $x ; $)*", "a ; ;")
+  expect extraction.captured(extraction.matches[0]).named("x").map(span => (span.start, span.end))
+    == [(1, 1), (3, 3)]
+}
+
+test "extractions can be compared" {
+  expect extract(calls[0], "f(1, 22)") == extract(calls[0], "f(1, 22)")
+  expect extract(calls[0], "f(1, 22)") != extract(calls[0], "f(11, 2)")
+}
