@@ -28,7 +28,7 @@ fn expect_readable_spans(grammar: Grammar, source: Str) {
     extraction.unclosed + extraction.near_misses.flat_map(miss => [miss.span, miss.obstacle])
   for found in extraction.matches {
     spans.push(found.span)
-    for capture in found.captures {
+    for capture in found.captures + extraction.captured(found).all() {
       expect found.span.start <= capture.span.start and capture.span.end <= found.span.end
       spans.push(capture.span)
     }
@@ -43,6 +43,7 @@ fn expect_readable_spans(grammar: Grammar, source: Str) {
 const any_islands: List<Island> = [
   Island { name: "group", pattern: "( $inside )" },
   Island { name: "label", pattern: "$name:word $between $text:string" },
+  Island { name: "list", pattern: "( $( $( $item:word $)* $rest ) $/ ) $)+" },
 ]
 
 test "odd delimiters never split a character" (
@@ -82,6 +83,19 @@ test "any quote is either refused for a reason, or can be closed" (
 test "any pattern is either refused or usable" (text: List<Mark>, source: List<Mark>) {
   grammar = Grammar(Syntax {}, [Island { name: "odd", pattern: spelled(text) }]) catch _ { return }
   expect_readable_spans(grammar, spelled(source + text))
+}
+
+test "any run of a part's marks is either refused or usable" {
+  pieces: List<Text> = ["$(", "$)?", "$)+", "$/", " é ", "$_", ")"]
+  var texts: List<Text> = [""]
+  for _ in 0..5 {
+    texts = texts.flat_map(text => pieces.map(piece => text + piece))
+  }
+
+  for text in texts {
+    grammar = Grammar(Syntax {}, [Island { name: "odd", pattern: "({text}" }]) catch _ { continue }
+    expect_readable_spans(grammar, "(é é) (é) é) ((é)) ()) ( é")
+  }
 }
 
 test "any text is a source" (source: Text) {

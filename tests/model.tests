@@ -1,43 +1,163 @@
 // Compares the package with a slow model that shares none of its code.
-import islands { Choice, Grammar, Island }
+import islands { Captured, Choice, Grammar, Island, PatternError }
 import random
 import ./samples { Piece, Range, Sample, language, pairs, random_plain_token, random_sample, words }
 
 const stops: List<Text> = [";", "["]
 
-type Element = literal(Text) | word | string | stop | hole
-data Found { island: Text, range: Range, captures: List<(Text, Range)> }
-data Missed { island: Text, range: Range, reason: Text, obstacle: Range }
+type Element = literal(Text) | word | string | stop | hole | group(Group)
+data Group { nodes: List<Node>, mark: Text, separator: Text? }
+data Node { name: Text, element: Element }
+
+type Captures = List<(Text, Range)>
+
+// `rounds` shows every capture, with brackets around each part and each of its rounds.
+data Found { island: Text, range: Range, outside: Captures, all: Captures, rounds: Text }
+data Missed { island: Text, range: Range, reason: Text, expected: Text, obstacle: Range }
 data Outcome { found: List<Found> = [], missed: List<Missed> = [] }
 
-fn random_pattern(edit rng: random.Rng) -> List<Element> {
-  var elements = List<Element>()
-  for count in 0..1 + rng.below(3) {
-    if count > 0 and rng.below(3) > 0 { elements.push(:hole) }
-    elements.push(match rng.below(8) {
-      0 | 1 => :word
-      2 => :string
-      3 => :stop
-      else => :literal(random_plain_token(edit rng))
-    })
+fn random_token(edit rng: random.Rng) -> Element {
+  match rng.below(8) {
+    0 | 1 => :word
+    2 => :string
+    3 => :stop
+    else => :literal(random_plain_token(edit rng))
   }
-
-  elements
 }
 
-fn written(elements: [Element]) -> Text {
+fn random_pattern(edit rng: random.Rng) -> List<Node> {
+  var nodes = List<Node>()
+  for count in 0..1 + rng.below(3) {
+    if count > 0 and rng.below(3) > 0 { nodes.push(Node { name: "h{count}", element: :hole }) }
+    nodes.push(Node { name: "c{count}", element: random_token(edit rng) })
+  }
+
+  nodes
+}
+
+// Its holes may be anywhere but first, so it may be one that has to be refused.
+fn random_pattern_with_parts(edit rng: random.Rng) -> List<Node> {
+  var parts_left = 3
+  var nodes: List<Node> = [Node { name: "first", element: random_token(edit rng) }]
+  nodes += random_nodes(edit rng, "c", edit parts_left)
+  if rng.below(3) > 0 {
+    nodes.push(Node { name: "last", element: random_token(edit rng) })
+  }
+
+  nodes
+}
+
+fn random_nodes(edit rng: random.Rng, prefix: Str, edit parts_left: Int) -> List<Node> {
+  var nodes = List<Node>()
+  for index in 0..1 + rng.below(3) {
+    name = "{prefix}{index}"
+    element: Element = if parts_left > 0 and rng.below(2) == 0 {
+      parts_left -= 1
+      mark = ["?", "*", "+"][rng.below(3)]
+      separator = if mark != "?" and rng.below(2) == 0 {
+        some(random_plain_token(edit rng))
+      } else {
+        none
+      }
+
+      :group(Group { nodes: random_nodes(edit rng, name, edit parts_left), mark, separator })
+    } else if rng.below(3) == 0 {
+      :hole
+    } else {
+      random_token(edit rng)
+    }
+
+    nodes.push(Node { name, element })
+  }
+
+  nodes
+}
+
+// Returns tokens that are likely to fit.
+fn random_spelling(edit rng: random.Rng, nodes: [Node]) -> List<Text> {
+  var texts = List<Text>()
+  for node in nodes {
+    match node.element {
+      :literal(text) => texts.push(text)
+      :word => texts.push(words[rng.below(words.size)])
+      :string => texts.push(`"a"`)
+      :stop => texts.push(stops[rng.below(stops.size)])
+      :hole => for _ in 0..rng.below(3) { texts.push(random_plain_token(edit rng)) }
+      :group(group) => for round in 0..rng.below(if group.mark == "?" { 2 } else { 4 }) {
+        if round > 0 and group.separator is some(separator) { texts.push(separator) }
+        texts += random_spelling(edit rng, group.nodes)
+      }
+    }
+  }
+
+  texts
+}
+
+fn written(nodes: [Node]) -> Text {
   var text = ""
-  for at, element in elements {
-    text.add(match element {
+  for node in nodes {
+    text.add(match node.element {
       :literal(token) => "{token} "
-      :word => "$c{at}:word "
-      :string => "$c{at}:string "
+      :word => "${node.name}:word "
+      :string => "${node.name}:string "
       :stop => "$_:stop "
-      :hole => "$c{at} "
+      :hole => "${node.name} "
+      :group(group) => {
+        separator = group.separator.map(token => "$/ {token} ") else ""
+        "$( {written(group.nodes)}{separator}$){group.mark} "
+      }
     })
   }
 
   text
+}
+
+fn names_in(nodes: [Node]) -> List<Text> {
+  nodes.flat_map(node => match node.element {
+    :word | :string | :hole => [node.name]
+    :literal(_) | :stop => List<Text>()
+    :group(group) => names_in(group.nodes)
+  })
+}
+
+fn separator_of(group: Group) -> List<Node> {
+  text = group.separator else return []
+  [Node { name: "", element: :literal(text) }]
+}
+
+// Writes the pattern out in every way that gives each part up to two rounds, none of them empty.
+fn expansions(nodes: [Node]) -> List<List<Node>> {
+  var all: List<List<Node>> = [[]]
+  for node in nodes {
+    var forms: List<List<Node>> = [[node]]
+    if node.element is :group(group) {
+      rounds = expansions(group.nodes).filter(round => not round.is_empty())
+      forms = copy rounds
+      if group.mark != "+" { forms.push([]) }
+      if group.mark != "?" {
+        forms += rounds.flat_map(a => rounds.map(b => a + separator_of(group) + b))
+      }
+    }
+
+    all = all.flat_map(before => forms.map(form => before + form))
+  }
+
+  all
+}
+
+// For each hole's name, what could come next. The end of the pattern is given as a hole.
+type Followers = Map<Text, List<Element>>
+
+fn followers_in(nodes: [Node]) -> Followers {
+  var followers = Followers()
+  for form in expansions(nodes) {
+    for at, node in form {
+      if node.element is not :hole { continue }
+      followers.get_or_insert(node.name, []).push_unique(form.get(at + 1)?.element else :hole)
+    }
+  }
+
+  followers
 }
 
 fn is_balanced(tokens: [Piece]) -> Bool {
@@ -60,16 +180,26 @@ fn fits(element: Element, tokens: [Piece], at: Int) -> Bool {
     :word => words.has(token.text)
     :string => token.contents is not none
     :stop => stops.has(token.text)
-    :hole => panic("a hole isn't a token")
+    :hole | :group(_) => panic("it isn't a token")
   }
 }
 
-// The shortest balanced run that `next` follows, or failing that, the longest balanced run.
-fn hole_end(tokens: [Piece], start: Int, next: Element) -> Int {
+fn described(element: Element) -> Text {
+  match element {
+    :literal(text) => "'{text}'"
+    :word => "a word"
+    :string => "a string"
+    :stop => "';' or '['"
+    :hole | :group(_) => panic("it isn't a token")
+  }
+}
+
+// The shortest balanced run that one of `next` follows, or failing that, the longest balanced run.
+fn hole_end(tokens: [Piece], start: Int, next: [Element]) -> Int {
   var longest = start
   for end in start..=tokens.size {
     if not is_balanced(tokens[start..end]) { continue }
-    if fits(next, tokens, end) { return end }
+    if next.any(element => fits(element, tokens, end)) { return end }
     longest = end
   }
 
@@ -92,44 +222,114 @@ fn range_of(tokens: [Piece], start: Int, end: Int) -> Range {
   (tokens[start].start, tokens[end - 1].end)
 }
 
-fn Outcome.attempt(edit self, elements: [Element], sample: Sample, start: Int) {
-  tokens = sample.tokens
-  island = written(elements)
-  var at = start, captures = List<(Text, Range)>()
-  for index, element in elements {
-    if element is not :hole and not fits(element, tokens, at) {
-      if not elements[..index].any(earlier => earlier is :literal(_) | :stop) { return }
-      (reason, obstacle) = if at == tokens.size {
-        ("end", (sample.source.size, sample.source.size))
-      } else {
-        (
-          if elements[index - 1] is :hole { bracket_reason(tokens, at) } else { "token" },
-          range_of(tokens, at, at + 1),
-        )
-      }
+// An attempt so far. If it has failed, `expected` says what it lacked.
+data Walk {
+  at: Int,
+  all: Captures = [],
+  rounds: Text = "",
+  took_spelled_out: Bool = false,
+  hole_was_stopped: Bool = false,
+  expected: Text? = none,
+}
 
-      @missed.push(Missed { island, range: range_of(tokens, start, at), reason, obstacle })
-      return
+fn Walk.take_all(edit self, nodes: [Node], followers: Followers, tokens: [Piece]) {
+  for node in nodes {
+    start = @at
+    match node.element {
+      :group(group) => @take_rounds(group, followers, tokens)
+      :hole => {
+        next = followers.get(node.name) else panic("every hole has followers")
+        @at = hole_end(tokens, start, next)
+        @hole_was_stopped = not next.any(element => fits(element, tokens, @at))
+      }
+      else => if fits(node.element, tokens, start) {
+        @at += 1
+        @hole_was_stopped = false
+        if node.element is :literal(_) | :stop { @took_spelled_out = true }
+      } else {
+        @expected = described(node.element)
+      }
     }
 
-    end = if element is :hole { hole_end(tokens, at, elements[index + 1]) } else { at + 1 }
-    if element is :hole | :word | :string { captures.push(("c{index}", range_of(tokens, at, end))) }
-    at = end
-  }
-
-  range = range_of(tokens, start, at)
-  crossed = @found.filter(other => other.range.0 < range.0 < other.range.1 < range.1)
-  if crossed.min_by(other => other.range.1 - other.range.0) is some(innermost) {
-    @missed.push(Missed { island, range, reason: "crosses", obstacle: innermost.range })
-  } else {
-    @found.push(Found { island, range, captures })
+    if @expected is not none { return }
+    if node.element is :hole | :word | :string {
+      @all.push((node.name, range_of(tokens, start, @at)))
+      @rounds.add("{node.name}{range_of(tokens, start, @at)}")
+    }
   }
 }
 
-fn modeled(patterns: [List<Element>], sample: Sample) -> Outcome {
+fn Walk.take_rounds(edit self, group: Group, followers: Followers, tokens: [Piece]) {
+  // A caller asks for a part's rounds by a name in it.
+  (open, close) = if names_in(group.nodes).is_empty() { ("", "") } else { ("[", "]") }
+  @rounds.add(open)
+  var count = 0
+  while count == 0 or group.mark != "?" {
+    var trial = copy self
+    if count > 0 { trial.take_all(separator_of(group), followers, tokens) }
+    if trial.expected is not none { break }
+    start = trial.at
+    trial.rounds.add(open)
+    trial.take_all(group.nodes, followers, tokens)
+    trial.rounds.add(close)
+    if trial.expected is not none or trial.at == start {
+      if count == 0 and group.mark == "+" {
+        if trial.expected is none { @expected = "an item" } else { self = trial }
+      }
+
+      break
+    }
+
+    self = trial
+    count += 1
+  }
+
+  @rounds.add(close)
+}
+
+fn Outcome.attempt(edit self, nodes: [Node], followers: Followers, sample: Sample, start: Int) {
+  tokens = sample.tokens
+  var walk = Walk { at: start }
+  walk.take_all(nodes, followers, tokens)
+  Walk { at, all, rounds, .. } = walk
+  if walk.expected is some(expected) {
+    if not walk.took_spelled_out { return }
+    (reason, obstacle) = if at == tokens.size {
+      ("end", (sample.source.size, sample.source.size))
+    } else {
+      (
+        if walk.hole_was_stopped { bracket_reason(tokens, at) } else { "token" },
+        range_of(tokens, at, at + 1),
+      )
+    }
+
+    range = range_of(tokens, start, at)
+    @missed.push(Missed { island: written(nodes), range, reason, expected, obstacle })
+    return
+  }
+
+  island = written(nodes)
+  range = range_of(tokens, start, at)
+  crossed = @found.filter(other => other.range.0 < range.0 < other.range.1 < range.1)
+  if crossed.min_by(other => other.range.1 - other.range.0) is some(innermost) {
+    @missed.push(Missed {
+      island,
+      range,
+      reason: "crosses",
+      expected: "",
+      obstacle: innermost.range,
+    })
+  } else {
+    outside = all.filter(capture => nodes.any(node => node.name == capture.0))
+    @found.push(Found { island, range, outside, all, rounds })
+  }
+}
+
+fn modeled(patterns: [List<Node>], sample: Sample) -> Outcome {
+  followers = patterns.map(nodes => followers_in(nodes))
   var outcome = Outcome {}
   for start in 0..sample.tokens.size {
-    for elements in patterns { outcome.attempt(elements, sample, start) }
+    for index, nodes in patterns { outcome.attempt(nodes, followers[index], sample, start) }
   }
 
   outcome.found.sort_by(found => (found.range.0, -found.range.1))
@@ -138,39 +338,91 @@ fn modeled(patterns: [List<Element>], sample: Sample) -> Outcome {
 
 fn as_range(span: islands.Span) -> Range { (span.start, span.end) }
 
-fn as_found(found: islands.Match) -> Found {
-  captures = found.captures.map(capture => (capture.name, as_range(capture.span)))
-  Found { island: found.island, range: as_range(found.span), captures }
+fn as_captures(captures: [islands.Capture]) -> Captures {
+  captures.map(capture => (capture.name, as_range(capture.span)))
+}
+
+fn as_rounds(captured: Captured, nodes: [Node]) -> Text {
+  var text = ""
+  for node in nodes {
+    if node.element is :group(group) {
+      name = names_in(group.nodes).last() else continue
+      text.add(
+        "[{captured.rounds(name).map(round => "[{as_rounds(round, group.nodes)}]").join("")}]"
+      )
+    } else {
+      for span in captured.named(node.name) { text.add("{node.name}{as_range(span)}") }
+    }
+  }
+
+  text
+}
+
+fn as_found(found: islands.Match, captured: Captured, patterns: [List<Node>]) -> Found {
+  nodes = patterns.first_where(each => written(each) == found.island) else panic("no such island")
+  Found {
+    island: found.island,
+    range: as_range(found.span),
+    outside: as_captures(found.captures),
+    all: as_captures(captured.all()),
+    rounds: as_rounds(captured, nodes),
+  }
 }
 
 fn as_missed(miss: islands.NearMiss) -> Missed {
-  reason = match miss.reason {
-    :wrong_token(_) => "token"
-    :closing_bracket(_) => "closing"
-    :unbalanced_bracket(_) => "unbalanced"
-    :end_of_source(_) => "end"
-    :crosses_match => "crosses"
+  (reason, expected): (Text, Text) = match miss.reason {
+    :wrong_token(expected) => ("token", expected)
+    :closing_bracket(expected) => ("closing", expected)
+    :unbalanced_bracket(expected) => ("unbalanced", expected)
+    :end_of_source(expected) => ("end", expected)
+    :crosses_match => ("crosses", "")
   }
 
   Missed {
     island: miss.island,
     range: as_range(miss.span),
     reason,
+    expected,
     obstacle: as_range(miss.obstacle),
   }
+}
+
+fn grammar_for(patterns: [List<Node>]) -> Grammar {
+  sought = patterns.map(nodes => Island { name: written(nodes), pattern: written(nodes) })
+  Grammar(language, sought, [Choice { name: "stop", tokens: stops }])
 }
 
 fn compare_with_model(seed: u64) -> (Sample, Outcome) {
   var rng = random.new(seed)
   sample = random_sample(edit rng)
   patterns = List.filled_by(1 + rng.below(3), _ => random_pattern(edit rng))
-  described =
-    patterns.map(elements => Island { name: written(elements), pattern: written(elements) })
-  grammar = Grammar(language, described, [Choice { name: "stop", tokens: stops }])
+  (sample, compare(patterns, sample))
+}
 
+// Random text would seldom have several rounds, so the source is spelled from the patterns, and
+// then damaged.
+fn compare_parts_with_model(seed: u64) -> Outcome {
+  var rng = random.new(seed), patterns = List<List<Node>>(), texts = List<Text>()
+  while patterns.size < 2 {
+    nodes = random_pattern_with_parts(edit rng)
+    if followers_in(nodes).any((_, next) => next.has(:hole)) {
+      expect grammar_for([nodes]) fails PatternError { problem: :hole_without_end(_), .. }
+    } else {
+      patterns.push(nodes)
+    }
+  }
+
+  for _ in 0..3 { texts += random_spelling(edit rng, patterns[rng.below(2)]) }
+  for _ in 0..rng.below(3) { texts[rng.below(texts.size)] = random_plain_token(edit rng) }
+  compare(patterns, samples.sample_of(texts))
+}
+
+fn compare(patterns: [List<Node>], sample: Sample) -> Outcome {
+  grammar = grammar_for(patterns)
   actual = grammar.extract(sample.source)
   expected = modeled(patterns, sample)
-  expect actual.matches.map(as_found) == expected.found
+  expect actual.matches.map(found => as_found(found, actual.captured(found), patterns))
+    == expected.found
   expect actual.unclosed.map(as_range) == sample.unclosed
   expect_tree(actual.matches)
   for token in sample.tokens { expect grammar.unquote(token.text) == token.contents }
@@ -179,7 +431,7 @@ fn compare_with_model(seed: u64) -> (Sample, Outcome) {
   expect missed.size == expected.missed.size and expected.missed.all(miss => missed.has(miss))
   expect missed.all(miss => expected.missed.has(miss))
   expect missed.map(miss => miss.range.0).is_sorted()
-  (sample, expected)
+  expected
 }
 
 fn expect_tree(matches: [islands.Match]) {
@@ -211,4 +463,28 @@ test "a fixed run of samples agrees with the model, and reaches every kind of pi
   // 7 kinds are closed, 4 run to the end of the source, and 4 stop at each of a line's 4 endings.
   // There are also 4 operators, and the apostrophe that opens nothing.
   expect features.size == 7 + 4 + 4 * 4 + 4 + 1 and features.all((_, count) => count >= 50)
+}
+
+test "any patterns with parts give the model's answer, or are refused as it says" (seed: u64) {
+  _ = compare_parts_with_model(seed)
+}
+
+test "a fixed run of patterns with parts agrees with the model, and reaches every outcome" {
+  set_time_limit(120s)
+  var counts = Map<Text, Int>()
+  for seed in 0..5_000 {
+    outcome = compare_parts_with_model(u64(seed))
+    for miss in outcome.missed {
+      counts.increment(if miss.expected == "an item" { "item" } else { miss.reason })
+    }
+
+    for found in outcome.found {
+      // These show a skipped part, a second round, and a round that ends with an inner round.
+      for shape in ["[]", ")][c", "]]]]"] {
+        if found.rounds.contains(shape) { counts.increment(shape) }
+      }
+    }
+  }
+
+  expect counts.size == 6 + 3 and counts.all((_, count) => count >= 50)
 }

@@ -135,6 +135,16 @@ pub fn random_sample(edit rng: random.Rng) -> Sample {
   sample
 }
 
+// Each text is a plain token, or a string in double quotes.
+pub fn sample_of(texts: [Text]) -> Sample {
+  var sample = Sample {}
+  for text in texts {
+    sample.add_token(text, text.strip_prefix(`"`).map(rest => "{rest.trim_suffix(`"`)}"))
+  }
+
+  sample
+}
+
 fn Enclosure.random_contents(self, edit rng: random.Rng) -> Text {
   var parts = decoys.filter(decoy => not @special.chars.any(char => decoy.contains("{char}")))
   parts += @extras
