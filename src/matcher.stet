@@ -76,6 +76,8 @@ fn Pattern.search(self, source: Str, outline: Outline, edit log: RoundLog) -> At
   claim result.candidates.size == @count_fits(source, outline.tokens, outline.tokens.size)
   claim @are_all_found(source, outline.tokens, outline.tokens.size, result.candidates)
 
+  level = @whole()
+  :token(first) = @parts[level].steps[0].action else never
   var tables = @new_tables(source, outline), attempts = Attempts {}, marks = List<Size>()
   for start in 0..outline.tokens.size {
     // Whatever became of the earlier attempts, each one that fitted has given a candidate.
@@ -84,21 +86,25 @@ fn Pattern.search(self, source: Str, outline: Outline, edit log: RoundLog) -> At
     // None has given two.
     invariant attempts.candidates.size == @count_fits(source, outline.tokens, start)
 
-    place = Place { level: @whole(), start }
-    while @attempt(source, outline.tokens, tables, place, edit marks) is some(missing) {
+    // Most attempts fail at once, and this spares them the rest.
+    if not first.accepts(outline.tokens[start], source) { continue }
+    marks.clear()
+    marks.push(start)
+    marks.push(start + 1)
+    while @attempt(source, outline.tokens, tables, level, edit marks) is some(missing) {
       @settle(source, outline.tokens, edit tables, edit log, missing)
     }
 
-    if marks.size > @parts[place.level].steps.size {
+    if marks.size > @parts[level].steps.size {
       log_index = if @parts.size > 1 {
-        some(log.add(@round_at(outline.tokens, tables, place.level, marks)))
+        some(log.add(@round_at(outline.tokens, tables, level, marks)))
       } else {
         none
       }
 
       attempts.candidates.push(Match { ..@match_at(source, outline.tokens, marks), log_index })
-    } else if marks.size > 1 {
-      failure = @failure(source, outline.tokens, tables, place.level, marks)
+    } else {
+      failure = @failure(source, outline.tokens, tables, level, marks)
       if failure.progress.has_spelled_out {
         attempts.near_misses.push(@near_miss_at(source, outline, start, failure))
       }
@@ -108,29 +114,28 @@ fn Pattern.search(self, source: Str, outline: Outline, edit log: RoundLog) -> At
   attempts
 }
 
-// Takes a part's steps until one fails. Leaves the start in `marks`, and then the position after
-// each step that was taken. If it gets to an inner part that hasn't been tried there, it stops and
-// returns that place, and has to be run again once that's settled.
-fn Pattern.attempt(
+// Takes more of a part's steps until one fails. `marks` holds the start, and then the position
+// after each step that's been taken. If it gets to an inner part that hasn't been tried there, it
+// stops and returns that place, and can go on once that's settled.
+inline fn Pattern.attempt(
   self,
   source: Str,
   tokens: [Token],
   tables: Tables,
-  place: Place,
+  level: Size,
   edit marks: List<Size>,
 ) -> Place? {
   proved require are_tokens_of(tokens, source)
 
-  marks.clear()
-  marks.push(place.start)
-  for index, step in @parts[place.level].steps {
+  steps = @parts[level].steps
+  for index in marks.size - 1..steps.size {
     at = marks[index]
-    match step.action {
+    match steps[index].action {
       :token(wanted) => {
         if at == tokens.size or not wanted.accepts(tokens[at], source) { return none }
         marks.push(at + 1)
       }
-      :hole(_) => marks.push(tables.hole_ends[place.level][index][at])
+      :hole(_) => marks.push(tables.hole_ends[level][index][at])
       :rounds(inner) => {
         outcome = tables.outcomes[inner].get(at) else return Place { level: inner, start: at }
         match outcome {
@@ -157,7 +162,7 @@ fn Progress.then(self, later: Progress) -> Progress {
   }
 }
 
-fn Pattern.progress(
+inline fn Pattern.progress(
   self,
   source: Str,
   tokens: [Token],
@@ -189,7 +194,7 @@ data Failure { progress: Progress, lacked: StepId? }
 data StepId { level: Size, index: Size }
 
 // Says why the step after those in `marks` failed.
-fn Pattern.failure(
+inline fn Pattern.failure(
   self,
   source: Str,
   tokens: [Token],

@@ -74,7 +74,9 @@ fn Pattern.try_round(
   proved require are_tokens_of(tokens, source)
 
   Place { level, start } = place
-  if @attempt(source, tokens, tables, place, edit marks) is some(missing) { return :needs(missing) }
+  marks.clear()
+  marks.push(start)
+  if @attempt(source, tokens, tables, level, edit marks) is some(missing) { return :needs(missing) }
   if marks.size <= @parts[level].steps.size {
     return :known(:dropped(@failure(source, tokens, tables, level, marks)))
   }
