@@ -1,6 +1,6 @@
 // Lists the function headings and translatable strings in the Python files that it's given.
 import io
-import islands { Choice, Grammar, Island, Lines, Quote, Syntax }
+import islands { Capture, Choice, Grammar, Island, Lines, Quote, Syntax }
 
 const python = Syntax {
   comments: [:line("#")],
@@ -12,11 +12,19 @@ const python = Syntax {
   ],
 }
 
+const parameter = "$parameter $( : $type $)? $( = $default $)?"
+const strings = "$( $( $prefix:word $)? $text:string $)+"
+
 fn python_grammar() -> Grammar {
-  function = Island { name: "function", pattern: "def $name:word $_ ($parameters) $_:" }
-  message = Island { name: "message", pattern: "$_:translator($text:string)" }
+  heading = "def $name:word $_ ( $( {parameter} $/ , $)* $( , $)? ) $_:"
+  function = Island { name: "function", pattern: heading }
+  message = Island { name: "message", pattern: "$_:translator( {strings} $( , $)? )" }
   translator = Choice { name: "translator", tokens: ["_", "gettext"] }
   Grammar(python, [function, message], [translator])
+}
+
+fn listed(captures: [Capture], source: Str) -> Text {
+  captures.map(capture => "{capture.name}=<{capture.span.text_in(source)}>").join(" ")
 }
 
 fn report(grammar: Grammar, source: Str) -> List<Text> {
@@ -24,8 +32,13 @@ fn report(grammar: Grammar, source: Str) -> List<Text> {
   lines = Lines(source)
   var entries = List<Text>()
   for found in extraction.matches {
-    parts = found.captures.map(capture => "{capture.name}=<{capture.span.text_in(source)}>")
-    entries.push("{lines.number_at(found.span.start)}: {found.island} {parts.join(" ")}")
+    line = lines.number_at(found.span.start)
+    captured = extraction.captured(found)
+    summary = if found.island == "function" { found.captures } else { captured.all() }
+    entries.push("{line}: {found.island} {listed(summary, source)}")
+    for round in captured.rounds("parameter") {
+      entries.push("{line}:   {listed(round.all(), source)}")
+    }
   }
 
   for miss in extraction.near_misses {
