@@ -81,8 +81,10 @@ test "any quote is either refused for a reason, or can be closed" (
 }
 
 test "any pattern is either refused or usable" (text: List<Mark>, source: List<Mark>) {
-  grammar = Grammar(Syntax {}, [Island { name: "odd", pattern: spelled(text) }]) catch _ { return }
-  expect_readable_spans(grammar, spelled(source + text))
+  (capture, word) = each(("", ""), ("$_:word $first:word ", "a é "))
+  pattern = capture + spelled(text)
+  grammar = Grammar(Syntax {}, [Island { name: "odd", pattern }]) catch _ { return }
+  expect_readable_spans(grammar, spelled(source) + word + spelled(text))
 }
 
 test "any run of a part's marks is either refused or usable" {
