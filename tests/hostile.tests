@@ -88,7 +88,7 @@ test "any pattern is either refused or usable" (text: List<Mark>, source: List<M
 }
 
 test "any run of a part's marks is either refused or usable" {
-  pieces: List<Text> = ["$(", "$)?", "$)+", "$/", " é ", "$_", ")"]
+  pieces: List<Text> = ["$(", "$)?", "$)+", "$/", " é ", "$x", ")"]
   var texts: List<Text> = [""]
   for _ in 0..5 {
     texts = texts.flat_map(text => pieces.map(piece => text + piece))
