@@ -96,9 +96,28 @@ pub fn Grammar.extract(self, source: Str) -> Extraction {
   // Any two matches are separate or nested.
   claim nesting.is_nested(result.matches)
 
-  // Each match is a place where its island's pattern fits, and has just that pattern's captures.
+  // Each match is a place where its island's pattern fits, and has just that pattern's captures:
+  // those outside its parts in `captures`, and all of them in what `captured` lists.
   claim every found in result.matches {
-    matcher.is_fit(@patterns, source, tokens, found.island, found.span, found.captures)
+    matcher.is_fit(
+      @patterns,
+      source,
+      tokens,
+      found.island,
+      found.span,
+      found.captures,
+      found.all_captures(result.log),
+    )
+  }
+
+  claim every found in result.matches {
+    found.is_in(result.log) and result.captured(found).all() == found.all_captures(result.log)
+  }
+
+  // With those from rounds among them, captures are still in order, inside the match and balanced.
+  claim every found in result.matches {
+    matcher.is_well_formed(found.span, found.all_captures(result.log), source)
+      and matcher.is_sound(found.span, found.all_captures(result.log), tokens)
   }
 
   // Captures lie inside their match, and `text_in` accepts every span.

@@ -20,9 +20,12 @@ pub data Extraction {
 pub fn Extraction.captured(self, found: Match) -> Captured {
   from self
   require if found.log_index is some(index) { index < @log.size() }
+  claim if found.is_in(@log) { result.listed() == found.all_captures(@log) }
 
   if found.log_index is some(index) { return @log.captured_at(index) }
-  @log.captured(found.captures.map(capture => Item.capture(capture)))
+  items = found.captures.map(capture => Item.capture(capture))
+  proof @log.captures_are_themselves(items, found.captures)
+  @log.captured(items)
 }
 
 pub data Match {
@@ -39,6 +42,15 @@ pub data Match {
 
   // If the pattern has parts, where the extraction's log has this match.
   log_index: Size? = none,
+}
+
+pub spec fn Match.is_in(self, log: RoundLog) -> Bool {
+  if @log_index is some(index) { index < log.size() and log.is_last(index) }
+}
+
+// This is what `Extraction.captured` is proved to list.
+pub spec fn Match.all_captures(self, log: RoundLog) -> [Capture] {
+  if @log_index is some(index) { log.captures_from(index) } else { @captures }
 }
 
 // The span runs from the first captured token to the last. If a hole swallowed nothing, its span

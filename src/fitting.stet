@@ -17,6 +17,14 @@ spec fn Pattern.position(
   count: Int,
 ) -> Int? {
   decreases (max(level, 0), 0, max(count, 0))
+  claim if result is some(at) { start <= at <= max(start, tokens.size) }
+  claim if result is some(at) {
+    every fewer in 0..count {
+      @position(source, tokens, level, start, fewer) is some(before) and start <= before <= at
+    }
+  }
+
+  claim if result is some(at) and count > 0 and level == @whole() { start < at }
 
   if count <= 0 { return start }
   at = try @position(source, tokens, level, start, count - 1)
@@ -34,6 +42,7 @@ spec fn Pattern.position(
 // A round is taken if all its steps fit, and they take a token.
 spec fn Pattern.round_end(self, source: Str, tokens: [Token], level: Int, start: Int) -> Int? {
   decreases (max(level, 0), 1, 0)
+  claim if result is some(end) { start < end <= tokens.size and 0 <= level < @parts.size }
 
   end = try @position(source, tokens, level, start, (try @parts.get(level)).steps.size)
   if end > start { end } else { none }
@@ -43,6 +52,7 @@ spec fn Pattern.round_end(self, source: Str, tokens: [Token], level: Int, start:
 // along with the round after it.
 spec fn Pattern.rounds_end(self, source: Str, tokens: [Token], level: Int, start: Int) -> Int? {
   decreases (max(level, 0), 2, max(tokens.size - start, 0))
+  claim if result is some(end) { start < end <= tokens.size }
 
   end = try @round_end(source, tokens, level, start)
   next = after_separator(@parts[level], source, tokens, end) else return end
@@ -55,6 +65,58 @@ spec fn after_separator(repeated: Part, source: Str, tokens: [Token], end: Int) 
   if separator.describes(try tokens.get(end), source) { end + 1 } else { none }
 }
 
+// What a round's first `count` steps capture, with what's captured in the rounds that they take.
+spec fn Pattern.captures(
+  self,
+  source: Str,
+  tokens: [Token],
+  level: Int,
+  start: Int,
+  count: Int,
+) -> [Capture] {
+  decreases (max(level, 0), 0, max(count, 0))
+
+  if count <= 0 { return [] }
+  before = @position(source, tokens, level, start, count - 1) else return []
+  after = @position(source, tokens, level, start, count) else return []
+  step = @parts[level].steps[count - 1]
+  earlier = @captures(source, tokens, level, start, count - 1)
+  if step.action is :rounds(inner) {
+    return earlier + @captures_in_rounds(source, tokens, inner, before)
+  }
+
+  name = step.name else return earlier
+  earlier + [Capture { name, span: span_between(tokens, before, after) }]
+}
+
+spec fn Pattern.captures_in_rounds(
+  self,
+  source: Str,
+  tokens: [Token],
+  level: Int,
+  start: Int,
+) -> [Capture] {
+  decreases (max(level, 0), 1, max(tokens.size - start, 0))
+
+  end = @round_end(source, tokens, level, start) else return []
+  first = @captures(source, tokens, level, start, @parts[level].steps.size)
+  next = after_separator(@parts[level], source, tokens, end) else return first
+  first + @captures_in_rounds(source, tokens, level, next)
+}
+
+spec fn span_between(tokens: [Token], start: Int, end: Int) -> Span {
+  claim if 0 <= start <= end and 0 < end <= tokens.size { is_span_of(result, tokens, start, end) }
+
+  last = end_before(tokens, end)
+  Span {
+    start: if start < end and tokens.get(start) is some(first) { first.span.start } else { last },
+    end: last,
+  }
+}
+
+// Where the token before a position ends.
+spec fn end_before(tokens: [Token], at: Int) -> Size { tokens.get(at - 1)?.span.end else 0 }
+
 // Whether one of the patterns fits at `span`, with this island's name and just these captures.
 pub spec fn is_fit(
   patterns: [Pattern],
@@ -63,14 +125,29 @@ pub spec fn is_fit(
   island: Str,
   span: Span,
   captures: [Capture],
+  all_captures: [Capture],
 ) -> Bool {
   any each in patterns {
-    each.island == island and each.fits(source, tokens, span, captures)
+    each.island == island and each.fits(source, tokens, span, captures, all_captures)
   }
 }
 
-spec fn Pattern.fits(self, source: Str, tokens: [Token], span: Span, captures: [Capture]) -> Bool {
-  any start in 0..tokens.size { @fits_from(source, tokens, start, span, captures) }
+spec fn Pattern.fits(
+  self,
+  source: Str,
+  tokens: [Token],
+  span: Span,
+  captures: [Capture],
+  all_captures: [Capture],
+) -> Bool {
+  any start in 0..tokens.size {
+    @fits_from(source, tokens, start, span, captures)
+      and all_captures == @all_captures(source, tokens, start)
+  }
+}
+
+spec fn Pattern.all_captures(self, source: Str, tokens: [Token], start: Int) -> [Capture] {
+  @captures(source, tokens, @whole(), start, @parts[@whole()].steps.size)
 }
 
 // Each step that has a name and isn't in a part captures what it passed over, in the pattern's
@@ -94,7 +171,7 @@ spec fn Pattern.fits_from(
 }
 
 // The indexes of the steps that capture, among the first `count`.
-spec fn named_steps(steps: [pattern.Step], count: Int) -> [Int] {
+spec fn named_steps(steps: [Step], count: Int) -> [Int] {
   require count <= steps.size
   claim every index in result { 0 <= index < count }
   claim every j in 0..result.size {
@@ -195,4 +272,150 @@ pub spec fn covers(span: Span, tokens: [Token], start: Int, end: Int) -> Bool {
   0 <= start < end <= tokens.size
     and span.start == tokens[start].span.start
     and span.end == tokens[end - 1].span.end
+}
+
+// Whether the captures are balanced, and lie one after another between two offsets.
+spec fn lie_between(
+  captures: [Capture],
+  low: Int,
+  high: Int,
+  source: Str,
+  tokens: [Token],
+) -> Bool {
+  low <= high
+    and (every capture in captures {
+      capture.span.is_text_of(source)
+        and low <= capture.span.start
+        and capture.span.end <= high
+        and has_balanced_brackets(capture.span, tokens)
+    })
+    and every j in 0..captures.size {
+      every i in 0..j { captures[i].span.end <= captures[j].span.start }
+    }
+}
+
+proof fn lie_between_joins(
+  front: [Capture],
+  back: [Capture],
+  low: Int,
+  middle: Int,
+  next: Int,
+  high: Int,
+  source: Str,
+  tokens: [Token],
+) {
+  require lie_between(front, low, middle, source, tokens),
+    middle <= next,
+    lie_between(back, next, high, source, tokens)
+  claim lie_between(front + back, low, high, source, tokens)
+}
+
+// The whole pattern starts at its first token, while a round may start with an empty hole.
+spec fn Pattern.lowest(self, tokens: [Token], level: Int, start: Int, count: Int) -> Int {
+  if level == @whole() and count > 0 and tokens.get(start) is some(first) {
+    first.span.start
+  } else {
+    end_before(tokens, start)
+  }
+}
+
+proof fn Pattern.captures_are_in_order(
+  self,
+  source: Str,
+  tokens: [Token],
+  level: Int,
+  start: Int,
+  count: Int,
+) {
+  require are_tokens_of(tokens, source),
+    0 <= level < @parts.size,
+    0 <= count,
+    0 <= start <= tokens.size,
+    start > 0 or level == @whole()
+  decreases (level, 0, count)
+  claim if @position(source, tokens, level, start, count) is some(end) {
+    lie_between(
+      @captures(source, tokens, level, start, count),
+      @lowest(tokens, level, start, count),
+      end_before(tokens, end),
+      source,
+      tokens,
+    )
+  }
+
+  if count == 0 { return }
+  after = @position(source, tokens, level, start, count) else return
+  before = @position(source, tokens, level, start, count - 1) else return
+  @captures_are_in_order(source, tokens, level, start, count - 1)
+  step = @parts[level].steps[count - 1]
+  earlier = @captures(source, tokens, level, start, count - 1)
+  low = @lowest(tokens, level, start, count - 1)
+  middle = end_before(tokens, before)
+  high = end_before(tokens, after)
+  prove middle <= high
+  if step.action is :rounds(inner) {
+    @rounds_are_in_order(source, tokens, inner, before)
+    lie_between_joins(
+      earlier,
+      @captures_in_rounds(source, tokens, inner, before),
+      low,
+      middle,
+      middle,
+      high,
+      source,
+      tokens,
+    )
+  } else if step.name is some(name) {
+    capture = Capture { name, span: span_between(tokens, before, after) }
+    prove is_balanced(tokens, before, after)
+    prove has_balanced_brackets(capture.span, tokens)
+    lie_between_joins(earlier, [capture], low, middle, middle, high, source, tokens)
+  }
+}
+
+proof fn Pattern.rounds_are_in_order(self, source: Str, tokens: [Token], level: Int, start: Int) {
+  require are_tokens_of(tokens, source), 0 <= level < @whole(), 0 < start <= tokens.size
+  decreases (level, 1, tokens.size - start)
+  claim lie_between(
+    @captures_in_rounds(source, tokens, level, start),
+    end_before(tokens, start),
+    end_before(tokens, @rounds_end(source, tokens, level, start) else start),
+    source,
+    tokens,
+  )
+
+  end = @round_end(source, tokens, level, start) else return
+  count = @parts[level].steps.size
+  @captures_are_in_order(source, tokens, level, start, count)
+  next = after_separator(@parts[level], source, tokens, end) else return
+  last = @rounds_end(source, tokens, level, next) else return
+  @rounds_are_in_order(source, tokens, level, next)
+  lie_between_joins(
+    @captures(source, tokens, level, start, count),
+    @captures_in_rounds(source, tokens, level, next),
+    end_before(tokens, start),
+    end_before(tokens, end),
+    end_before(tokens, next),
+    end_before(tokens, last),
+    source,
+    tokens,
+  )
+}
+
+proof fn Pattern.failed_step_drops_round(
+  self,
+  source: Str,
+  tokens: [Token],
+  level: Int,
+  start: Int,
+  count: Int,
+) {
+  require 0 <= level < @parts.size, 0 <= count <= @parts[level].steps.size
+  require @position(source, tokens, level, start, count) is none
+  decreases @parts[level].steps.size - count
+  claim @round_end(source, tokens, level, start) is none
+
+  if count < @parts[level].steps.size {
+    @failed_step_drops_round(source, tokens, level, start, count + 1)
+  }
 }

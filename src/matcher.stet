@@ -3,8 +3,8 @@
 import ./balance { Outline, closes_pair, hole_end, is_balanced, is_lone_bracket }
 import ./findings { Capture, Match, MissReason, NearMiss }
 import ./lexer { Token, are_tokens_of }
-import ./pattern { Part, holes_wait_for_next, is_pattern }
-import ./rounds { Item, Round, RoundLog }
+import ./pattern { Part, Step, holes_wait_for_next, is_pattern }
+import ./rounds { Item, Round, RoundLog, refer_before }
 import ./span { Span }
 
 part fitting, tables
@@ -36,9 +36,18 @@ pub fn search_all(
   proved require are_tokens_of(tokens, source)
   claim every found in result.candidates { is_sound(found.span, found.captures, tokens) }
   claim every found in result.candidates {
-    is_fit(patterns, source, tokens, found.island, found.span, found.captures)
+    is_fit(
+      patterns,
+      source,
+      tokens,
+      found.island,
+      found.span,
+      found.captures,
+      found.all_captures(log),
+    )
   }
 
+  claim every found in result.candidates { is_logged(found, log, source, tokens) }
   claim every found in result.candidates { is_well_formed(found.span, found.captures, source) }
   claim every miss in result.near_misses {
     miss.is_text_of(source) and miss.reason is not :crosses_match
@@ -62,12 +71,8 @@ pub fn search_all(
 
 fn Pattern.search(self, source: Str, outline: Outline, edit log: RoundLog) -> Attempts {
   proved require are_tokens_of(outline.tokens, source)
-  claim every found in result.candidates { is_sound(found.span, found.captures, outline.tokens) }
-  claim every found in result.candidates {
-    found.island == @island and @fits(source, outline.tokens, found.span, found.captures)
-  }
-
-  claim every found in result.candidates { is_well_formed(found.span, found.captures, source) }
+  claim every found in result.candidates { @is_candidate(found, log, source, outline.tokens) }
+  claim log.extends(old log)
   claim every miss in result.near_misses {
     miss.is_text_of(source) and miss.reason is not :crosses_match
   }
@@ -86,23 +91,21 @@ fn Pattern.search(self, source: Str, outline: Outline, edit log: RoundLog) -> At
     // None has given two.
     invariant attempts.candidates.size == @count_fits(source, outline.tokens, start)
 
-    // Most attempts fail at once, and this spares them the rest.
-    if not first.accepts(outline.tokens[start], source) { continue }
-    marks.clear()
-    marks.push(start)
-    marks.push(start + 1)
-    while @attempt(source, outline.tokens, tables, level, edit marks) is some(missing) {
-      @settle(source, outline.tokens, edit tables, edit log, missing)
+    invariant @are_tables(tables, source, outline.tokens)
+    invariant @are_logged(tables.outcomes, log, source, outline.tokens) and log.extends(old log)
+    invariant every found in attempts.candidates {
+      @is_candidate(found, log, source, outline.tokens)
     }
 
-    if marks.size > @parts[level].steps.size {
-      log_index = if @parts.size > 1 {
-        some(log.add(@round_at(outline.tokens, tables, level, marks)))
-      } else {
-        none
-      }
+    // Most attempts fail at once, and this spares them the rest.
+    if not first.accepts(outline.tokens[start], source) {
+      proof @failed_step_drops_round(source, outline.tokens, level, start, 1)
+      continue
+    }
 
-      attempts.candidates.push(Match { ..@match_at(source, outline.tokens, marks), log_index })
+    @attempt_whole(source, outline.tokens, edit tables, edit log, start, edit marks)
+    if marks.size > @parts[level].steps.size {
+      attempts.candidates.push(@candidate_at(source, outline.tokens, tables, edit log, marks))
     } else {
       failure = @failure(source, outline.tokens, tables, level, marks)
       if failure.progress.has_spelled_out {
@@ -112,6 +115,52 @@ fn Pattern.search(self, source: Str, outline: Outline, edit log: RoundLog) -> At
   }
 
   attempts
+}
+
+// Leaves in `marks` how far the whole pattern gets from a token that fits its first step.
+inline fn Pattern.attempt_whole(
+  self,
+  source: Str,
+  tokens: [Token],
+  edit tables: Tables,
+  edit log: RoundLog,
+  start: Size,
+  edit marks: List<Size>,
+) {
+  proved require are_tokens_of(tokens, source) and @are_tables(tables, source, tokens)
+  proved require @are_logged(tables.outcomes, log, source, tokens)
+  proved require @position(source, tokens, @whole(), start, 1) is not none
+  claim @are_tables(tables, source, tokens) and @are_logged(tables.outcomes, log, source, tokens)
+  claim log.extends(old log)
+  claim @are_marks(marks, source, tokens, tables, @whole())
+    and marks[0] == start
+    and marks[marks.size - 1] > start
+  claim if marks.size > @parts[@whole()].steps.size {
+    @match_end(source, tokens, start) is some(end) and end == marks[marks.size - 1]
+  } else {
+    @match_end(source, tokens, start) is none
+      and @has_failed(marks, source, tokens, tables, @whole())
+  }
+
+  marks.clear()
+  marks.push(start)
+  marks.push(start + 1)
+  while @attempt(source, tokens, tables, @whole(), edit marks) is some(missing) {
+    decreases count_unsettled(tables.outcomes, tokens)
+    invariant @are_tables(tables, source, tokens)
+    invariant @are_logged(tables.outcomes, log, source, tokens) and log.extends(old log)
+    invariant @are_marks(marks, source, tokens, tables, @whole())
+      and marks[0] == start
+      and marks.size > 1
+
+    @settle(source, tokens, edit tables, edit log, missing)
+  }
+
+  prove if marks.size <= @parts[@whole()].steps.size {
+    @match_end(source, tokens, start) is none
+  } by {
+    @failed_step_drops_round(source, tokens, @whole(), start, marks.size)
+  }
 }
 
 // Takes more of a part's steps until one fails. `marks` holds the start, and then the position
@@ -125,10 +174,27 @@ inline fn Pattern.attempt(
   level: Size,
   edit marks: List<Size>,
 ) -> Place? {
-  proved require are_tokens_of(tokens, source)
+  proved require are_tokens_of(tokens, source) and @are_tables(tables, source, tokens)
+  proved require @are_marks(marks, source, tokens, tables, level)
+  claim @are_marks(marks, source, tokens, tables, level)
+    and marks[0] == (old marks)[0]
+    and marks.size >= (old marks).size
+  claim if result is some(missing) {
+    missing.level < level
+      and missing.start == marks[marks.size - 1]
+      and @is_unsettled(missing, tables, tokens)
+  }
+
+  claim if result is none and marks.size <= @parts[level].steps.size {
+    @has_failed(marks, source, tokens, tables, level)
+  }
 
   steps = @parts[level].steps
   for index in marks.size - 1..steps.size {
+    invariant marks.size == index + 1
+      and marks[0] == (old marks)[0]
+      and @are_marks(marks, source, tokens, tables, level)
+
     at = marks[index]
     match steps[index].action {
       :token(wanted) => {
@@ -170,12 +236,20 @@ inline fn Pattern.progress(
   level: Size,
   marks: [Size],
 ) -> Progress {
+  proved require are_tokens_of(tokens, source) and @are_tables(tables, source, tokens)
+  proved require @are_marks(marks, source, tokens, tables, level)
+  claim result.at == marks[marks.size - 1] and result.is_true(tokens)
+
   var progress = Progress { at: marks[0] }
   for index in 0..marks.size - 1 {
+    invariant progress.at == marks[index] and progress.is_true(tokens)
+
     at = marks[index + 1]
     progress = progress.then(match @parts[level].steps[index].action {
       :token(wanted) => Progress { at, has_spelled_out: wanted.is_spelled_out() }
       :hole(stops) => {
+        // Nothing but a bracket stops a hole short of its tokens.
+        proof balance.hole_stops_at_bracket(tokens, marks[index], stops, source)
         is_blocked = at < tokens.size and not pattern.any_accepts(stops, tokens[at], source)
         Progress { at, is_blocked }
       }
@@ -202,6 +276,11 @@ inline fn Pattern.failure(
   level: Size,
   marks: [Size],
 ) -> Failure {
+  proved require are_tokens_of(tokens, source) and @are_tables(tables, source, tokens)
+  proved require @are_marks(marks, source, tokens, tables, level)
+    and @has_failed(marks, source, tokens, tables, level)
+  claim @is_failure(result, tokens, marks[marks.size - 1])
+
   progress = @progress(source, tokens, tables, level, marks)
   index = marks.size - 1
   :rounds(inner) = @parts[level].steps[index].action
@@ -212,34 +291,117 @@ inline fn Pattern.failure(
 }
 
 fn Pattern.describe(self, lacked: StepId?) -> Text {
+  proved require @is_token_step(lacked)
+
   step = lacked else return "an item"
   :token(wanted) = @parts[step.level].steps[step.index].action else never
   wanted.description()
 }
 
-fn Pattern.round_at(self, tokens: [Token], tables: Tables, level: Size, marks: [Size]) -> Round {
+// Adds a round that was taken to the log, and returns its index.
+fn Pattern.record(
+  self,
+  source: Str,
+  tokens: [Token],
+  tables: Tables,
+  edit log: RoundLog,
+  level: Size,
+  marks: [Size],
+  next: Size? = none,
+) -> Size {
+  proved require @are_tables(tables, source, tokens)
+    and @are_logged(tables.outcomes, log, source, tokens)
+  proved require @are_marks(marks, source, tokens, tables, level)
+    and marks.size > @parts[level].steps.size
+  proved require if next is some(index) { index < log.size() }
+  claim log.extends(old log) and result < log.size() and log.is_last(result) == (next is none)
+  claim log.captures_from(result)
+    == @captures(source, tokens, level, marks[0], marks.size - 1)
+      + if next is some(index) { (old log).captures_from(index) } else { [] }
+
   var items = List<Item>()
   for index, step in @parts[level].steps {
+    invariant refer_before(items, log.size())
+    invariant log.captures_in(items) == @captures(source, tokens, level, marks[0], index)
+
     if step.name is some(name) {
-      items.push(:capture(Capture { name, span: span_of(tokens, marks[index], marks[index + 1]) }))
+      capture = Capture { name, span: span_of(tokens, marks[index], marks[index + 1]) }
+      proof log.push_adds_captures(items, :capture(capture))
+      items.push(:capture(capture))
     } else if step.action is :rounds(inner)
         and tables.outcome(inner, marks[index]) is :taken(_, first) {
+      proof log.push_adds_captures(items, :rounds(first))
       items.push(:rounds(first))
     }
   }
 
-  Round { names: @parts[level].names, items }
+  log.add(Round { names: @parts[level].names, items, next })
+}
+
+inline fn Pattern.candidate_at(
+  self,
+  source: Str,
+  tokens: [Token],
+  tables: Tables,
+  edit log: RoundLog,
+  marks: [Size],
+) -> Match {
+  proved require are_tokens_of(tokens, source) and @are_tables(tables, source, tokens)
+  proved require @are_logged(tables.outcomes, log, source, tokens)
+  proved require @are_marks(marks, source, tokens, tables, @whole())
+    and marks.size > @parts[@whole()].steps.size
+  claim log.extends(old log) and @is_candidate(result, log, source, tokens)
+  claim covers(result.span, tokens, marks[0], marks[marks.size - 1])
+
+  var found = @match_at(source, tokens, marks)
+  if @parts.size > 1 {
+    found.log_index = @record(source, tokens, tables, edit log, @whole(), marks)
+  }
+
+  prove found.all_captures(log) == @all_captures(source, tokens, marks[0])
+  found
 }
 
 fn Pattern.match_at(self, source: Str, tokens: [Token], marks: [Size]) -> Match {
   proved require are_tokens_of(tokens, source)
+  proved require @are_positions(marks, source, tokens, @whole())
+    and marks.size > @parts[@whole()].steps.size
   claim is_sound(result.span, result.captures, tokens)
+  claim result.log_index is none
   claim result.island == @island and covers(result.span, tokens, marks[0], marks[marks.size - 1])
   claim is_well_formed(result.span, result.captures, source)
   claim @fits_from(source, tokens, marks[0], result.span, result.captures)
+  claim if @parts.size == 1 { result.captures == @all_captures(source, tokens, marks[0]) }
+  claim is_well_formed(result.span, @all_captures(source, tokens, marks[0]), source)
+  claim is_sound(result.span, @all_captures(source, tokens, marks[0]), tokens)
+
+  proof @captures_are_in_order(source, tokens, @whole(), marks[0], marks.size - 1)
+  prove every index, step in @parts[@whole()].steps {
+    step.name is none or is_balanced(tokens, marks[index], marks[index + 1])
+  }
 
   var captures = List<Capture>()
-  for index, step in @parts[@whole()].steps {
+  steps = @parts[@whole()].steps
+  prove every j in 0..marks.size {
+    every i in 0..j { marks[i] <= marks[j] }
+  }
+
+  for index, step in steps {
+    invariant captures.size == named_steps(steps, index).size
+    invariant every at, each in named_steps(steps, index) {
+      steps[each].name == captures[at].name
+        and is_span_of(captures[at].span, tokens, marks[each], marks[each + 1])
+    }
+
+    invariant lie_between(
+      captures,
+      @lowest(tokens, @whole(), marks[0], index),
+      end_before(tokens, marks[index]),
+      source,
+      tokens,
+    )
+    invariant if @parts.size == 1 { captures == @captures(source, tokens, 0, marks[0], index) }
+
     name = step.name else continue
     captures.push(Capture { name, span: span_of(tokens, marks[index], marks[index + 1]) })
   }
@@ -257,6 +419,7 @@ fn Pattern.near_miss_at(
   spec tokens = outline.tokens
 
   proved require are_tokens_of(tokens, source)
+  proved require @is_failure(failure, tokens, start + 1)
   claim result.is_text_of(source) and result.reason is not :crosses_match
   claim blames_rightly(result, tokens)
 
@@ -278,8 +441,89 @@ fn Pattern.near_miss_at(
 // An empty run always has a token before it, since no pattern starts with a hole.
 fn span_of(tokens: [Token], start: Size, end: Size) -> Span {
   proved require start <= end and 0 < end <= tokens.size
-  claim is_span_of(result, tokens, start, end)
+  claim is_span_of(result, tokens, start, end) and result == span_between(tokens, start, end)
 
   last = tokens[end - 1].span
   Span { start: if start < end { tokens[start].span.start } else { last.end }, end: last.end }
+}
+
+spec fn Pattern.are_positions(
+  self,
+  marks: [Size],
+  source: Str,
+  tokens: [Token],
+  level: Int,
+) -> Bool {
+  0 <= level < @parts.size
+    and 1 <= marks.size <= @parts[level].steps.size + 1
+    and marks[0] <= tokens.size
+    and (marks[0] > 0 or level == @whole())
+    and every count, mark in marks {
+      @position(source, tokens, level, marks[0], count) is some(at) and at == mark
+    }
+}
+
+// The marks are right, and each inner part that they've passed has been settled.
+spec fn Pattern.are_marks(
+  self,
+  marks: [Size],
+  source: Str,
+  tokens: [Token],
+  tables: Tables,
+  level: Int,
+) -> Bool {
+  @are_positions(marks, source, tokens, level) and every index in 0..marks.size - 1 {
+    if @parts[level].steps[index].action is :rounds(inner) { tables.has(inner, marks[index]) }
+  }
+}
+
+spec fn Pattern.has_failed(
+  self,
+  marks: [Size],
+  source: Str,
+  tokens: [Token],
+  tables: Tables,
+  level: Int,
+) -> Bool {
+  each = @parts.get(level) else return false
+  step = each.steps.get(marks.size - 1) else return false
+  @position(source, tokens, level, marks[0], marks.size) is none
+    and if step.action is :rounds(inner) { tables.has(inner, marks[marks.size - 1]) }
+}
+
+spec fn Progress.is_true(self, tokens: [Token]) -> Bool {
+  @at <= tokens.size and if @is_blocked { closes_pair(tokens, @at) or is_lone_bracket(tokens, @at) }
+}
+
+spec fn Pattern.is_failure(self, failure: Failure, tokens: [Token], start: Int) -> Bool {
+  start <= failure.progress.at
+    and failure.progress.is_true(tokens)
+    and @is_token_step(failure.lacked)
+}
+
+spec fn Pattern.is_token_step(self, lacked: StepId?) -> Bool {
+  id = lacked else return true
+  @parts.get(id.level) is some(each)
+    and each.steps.get(id.index) is some(step)
+    and step.action is :token(_)
+}
+
+spec fn Pattern.is_candidate(
+  self,
+  found: Match,
+  log: RoundLog,
+  source: Str,
+  tokens: [Token],
+) -> Bool {
+  found.island == @island
+    and @fits(source, tokens, found.span, found.captures, found.all_captures(log))
+    and is_well_formed(found.span, found.captures, source)
+    and is_sound(found.span, found.captures, tokens)
+    and is_logged(found, log, source, tokens)
+}
+
+pub spec fn is_logged(found: Match, log: RoundLog, source: Str, tokens: [Token]) -> Bool {
+  found.is_in(log)
+    and is_well_formed(found.span, found.all_captures(log), source)
+    and is_sound(found.span, found.all_captures(log), tokens)
 }

@@ -100,6 +100,24 @@ pub fn parse(pattern: Str, lexer: Lexer, choices: [Choice]) -> List<Part> fails 
 
   var parts = List<Part>(), open = List<OpenPart>(), steps = List<Step>(), names = List<Text>()
   for at, element in elements {
+    invariant every each in open { each.at < at and each.names_before <= names.size }
+    invariant if at == 0 {
+      open.is_empty() and steps.is_empty()
+    } else {
+      starts_with_token(
+        if open.first() is some(outermost) { outermost.steps_before } else { steps }
+      )
+    }
+
+    invariant holds_only_before(steps, parts.size)
+    invariant every each in open { holds_only_before(each.steps_before, parts.size) }
+    invariant every level, each in parts { holds_only_before(each.steps, level) }
+    invariant are_joined(steps) and (every each in parts { are_joined(each.steps) })
+    invariant every each in open { are_joined(each.steps_before) }
+    invariant if steps.last() is some(last) and last.action is :hole(stops) {
+      suit_next(stops, elements.get(at), open.is_empty())
+    }
+
     step = match element {
       :token(single) => single
       :hole(name) => {
@@ -143,9 +161,12 @@ pub fn parse(pattern: Str, lexer: Lexer, choices: [Choice]) -> List<Part> fails 
 // The whole pattern starts with a token, and each part holds only earlier ones.
 pub spec fn is_pattern(parts: [Part]) -> Bool {
   parts.last() is some(whole)
-    and whole.steps.first() is some(first)
-    and first.action is :token(_)
+    and starts_with_token(whole.steps)
     and every level, each in parts { holds_only_before(each.steps, level) }
+}
+
+spec fn starts_with_token(steps: [Step]) -> Bool {
+  steps.first() is some(first) and first.action is :token(_)
 }
 
 spec fn holds_only_before(steps: [Step], level: Int) -> Bool {
@@ -178,10 +199,18 @@ spec fn may_follow(step: Step, next: Action) -> Bool {
 // Returns the tokens that could come next after the hole at `hole`, which is inside the parts that
 // are `open`. Returns none if another hole could, or the end of the pattern.
 fn stops_after(elements: [Element], hole: Size, open: [OpenPart]) -> List<Wanted>? {
-  require hole < elements.size
+  proved require hole < elements.size and every each in open { each.at < hole }
+  claim if result is some(found) { suit_next(found, elements.get(hole + 1), open.is_empty()) }
 
   var stops = List<Wanted>(), at = hole
-  for around in reverse open {
+  for done, around in reverse open {
+    invariant hole <= at < elements.size
+    invariant if done == open.size {
+      at == hole and stops.is_empty()
+    } else {
+      elements.get(hole + 1) is some(:open | :close(_, _))
+    }
+
     ahead = look_ahead(elements, at + 1, edit stops)
     :close(close, repeat, separator) = ahead else return if ahead is :token { stops } else { none }
     if separator is some(wanted) {
@@ -197,14 +226,39 @@ fn stops_after(elements: [Element], hole: Size, open: [OpenPart]) -> List<Wanted
   if look_ahead(elements, at + 1, edit stops) is :no_token { none } else { stops }
 }
 
+// Whether a hole's stops suit the element straight after it.
+spec fn suit_next(stops: [Wanted], next: Element?, is_outside_parts: Bool) -> Bool {
+  match next {
+    none => not is_outside_parts
+    some(:hole(_)) => false
+    some(:token(step)) => step.action is :token(wanted) and stops == [wanted]
+    else => true
+  }
+}
+
 // What's reached by skipping every part that can be skipped.
 type Ahead = token | no_token | close(Size, Repeat, Wanted?)
 
 // Adds each token that could be the first to be taken, from `start` to the end of its part.
 fn look_ahead(elements: [Element], start: Size, edit stops: List<Wanted>) -> Ahead {
+  proved require start <= elements.size
+  claim if result is :close(at, _, _) { start <= at < elements.size }
+  claim match elements.get(start) {
+    none | some(:hole(_)) => result is :no_token
+    some(:token(step)) =>
+      result is :token and step.action is :token(wanted) and stops == old stops + [wanted]
+    else => true
+  }
+
   var depth = 0
   var taken_at: Int? = none  // The depth of a round that has to have taken a token by now.
   for at in start..elements.size {
+    invariant if at == start {
+      depth == 0 and taken_at is none and stops == old stops
+    } else {
+      elements[start] is :open
+    }
+
     match elements[at] {
       :hole(_) => if taken_at is none { return :no_token }
       :token(step) => if taken_at is none and step.action is :token(wanted) {

@@ -25,9 +25,22 @@ internal fn RoundLog.size(self) -> Size { @rounds.size }
 
 // Returns the round's index.
 internal fn RoundLog.add(edit self, take round: Round) -> Size {
-  proved require round.refers_before(@rounds.size)
+  proved require round.refers_before(@size())
+  claim result == (old self).size()
+    and @size() == result + 1
+    and @is_last(result) == (old round.next is none)
+    and @extends(old self)
+  claim @captures_from(result)
+    == (old self).captures_in((old round).items) + (old self).captures_after(old round)
+
+  spec before = @rounds
+  proof expand_joins(before, round.items, round.rest())
+  prove if round.next is some(next) { expand(before, round.rest()) == @captures_from(next) } by {
+    unfold expand(before, round.rest()) 2
+  }
 
   @rounds.push(round)
+  prove every index in 0..=before.size { @rounds[..index] == before[..index] }
   @rounds.size - 1
 }
 
@@ -46,7 +59,9 @@ pub type Captured { log: read RoundLog, items: List<Item> }
   claim refer_before(@items, @log.rounds.size)
 
 internal fn RoundLog.captured(self, take items: List<Item>) -> Captured {
-  proved require refer_before(items, @rounds.size)
+  proved require refer_before(items, @size())
+
+  claim result.listed() == @captures_in(old items)
 
   Captured { log: self, items }
 }
@@ -54,28 +69,46 @@ internal fn RoundLog.captured(self, take items: List<Item>) -> Captured {
 internal fn RoundLog.captured_at(self, index: Size) -> Captured {
   proved require index < @size()
 
+  claim if @is_last(index) { result.listed() == @captures_from(index) }
+
+  proof expand_ignores_later(@rounds, index, @rounds[index].items)
   @captured(@rounds[index].items)
 }
 
 // Returns every capture, at any depth, in source order.
 pub fn Captured.all(self) -> List<Capture> {
-  var captures = List<Capture>(), pending = @items.reversed()
-  while pending.pop() is some(item) {
-    match take item {
+  spec rounds = @log.rounds
+  claim result == @listed()
+
+  // This works from the last capture to the first.
+  var captures = List<Capture>(), pending = copy @items
+  while not pending.is_empty() {
+    decreases weight(rounds, pending)
+    invariant refer_before(pending, rounds.size)
+    invariant expand(rounds, pending) + captures.reversed() == expand(rounds, @items)
+
+    match take pending.remove(pending.size - 1) {
       :capture(capture) => captures.push(capture)
       :rounds(index) => {
         round = @log.rounds[index]
+        proof expand_joins(rounds, pending, round.items + round.rest())
+        proof expand_ignores_later(rounds, index, round.items + round.rest())
+        spec before = pending
+        pending.extend(round.items)
         if round.next is some(next) { pending.push(:rounds(next)) }
-        pending.append(round.items.reversed())
+        prove pending == before + (round.items + round.rest())
       }
     }
   }
 
+  captures.reverse()
   captures
 }
 
 // Returns all that $name captured, in source order. That's nothing if no round reached it.
 pub fn Captured.named(self, name: Str) -> List<Span> {
+  claim result == @listed().filter(capture => capture.name == name).map(capture => capture.span)
+
   @all().filter(capture => capture.name == name).map(capture => capture.span)
 }
 
@@ -90,9 +123,109 @@ pub fn Captured.rounds(self, name: Str) -> List<Captured> {
   }
 
   while at is some(index) {
+    decreases if at is some(left) { left + 1 } else { 0 }
+
     rounds.push(@log.captured_at(index))
     at = @log.rounds[index].next
   }
 
   rounds
+}
+
+// The rest of this file says what the log means, for the claims to use.
+pub spec fn Captured.listed(self) -> [Capture] { @log.captures_in(@items) }
+
+internal spec fn RoundLog.captures_in(self, items: [Item]) -> [Capture] { expand(@rounds, items) }
+
+// The captures of a round and of those that follow it.
+pub spec fn RoundLog.captures_from(self, index: Int) -> [Capture] {
+  round = @rounds.get(index) else return []
+  expand(@rounds[..index], round.items + round.rest())
+}
+
+internal spec fn RoundLog.captures_after(self, round: Round) -> [Capture] {
+  if round.next is some(next) { @captures_from(next) } else { [] }
+}
+
+pub spec fn RoundLog.is_last(self, index: Int) -> Bool {
+  @rounds.get(index) is some(round) and round.next is none
+}
+
+// Whether this log has all of an earlier one's rounds, with the same meanings.
+pub spec fn RoundLog.extends(self, earlier: RoundLog) -> Bool {
+  earlier.size() <= @size() and every index in 0..earlier.size() {
+    @captures_from(index) == earlier.captures_from(index)
+      and @is_last(index) == earlier.is_last(index)
+  }
+}
+
+spec fn Round.rest(self) -> [Item] {
+  if @next is some(next) { [Item.rounds(next)] } else { [] }
+}
+
+spec fn expand(rounds: [Round], items: [Item]) -> [Capture] {
+  decreases (rounds.size, items.size)
+
+  last = items.last() else return []
+  earlier = expand(rounds, items[..items.size - 1])
+  match last {
+    :capture(capture) => earlier + [capture]
+    :rounds(index) => {
+      round = rounds.get(index) else return earlier
+      earlier + expand(rounds[..index], round.items + round.rest())
+    }
+  }
+}
+
+// How many items `expand` goes through.
+spec fn weight(rounds: [Round], items: [Item]) -> Int {
+  decreases (rounds.size, items.size)
+  claim result >= 0
+
+  last = items.last() else return 0
+  earlier = 1 + weight(rounds, items[..items.size - 1])
+  :rounds(index) = last else return earlier
+  round = rounds.get(index) else return earlier
+  earlier + weight(rounds[..index], round.items + round.rest())
+}
+
+proof fn expand_joins(rounds: [Round], front: [Item], back: [Item]) {
+  decreases back.size
+  claim expand(rounds, front + back) == expand(rounds, front) + expand(rounds, back)
+  claim weight(rounds, front + back) == weight(rounds, front) + weight(rounds, back)
+
+  if back.is_empty() { return }
+  expand_joins(rounds, front, back[..back.size - 1])
+  prove (front + back)[..front.size + back.size - 1] == front + back[..back.size - 1]
+}
+
+proof fn expand_ignores_later(rounds: [Round], count: Int, items: [Item]) {
+  require 0 <= count <= rounds.size, refer_before(items, count)
+  decreases items.size
+  claim expand(rounds[..count], items) == expand(rounds, items)
+  claim weight(rounds[..count], items) == weight(rounds, items)
+
+  last = items.last() else return
+  expand_ignores_later(rounds, count, items[..items.size - 1])
+  if last is :rounds(index) { prove rounds[..count][..index] == rounds[..index] }
+}
+
+internal proof fn RoundLog.push_adds_captures(self, items: [Item], item: Item) {
+  claim @captures_in(items + [item])
+    == @captures_in(items) + match item {
+      :capture(capture) => [capture]
+      :rounds(first) => @captures_from(first)
+    }
+
+  prove (items + [item])[..items.size] == items
+}
+
+internal proof fn RoundLog.captures_are_themselves(self, items: [Item], captures: [Capture]) {
+  require items.size == captures.size, every at, item in items { item == :capture(captures[at]) }
+  decreases items.size
+  claim @captures_in(items) == captures
+
+  if not items.is_empty() {
+    @captures_are_themselves(items[..items.size - 1], captures[..items.size - 1])
+  }
 }

@@ -20,6 +20,8 @@ type Outcome = taken(Progress, Size) | dropped(Failure)
 
 fn Pattern.new_tables(self, source: Str, outline: Outline) -> Tables {
   proved require are_tokens_of(outline.tokens, source)
+  claim @are_tables(result, source, outline.tokens)
+  claim every known in result.outcomes { known.is_empty() }
 
   Tables {
     hole_ends: @parts.map(each => hole_tables(each.steps, source, outline)),
@@ -27,13 +29,16 @@ fn Pattern.new_tables(self, source: Str, outline: Outline) -> Tables {
   }
 }
 
-fn hole_tables(steps: [pattern.Step], source: Str, outline: Outline) -> List<List<Size>> {
+fn hole_tables(steps: [Step], source: Str, outline: Outline) -> List<List<Size>> {
   proved require are_tokens_of(outline.tokens, source)
+  claim are_hole_tables(result, steps, source, outline.tokens)
 
   steps.map(step => if step.action is :hole(stops) { outline.hole_ends(stops, source) } else { [] })
 }
 
 fn Tables.outcome(self, level: Size, start: Size) -> Outcome {
+  proved require @has(level, start)
+
   @outcomes[level].get(start) else never
 }
 
@@ -46,18 +51,66 @@ fn Pattern.settle(
   edit log: RoundLog,
   first: Place,
 ) {
-  proved require are_tokens_of(tokens, source)
+  proved require are_tokens_of(tokens, source) and @are_tables(tables, source, tokens)
+  proved require @are_logged(tables.outcomes, log, source, tokens)
+    and @is_unsettled(first, tables, tokens)
+  claim @are_tables(tables, source, tokens) and @are_logged(tables.outcomes, log, source, tokens)
+  claim log.extends(old log) and tables.extends(old tables)
+  claim count_unsettled(tables.outcomes, tokens) < count_unsettled(old tables.outcomes, tokens)
 
   var pending: List<Place> = [first], marks = List<Size>()
   while pending.last() is some(place) {
+    // Each pass settles a place, or moves to one that's deeper in the pattern or later in the
+    // source.
+    decreases (
+      count_unsettled(tables.outcomes, tokens),
+      pending.last()?.level else 0,
+      tokens.size - (pending.last()?.start else 0),
+    )
+    invariant @are_tables(tables, source, tokens)
+      and @are_logged(tables.outcomes, log, source, tokens)
+    invariant log.extends(old log) and tables.extends(old tables)
+    invariant count_unsettled(tables.outcomes, tokens) + (if pending.is_empty() { 1 } else { 0 })
+      <= count_unsettled(old tables.outcomes, tokens)
+    invariant every each in pending { @is_unsettled(each, tables, tokens) }
+    invariant every j in 0..pending.size {
+      every i in 0..j { pending[i].may_need(pending[j]) }
+    }
+
     match @try_round(source, tokens, tables, edit log, place, edit marks) {
       :needs(missing) => pending.push(missing)
       :known(outcome) => {
-        tables.outcomes[place.level][place.start] = outcome
+        tables.set(place, outcome, tokens)
         _ = pending.pop()
       }
     }
   }
+}
+
+fn Tables.set(edit self, place: Place, outcome: Outcome, tokens: [Token]) {
+  proved require place.level < @outcomes.size
+    and place.start <= tokens.size
+    and not @has(place.level, place.start)
+  proved require every known in @outcomes {
+    every at, _ in known { at <= tokens.size }
+  }
+
+  claim @outcomes.size == old @outcomes.size and identical(@hole_ends, old @hole_ends)
+  claim every level, known in @outcomes {
+    every at: Size {
+      known.get(at)
+        == if level == place.level and at == place.start {
+          some(outcome)
+        } else {
+          (old @outcomes)[level].get(at)
+        }
+    }
+  }
+
+  claim count_unsettled(@outcomes, tokens) < count_unsettled(old @outcomes, tokens)
+
+  @outcomes[place.level][place.start] = outcome
+  proof pigeonhole_in_range(@outcomes[place.level].keys(), at => at, 0, tokens.size + 1)
 }
 
 type Trial = known(Outcome) | needs(Place)
@@ -71,19 +124,30 @@ fn Pattern.try_round(
   place: Place,
   edit marks: List<Size>,
 ) -> Trial {
-  proved require are_tokens_of(tokens, source)
+  proved require are_tokens_of(tokens, source) and @are_tables(tables, source, tokens)
+  proved require @are_logged(tables.outcomes, log, source, tokens)
+    and @is_unsettled(place, tables, tokens)
+  claim log.extends(old log)
+  claim match result {
+    :known(outcome) => @is_outcome(outcome, source, tokens, place.level, place.start)
+      and @is_outcome_logged(outcome, log, source, tokens, place.level, place.start)
+    :needs(missing) => place.may_need(missing) and @is_unsettled(missing, tables, tokens)
+  }
 
   Place { level, start } = place
   marks.clear()
   marks.push(start)
   if @attempt(source, tokens, tables, level, edit marks) is some(missing) { return :needs(missing) }
   if marks.size <= @parts[level].steps.size {
+    proof @failed_step_drops_round(source, tokens, level, start, marks.size)
     return :known(:dropped(@failure(source, tokens, tables, level, marks)))
   }
 
   var progress = @progress(source, tokens, tables, level, marks), next: Size? = none
   end = progress.at
+  prove @position(source, tokens, level, start, @parts[level].steps.size) == end
   if end == start {
+    prove @round_end(source, tokens, level, start) is none
     return :known(:dropped(Failure { progress: Progress { at: start }, lacked: none }))
   }
 
@@ -96,7 +160,7 @@ fn Pattern.try_round(
     }
   }
 
-  :known(:taken(progress, log.add(Round { ..@round_at(tokens, tables, level, marks), next })))
+  :known(:taken(progress, @record(source, tokens, tables, edit log, level, marks, next)))
 }
 
 // Where another round could start, if one has ended at `end`.
@@ -107,4 +171,93 @@ fn next_start(repeated: Part, source: Str, tokens: [Token], end: Size) -> Size? 
   if repeated.repeat is :optional { return none }
   separator = repeated.separator else return end
   if separator.accepts(try tokens.get(end), source) { end + 1 } else { none }
+}
+
+spec fn Pattern.are_tables(self, tables: Tables, source: Str, tokens: [Token]) -> Bool {
+  tables.hole_ends.size == @parts.size
+    and tables.outcomes.size == @parts.size
+    and (every level, each in @parts {
+      are_hole_tables(tables.hole_ends[level], each.steps, source, tokens)
+    })
+    and every level, known in tables.outcomes {
+      every start, outcome in known { @is_outcome(outcome, source, tokens, level, start) }
+    }
+}
+
+spec fn are_hole_tables(tables: [List<Size>], steps: [Step], source: Str, tokens: [Token]) -> Bool {
+  tables.size == steps.size and every index, step in steps {
+    if step.action is :hole(stops) {
+      tables[index].size == tokens.size + 1
+        and every at, end in tables[index] { end == hole_end(tokens, at, stops, source) }
+    }
+  }
+}
+
+spec fn Pattern.is_outcome(
+  self,
+  outcome: Outcome,
+  source: Str,
+  tokens: [Token],
+  level: Int,
+  start: Int,
+) -> Bool {
+  end = @rounds_end(source, tokens, level, start)
+  start <= tokens.size and match outcome {
+    :taken(progress, _) => end is some(at) and at == progress.at and progress.is_true(tokens)
+    :dropped(failure) => end is none and @is_failure(failure, tokens, start)
+  }
+}
+
+spec fn Pattern.are_logged(
+  self,
+  outcomes: [Map<Size, Outcome>],
+  log: RoundLog,
+  source: Str,
+  tokens: [Token],
+) -> Bool {
+  every level, known in outcomes {
+    every start, outcome in known {
+      @is_outcome_logged(outcome, log, source, tokens, level, start)
+    }
+  }
+}
+
+spec fn Pattern.is_outcome_logged(
+  self,
+  outcome: Outcome,
+  log: RoundLog,
+  source: Str,
+  tokens: [Token],
+  level: Int,
+  start: Int,
+) -> Bool {
+  :taken(_, first) = outcome else return true
+  first < log.size()
+    and log.captures_from(first) == @captures_in_rounds(source, tokens, level, start)
+}
+
+spec fn Tables.has(self, level: Int, start: Size) -> Bool {
+  @outcomes.get(level) is some(known) and known.has(start)
+}
+
+spec fn Tables.extends(self, earlier: Tables) -> Bool {
+  every level, known in earlier.outcomes {
+    every start, _ in known { @has(level, start) }
+  }
+}
+
+spec fn Pattern.is_unsettled(self, place: Place, tables: Tables, tokens: [Token]) -> Bool {
+  place.level < @whole()
+    and 0 < place.start <= tokens.size
+    and not tables.has(place.level, place.start)
+}
+
+spec fn Place.may_need(self, other: Place) -> Bool {
+  other.level < @level or (other.level == @level and other.start > @start)
+}
+
+spec fn count_unsettled(outcomes: [Map<Size, Outcome>], tokens: [Token]) -> Int {
+  claim result >= 0
+
+  outcomes.sum(known => max(tokens.size + 1 - known.size, 0))
 }
