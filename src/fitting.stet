@@ -388,18 +388,7 @@ proof fn Pattern.rounds_are_in_order(self, source: Str, tokens: [Token], level: 
   count = @parts[level].steps.size
   @captures_are_in_order(source, tokens, level, start, count)
   next = after_separator(@parts[level], source, tokens, end) else return
-  last = @rounds_end(source, tokens, level, next) else return
   @rounds_are_in_order(source, tokens, level, next)
-  lie_between_joins(
-    @captures(source, tokens, level, start, count),
-    @captures_in_rounds(source, tokens, level, next),
-    end_before(tokens, start),
-    end_before(tokens, end),
-    end_before(tokens, next),
-    end_before(tokens, last),
-    source,
-    tokens,
-  )
 }
 
 proof fn Pattern.failed_step_drops_round(

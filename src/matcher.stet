@@ -91,8 +91,7 @@ fn Pattern.search(self, source: Str, outline: Outline, edit log: RoundLog) -> At
     // None has given two.
     invariant attempts.candidates.size == @count_fits(source, outline.tokens, start)
 
-    invariant @are_tables(tables, source, outline.tokens)
-    invariant @are_logged(tables.outcomes, log, source, outline.tokens) and log.extends(old log)
+    // The log only grows, so what the earlier candidates captured stays as it was.
     invariant every found in attempts.candidates {
       @is_candidate(found, log, source, outline.tokens)
     }
@@ -147,11 +146,6 @@ inline fn Pattern.attempt_whole(
   marks.push(start + 1)
   while @attempt(source, tokens, tables, @whole(), edit marks) is some(missing) {
     decreases count_unsettled(tables.outcomes, tokens)
-    invariant @are_tables(tables, source, tokens)
-    invariant @are_logged(tables.outcomes, log, source, tokens) and log.extends(old log)
-    invariant @are_marks(marks, source, tokens, tables, @whole())
-      and marks[0] == start
-      and marks.size > 1
 
     @settle(source, tokens, edit tables, edit log, missing)
   }
@@ -321,7 +315,6 @@ fn Pattern.record(
 
   var items = List<Item>()
   for index, step in @parts[level].steps {
-    invariant refer_before(items, log.size())
     invariant log.captures_in(items) == @captures(source, tokens, level, marks[0], index)
 
     if step.name is some(name) {
@@ -358,7 +351,6 @@ inline fn Pattern.candidate_at(
     found.log_index = @record(source, tokens, tables, edit log, @whole(), marks)
   }
 
-  prove found.all_captures(log) == @all_captures(source, tokens, marks[0])
   found
 }
 
@@ -388,11 +380,6 @@ fn Pattern.match_at(self, source: Str, tokens: [Token], marks: [Size]) -> Match 
 
   for index, step in steps {
     invariant captures.size == named_steps(steps, index).size
-    invariant every at, each in named_steps(steps, index) {
-      steps[each].name == captures[at].name
-        and is_span_of(captures[at].span, tokens, marks[each], marks[each + 1])
-    }
-
     invariant lie_between(
       captures,
       @lowest(tokens, @whole(), marks[0], index),

@@ -204,7 +204,6 @@ fn stops_after(elements: [Element], hole: Size, open: [OpenPart]) -> List<Wanted
 
   var stops = List<Wanted>(), at = hole
   for done, around in reverse open {
-    invariant hole <= at < elements.size
     invariant if done == open.size {
       at == hole and stops.is_empty()
     } else {

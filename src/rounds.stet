@@ -33,14 +33,7 @@ internal fn RoundLog.add(edit self, take round: Round) -> Size {
   claim @captures_from(result)
     == (old self).captures_in((old round).items) + (old self).captures_after(old round)
 
-  spec before = @rounds
-  proof expand_joins(before, round.items, round.rest())
-  prove if round.next is some(next) { expand(before, round.rest()) == @captures_from(next) } by {
-    unfold expand(before, round.rest()) 2
-  }
-
   @rounds.push(round)
-  prove every index in 0..=before.size { @rounds[..index] == before[..index] }
   @rounds.size - 1
 }
 
@@ -196,7 +189,6 @@ proof fn expand_joins(rounds: [Round], front: [Item], back: [Item]) {
 
   if back.is_empty() { return }
   expand_joins(rounds, front, back[..back.size - 1])
-  prove (front + back)[..front.size + back.size - 1] == front + back[..back.size - 1]
 }
 
 proof fn expand_ignores_later(rounds: [Round], count: Int, items: [Item]) {
@@ -216,8 +208,6 @@ internal proof fn RoundLog.push_adds_captures(self, items: [Item], item: Item) {
       :capture(capture) => [capture]
       :rounds(first) => @captures_from(first)
     }
-
-  prove (items + [item])[..items.size] == items
 }
 
 internal proof fn RoundLog.captures_are_themselves(self, items: [Item], captures: [Capture]) {

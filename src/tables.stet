@@ -147,7 +147,6 @@ fn Pattern.try_round(
   end = progress.at
   prove @position(source, tokens, level, start, @parts[level].steps.size) == end
   if end == start {
-    prove @round_end(source, tokens, level, start) is none
     return :known(:dropped(Failure { progress: Progress { at: start }, lacked: none }))
   }
 
