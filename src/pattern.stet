@@ -37,6 +37,7 @@ pub type PatternProblem =
   | starts_with_hole
   | starts_with_part
   | hole_without_end(Text)
+  | hole_may_lack_end(Text)
   | empty_part
   | unclosed_part
   | unopened_part
@@ -60,6 +61,8 @@ PatternProblem is Shown {
       :starts_with_part => "it starts with a part, which would find one construct several times, "
         + "so start with a token that's always there, or write an island for each form"
       :hole_without_end(name) => "the hole ${name} needs a token after it, to stop at"
+      :hole_may_lack_end(name) => "the hole ${name} could come last or straight before a hole, "
+        + "so it needs a token or a separator after it, whichever parts are skipped or repeated"
       :empty_part => "a part is empty, so put something after its $( or take it out"
       :unclosed_part => "a $( needs a $) to close it, or write $$( for a dollar sign and a bracket"
       :unopened_part => "a $) needs a $( before it, or write $$) for a dollar sign and a bracket"
@@ -121,7 +124,11 @@ pub fn parse(pattern: Str, lexer: Lexer, choices: [Choice]) -> List<Part> fails 
     step = match element {
       :token(single) => single
       :hole(name) => {
-        stops = stops_after(elements, at, open) else fail :hole_without_end(name)
+        stops = stops_after(elements, at, open) else {
+          if elements.get(at + 1) is some(:open | :close(_, _)) { fail :hole_may_lack_end(name) }
+          fail :hole_without_end(name)
+        }
+
         Step { action: :hole(stops), name: capture_name(name) }
       }
       :open => {

@@ -406,7 +406,10 @@ fn compare_parts_with_model(seed: u64) -> Outcome {
   while patterns.size < 2 {
     nodes = random_pattern_with_parts(edit rng)
     if followers_in(nodes).any((_, next) => next.has(:hole)) {
-      expect grammar_for([nodes]) fails PatternError { problem: :hole_without_end(_), .. }
+      expect grammar_for([nodes]) fails PatternError {
+        problem: :hole_without_end(_) | :hole_may_lack_end(_),
+        ..,
+      }
     } else {
       patterns.push(nodes)
     }

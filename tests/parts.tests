@@ -138,9 +138,10 @@ test "a separator has to be one spelled-out token at the end of a repeated part"
 
 test "a hole that could come last or before a hole is refused" {
   pattern = each("a $x $( ; $)?", "a $x $( , $)? $y ;", "a $( , $x $)?", "a $x $( $y , $)? ;")
-  expect refusal(pattern) == :hole_without_end("x")
+  expect refusal(pattern) == :hole_may_lack_end("x")
+  expect refusal("a $( $x $y , $)* ;") == :hole_without_end("x")
   expect refusal(each("a $( $x $)* ;", "a $( $x $/ , $)+", "a $( $y , $x $)* ;"))
-    == :hole_without_end("x")
+    == :hole_may_lack_end("x")
 }
 
 test "a part's marks don't keep a word apart from a word, or from what could capture one" {
