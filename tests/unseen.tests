@@ -23,7 +23,9 @@ table Fragment | written: Str {
   string       | "say~f~yas~"
 }
 
-const patterns: List<Text> = ["f~$rest~;", "do~$body~end", "$a:word~$b:string", "$a:name~"]
+const patterns: List<Text> = [
+  "f~$rest~;", "do~$body~end", "$a:word~$b:string", "$a:name~", "f~$(~$item~$/;$)+end",
+]
 
 // Describes all that's found. Spans count characters, so that their width doesn't matter.
 fn findings(template: Str, char: Str) -> List<Text> {
@@ -32,7 +34,9 @@ fn findings(template: Str, char: Str) -> List<Text> {
   extraction = Grammar(wordy, sought, [Choice { name: "name", tokens: ["f", "é"] }]).extract(source)
   var lines = extraction.unclosed.map(span => "unclosed {in_chars(span, source)}")
   for found in extraction.matches {
-    captures = found.captures.map(capture => (capture.name, in_chars(capture.span, source)))
+    captures = extraction.captured(found)
+      .all()
+      .map(capture => (capture.name, in_chars(capture.span, source)))
     lines.push("{found.island} {in_chars(found.span, source)} {captures}")
   }
 
