@@ -33,7 +33,7 @@ tr takes ":)"
 line 2: expected ')' before an unbalanced bracket
 ```
 
-demo/main.stet is a whole tool to start from. It lists the headings and translatable strings in Python files:
+demo/main.stet is a whole tool to start from. It lists the headings, their parameters and the translatable strings in Python files:
 
     stet build demo/main.stet -o tmp/demo && tmp/demo demo/sample.py
 
@@ -57,46 +57,88 @@ A pattern is written as the source would be. It matches whole tokens, in the sam
 
 | Write | To match |
 |-|-|
-| `$name` | A *hole*: balanced text, or nothing, up to the first place outside its own brackets where the pattern's next token appears |
+| `$name` | A *hole*: balanced text, or nothing, up to the first place outside its own brackets where a token appears that could come next in the pattern |
 | `$name:word` | One word |
 | `$name:string` | One string. `grammar.unquote(text)` takes off its quotes, and leaves its escapes |
 | `$name:kind` | One of several tokens. Pass `[Choice { name: "kind", tokens: ["_", "gettext"] }]` as `Grammar`'s third argument |
 | `$_`, `$_:kind` | The same, without capturing it |
 | `$$` | A dollar sign |
+| `$( … $)?` | A *part* with at most one *round* of what's inside it |
+| `$( … $)*`, `$( … $)+` | A part with any number of rounds, or at least one |
+| `$( … $/ , $)*`, `$( … $/ , $)+` | The same, with a *separator* between rounds, which is one spelled-out token |
 
 A name is made of `_` and letters or digits in any script. A hole needs a token on each side. A pattern's own brackets needn't balance, so a heading can be `fn $name:word($parameters) $result {`. If some headings end in `;`, finish with a choice of `{` and `;`, or `$result` will run on into the next function.
 
 A capture can't match part of a word, so `def test_$name:word(` is refused. A word that a pattern spells out needs a space between it and a hole, a `:word` capture or a choice that has a word, on either side. Here a bracket such as `do` is a word too. A word may touch a `:string` capture, as in `u$text:string`, or a choice with no word in it.
 
+### Optional and repeated parts
+A part holds anything that a pattern can, including parts. A round, with the separator before it, is taken whole or dropped, which ends the part. One that would take no token besides the separator is dropped, so `f( $( $arg $/ , $)* )` matches `f()` with no `arg`, and doesn't match `f(1,)`. To allow that comma, put `$( , $)?` after the list. A match ends with the last token that it took.
+
+**A part never gives a round back.** It takes as many as fit, even if the rest of the pattern then fails. So `let $( $w:word $)* $last:word ;` can never match, since the part takes the last word too. Write `let $( $w:word $)+ ;`, and take the last capture.
+
+A pattern can't start with a part, so write an island for each way that it can start. Whichever parts are skipped or repeated, a hole mustn't come last or straight before a hole, so `$( $x $)*` needs a separator. The marks need no spaces, but they don't keep words apart either, so `colo$(u$)?r` is refused.
+
+A name is written once, and captures in each round that reaches it. `extraction.captured(found)` reads those captures:
+
+```stet
+import local/islands { Grammar, Island, Syntax }
+
+fn main() {
+  pattern = "def $name:word( $( $param:word $( = $default $)? $/ , $)* )"
+  source = "def f(a, b = g(1, 2))"
+  extraction = Grammar(Syntax {}, [Island { name: "heading", pattern }]).extract(source)
+  for found in extraction.matches {
+    for round in extraction.captured(found).rounds("param") {
+      default = round.named("default").first()?.text_in(source) else "required"
+      Console.print("{round.named("param")[0].text_in(source)}: {default}")
+    }
+  }
+}
+```
+```text
+a: required
+b: g(1, 2)
+```
+
+| Of a match's `captured`, or of a round | What it returns |
+|-|-|
+| `named("x")` | The span of each capture of `$x`, in source order. There are none if its part was skipped, or the pattern has no such name |
+| `rounds("x")` | The rounds of the outermost part in it that has `$x` written inside. Ask a round again for those of a deeper part |
+| `all()` | Every capture, with its name, in source order |
+
+A match's own `captures` and `capture(name)` have only what's outside its parts.
+
+### Errors
 `Grammar` fails with a `SyntaxError` or a `PatternError` that says what to mend. `extract` accepts any text.
 
 ## Results
 Spans are byte offsets into the source.
 - **`matches`** are in order of where they start, outer before inner. Each has its `island`'s name, a `span`, `captures`, and the indexes of its `parent` and `children`.
-- **`near_misses`** fitted a pattern at least as far as its first spelled-out token, and then failed. Each has the `span` that fitted, a `reason`, and the `obstacle` that stopped it. If a hole meets a closer that has its own opener, as when `f($a, $b)` is tried on `f(1)`, the reason is `:closing_bracket`. Any other bracket that stops a hole is an `:unbalanced_bracket`. An island that starts inside a match and ends outside it is a near miss too.
+- **`near_misses`** took a token that a pattern spells out, and then failed. Each has the `span` that fitted, a `reason`, and the `obstacle` that stopped it. A dropped round took nothing, so the reason names the required token that failed after the rounds that were taken. A `+` part with no round fails as its first round did, or "expected an item" if that was just empty. If a hole that was taken meets a closer that it didn't expect, and that has its own opener, as when `f($a, $b)` is tried on `f(1)`, the reason is `:closing_bracket`. Any other bracket that stops it short is an `:unbalanced_bracket`. An island that starts inside a match and ends outside it is a near miss too.
 - **`unclosed`** has the spans of comments and strings with no closer, which may have hidden islands.
 
-For a given grammar, time and memory grow in step with the source, apart from sorting the results, however broken it is. A choice's tokens are tried one by one, so time grows with their number too. The demo reads 128 MB of Python in 2 to 3 seconds and 1.1 GB.
+For a given grammar, time and memory grow in step with the source, apart from sorting the results, however broken it is, and even where many matches share one long list. Each call of `named` or `all` takes time in step with all that its match or round took. A choice's tokens are tried one by one, so time grows with their number too. The demo reads 128 MB of Python in about 4 seconds and 1.6 GB.
 
 ## What's proved
 For every grammar and source, where a comment or a string is what your `Syntax` describes:
 - No match starts inside a comment or a string, though one may start with a whole string. `unclosed` has exactly those that have no closer.
-- Each match is a place where its island's pattern fits. It has just that pattern's captures, with their names and exact spans, in order and inside the match.
+- Each match is a place where its island's pattern fits. It has just that pattern's captures, with their names and exact spans, in order and inside the match. `captured(found).all()` lists those along with the captures of just the rounds that it took, each once and in source order, and `named` picks out one name's.
 - Every capture has balanced brackets. A hole stops at the first expected token that balanced text leads to.
 - Wherever a pattern fits, the island is a match, or else it crosses an earlier match and is reported as a near miss. So a failed attempt hides nothing. Together, there are just as many of those as there are fits.
 - Any two matches are either separate or wholly nested.
 - A near miss blames an unbalanced bracket only if its obstacle is a bracket that has no partner with balanced text between them. So a source whose brackets all balance never gets that reason. It blames the closing bracket only if its obstacle is a closer that has such a partner.
 - Every span in an extraction is within the source and splits no character.
-- No call panics or loops forever, unless you ask `capture` for a name that the match doesn't have, or give `text_in` a span that doesn't fit the text. Those two are checked at run time. This doesn't cover running out of memory.
+- No call panics or loops forever, unless you ask `capture` for a name that isn't in the match's `captures`, give `captured` a match from another extraction, or give `text_in` a span that doesn't fit the text. The first and last are checked at run time, but another extraction's match may just get the wrong captures. This doesn't cover running out of memory.
 
-The claims are in islands.stet, apart from where a hole stops, which is in src/balance.stet. They use the definitions of a comment, a string and a token in src/reading.stet and src/enclosed.stet, applied to just the delimiters in your `Syntax`, and the definition of a fit in src/fitting.stet.
+The claims are in islands.stet, apart from where a hole stops, which is in src/balance.stet, and `named`, which is in src/rounds.stet. They use the definitions of a comment, a string and a token in src/reading.stet and src/enclosed.stet, applied to just the delimiters in your `Syntax`, and the definitions of a fit and its rounds in src/fitting.stet.
 
 ## What's only tested
 - Which characters are letters, digits and spaces, and so where words end, and whether a closer is part of a longer word. The definitions share that with the code. tests/unseen.tests checks that a zero-width space or a direction mark gives the same islands as an ordinary space.
-- That a pattern's text is turned into the right steps. The proofs take those steps as given.
+- That a pattern's text is turned into the right steps and parts, and which tokens a hole expects where a part starts or ends after it. The proofs take those as given.
+- How `rounds` groups the captures.
 - That `Grammar` accepts a good description, and gives the right error for a bad one.
 - Which failed attempts are near misses, with their reasons, obstacles and order, beyond what's said above.
 - `parent` and `children`, line numbers, and the text that `unquote` returns.
-- That time grows in step with the source. test/large.stet tries a million levels of nesting, a million failed attempts, and a million unclosed comments and strings. Memory was only measured by hand.
+- That time grows in step with the source. test/large.stet tries a million levels of nesting, a million failed attempts, and a million unclosed comments and strings, and test/lists.stet tries 200,000 attempts that share one list. Memory was only measured by hand.
 
-A definition could share a mistake with the code, so tests/model.tests compares whole extractions with a slow model that uses neither. Its random sources have every kind of comment, quote and line break, along with operators and unclosed comments and strings. Their delimiters all end in symbols, so tests/words.tests draws those that are words.
+A definition could share a mistake with the code, so tests/model.tests compares whole extractions with a slow model that uses neither. Its random sources have every kind of comment, quote and line break, along with operators and unclosed comments and strings. Their delimiters all end in symbols, so tests/words.tests draws those that are words. Patterns with parts are tried on sources that are spelled from them and then damaged.

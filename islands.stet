@@ -39,11 +39,17 @@ pub type Lines = lines.Lines
 
 // A construct to look for. The pattern is written as the source would be, except for these:
 //
-//     $name          a hole, which swallows balanced text up to the pattern's next token
+//     $name          a hole, which swallows balanced text up to a token that could come next
 //     $name:word     one word
 //     $name:string   one string, with its quotes
 //     $name:kind     one of the tokens of the Choice that's called kind
 //     $$             a dollar sign
+//     $( … $)?       a part with at most one round
+//     $( … $)*       a part with any number of rounds, or with $)+ at least one
+//     $( … $/ , $)*  a repeated part with a separator between its rounds
+//
+// A part takes as many rounds as fit, and never gives one back to help the rest of the pattern fit.
+// `Extraction.captured` reads what was captured in parts.
 //
 // Use _ as the name of anything that needn't be captured. Only whole tokens match, so a word needs
 // a space between it and a capture that could take one.

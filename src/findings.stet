@@ -70,8 +70,8 @@ fn Match.find_capture(self, name: Str) -> Span? {
   @captures.first_where(capture => capture.name == name)?.span
 }
 
-// A place that fitted an island's pattern as far as its first spelled-out token, or further, but
-// isn't a match. The span is the part that fitted, and the obstacle is what was in the way.
+// A place where an attempt took a token that its pattern spells out, but that isn't a match. The
+// span is what fitted, and the obstacle is what was in the way.
 pub data NearMiss { island: Text, span: Span, reason: MissReason, obstacle: Span }
 
 internal spec fn NearMiss.is_text_of(self, source: Str) -> Bool {
