@@ -1,8 +1,8 @@
 # Notes
 
 ## Open questions
-1. Does what the failed first round of a `+` part took count toward a near miss? Such a part "fails as its first round did", but "a dropped round took nothing". Today it counts, as if the round were written out. So `$w:word $( . $m:word $)+` on `a . ;` is a near miss with the span `a .`, though with `*` it would just match `a`.
-2. May a choice be a separator? Today `$/ $_:kind` is refused, like any other capture there, though a choice counts as a spelled-out token for near misses.
+1. May a named part capture unbalanced brackets? The ticket doesn't refuse `a $<n>( ( $)?`, but `n` would be a lone `(`, against rule 9. Today a part can't have a name if some way of skipping or repeating parts, or some token of a choice, would leave its brackets unbalanced.
+2. Does an empty capture at the very start of a named part "lie inside it"? `a $<n>( $x ; $)*` on `a ;` puts `x` at 1 to 1, just after `a`, and `n` at 2 to 3. Today `x` is listed first, to keep rule 9's source order. On `a;` both start at 1, and `n` is first.
 
 ## Rules that must always hold
 1. A match never starts inside a comment or a string.
@@ -19,9 +19,13 @@
 ## Other rules
 - Of two islands that cross, the one that starts first is the match, and the other is a near miss.
 - A part takes as many rounds as fit, and never gives one back. A round, with the separator before it, is taken whole or dropped, and one that would take no token besides the separator is dropped.
+- A separator can't be a choice.
+- A part that opens with `$<name>(` captures one span, from the first token that its rounds took to the last. With no round, that's an empty span just after the token before it, which takes no token. `$<_>(` is just `$(`, and any other `$<` is refused.
+- A part's name counts as written just outside it, and changes no match, near miss or other capture.
+- Captures are listed by where they start. Those that start together keep the order that they were reached in, with a named part before the names inside it.
 - A hole stops at the first token outside its own brackets that could come next, whichever parts are skipped or repeated, and doesn't try again if the rest of the pattern fails.
 - What could come next never lies beyond an empty round, or beyond a `+` part with no round. So in `a $x $( $( b $)? $)+ ;` the hole stops only at `b`.
-- A failed attempt is a near miss only if it took a spelled-out token, which may be a separator or one of a choice's. A dropped round took nothing.
+- A failed attempt is a near miss only if it took a spelled-out token, which may be a separator or one of a choice's. A dropped round took nothing, but what a `+` part's failed first round took counts, as if the round were written out.
 - A near miss blames a bracket only if a hole that the attempt took stopped there without expecting it. A hole in an empty round wasn't taken, so `f( $( $x $/ , $)+ )` on `f(]` just "expected an item".
 - Delimiters are fixed text, and an opener can't be tied to the start of a line.
 - Every pattern is tried at every token, so a match may lie anywhere inside another, and not only in its holes. Of two with the same span, the island that's listed first is the parent.
