@@ -81,12 +81,14 @@ spec fn Pattern.captures(
   after = @position(source, tokens, level, start, count) else return []
   step = @parts[level].steps[count - 1]
   earlier = @captures(source, tokens, level, start, count - 1)
-  if step.action is :rounds(inner) {
-    return earlier + @captures_in_rounds(source, tokens, inner, before)
-  }
+  own = own_capture(step, tokens, before, after)
+  :rounds(inner) = step.action else return earlier + own
+  earlier + own + @captures_in_rounds(source, tokens, inner, before)
+}
 
-  name = step.name else return earlier
-  earlier + [Capture { name, span: span_between(tokens, before, after) }]
+spec fn own_capture(step: Step, tokens: [Token], start: Int, end: Int) -> [Capture] {
+  name = step.name else return []
+  [Capture { name, span: span_between(tokens, start, end) }]
 }
 
 spec fn Pattern.captures_in_rounds(

@@ -321,8 +321,9 @@ fn Pattern.record(
       capture = Capture { name, span: span_of(tokens, marks[index], marks[index + 1]) }
       proof log.push_adds_captures(items, :capture(capture))
       items.push(:capture(capture))
-    } else if step.action is :rounds(inner)
-        and tables.outcome(inner, marks[index]) is :taken(_, first) {
+    }
+
+    if step.action is :rounds(inner) and tables.outcome(inner, marks[index]) is :taken(_, first) {
       proof log.push_adds_captures(items, :rounds(first))
       items.push(:rounds(first))
     }

@@ -6,7 +6,7 @@ import ./lexer { Kind, Lexer, Token }
 // that they end, so each comes after those inside it, and none has to be walked by recursion.
 pub data Part {
   steps: List<Step>,
-  names: Frozen<List<Text>>,  // These include the names in the parts inside it.
+  names: Frozen<List<Text>>,  // Those written inside it at any depth, which its own name isn't.
   repeat: Repeat = :optional,
   separator: Wanted? = none,
 }
@@ -19,7 +19,7 @@ pub table Repeat | mark: Str {
 
 // If a step has a name, what it passed over is captured.
 pub data Step { action: Action, name: Text? = none }
-  where name is none or action.is_always_balanced()
+  where name is none or not action.may_be_bracket()
 
 // A step takes one token, or swallows balanced text and stops before any of several, or takes the
 // rounds of the part that has this number.
@@ -43,6 +43,7 @@ pub type PatternProblem =
   | unopened_part
   | missing_repeat
   | invalid_separator
+  | invalid_part_name
   | missing_name
   | repeated_name(Text)
   | unknown_kind(Text)
@@ -68,6 +69,8 @@ PatternProblem is Shown {
       :unopened_part => "a $) needs a $( before it, or write $$) for a dollar sign and a bracket"
       :missing_repeat => "a $) needs a ?, * or + straight after it"
       :invalid_separator => "a $/ needs just one spelled-out token after it, and then $)* or $)+"
+      :invalid_part_name => "a $< needs a name and then >( straight after it, as in $<name>(, "
+        + "or write $$< for a dollar sign and a <"
       :missing_name => "a $ needs a name after it, or write $$ for a dollar sign"
       :repeated_name(name) => "it captures ${name} twice"
       :unknown_kind(kind) => "no kind of token is called '{kind}'"
@@ -85,11 +88,11 @@ PatternProblem is Shown {
 }
 
 // A pattern as it's written, before its parts are gathered and each hole is given its stops.
-type Element = hole(Text) | token(TokenStep) | open | close(Repeat, Wanted?)
+type Element = hole(Text) | token(TokenStep) | open(Text?) | close(Repeat, Wanted?)
 type TokenStep = Step where it.action is :token(_)
 
-// A part whose end hasn't been reached: where its $( is, and what came before that.
-data OpenPart { at: Size, steps_before: List<Step>, names_before: Size }
+// A part whose end hasn't been reached: where its $( is, its name, and what came before it.
+data OpenPart { at: Size, name: Text?, steps_before: List<Step>, names_before: Size }
 
 // Returns the pattern's parts, of which the last is the whole pattern.
 pub fn parse(pattern: Str, lexer: Lexer, choices: [Choice]) -> List<Part> fails PatternProblem {
@@ -99,7 +102,7 @@ pub fn parse(pattern: Str, lexer: Lexer, choices: [Choice]) -> List<Part> fails 
   (elements, touching) = read_elements(pattern, lexer, choices)
   first = elements.first() else fail :empty
   if first is :hole(_) { fail :starts_with_hole }
-  if first is :open { fail :starts_with_part }
+  if first is :open(_) { fail :starts_with_part }
 
   var parts = List<Part>(), open = List<OpenPart>(), steps = List<Step>(), names = List<Text>()
   for at, element in elements {
@@ -125,14 +128,15 @@ pub fn parse(pattern: Str, lexer: Lexer, choices: [Choice]) -> List<Part> fails 
       :token(single) => single
       :hole(name) => {
         stops = stops_after(elements, at, open) else {
-          if elements.get(at + 1) is some(:open | :close(_, _)) { fail :hole_may_lack_end(name) }
+          if elements.get(at + 1) is some(:open(_) | :close(_, _)) { fail :hole_may_lack_end(name) }
           fail :hole_without_end(name)
         }
 
         Step { action: :hole(stops), name: capture_name(name) }
       }
-      :open => {
-        open.push(OpenPart { at, steps_before: replace(edit steps, []), names_before: names.size })
+      :open(name) => {
+        steps_before = replace(edit steps, [])
+        open.push(OpenPart { at, name, steps_before, names_before: names.size })
         continue
       }
       :close(repeat, separator) => {
@@ -145,7 +149,7 @@ pub fn parse(pattern: Str, lexer: Lexer, choices: [Choice]) -> List<Part> fails 
           separator,
         })
 
-        Step { action: :rounds(parts.size - 1) }
+        Step { action: :rounds(parts.size - 1), name: opened.name }
       }
     }
 
@@ -214,7 +218,7 @@ fn stops_after(elements: [Element], hole: Size, open: [OpenPart]) -> List<Wanted
     invariant if done == open.size {
       at == hole and stops.is_empty()
     } else {
-      elements.get(hole + 1) is some(:open | :close(_, _))
+      elements.get(hole + 1) is some(:open(_) | :close(_, _))
     }
 
     ahead = look_ahead(elements, at + 1, edit stops)
@@ -262,7 +266,7 @@ fn look_ahead(elements: [Element], start: Size, edit stops: List<Wanted>) -> Ahe
     invariant if at == start {
       depth == 0 and taken_at is none and stops == old stops
     } else {
-      elements[start] is :open
+      elements[start] is :open(_)
     }
 
     match elements[at] {
@@ -271,7 +275,7 @@ fn look_ahead(elements: [Element], start: Size, edit stops: List<Wanted>) -> Ahe
         stops.push(wanted)
         taken_at = depth
       }
-      :open => depth += 1
+      :open(_) => depth += 1
       :close(repeat, separator) => {
         if depth == 0 { return :close(at, repeat, separator) }
 
@@ -390,7 +394,13 @@ fn take_mark(edit rest: Str, lexer: Lexer, edit spacing: Spacing) -> Element? fa
     rest.size <= old rest.size and (result is none or rest.size < old rest.size)
   }
 
-  if skip("$(", edit rest) { return :open }
+  if skip("$(", edit rest) { return :open(none) }
+  if rest.starts_with("$<") {
+    name = take_name_after("$<", edit rest) else fail :invalid_part_name
+    if not skip(">(", edit rest) { fail :invalid_part_name }
+    return :open(capture_name(name))
+  }
+
   if skip("$)", edit rest) { return :close(take_repeat(edit rest), none) }
   if not skip("$/", edit rest) { return none }
   [separator] = take_literals(edit rest, lexer, edit spacing) else fail :invalid_separator
@@ -512,13 +522,7 @@ spec fn Literal.describes(self, token: Token, source: Str) -> Bool {
     and appears_at(source, @text, span.start)
 }
 
-fn Action.is_always_balanced(self) -> Bool {
-  match self {
-    :token(wanted) => not wanted.may_be_bracket()
-    :hole(_) => true
-    :rounds(_) => false
-  }
-}
+fn Action.may_be_bracket(self) -> Bool { self is :token(wanted) and wanted.may_be_bracket() }
 
 fn Wanted.may_be_bracket(self) -> Bool {
   self is :one_of(literals) and literals.any(literal => literal.kind is :opener(_) | :closer(_))

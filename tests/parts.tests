@@ -238,3 +238,90 @@ test "extractions can be compared" {
   expect extract(calls[0], "f(1, 22)") == extract(calls[0], "f(1, 22)")
   expect extract(calls[0], "f(1, 22)") != extract(calls[0], "f(11, 2)")
 }
+
+// Shows where each capture is, given a pattern that matches all of the source.
+fn spans(pattern: Str, source: Str) -> Text {
+  expect matched(pattern, source) == [(0, source.size)]
+  extraction = extract(pattern, source)
+  all = extraction.captured(extraction.matches[0]).all()
+  all.map(capture => "{capture.name}={capture.span.start}-{capture.span.end}").join(" ")
+}
+
+test "a named part captures from its first token to its last, and is read as outside parts" {
+  pattern = "import $<module>( $_:word $/ . $)+"
+  (source, end) =
+    each(("import os.path", 14), ("import a /* x */ . b /* y */ ;", 20), ("import a.*", 8))
+
+  expect matched(pattern, source) == [(0, end)]
+  span = extract(pattern, source).matches[0].capture("module")
+  expect span.start == 7 and span.end == end
+  expect rounds(pattern, source, "module").is_empty()
+  expect missed(pattern, "import ;") == "0-6 7-8 expected a word"
+}
+
+test "a named part captures in each round around it, before the names inside it" {
+  pattern = "import $( $<module>( $step:word $/ . $)+ $( as $alias:word $)? $/ , $)+"
+  source = "import a.b as c, d"
+  expect matched(pattern, source) == [(0, source.size)]
+  expect captures(pattern, source) == ["module=a.b step=a step=b alias=c module=d step=d"]
+  expect rounds(pattern, source, "module")
+    == ["module=a.b step=a step=b alias=c", "module=d step=d"]
+  expect extract(pattern, source).matches[0].captures.is_empty()
+}
+
+test "a named part with no round is empty, just after the token before it" {
+  generic = "def $name:word $<generics>( [ $_ ] $)? ("
+  expect spans(generic, "def f[T, U](") == "name=4-5 generics=5-11"
+  expect spans(generic, "def f (") == "name=4-5 generics=5-5"
+  expect spans("a $<n>( b $)*", "a") == "n=1-1"
+}
+
+test "a named part has the separators between its rounds, but not one after them" {
+  pattern = "f( $<args>( $arg $/ , $)* $( , $)? )"
+  expect spans(pattern, "f( 1, g(2, 3), )") == "args=3-13 arg=3-4 arg=6-13"
+  expect spans(pattern, "f( )") == "args=2-2"
+}
+
+test "an empty named part captures in a round that's taken, but doesn't keep an empty one" {
+  pattern = "f( $( $<stars>( * $)* $p:word $/ , $)* )"
+  expect spans(pattern, "f(a, **b)") == "stars=2-2 p=2-3 stars=5-7 p=7-8"
+  expect rounds(pattern, "f(a, **b)", "stars") == ["stars= p=a", "stars=** p=b"]
+  expect spans("a $( $<bs>( b $)* $)* ;", "a ;") == ""
+}
+
+test "a part's name is written like any other, in a mark with no spaces" {
+  mark = each("$<>(", "$<n> (", "$<n(", "$< n>(", "$<n >(", "$<n:word>(", "$<n>", "$<_>", "$<")
+  expect refusal(each("a {mark} b $)*", "a {mark}")) == :invalid_part_name
+  expect spans("a $<é_1>(b$)*", "a b b") == "é_1=2-5"
+  expect spans("a $<_>( b $)* $<_>( c $)*", "a b c") == ""
+  expect spans("a $$<n>( b", "a $<n>( b") == ""
+}
+
+test "a part's name is written only once" {
+  pattern = each(
+    "a $<n>( $n:word $)*",
+    "a $n:word $<n>( b $)*",
+    "a $<n>( b $)* $n:word",
+    "a $<n>( b $)* $<n>( c $)*",
+    "a $<n>( $<n>( b $)+ $)?",
+  )
+
+  expect refusal(pattern) == :repeated_name("n")
+}
+
+test "whatever is refused of a part is refused of a named one" {
+  pattern = each(
+    "$( a $)+ b",
+    "colo$(u$)?r",
+    "test_$($x:word$)?",
+    "a $( b",
+    "a $( b $)",
+    "a $( $)*",
+    "a $( b $/ , $)?",
+    "a $( $x $)* ;",
+    "a $x $( ; $)?",
+  )
+
+  expect refusal(pattern) is not none
+  expect refusal(pattern.replace("$(", "$<n>(")) == refusal(pattern)
+}
