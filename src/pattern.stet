@@ -1,6 +1,7 @@
 // Turns a pattern's text into the steps that a match takes.
 import ./chars { is_word_char }
 import ./lexer { Kind, Lexer, Token }
+import ./pairing
 
 // What's between $( and $). The whole pattern counts as a part too. Parts are numbered in the order
 // that they end, so each comes after those inside it, and none has to be walked by recursion.
@@ -49,6 +50,7 @@ pub type PatternProblem =
   | unknown_kind(Text)
   | invalid_choice(Text)
   | captures_bracket(Text)
+  | unbalanced_part(Text)
   | touches_word(Text)
   | words_touch(Text, Text)
   | has_comment
@@ -77,6 +79,8 @@ PatternProblem is Shown {
       :invalid_choice(name) =>
         "the choice '{name}' needs a name of its own and a list of single tokens"
       :captures_bracket(name) => "${name} could capture a lone bracket, so call it $_"
+      :unbalanced_part(name) => "the part $<{name}> could capture a lone bracket, so pair each "
+        + "bracket inside it, whichever parts are skipped or repeated, or take its name off"
       :touches_word(name) => "${name} touches a word, but a capture can't match part of a word, "
         + "so put a space there if two tokens are meant"
       :words_touch(first, second) => "'{first}' touches '{second}', but a part can't be part of a "
@@ -162,10 +166,11 @@ pub fn parse(pattern: Str, lexer: Lexer, choices: [Choice]) -> List<Part> fails 
   }
 
   if not open.is_empty() { fail :unclosed_part }
+  parts.push(Part { steps, names: Frozen.of(names) })
+  pairing.check_named_parts(parts)
 
   // This comes last, since a space wouldn't mend a pattern that has another problem.
   if touching is some(problem) { fail problem }
-  parts.push(Part { steps, names: Frozen.of(names) })
   parts
 }
 
@@ -524,7 +529,7 @@ spec fn Literal.describes(self, token: Token, source: Str) -> Bool {
 
 fn Action.may_be_bracket(self) -> Bool { self is :token(wanted) and wanted.may_be_bracket() }
 
-fn Wanted.may_be_bracket(self) -> Bool {
+pub fn Wanted.may_be_bracket(self) -> Bool {
   self is :one_of(literals) and literals.any(literal => literal.kind is :opener(_) | :closer(_))
 }
 

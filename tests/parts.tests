@@ -1,5 +1,5 @@
 // Patterns with optional and repeated parts.
-import islands { Extraction, Grammar, Island, PatternError, PatternProblem, Quote, Syntax }
+import islands { Choice, Extraction, Grammar, Island, PatternError, PatternProblem, Quote, Syntax }
 
 const syntax = Syntax { comments: [:block("/*", "*/")], quotes: [Quote { open: `"`, close: `"` }] }
 
@@ -11,8 +11,14 @@ const heading =
 
 const imports = "import $( $( $step:word $/ . $)+ $( as $alias:word $)? $/ , $)+"
 
+const choices: List<Choice> = [
+  Choice { name: "opener", tokens: ["(", "["] },
+  Choice { name: "ending", tokens: [",", ")"] },
+  Choice { name: "sign", tokens: ["+", "not"] },
+]
+
 fn extract(pattern: Str, source: Str) -> Extraction {
-  Grammar(syntax, [Island { name: "sought", pattern }]).extract(source)
+  Grammar(syntax, [Island { name: "sought", pattern }], choices).extract(source)
 }
 
 // Gives the matches' spans, where there's no near miss.
@@ -324,4 +330,42 @@ test "whatever is refused of a part is refused of a named one" {
 
   expect refusal(pattern) is not none
   expect refusal(pattern.replace("$(", "$<n>(")) == refusal(pattern)
+}
+
+test "a part that could take unbalanced brackets can't have a name" {
+  rest = each(
+    "( $)?",
+    ") ( $)?",
+    "( $x ] $)?",
+    "( [ ) ] $)?",
+    "b $/ ( $)*",
+    "b ) $/ ( $)+",
+    "( $( ) $)? $)?",
+    "$( ( $)+ ) $)?",
+    "$( ( $)? b $( ) $)? $)?",
+    "( $( b ) $/ ( $)* $)?",
+    "[ $( ) ( $)* ] $)?",
+    "$_:opener $x ) $)?",
+    "( $x $_:ending $)?",
+    "$_:ending $)?",
+  )
+
+  expect refusal(each("a $<n>( {rest}", "a $( ( $<n>( {rest} ) $)?")) == :unbalanced_part("n")
+  expect refusal("a $<_>( {rest}") is none
+}
+
+test "a named part's brackets may pair up across the parts inside it" {
+  expect spans("a $<n>( [ $_ $( ] [ $_ $)* ] $)?", "a[1][2][3]") == "n=1-10"
+  expect spans("a $<n>( ( $( $_ ) $/ ( $)+ $)?", "a(1)(2)") == "n=1-7"
+  expect spans("a $<n>( $( ( $_ $/ ) $)+ ) $)?", "a(1)(2)") == "n=1-7"
+  expect spans("a $<n>( ( [ $_:sign ] ) $/ , $)+ )", "a([+]),([not]))") == "n=1-14"
+  expect refusal("a $<m>( [ $<n>( ] [ $)* ] $)?") == :unbalanced_part("n")
+}
+
+test "a named part may have a choice of openers that share a closer" {
+  blocks = Syntax { brackets: [("do", "end"), ("if", "end")] }
+  island = Island { name: "sought", pattern: "a $<n>( $_:start $_ end $)+" }
+  grammar = Grammar(blocks, [island], [Choice { name: "start", tokens: ["do", "if"] }])
+  source = "a do 1 end if 2 end"
+  expect grammar.extract(source).matches[0].capture("n").text_in(source) == "do 1 end if 2 end"
 }
