@@ -68,7 +68,8 @@ internal fn RoundLog.captured_at(self, index: Size) -> Captured {
   @captured(@rounds[index].items)
 }
 
-// Returns every capture, at any depth, in source order.
+// Returns every capture, at any depth, in source order. A named part comes before the captures that
+// lie inside it.
 pub fn Captured.all(self) -> List<Capture> {
   spec rounds = @log.rounds
   claim result == @listed()
@@ -81,7 +82,7 @@ pub fn Captured.all(self) -> List<Capture> {
     invariant expand(rounds, pending) + captures.reversed() == expand(rounds, @items)
 
     match take pending.remove(pending.size - 1) {
-      :capture(capture) => captures.push(capture)
+      :capture(capture) => add_earlier(edit captures, capture)
       :rounds(index) => {
         round = @log.rounds[index]
         proof expand_joins(rounds, pending, round.items + round.rest())
@@ -96,6 +97,15 @@ pub fn Captured.all(self) -> List<Capture> {
 
   captures.reverse()
   captures
+}
+
+// Adds a capture to a list that runs from last to first. It goes at the end, unless it's a part's
+// and its first round began with empty captures. Those lie just after the token before the part,
+// so any space there puts them ahead of it.
+fn add_earlier(edit captures: List<Capture>, take capture: Capture) {
+  var at = captures.size
+  while at > 0 and captures[at - 1].span.start < capture.span.start { at -= 1 }
+  captures.insert(at, capture)
 }
 
 // Returns all that $name captured, in source order. That's nothing if no round reached it.

@@ -369,3 +369,12 @@ test "a named part may have a choice of openers that share a closer" {
   source = "a do 1 end if 2 end"
   expect grammar.extract(source).matches[0].capture("n").text_in(source) == "do 1 end if 2 end"
 }
+
+test "an empty capture that's before its named part's first token is listed in source order" {
+  expect spans("a $<n>( $x ; $)*", "a ; ;") == "x=1-1 n=2-5 x=3-3"
+  expect spans("a $<n>( $x ; $)*", "a; ;") == "n=1-4 x=1-1 x=2-2"
+
+  pattern = "f( $<all>( $<one>( $<stars>( * $)* $<marks>( & $)? $p:word $)? $/ , $)* )"
+  expect spans(pattern, "f( a)") == "stars=2-2 marks=2-2 all=3-4 one=3-4 p=3-4"
+  expect spans(pattern, "f(a)") == "all=2-3 one=2-3 stars=2-2 marks=2-2 p=2-3"
+}
