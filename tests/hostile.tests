@@ -44,6 +44,7 @@ const any_islands: List<Island> = [
   Island { name: "group", pattern: "( $inside )" },
   Island { name: "label", pattern: "$name:word $between $text:string" },
   Island { name: "list", pattern: "( $( $( $item:word $)* $rest ) $/ ) $)+" },
+  Island { name: "named", pattern: "( $<all>( $<stars>( * $)* $item:word $)* $rest )" },
 ]
 
 test "odd delimiters never split a character" (
@@ -88,7 +89,7 @@ test "any pattern is either refused or usable" (text: List<Mark>, source: List<M
 }
 
 test "any run of a part's marks is either refused or usable" {
-  pieces: List<Text> = ["$(", "$)?", "$)+", "$/", " é ", "$x", ")"]
+  pieces: List<Text> = ["$(", "$<é>(", "$)?", "$)+", "$/", " é ", "$x", ")"]
   var texts: List<Text> = [""]
   for _ in 0..5 {
     texts = texts.flat_map(text => pieces.map(piece => text + piece))

@@ -6,7 +6,7 @@ import ./samples { Piece, Range, Sample, language, pairs, random_plain_token, ra
 const stops: List<Text> = [";", "["]
 
 type Element = literal(Text) | word | string | stop | hole | group(Group)
-data Group { nodes: List<Node>, mark: Text, separator: Text? }
+data Group { nodes: List<Node>, mark: Text, separator: Text?, is_named: Bool }
 data Node { name: Text, element: Element }
 
 type Captures = List<(Text, Range)>
@@ -60,7 +60,8 @@ fn random_nodes(edit rng: random.Rng, prefix: Str, edit parts_left: Int) -> List
         none
       }
 
-      :group(Group { nodes: random_nodes(edit rng, name, edit parts_left), mark, separator })
+      inner = random_nodes(edit rng, name, edit parts_left)
+      :group(Group { nodes: inner, mark, separator, is_named: rng.below(2) == 0 })
     } else if rng.below(3) == 0 {
       :hole
     } else {
@@ -104,7 +105,8 @@ fn written(nodes: [Node]) -> Text {
       :hole => "${node.name} "
       :group(group) => {
         separator = group.separator.map(token => "$/ {token} ") else ""
-        "$( {written(group.nodes)}{separator}$){group.mark} "
+        opening = if group.is_named { "$<{node.name}>(" } else { "$(" }
+        "{opening} {written(group.nodes)}{separator}$){group.mark} "
       }
     })
   }
@@ -116,6 +118,7 @@ fn names_in(nodes: [Node]) -> List<Text> {
   nodes.flat_map(node => match node.element {
     :word | :string | :hole => [node.name]
     :literal(_) | :stop => List<Text>()
+    :group(group) if group.is_named => names_in(group.nodes) + [node.name]
     :group(group) => names_in(group.nodes)
   })
 }
@@ -171,6 +174,47 @@ fn is_balanced(tokens: [Piece]) -> Bool {
   }
 
   awaited.is_empty()
+}
+
+// The brackets that could be taken outside holes, with up to two rounds of each part.
+fn bracket_runs(nodes: [Node]) -> List<List<Text>> {
+  var all: List<List<Text>> = [[]]
+  for node in nodes {
+    var runs: List<List<Text>> = [[]]
+    match node.element {
+      :literal(text) => if pairs.any(pair => text == pair.0 or text == pair.1) { runs = [[text]] }
+      :stop => runs.push(["["])
+      :word | :string | :hole => {}
+      :group(group) => {
+        runs = bracket_runs(group.nodes)
+        if group.mark != "+" { runs.push([]) }
+        if group.mark != "?" {
+          runs += bracket_runs(group.nodes + separator_of(group) + group.nodes)
+        }
+      }
+    }
+
+    all = Set.of(all.flat_map(before => runs.map(run => before + run))).keys()
+  }
+
+  all
+}
+
+fn may_capture_lone_bracket(nodes: [Node]) -> Bool {
+  nodes.any(node => {
+    :group(group) = node.element else return false
+    may_capture_lone_bracket(group.nodes)
+      or (group.is_named
+        and bracket_runs([node]).any(run => not is_balanced(samples.sample_of(run).tokens)))
+  })
+}
+
+fn without_part_names(nodes: [Node]) -> List<Node> {
+  nodes.map(node => {
+    :group(group) = node.element else return node
+    unnamed = Group { ..group, nodes: without_part_names(group.nodes), is_named: false }
+    Node { ..node, element: :group(unnamed) }
+  })
 }
 
 fn fits(element: Element, tokens: [Piece], at: Int) -> Bool {
@@ -234,7 +278,7 @@ data Walk {
 
 fn Walk.take_all(edit self, nodes: [Node], followers: Followers, tokens: [Piece]) {
   for node in nodes {
-    start = @at
+    (start, earlier) = (@at, @all.size)
     match node.element {
       :group(group) => @take_rounds(group, followers, tokens)
       :hole => {
@@ -252,8 +296,8 @@ fn Walk.take_all(edit self, nodes: [Node], followers: Followers, tokens: [Piece]
     }
 
     if @expected is not none { return }
-    if node.element is :hole | :word | :string {
-      @all.push((node.name, range_of(tokens, start, @at)))
+    if node.element is :hole | :word | :string | :group(Group { is_named: true, .. }) {
+      @all.insert(earlier, (node.name, range_of(tokens, start, @at)))
       @rounds.add("{node.name}{range_of(tokens, start, @at)}")
     }
   }
@@ -291,6 +335,7 @@ fn Outcome.attempt(edit self, nodes: [Node], followers: Followers, sample: Sampl
   tokens = sample.tokens
   var walk = Walk { at: start }
   walk.take_all(nodes, followers, tokens)
+  walk.all.sort_by(((_, range)) => range.0)
   Walk { at, all, rounds, .. } = walk
   if walk.expected is some(expected) {
     if not walk.took_spelled_out { return }
@@ -345,21 +390,24 @@ fn as_captures(captures: [islands.Capture]) -> Captures {
 fn as_rounds(captured: Captured, nodes: [Node]) -> Text {
   var text = ""
   for node in nodes {
-    if node.element is :group(group) {
-      name = names_in(group.nodes).last() else continue
+    if node.element is :group(group) and names_in(group.nodes).last() is some(name) {
       text.add(
         "[{captured.rounds(name).map(round => "[{as_rounds(round, group.nodes)}]").join("")}]"
       )
-    } else {
-      for span in captured.named(node.name) { text.add("{node.name}{as_range(span)}") }
     }
+
+    for span in captured.named(node.name) { text.add("{node.name}{as_range(span)}") }
   }
 
   text
 }
 
+fn pattern_of(found: islands.Match, patterns: [List<Node>]) -> List<Node> {
+  patterns.first_where(each => written(each) == found.island) else panic("no such island")
+}
+
 fn as_found(found: islands.Match, captured: Captured, patterns: [List<Node>]) -> Found {
-  nodes = patterns.first_where(each => written(each) == found.island) else panic("no such island")
+  nodes = pattern_of(found, patterns)
   Found {
     island: found.island,
     range: as_range(found.span),
@@ -410,6 +458,9 @@ fn compare_parts_with_model(seed: u64) -> Outcome {
         problem: :hole_without_end(_) | :hole_may_lack_end(_),
         ..,
       }
+    } else if may_capture_lone_bracket(nodes) {
+      expect grammar_for([nodes]) fails PatternError { problem: :unbalanced_part(_), .. }
+      patterns.push(without_part_names(nodes))
     } else {
       patterns.push(nodes)
     }
@@ -417,7 +468,24 @@ fn compare_parts_with_model(seed: u64) -> Outcome {
 
   for _ in 0..3 { texts += random_spelling(edit rng, patterns[rng.below(2)]) }
   for _ in 0..rng.below(3) { texts[rng.below(texts.size)] = random_plain_token(edit rng) }
-  compare(patterns, samples.sample_of(texts))
+  sample = samples.sample_of(texts)
+  expect_names_change_nothing_else(patterns, sample.source)
+  compare(patterns, sample)
+}
+
+// This compares the package with itself, so it doesn't rest on the model.
+fn expect_names_change_nothing_else(patterns: [List<Node>], source: Str) {
+  unnamed_patterns = patterns.map(nodes => without_part_names(nodes))
+  named = grammar_for(patterns).extract(source)
+  unnamed = grammar_for(unnamed_patterns).extract(source)
+  expect named.near_misses.map(miss => (miss.span, miss.reason, miss.obstacle))
+    == unnamed.near_misses.map(miss => (miss.span, miss.reason, miss.obstacle))
+  expect named.matches.map(found => found.span) == unnamed.matches.map(found => found.span)
+  for index, found in unnamed.matches {
+    names = names_in(pattern_of(found, unnamed_patterns))
+    expect named.captured(named.matches[index]).all().filter(capture => names.has(capture.name))
+      == unnamed.captured(found).all()
+  }
 }
 
 fn compare(patterns: [List<Node>], sample: Sample) -> Outcome {
@@ -486,8 +554,36 @@ test "a fixed run of patterns with parts agrees with the model, and reaches ever
       for shape in ["[]", ")][c", "]]]]"] {
         if found.rounds.contains(shape) { counts.increment(shape) }
       }
+
+      // A name begins with that of the part that it's in.
+      for at in 1..found.all.size {
+        (first, second) = (found.all[at - 1].0, found.all[at].0)
+        if first == second { continue }
+        if second.starts_with(first) { counts.increment("a part before its capture") }
+        if first.starts_with(second) { counts.increment("a part after its capture") }
+      }
     }
   }
 
-  expect counts.size == 6 + 3 and counts.all((_, count) => count >= 50)
+  expect counts.size == 6 + 3 + 2 and counts.all((_, count) => count >= 50)
+}
+
+fn literals(text: Str) -> List<Node> {
+  text.char_list().map(char => Node { name: "", element: :literal("{char}") })
+}
+
+// Random patterns seldom have brackets that pair up across parts, so this tries all the small ones.
+test "a part is refused a name just if it could take unbalanced brackets" {
+  runs: List<Text> = ["", "(", ")", "[", "]", "()", ")(", "][", "(;("]
+  mark = each("?", "*", "+")
+  separator: Text? = if mark == "?" or each(true, false) { none } else { each(";", "(", ")") }
+  inner = Group { nodes: literals(each(runs[1..])), mark, separator, is_named: false }
+  inside = literals(each(runs)) + [Node { name: "", element: :group(inner) }] + literals(each(runs))
+  outer = Group { nodes: inside, mark: "*", separator: none, is_named: true }
+  nodes = literals("a") + [Node { name: "n", element: :group(outer) }]
+  if may_capture_lone_bracket(nodes) {
+    expect grammar_for([nodes]) fails PatternError { problem: :unbalanced_part("n"), .. }
+  } else {
+    _ = grammar_for([nodes])
+  }
 }
