@@ -39,6 +39,20 @@ fn check_shared_near_misses() {
   )
 }
 
+// Each round starts with an empty capture, which has to be listed ahead of the parts around it.
+fn check_shared_named_part() {
+  pattern = "let $<all>( $<one>( $<stars>( * $)* $x $)? $/ , $)+ ;"
+  source = "let a, ".repeat(count) + "b;"
+  found = extract("named parts in one list", pattern, source, matches: count, near_misses: 0)
+  for each in found.matches {
+    whole = Span { start: each.span.start + "let ".size, end: source.size - 1 }
+    check("a whole list's span", each.capture("all") == whole)
+  }
+
+  starts = found.captured(found.matches[0]).all().map(capture => capture.span.start)
+  check("the first's captures", starts.size == 1 + 3 * (count + 1) and starts.is_sorted())
+}
+
 // Every match takes one short round, after a long one has been tried inside it and dropped.
 fn check_dropped_rounds() {
   pattern = "a $( $x:word $( $( $_:word $)* ; $)? $)?"
@@ -57,11 +71,15 @@ fn check_deep_pattern() {
   pattern = "a {"$( ".repeat(depth)}$x:word {"$)+ ".repeat(depth)}"
   found = extract("deep parts", pattern, "a b c; a;", matches: 1, near_misses: 1)
   check("the deep captures", found.captured(found.matches[0]).named("x").size == 2)
+
+  named = extract("deep named part", "b $<n>( {pattern} $)?", "b a c", matches: 1, near_misses: 0)
+  check("the deep span", named.matches[0].capture("n") == Span { start: 2, end: 5 })
 }
 
 fn main() {
   check_shared_matches()
   check_shared_near_misses()
+  check_shared_named_part()
   check_dropped_rounds()
   check_deep_pattern()
 
