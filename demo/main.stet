@@ -1,4 +1,4 @@
-// Lists the function headings and translatable strings in the Python files that it's given.
+// Lists the imports, function headings and translatable strings in the given Python files.
 import io
 import islands { Capture, Choice, Grammar, Island, Lines, Quote, Syntax }
 
@@ -14,13 +14,15 @@ const python = Syntax {
 
 const parameter = "$parameter $( : $type $)? $( = $default $)?"
 const strings = "$( $( $prefix:word $)? $text:string $)+"
+const imported = "$<module>( $_:word $/ . $)+ $( as $_:word $)?"
 
 fn python_grammar() -> Grammar {
   heading = "def $name:word $_ ( $( {parameter} $/ , $)* $( , $)? ) $_:"
   function = Island { name: "function", pattern: heading }
   message = Island { name: "message", pattern: "$_:translator( {strings} $( , $)? )" }
+  imports = Island { name: "import", pattern: "import $( ( $)? $( {imported} $/ , $)+" }
   translator = Choice { name: "translator", tokens: ["_", "gettext"] }
-  Grammar(python, [function, message], [translator])
+  Grammar(python, [function, message, imports], [translator])
 }
 
 fn listed(captures: [Capture], source: Str) -> Text {
@@ -42,7 +44,9 @@ fn report(grammar: Grammar, source: Str) -> List<Text> {
   }
 
   for miss in extraction.near_misses {
-    entries.push("{lines.number_at(miss.span.start)}: almost a {miss.island}: {miss.reason}")
+    line = lines.number_at(miss.span.start)
+    article = if miss.island == "import" { "an" } else { "a" }
+    entries.push("{line}: almost {article} {miss.island}: {miss.reason}")
   }
 
   for span in extraction.unclosed {

@@ -6,12 +6,22 @@ test "the sample's islands and near misses are listed" {
     "2:   parameter=<name>",
     `2:   parameter=<greeting> default=<_("Hello :)")>`,
     `2: message text=<"Hello :)">`,
-    "6: function name=<warn>",
-    "6:   parameter=<count> type=<int> default=<1>",
-    "6:   parameter=<*rest>",
-    `7: message text=<"Too many "> prefix=<u> text=<"guests">`,
-    "10: message text=<'Still found'>",
+    "6: import module=<os.path> module=<xml.etree.ElementTree>",
+    "8: function name=<warn>",
+    "8:   parameter=<count> type=<int> default=<1>",
+    "8:   parameter=<*rest>",
+    `9: message text=<"Too many "> prefix=<u> text=<"guests">`,
+    "12: message text=<'Still found'>",
     "4: almost a message: expected a string",
-    "10: almost a function: expected ')' before an unbalanced bracket",
+    "12: almost a function: expected ')' before an unbalanced bracket",
+  ]
+}
+
+test "what follows the import of a from statement is listed too" {
+  source = "from . import a\nfrom b import (\n  c as d,\n  e,\n)\nfrom f import *"
+  expect report(python_grammar(), source) == [
+    "1: import module=<a>",
+    "2: import module=<c> module=<e>",
+    "6: almost an import: expected a word",
   ]
 }
