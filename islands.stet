@@ -121,8 +121,9 @@ pub fn Grammar.extract(self, source: Str) -> Extraction {
   }
 
   // With those from rounds among them, captures are still in order, inside the match and balanced.
+  // One may hold those after it, but by `is_fit`, only if it's a named part's.
   claim every found in result.matches {
-    matcher.is_well_formed(found.span, found.all_captures(result.log), source)
+    matcher.is_well_nested(found.span, found.all_captures(result.log), source)
       and matcher.is_sound(found.span, found.all_captures(result.log), tokens)
   }
 

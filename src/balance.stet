@@ -91,6 +91,19 @@ pub spec fn is_balanced(tokens: [Token], start: Int, end: Int) -> Bool {
   }
 }
 
+// Whether the tokens are balanced but for some openers, whose numbers are `open`, outermost first.
+pub spec fn leaves_open(tokens: [Token], start: Int, end: Int, open: [Int]) -> Bool {
+  decreases open.size
+
+  innermost = open.last() else return is_balanced(tokens, start, end)
+  any at in 0..tokens.size {
+    tokens[at].kind is :opener(number)
+      and number == innermost
+      and leaves_open(tokens, start, at, open[..open.size - 1])
+      and is_balanced(tokens, at + 1, end)
+  }
+}
+
 // Two brackets are partners if they make a pair, with only balanced text between them.
 spec fn are_partners(tokens: [Token], first: Int, last: Int) -> Bool {
   0 <= first < last < tokens.size
@@ -219,6 +232,51 @@ pub proof fn balanced_has_no_lone_bracket(tokens: [Token], start: Int, end: Int)
     balanced_has_no_lone_bracket(tokens, last + 1, end)
   } else {
     balanced_has_no_lone_bracket(tokens, start + 1, end)
+  }
+}
+
+pub proof fn balanced_keeps_open(tokens: [Token], start: Int, middle: Int, end: Int, open: [Int]) {
+  claim if leaves_open(tokens, start, middle, open) and is_balanced(tokens, middle, end) {
+    leaves_open(tokens, start, end, open)
+  }
+
+  if not is_balanced(tokens, middle, end) { return }
+  balanced_joins(tokens, start, middle, end)
+  prove every at in 0..tokens.size {
+    if is_balanced(tokens, at + 1, middle) { is_balanced(tokens, at + 1, end) }
+  } by {
+    balanced_joins(tokens, at + 1, middle, end)
+  }
+}
+
+pub proof fn closer_closes_last(tokens: [Token], start: Int, last: Int, open: [Int]) {
+  require 0 <= last < tokens.size, leaves_open(tokens, start, last, open)
+  claim if tokens[last].kind is :closer(number) and open.last() == number {
+    leaves_open(tokens, start, last + 1, open[..open.size - 1])
+  }
+
+  if open.is_empty() { return }
+  outer = open[..open.size - 1]
+  prove every first in 0..tokens.size {
+    if are_partners(tokens, first, last) and leaves_open(tokens, start, first, outer) {
+      leaves_open(tokens, start, last + 1, outer)
+    }
+  } by {
+    balanced_keeps_open(tokens, start, first, last + 1, outer)
+  }
+}
+
+proof fn balanced_joins(tokens: [Token], start: Int, middle: Int, end: Int) {
+  require is_balanced(tokens, middle, end)
+  decreases max(middle - start, 0)
+  claim if is_balanced(tokens, start, middle) { is_balanced(tokens, start, end) }
+
+  if start >= middle or not is_balanced(tokens, start, middle) { return }
+  if tokens[start].kind is :opener(_) {
+    partner_ends_run(tokens, start)
+    balanced_joins(tokens, run_end(tokens, start + 1) + 1, middle, end)
+  } else {
+    balanced_joins(tokens, start + 1, middle, end)
   }
 }
 

@@ -1,5 +1,5 @@
 // What an extraction returns.
-import ./rounds { Captured, Item, RoundLog }
+import ./rounds { Captured, Item, RoundLog, in_source_order }
 import ./span { Span }
 
 pub data Extraction {
@@ -50,7 +50,7 @@ pub spec fn Match.is_in(self, log: RoundLog) -> Bool {
 
 // This is what `Extraction.captured` is proved to list.
 pub spec fn Match.all_captures(self, log: RoundLog) -> [Capture] {
-  if @log_index is some(index) { log.captures_from(index) } else { @captures }
+  in_source_order(if @log_index is some(index) { log.captures_from(index) } else { @captures })
 }
 
 // The span runs from the first captured token to the last. If a hole swallowed nothing, its span

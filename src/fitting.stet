@@ -145,11 +145,12 @@ spec fn Pattern.fits(
   any start in 0..tokens.size {
     @fits_from(source, tokens, start, span, captures)
       and all_captures == @all_captures(source, tokens, start)
+      and @only_parts_overlap(all_captures)
   }
 }
 
 spec fn Pattern.all_captures(self, source: Str, tokens: [Token], start: Int) -> [Capture] {
-  @captures(source, tokens, @whole(), start, @parts[@whole()].steps.size)
+  in_source_order(@captures(source, tokens, @whole(), start, @parts[@whole()].steps.size))
 }
 
 // Each step that has a name and isn't in a part captures what it passed over, in the pattern's
@@ -228,9 +229,20 @@ pub spec fn Pattern.count_fits(self, source: Str, tokens: [Token], token_count: 
   range_list(0, token_count).count(start => @match_end(source, tokens, start) is not none)
 }
 
-// A match isn't empty, its captures lie inside it one after another, and no span splits a
-// character.
+// This is for the captures outside parts, which lie one after another.
 pub spec fn is_well_formed(span: Span, captures: [Capture], source: Str) -> Bool {
+  is_well_nested(span, captures, source) and are_separate(captures)
+}
+
+spec fn are_separate(captures: [Capture]) -> Bool {
+  every j in 0..captures.size {
+    every i in 0..j { captures[i].span.end <= captures[j].span.start }
+  }
+}
+
+// A match isn't empty, its captures lie inside it, each precedes or holds the later ones, and no
+// span splits a character.
+pub spec fn is_well_nested(span: Span, captures: [Capture], source: Str) -> Bool {
   span.start < span.end
     and span.is_text_of(source)
     and (every capture in captures {
@@ -239,8 +251,29 @@ pub spec fn is_well_formed(span: Span, captures: [Capture], source: Str) -> Bool
         and capture.span.end <= span.end
     })
     and every j in 0..captures.size {
-      every i in 0..j { captures[i].span.end <= captures[j].span.start }
+      every i in 0..j { captures[i].span.precedes_or_holds(captures[j].span) }
     }
+}
+
+spec fn Pattern.only_parts_overlap(self, captures: [Capture]) -> Bool {
+  every j in 0..captures.size {
+    every i in 0..j { @may_precede(captures[i], captures[j]) }
+  }
+}
+
+// A capture ends before a later one starts, unless it's a part's. Then it may hold the later one,
+// or, until they're sorted, start after one that's empty.
+spec fn Pattern.may_precede(self, capture: Capture, later: Capture) -> Bool {
+  capture.span.end <= later.span.start
+    or (@is_part_name(capture.name)
+      and later.span.end <= capture.span.end
+      and (capture.span.start <= later.span.start or later.span.start == later.span.end))
+}
+
+spec fn Pattern.is_part_name(self, name: Str) -> Bool {
+  any each in @parts {
+    any step in each.steps { step.action is :rounds(_) and step.name == name }
+  }
 }
 
 // A match starts where a token does, and all that it captures is balanced.
@@ -276,8 +309,9 @@ pub spec fn covers(span: Span, tokens: [Token], start: Int, end: Int) -> Bool {
     and span.end == tokens[end - 1].span.end
 }
 
-// Whether the captures are balanced, and lie one after another between two offsets.
-spec fn lie_between(
+// Whether the captures are balanced, and lie between two offsets in the order of their steps.
+spec fn Pattern.lie_between(
+  self,
   captures: [Capture],
   low: Int,
   high: Int,
@@ -291,12 +325,11 @@ spec fn lie_between(
         and capture.span.end <= high
         and has_balanced_brackets(capture.span, tokens)
     })
-    and every j in 0..captures.size {
-      every i in 0..j { captures[i].span.end <= captures[j].span.start }
-    }
+    and @only_parts_overlap(captures)
 }
 
-proof fn lie_between_joins(
+proof fn Pattern.lie_between_joins(
+  self,
   front: [Capture],
   back: [Capture],
   low: Int,
@@ -306,10 +339,10 @@ proof fn lie_between_joins(
   source: Str,
   tokens: [Token],
 ) {
-  require lie_between(front, low, middle, source, tokens),
+  require @lie_between(front, low, middle, source, tokens),
     middle <= next,
-    lie_between(back, next, high, source, tokens)
-  claim lie_between(front + back, low, high, source, tokens)
+    @lie_between(back, next, high, source, tokens)
+  claim @lie_between(front + back, low, high, source, tokens)
 }
 
 // The whole pattern starts at its first token, while a round may start with an empty hole.
@@ -336,7 +369,7 @@ proof fn Pattern.captures_are_in_order(
     start > 0 or level == @whole()
   decreases (level, 0, count)
   claim if @position(source, tokens, level, start, count) is some(end) {
-    lie_between(
+    @lie_between(
       @captures(source, tokens, level, start, count),
       @lowest(tokens, level, start, count),
       end_before(tokens, end),
@@ -355,30 +388,52 @@ proof fn Pattern.captures_are_in_order(
   middle = end_before(tokens, before)
   high = end_before(tokens, after)
   prove middle <= high
+  @named_step_is_balanced(source, tokens, level, start, count - 1)
+  own = own_capture(step, tokens, before, after)
+  prove every capture in own { has_balanced_brackets(capture.span, tokens) }
+  prove @lie_between(own, middle, high, source, tokens)
   if step.action is :rounds(inner) {
     @rounds_are_in_order(source, tokens, inner, before)
-    lie_between_joins(
-      earlier,
-      @captures_in_rounds(source, tokens, inner, before),
-      low,
-      middle,
-      middle,
-      high,
-      source,
-      tokens,
-    )
-  } else if step.name is some(name) {
-    capture = Capture { name, span: span_between(tokens, before, after) }
-    prove is_balanced(tokens, before, after)
-    prove has_balanced_brackets(capture.span, tokens)
-    lie_between_joins(earlier, [capture], low, middle, middle, high, source, tokens)
+    inside = @captures_in_rounds(source, tokens, inner, before)
+    if step.name is some(name) {
+      @part_holds_captures(name, inside, before, after, source, tokens)
+    }
+
+    @lie_between_joins(earlier, own + inside, low, middle, middle, high, source, tokens)
+  } else {
+    @lie_between_joins(earlier, own, low, middle, middle, high, source, tokens)
+  }
+}
+
+proof fn Pattern.part_holds_captures(
+  self,
+  name: Text,
+  inside: [Capture],
+  start: Int,
+  end: Int,
+  source: Str,
+  tokens: [Token],
+) {
+  spec low = end_before(tokens, start)
+  spec high = end_before(tokens, end)
+  spec own = Capture { name, span: span_between(tokens, start, end) }
+
+  require are_tokens_of(tokens, source), 0 < start <= end <= tokens.size, @is_part_name(name)
+  require @lie_between([own], low, high, source, tokens)
+  require @lie_between(inside, low, high, source, tokens)
+
+  claim @lie_between([own] + inside, low, high, source, tokens)
+
+  // A capture that isn't empty starts at a token, and none lies between `low` and the part.
+  prove every capture in inside {
+    own.span.start <= capture.span.start or capture.span.start == capture.span.end
   }
 }
 
 proof fn Pattern.rounds_are_in_order(self, source: Str, tokens: [Token], level: Int, start: Int) {
   require are_tokens_of(tokens, source), 0 <= level < @whole(), 0 < start <= tokens.size
   decreases (level, 1, tokens.size - start)
-  claim lie_between(
+  claim @lie_between(
     @captures_in_rounds(source, tokens, level, start),
     end_before(tokens, start),
     end_before(tokens, @rounds_end(source, tokens, level, start) else start),
@@ -391,6 +446,121 @@ proof fn Pattern.rounds_are_in_order(self, source: Str, tokens: [Token], level: 
   @captures_are_in_order(source, tokens, level, start, count)
   next = after_separator(@parts[level], source, tokens, end) else return
   @rounds_are_in_order(source, tokens, level, next)
+}
+
+proof fn Pattern.all_captures_are_in_order(
+  self,
+  source: Str,
+  tokens: [Token],
+  start: Int,
+  end: Int,
+) {
+  require are_tokens_of(tokens, source), 0 <= start, @match_end(source, tokens, start) == end
+
+  spec all = @all_captures(source, tokens, start)
+  claim is_well_nested(span_between(tokens, start, end), all, source)
+  claim is_sound(span_between(tokens, start, end), all, tokens) and @only_parts_overlap(all)
+
+  count = @parts[@whole()].steps.size
+  @captures_are_in_order(source, tokens, @whole(), start, count)
+  @sorting_nests(@captures(source, tokens, @whole(), start, count))
+}
+
+proof fn Pattern.sorting_nests(self, captures: [Capture]) {
+  require @only_parts_overlap(captures)
+  require every capture in captures { capture.span.start <= capture.span.end }
+  decreases captures.size
+
+  spec sorted = in_source_order(captures)
+  claim @only_parts_overlap(sorted)
+  claim every j in 0..sorted.size {
+    every i in 0..j { sorted[i].span.start <= sorted[j].span.start }
+  }
+
+  first = captures.first() else return
+  @sorting_nests(captures[1..])
+  prove every later in in_source_order(captures[1..]) { @may_precede(first, later) }
+}
+
+proof fn Pattern.named_step_is_balanced(
+  self,
+  source: Str,
+  tokens: [Token],
+  level: Int,
+  start: Int,
+  index: Int,
+) {
+  require 0 <= level < @parts.size, 0 <= index < @parts[level].steps.size
+  claim if @parts[level].steps[index].name is not none
+      and @position(source, tokens, level, start, index) is some(before)
+      and @position(source, tokens, level, start, index + 1) is some(after) {
+    is_balanced(tokens, before, after)
+  }
+
+  step = @parts[level].steps[index]
+  at = @position(source, tokens, level, start, index) else return
+  if step.name is not none and step.action is :rounds(inner) {
+    @rounds_leave_open(source, tokens, inner, at, at, [])
+  }
+}
+
+// The tokens from `origin` on leave open just the brackets that pairing.stet worked out.
+proof fn Pattern.steps_leave_open(
+  self,
+  source: Str,
+  tokens: [Token],
+  level: Int,
+  start: Int,
+  count: Int,
+  origin: Int,
+  open: [Int],
+) {
+  require 0 <= level < @parts.size, 0 <= count, leaves_open(tokens, origin, start, open)
+  decreases (level, 0, count)
+  claim if @position(source, tokens, level, start, count) is some(end)
+      and open_after_steps(@parts, level, count, open) is some(left) {
+    leaves_open(tokens, origin, end, left)
+  }
+
+  if count == 0 { return }
+  after = @position(source, tokens, level, start, count) else return
+  before = @position(source, tokens, level, start, count - 1) else return
+  earlier = open_after_steps(@parts, level, count - 1, open) else return
+  @steps_leave_open(source, tokens, level, start, count - 1, origin, open)
+  match @parts[level].steps[count - 1].action {
+    :token(wanted) => pairing.token_has_effect(wanted, source, tokens, origin, before, earlier)
+    :hole(_) => balance.balanced_keeps_open(tokens, origin, before, after, earlier)
+    :rounds(inner) => if is_steady(@parts, inner, earlier) {
+      @rounds_leave_open(source, tokens, inner, before, origin, earlier)
+    }
+  }
+}
+
+proof fn Pattern.rounds_leave_open(
+  self,
+  source: Str,
+  tokens: [Token],
+  level: Int,
+  start: Int,
+  origin: Int,
+  open: [Int],
+) {
+  require 0 <= level < @parts.size, is_steady(@parts, level, open)
+  require leaves_open(tokens, origin, start, open)
+  decreases (level, 1, max(tokens.size - start, 0))
+  claim if @rounds_end(source, tokens, level, start) is some(last) {
+    open_after_rounds(@parts, level, open) is some(left) and leaves_open(tokens, origin, last, left)
+  }
+
+  end = @round_end(source, tokens, level, start) else return
+  @steps_leave_open(source, tokens, level, start, @parts[level].steps.size, origin, open)
+  next = after_separator(@parts[level], source, tokens, end) else return
+  between = open_after_rounds(@parts, level, open) else return
+  if @parts[level].separator is some(separator) {
+    pairing.token_has_effect(separator, source, tokens, origin, end, between)
+  }
+
+  @rounds_leave_open(source, tokens, level, next, origin, open)
 }
 
 proof fn Pattern.failed_step_drops_round(

@@ -1,10 +1,11 @@
 // Tries each pattern at every token of a source. No attempt affects another, which is why a failed
 // one can't hide anything.
-import ./balance { Outline, closes_pair, hole_end, is_balanced, is_lone_bracket }
+import ./balance { Outline, closes_pair, hole_end, is_balanced, is_lone_bracket, leaves_open }
 import ./findings { Capture, Match, MissReason, NearMiss }
 import ./lexer { Token, are_tokens_of }
+import ./pairing { is_steady, named_parts_pair_up, open_after_rounds, open_after_steps }
 import ./pattern { Part, Step, holes_wait_for_next, is_pattern }
-import ./rounds { Item, Round, RoundLog, refer_before }
+import ./rounds { Item, Round, RoundLog, in_source_order, refer_before }
 import ./span { Span }
 
 part fitting, tables
@@ -12,9 +13,10 @@ part fitting, tables
 pub type Pattern { pub readonly island: Text, pub readonly parts: List<Part> }
   claim is_pattern(@parts)
   claim holes_wait_for_next(@parts)
+  claim named_parts_pair_up(@parts)
 
 pub fn Pattern.new(island: Str, take parts: List<Part>) -> Pattern {
-  proved require is_pattern(parts) and holes_wait_for_next(parts)
+  proved require is_pattern(parts) and holes_wait_for_next(parts) and named_parts_pair_up(parts)
 
   Pattern { island, parts }
 }
@@ -364,13 +366,19 @@ fn Pattern.match_at(self, source: Str, tokens: [Token], marks: [Size]) -> Match 
   claim result.island == @island and covers(result.span, tokens, marks[0], marks[marks.size - 1])
   claim is_well_formed(result.span, result.captures, source)
   claim @fits_from(source, tokens, marks[0], result.span, result.captures)
-  claim if @parts.size == 1 { result.captures == @all_captures(source, tokens, marks[0]) }
-  claim is_well_formed(result.span, @all_captures(source, tokens, marks[0]), source)
+  claim if @parts.size == 1 {
+    result.captures == @captures(source, tokens, 0, marks[0], marks.size - 1)
+  }
+
+  claim is_well_nested(result.span, @all_captures(source, tokens, marks[0]), source)
+  claim @only_parts_overlap(@all_captures(source, tokens, marks[0]))
   claim is_sound(result.span, @all_captures(source, tokens, marks[0]), tokens)
 
-  proof @captures_are_in_order(source, tokens, @whole(), marks[0], marks.size - 1)
+  proof @all_captures_are_in_order(source, tokens, marks[0], marks[marks.size - 1])
   prove every index, step in @parts[@whole()].steps {
     step.name is none or is_balanced(tokens, marks[index], marks[index + 1])
+  } by {
+    @named_step_is_balanced(source, tokens, @whole(), marks[0], index)
   }
 
   var captures = List<Capture>()
@@ -381,7 +389,8 @@ fn Pattern.match_at(self, source: Str, tokens: [Token], marks: [Size]) -> Match 
 
   for index, step in steps {
     invariant captures.size == named_steps(steps, index).size
-    invariant lie_between(
+    invariant are_separate(captures)
+    invariant @lie_between(
       captures,
       @lowest(tokens, @whole(), marks[0], index),
       end_before(tokens, marks[index]),
@@ -512,6 +521,6 @@ spec fn Pattern.is_candidate(
 
 pub spec fn is_logged(found: Match, log: RoundLog, source: Str, tokens: [Token]) -> Bool {
   found.is_in(log)
-    and is_well_formed(found.span, found.all_captures(log), source)
+    and is_well_nested(found.span, found.all_captures(log), source)
     and is_sound(found.span, found.all_captures(log), tokens)
 }

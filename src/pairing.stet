@@ -2,9 +2,14 @@
 //
 // A part is always balanced only if the same brackets are open at each of its steps, however that
 // step is reached. So it's enough to walk one round of each part inside it.
+import ./balance { leaves_open }
+import ./lexer { Token }
 import ./pattern { Action, Part, PatternProblem, Wanted, is_pattern }
 
 pub fn check_named_parts(parts: [Part]) fails PatternProblem {
+  proved require is_pattern(parts)
+  claim if succeeds { named_parts_pair_up(parts) }
+
   for each in parts {
     for step in each.steps {
       if step.name is some(name) and step.action is :rounds(inner) and not pairs_up(parts, inner) {
@@ -18,9 +23,16 @@ pub fn check_named_parts(parts: [Part]) fails PatternProblem {
 data Visit { level: Size, open: List<Int> }
 
 fn pairs_up(parts: [Part], outermost: Size) -> Bool {
+  proved require is_pattern(parts) and outermost < parts.size
+  claim if result { is_paired(parts, outermost) }
+
   if rounds_effect(parts[outermost]) is not :keeps { return false }
   var pending: List<Visit> = [Visit { level: outermost, open: [] }]
   while pending.pop() is some(visit) {
+    decreases count_visits(parts, pending)
+    invariant every each in pending { each.level < parts.size }
+    invariant if are_steady(parts, pending) { is_steady(parts, outermost, []) }
+
     if not walk_round(parts, visit, edit pending) { return false }
   }
 
@@ -30,8 +42,29 @@ fn pairs_up(parts: [Part], outermost: Size) -> Bool {
 // Whether one round leaves the same brackets open as any number of rounds has to. The parts inside
 // it are taken on trust, and added to `pending`.
 fn walk_round(parts: [Part], visit: Visit, edit pending: List<Visit>) -> Bool {
+  proved require is_pattern(parts) and visit.level < parts.size
+  proved require every each in pending { each.level < parts.size }
+  claim every each in pending { each.level < parts.size }
+  claim if result and are_steady(parts, pending) {
+    are_steady(parts, old pending) and is_steady(parts, visit.level, visit.open)
+  }
+
+  claim if result {
+    count_visits(parts, pending)
+      < count_visits(parts, old pending) + count_parts(parts, visit.level)
+  }
+
   var open = copy visit.open, expected = copy visit.open
-  for step in parts[visit.level].steps {
+  for done, step in parts[visit.level].steps {
+    invariant every each in pending { each.level < parts.size }
+    invariant count_visits(parts, pending)
+      == count_visits(parts, old pending) + count_inner(parts, visit.level, done)
+    invariant if are_steady(parts, pending) {
+      are_steady(parts, old pending)
+        and open_after_steps(parts, visit.level, done, visit.open) is some(left)
+        and left == open
+    }
+
     if step.action is :rounds(inner) { pending.push(Visit { level: inner, open }) }
     if not step_effect(parts, step.action).apply(edit open) { return false }
   }
@@ -44,6 +77,8 @@ type Effect = keeps | opens(Int) | closes(Int) | varies
 
 // Returns false if it could close the wrong bracket, or there's no telling what it leaves open.
 fn Effect.apply(self, edit open: List<Int>) -> Bool {
+  claim if result { @after(old open) is some(left) and left == open }
+
   match self {
     :keeps => {}
     :opens(number) => open.push(number)
@@ -55,6 +90,8 @@ fn Effect.apply(self, edit open: List<Int>) -> Bool {
 }
 
 fn step_effect(parts: [Part], action: Action) -> Effect {
+  proved require if action is :rounds(inner) { inner < parts.size }
+
   match action {
     :token(wanted) => token_effect(wanted)
     :hole(_) => :keeps
@@ -83,4 +120,101 @@ fn rounds_effect(repeated: Part) -> Effect {
     (:closes(number), :at_least_one) => :opens(number)
     else => :varies
   }
+}
+
+// The rest of this file says what the check has shown, for the claims to use.
+pub spec fn named_parts_pair_up(parts: [Part]) -> Bool {
+  every each in parts {
+    every step in each.steps {
+      if step.name is not none and step.action is :rounds(inner) { is_paired(parts, inner) }
+    }
+  }
+}
+
+spec fn is_paired(parts: [Part], level: Int) -> Bool {
+  is_steady(parts, level, [])
+    and open_after_rounds(parts, level, []) is some(left)
+    and left.is_empty()
+}
+
+// Whether one round leaves open what any number of them has to, here and in each part inside.
+pub spec fn is_steady(parts: [Part], level: Int, open: [Int]) -> Bool {
+  decreases (max(level, 0), 1, 0)
+
+  each = parts.get(level) else return false
+  left = open_after_steps(parts, level, each.steps.size, open) else return false
+  open_after_rounds(parts, level, open) == left
+}
+
+spec fn are_steady(parts: [Part], visits: [Visit]) -> Bool {
+  every visit in visits { is_steady(parts, visit.level, visit.open) }
+}
+
+pub spec fn open_after_steps(parts: [Part], level: Int, count: Int, open: [Int]) -> [Int]? {
+  decreases (max(level, 0), 0, max(count, 0))
+
+  if count <= 0 { return open }
+  before = try open_after_steps(parts, level, count - 1, open)
+  match (try (try parts.get(level)).steps.get(count - 1)).action {
+    :token(wanted) => token_effect(wanted).after(before)
+    :hole(_) => before
+    :rounds(inner) if inner < level and is_steady(parts, inner, before) =>
+      open_after_rounds(parts, inner, before)
+    :rounds(_) => none
+  }
+}
+
+pub spec fn open_after_rounds(parts: [Part], level: Int, open: [Int]) -> [Int]? {
+  rounds_effect(try parts.get(level)).after(open)
+}
+
+spec fn Effect.after(self, open: [Int]) -> [Int]? {
+  match self {
+    :keeps => open
+    :opens(number) => open + [number]
+    :closes(number) => if open.last() == number { open[..open.size - 1] } else { none }
+    :varies => none
+  }
+}
+
+pub proof fn token_has_effect(
+  wanted: Wanted,
+  source: Str,
+  tokens: [Token],
+  start: Int,
+  at: Int,
+  open: [Int],
+) {
+  require 0 <= at < tokens.size, wanted.describes(tokens[at], source)
+  require leaves_open(tokens, start, at, open)
+  claim if token_effect(wanted).after(open) is some(left) {
+    leaves_open(tokens, start, at + 1, left)
+  }
+
+  balance.balanced_keeps_open(tokens, start, at, at + 1, open)
+  balance.closer_closes_last(tokens, start, at, open)
+}
+
+spec fn count_visits(parts: [Part], visits: [Visit]) -> Int {
+  claim result >= 0
+
+  visits.sum(visit => count_parts(parts, visit.level))
+}
+
+// Counts a part and those inside it.
+spec fn count_parts(parts: [Part], level: Int) -> Int {
+  decreases (max(level, 0), 1, 0)
+  claim result > 0
+
+  1 + count_inner(parts, level, parts.get(level)?.steps.size else 0)
+}
+
+spec fn count_inner(parts: [Part], level: Int, count: Int) -> Int {
+  decreases (max(level, 0), 0, max(count, 0))
+  claim result >= 0
+
+  each = parts.get(level) else return 0
+  step = each.steps.get(count - 1) else return 0
+  count_inner(parts, level, count - 1)
+    + if step.action is :rounds(inner) and inner < level { count_parts(parts, inner) } else { 0 }
 }

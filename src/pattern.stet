@@ -102,6 +102,7 @@ data OpenPart { at: Size, name: Text?, steps_before: List<Step>, names_before: S
 pub fn parse(pattern: Str, lexer: Lexer, choices: [Choice]) -> List<Part> fails PatternProblem {
   claim if succeeds { is_pattern(result) }
   claim if succeeds { holes_wait_for_next(result) }
+  claim if succeeds { pairing.named_parts_pair_up(result) }
 
   (elements, touching) = read_elements(pattern, lexer, choices)
   first = elements.first() else fail :empty

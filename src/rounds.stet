@@ -54,7 +54,7 @@ pub type Captured { log: read RoundLog, items: List<Item> }
 internal fn RoundLog.captured(self, take items: List<Item>) -> Captured {
   proved require refer_before(items, @size())
 
-  claim result.listed() == @captures_in(old items)
+  claim result.listed() == in_source_order(@captures_in(old items))
 
   Captured { log: self, items }
 }
@@ -62,7 +62,7 @@ internal fn RoundLog.captured(self, take items: List<Item>) -> Captured {
 internal fn RoundLog.captured_at(self, index: Size) -> Captured {
   proved require index < @size()
 
-  claim if @is_last(index) { result.listed() == @captures_from(index) }
+  claim if @is_last(index) { result.listed() == in_source_order(@captures_from(index)) }
 
   proof expand_ignores_later(@rounds, index, @rounds[index].items)
   @captured(@rounds[index].items)
@@ -76,13 +76,18 @@ pub fn Captured.all(self) -> List<Capture> {
 
   // This works from the last capture to the first.
   var captures = List<Capture>(), pending = copy @items
+  spec var done: [Capture] = []
   while not pending.is_empty() {
     decreases weight(rounds, pending)
     invariant refer_before(pending, rounds.size)
-    invariant expand(rounds, pending) + captures.reversed() == expand(rounds, @items)
+    invariant expand(rounds, pending) + done == expand(rounds, @items)
+    invariant captures.reversed() == in_source_order(done)
 
     match take pending.remove(pending.size - 1) {
-      :capture(capture) => add_earlier(edit captures, capture)
+      :capture(capture) => {
+        spec done = [capture] + done
+        add_earlier(edit captures, capture)
+      }
       :rounds(index) => {
         round = @log.rounds[index]
         proof expand_joins(rounds, pending, round.items + round.rest())
@@ -103,6 +108,8 @@ pub fn Captured.all(self) -> List<Capture> {
 // and its first round began with empty captures. Those lie just after the token before the part,
 // so any space there puts them ahead of it.
 fn add_earlier(edit captures: List<Capture>, take capture: Capture) {
+  claim captures.reversed() == placed(old capture, (old captures).reversed())
+
   var at = captures.size
   while at > 0 and captures[at - 1].span.start < capture.span.start { at -= 1 }
   captures.insert(at, capture)
@@ -136,7 +143,21 @@ pub fn Captured.rounds(self, name: Str) -> List<Captured> {
 }
 
 // The rest of this file says what the log means, for the claims to use.
-pub spec fn Captured.listed(self) -> [Capture] { @log.captures_in(@items) }
+pub spec fn Captured.listed(self) -> [Capture] { in_source_order(@log.captures_in(@items)) }
+
+// Sorts captures by where they start. Those that start together stay in the order that they had.
+pub spec fn in_source_order(captures: [Capture]) -> [Capture] {
+  decreases captures.size
+  claim result.size == captures.size and every capture in result { captures.has(capture) }
+
+  first = captures.first() else return []
+  placed(first, in_source_order(captures[1..]))
+}
+
+spec fn placed(capture: Capture, later: [Capture]) -> [Capture] {
+  at = later.find_where(other => other.span.start >= capture.span.start) else later.size
+  later[..at] + [capture] + later[at..]
+}
 
 internal spec fn RoundLog.captures_in(self, items: [Item]) -> [Capture] { expand(@rounds, items) }
 
