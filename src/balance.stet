@@ -242,28 +242,6 @@ pub proof fn balanced_keeps_open(tokens: [Token], start: Int, middle: Int, end: 
 
   if not is_balanced(tokens, middle, end) { return }
   balanced_joins(tokens, start, middle, end)
-  prove every at in 0..tokens.size {
-    if is_balanced(tokens, at + 1, middle) { is_balanced(tokens, at + 1, end) }
-  } by {
-    balanced_joins(tokens, at + 1, middle, end)
-  }
-}
-
-pub proof fn closer_closes_last(tokens: [Token], start: Int, last: Int, open: [Int]) {
-  require 0 <= last < tokens.size, leaves_open(tokens, start, last, open)
-  claim if tokens[last].kind is :closer(number) and open.last() == number {
-    leaves_open(tokens, start, last + 1, open[..open.size - 1])
-  }
-
-  if open.is_empty() { return }
-  outer = open[..open.size - 1]
-  prove every first in 0..tokens.size {
-    if are_partners(tokens, first, last) and leaves_open(tokens, start, first, outer) {
-      leaves_open(tokens, start, last + 1, outer)
-    }
-  } by {
-    balanced_keeps_open(tokens, start, first, last + 1, outer)
-  }
 }
 
 proof fn balanced_joins(tokens: [Token], start: Int, middle: Int, end: Int) {

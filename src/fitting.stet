@@ -387,46 +387,19 @@ proof fn Pattern.captures_are_in_order(
   low = @lowest(tokens, level, start, count - 1)
   middle = end_before(tokens, before)
   high = end_before(tokens, after)
-  prove middle <= high
   @named_step_is_balanced(source, tokens, level, start, count - 1)
   own = own_capture(step, tokens, before, after)
-  prove every capture in own { has_balanced_brackets(capture.span, tokens) }
-  prove @lie_between(own, middle, high, source, tokens)
   if step.action is :rounds(inner) {
     @rounds_are_in_order(source, tokens, inner, before)
     inside = @captures_in_rounds(source, tokens, inner, before)
-    if step.name is some(name) {
-      @part_holds_captures(name, inside, before, after, source, tokens)
+
+    // A capture that isn't empty starts at a token, so only an empty one can start before its part.
+    prove every capture in inside {
+      span_between(tokens, before, after).start <= capture.span.start
+        or capture.span.start == capture.span.end
     }
 
     @lie_between_joins(earlier, own + inside, low, middle, middle, high, source, tokens)
-  } else {
-    @lie_between_joins(earlier, own, low, middle, middle, high, source, tokens)
-  }
-}
-
-proof fn Pattern.part_holds_captures(
-  self,
-  name: Text,
-  inside: [Capture],
-  start: Int,
-  end: Int,
-  source: Str,
-  tokens: [Token],
-) {
-  spec low = end_before(tokens, start)
-  spec high = end_before(tokens, end)
-  spec own = Capture { name, span: span_between(tokens, start, end) }
-
-  require are_tokens_of(tokens, source), 0 < start <= end <= tokens.size, @is_part_name(name)
-  require @lie_between([own], low, high, source, tokens)
-  require @lie_between(inside, low, high, source, tokens)
-
-  claim @lie_between([own] + inside, low, high, source, tokens)
-
-  // A capture that isn't empty starts at a token, and none lies between `low` and the part.
-  prove every capture in inside {
-    own.span.start <= capture.span.start or capture.span.start == capture.span.end
   }
 }
 

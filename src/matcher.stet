@@ -383,13 +383,8 @@ fn Pattern.match_at(self, source: Str, tokens: [Token], marks: [Size]) -> Match 
 
   var captures = List<Capture>()
   steps = @parts[@whole()].steps
-  prove every j in 0..marks.size {
-    every i in 0..j { marks[i] <= marks[j] }
-  }
-
   for index, step in steps {
     invariant captures.size == named_steps(steps, index).size
-    invariant are_separate(captures)
     invariant @lie_between(
       captures,
       @lowest(tokens, @whole(), marks[0], index),

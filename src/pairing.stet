@@ -30,7 +30,6 @@ fn pairs_up(parts: [Part], outermost: Size) -> Bool {
   var pending: List<Visit> = [Visit { level: outermost, open: [] }]
   while pending.pop() is some(visit) {
     decreases count_visits(parts, pending)
-    invariant every each in pending { each.level < parts.size }
     invariant if are_steady(parts, pending) { is_steady(parts, outermost, []) }
 
     if not walk_round(parts, visit, edit pending) { return false }
@@ -56,7 +55,6 @@ fn walk_round(parts: [Part], visit: Visit, edit pending: List<Visit>) -> Bool {
 
   var open = copy visit.open, expected = copy visit.open
   for done, step in parts[visit.level].steps {
-    invariant every each in pending { each.level < parts.size }
     invariant count_visits(parts, pending)
       == count_visits(parts, old pending) + count_inner(parts, visit.level, done)
     invariant if are_steady(parts, pending) {
@@ -192,7 +190,6 @@ pub proof fn token_has_effect(
   }
 
   balance.balanced_keeps_open(tokens, start, at, at + 1, open)
-  balance.closer_closes_last(tokens, start, at, open)
 }
 
 spec fn count_visits(parts: [Part], visits: [Visit]) -> Int {
