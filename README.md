@@ -33,7 +33,7 @@ tr takes ":)"
 line 2: expected ')' before an unbalanced bracket
 ```
 
-demo/main.stet is a whole tool to start from. It lists the headings, their parameters and the translatable strings in Python files:
+demo/main.stet is a whole tool to start from. It lists the imported modules, the headings, their parameters and the translatable strings in Python files:
 
     stet build demo/main.stet -o tmp/demo && tmp/demo demo/sample.py
 
@@ -66,6 +66,7 @@ A pattern is written as the source would be. It matches whole tokens, in the sam
 | `$( … $)?` | A *part* with at most one *round* of what's inside it |
 | `$( … $)*`, `$( … $)+` | A part with any number of rounds, or at least one |
 | `$( … $/ , $)*`, `$( … $/ , $)+` | The same, with a *separator* between rounds, which is one spelled-out token |
+| `$<name>(` in place of `$(` | The same part, captured as a whole |
 
 A name is made of `_` and letters or digits in any script. A hole needs a token on each side. A pattern's own brackets needn't balance, so a heading can be `fn $name:word($parameters) $result {`. If some headings end in `;`, finish with a choice of `{` and `;`, or `$result` will run on into the next function.
 
@@ -108,6 +109,28 @@ b: g(1, 2)
 
 A match's own `captures` and `capture(name)` have only what's outside its parts.
 
+### Naming a part
+To capture a whole part, open it with `$<name>(`, with no spaces in that mark. `$<_>(` is just `$(`, and any other `$<` is refused. A name changes no match, near miss or other capture.
+
+```stet
+import local/islands { Grammar, Island, Syntax }
+
+fn main() {
+  pattern = "import $<module>( $_:word $/ . $)+"
+  source = "import os.path"
+  extraction = Grammar(Syntax {}, [Island { name: "import", pattern }]).extract(source)
+  for found in extraction.matches { Console.print(found.capture("module").text_in(source)) }
+}
+```
+```text
+os.path
+```
+
+- **It captures one span,** from the first token that its rounds took to the last, with the separators, spaces and comments between. If it takes no round, the span is empty, and lies just after the token before it.
+- **The name counts as written just outside its part.** With no other part around it, `capture` reads it. Otherwise it captures once in each round that reaches it, and `rounds("module")` gives the rounds around it, not its own.
+- **Names inside it still capture,** and `all()` lists it before the captures that lie inside it. But an empty capture at its very start lies just after the token before it, so if a space or a comment follows that token, the empty one is listed first.
+- **Its brackets have to pair up inside it,** whichever parts are skipped or repeated and whichever token a choice takes, since every capture is balanced. So `$<generics>( [ $_ ] $)?` is accepted, and `$<opener>( [ $)?` is refused.
+
 ### Errors
 `Grammar` fails with a `SyntaxError` or a `PatternError` that says what to mend. `extract` accepts any text.
 
@@ -122,8 +145,8 @@ For a given grammar, time and memory grow in step with the source, apart from so
 ## What's proved
 For every grammar and source, where a comment or a string is what your `Syntax` describes:
 - No match starts inside a comment or a string, though one may start with a whole string. `unclosed` has exactly those that have no closer.
-- Each match is a place where its island's pattern fits. It has just that pattern's captures, with their names and exact spans, in order and inside the match. `captured(found).all()` lists those along with the captures of just the rounds that it took, each once and in source order, and `named` picks out one name's.
-- Every capture has balanced brackets. A hole stops at the first expected token that balanced text leads to.
+- Each match is a place where its island's pattern fits. It has just that pattern's captures, with their names and exact spans, in order and inside the match. `captured(found).all()` lists those along with the captures of just the rounds that it took, each once and in source order, and `named` picks out one name's. Two captures overlap only if the first is a named part's and holds the other.
+- Every capture has balanced brackets, including a named part's. A hole stops at the first expected token that balanced text leads to.
 - Wherever a pattern fits, the island is a match, or else it crosses an earlier match and is reported as a near miss. So a failed attempt hides nothing. Together, there are just as many of those as there are fits.
 - Any two matches are either separate or wholly nested.
 - A near miss blames an unbalanced bracket only if its obstacle is a bracket that has no partner with balanced text between them. So a source whose brackets all balance never gets that reason. It blames the closing bracket only if its obstacle is a closer that has such a partner.
@@ -134,9 +157,10 @@ The claims are in islands.stet, apart from where a hole stops, which is in src/b
 
 ## What's only tested
 - Which characters are letters, digits and spaces, and so where words end, and whether a closer is part of a longer word. The definitions share that with the code. tests/unseen.tests checks that a zero-width space or a direction mark gives the same islands as an ordinary space.
-- That a pattern's text is turned into the right steps and parts, and which tokens a hole expects where a part starts or ends after it. The proofs take those as given.
+- That a pattern's text is turned into the right steps, parts and names, and which tokens a hole expects where a part starts or ends after it. The proofs take those as given.
 - How `rounds` groups the captures.
-- That `Grammar` accepts a good description, and gives the right error for a bad one.
+- That naming a part changes no match, near miss or other capture.
+- That `Grammar` accepts a good description, and gives the right error for a bad one. That includes accepting a named part whose brackets pair up.
 - Which failed attempts are near misses, with their reasons, obstacles and order, beyond what's said above.
 - `parent` and `children`, line numbers, and the text that `unquote` returns.
 - That time grows in step with the source. test/large.stet tries a million levels of nesting, a million failed attempts, and a million unclosed comments and strings, and test/lists.stet tries 200,000 attempts that share one list. Memory was only measured by hand.

@@ -47,6 +47,7 @@ pub type Lines = lines.Lines
 //     $( … $)?       a part with at most one round
 //     $( … $)*       a part with any number of rounds, or with $)+ at least one
 //     $( … $/ , $)*  a repeated part with a separator between its rounds
+//     $<name>( … $)* any of those parts, with all that it took captured as one span
 //
 // A part takes as many rounds as fit, and never gives one back to help the rest of the pattern fit.
 // `Extraction.captured` reads what was captured in parts.

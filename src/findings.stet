@@ -33,7 +33,8 @@ pub data Match {
   island: Text,
   span: Span,
 
-  // Those outside the pattern's parts, in the pattern's order. `Extraction.captured` has them all.
+  // Those outside the pattern's parts, in the pattern's order. A part's own name counts as outside
+  // it. `Extraction.captured` has them all.
   captures: List<Capture>,
 
   // The match directly around this one and those directly inside it, as indexes into `matches`.
@@ -53,8 +54,8 @@ pub spec fn Match.all_captures(self, log: RoundLog) -> [Capture] {
   in_source_order(if @log_index is some(index) { log.captures_from(index) } else { @captures })
 }
 
-// The span runs from the first captured token to the last. If a hole swallowed nothing, its span
-// is empty, and lies just after the token before it.
+// The span runs from the first captured token to the last. If a hole or a part took nothing, its
+// span is empty, and lies just after the token before it.
 pub data Capture { name: Text, span: Span }
 
 // Returns what the pattern's $name captured, if that's outside its parts.
