@@ -143,22 +143,28 @@ Spans are byte offsets into the source.
 For a given grammar, time and memory grow in step with the source, apart from sorting the results, however broken it is, and even where many matches share one long list. Each call of `named` or `all` takes time in step with all that its match or round took. A choice's tokens are tried one by one, so time grows with their number too. The demo reads 128 MB of Python in about 4 seconds and 1.6 GB.
 
 ## What's proved
-For every grammar and source, where a comment or a string is what your `Syntax` describes:
-- No match starts inside a comment or a string, though one may start with a whole string. `unclosed` has exactly those that have no closer.
-- Each match is a place where its island's pattern fits. It has just that pattern's captures, with their names and exact spans, in order and inside the match. `captured(found).all()` lists those along with the captures of just the rounds that it took, each once and in source order, and `named` picks out one name's. Two captures overlap only if the first is a named part's and holds the other.
-- Every capture has balanced brackets, including a named part's. A hole stops at the first expected token that balanced text leads to.
-- Wherever a pattern fits, the island is a match, or else it crosses an earlier match and is reported as a near miss. So a failed attempt hides nothing. Together, there are just as many of those as there are fits.
+These hold for every grammar and source. They start from a pattern that has already been parsed, and parsing is only tested.
+- No match starts inside a comment or a string, though one may start with a whole string. `unclosed` has exactly the comments and strings that have no closer.
+- Each match is a place where its island's pattern fits.
+- Each place where a pattern fits is reported once: as a match, or as a near miss if it crosses an earlier match. So a failed attempt hides nothing.
 - Any two matches are either separate or wholly nested.
-- A near miss blames an unbalanced bracket only if its obstacle is a bracket that has no partner with balanced text between them. So a source whose brackets all balance never gets that reason. It blames the closing bracket only if its obstacle is a closer that has such a partner.
+- A match's `captures` are just those outside its pattern's parts, in order, with their names and exact spans.
+- `captured(found).all()` adds the captures of just the rounds that the match took, each once and in source order. `named` picks out one name's.
+- Every capture lies inside its match, and has balanced brackets. Two overlap only if the first is a named part that holds the other.
+- A hole stops at the first token that it expects outside its own brackets, unless a bracket that it can't pair comes first.
+- A near miss blames an unbalanced bracket only if that bracket has no partner with balanced text between them, so never in a source whose brackets all balance. It blames a closing bracket only if that has such a partner.
 - Every span in an extraction is within the source and splits no character.
-- No call panics or loops forever, unless you ask `capture` for a name that isn't in the match's `captures`, give `captured` a match from another extraction, or give `text_in` a span that doesn't fit the text. The first and last are checked at run time, but another extraction's match may just get the wrong captures. This doesn't cover running out of memory.
+- No call loops forever, and only three mistakes can make one panic: asking `capture` for a name that isn't in the match's `captures`, giving `text_in` a span that doesn't fit the text, and giving `captured` a match from another extraction. That last one may just give the wrong captures. Running out of memory isn't covered.
+
+The proofs use this package's reading of your `Syntax`, which may not be your language's. No comment or string opens in the middle of a word, so if words may contain `-`, then `a--b` has no `--` comment. And a nested comment doesn't nest if its opener begins with its closer, as in `:nested(":::comment", ":::")`, which REVIEWS.md lists as a bug. In both cases, a match can start in what you meant as a comment.
 
 The claims are in islands.stet, apart from where a hole stops, which is in src/balance.stet, and `named`, which is in src/rounds.stet. They use the definitions of a comment, a string and a token in src/reading.stet and src/enclosed.stet, applied to just the delimiters in your `Syntax`, and the definitions of a fit and its rounds in src/fitting.stet.
 
 ## What's only tested
 - Which characters are letters, digits and spaces, and so where words end, and whether a closer is part of a longer word. The definitions share that with the code. tests/unseen.tests checks that a zero-width space or a direction mark gives the same islands as an ordinary space.
 - That a pattern's text is turned into the right steps, parts and names, and which tokens a hole expects where a part starts or ends after it. The proofs take those as given.
-- How `rounds` groups the captures.
+- That `capture(name)` picks the right one of a match's `captures`, and that `text_in` returns a span's text.
+- Which rounds `rounds` returns, and which captures each of them has.
 - That naming a part changes no match, near miss or other capture.
 - That `Grammar` accepts a good description, and gives the right error for a bad one. That includes accepting a named part whose brackets pair up.
 - Which failed attempts are near misses, with their reasons, obstacles and order, beyond what's said above.
