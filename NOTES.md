@@ -1,8 +1,7 @@
 # Notes
 
 ## Open questions
-1. May a named part capture unbalanced brackets? The ticket doesn't refuse `a $<n>( ( $)?`, but `n` would be a lone `(`, against rule 9. Today a part can't have a name if some way of skipping or repeating parts, or some token of a choice, would leave its brackets unbalanced.
-2. Does an empty capture at the very start of a named part "lie inside it"? `a $<n>( $x ; $)*` on `a ;` puts `x` at 1 to 1, just after `a`, and `n` at 2 to 3. Today `x` is listed first, to keep rule 9's source order. On `a;` both start at 1, and `n` is first.
+None.
 
 ## Rules that must always hold
 1. A match never starts inside a comment or a string.
@@ -22,7 +21,8 @@
 - A separator can't be a choice.
 - A part that opens with `$<name>(` captures one span, from the first token that its rounds took to the last. With no round, that's an empty span just after the token before it, which takes no token. `$<_>(` is just `$(`, and any other `$<` is refused.
 - A part's name counts as written just outside it, and changes no match, near miss or other capture.
-- Captures are listed by where they start. Those that start together keep the order that they were reached in, with a named part before the names inside it.
+- A part can't have a name if some way of skipping or repeating parts, or some token of a choice, would leave its brackets unbalanced.
+- Captures are listed by where they start. Those that start together keep the order that they were reached in, with a named part before the names inside it. So an empty capture that lies before a named part's span is listed before it.
 - A hole stops at the first token outside its own brackets that could come next, whichever parts are skipped or repeated, and doesn't try again if the rest of the pattern fails.
 - What could come next never lies beyond an empty round, or beyond a `+` part with no round. So in `a $x $( $( b $)? $)+ ;` the hole stops only at `b`.
 - A failed attempt is a near miss only if it took a spelled-out token, which may be a separator or one of a choice's. A dropped round took nothing, but what a `+` part's failed first round took counts, as if the round were written out.
