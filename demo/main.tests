@@ -25,3 +25,25 @@ test "what follows the import of a from statement is listed too" {
     "6: almost an import: expected a word",
   ]
 }
+
+const line_breaks: List<Text> = ["\n", "\r\n", "\r"]
+
+// Reports on a source in which ⏎ stands for a line break.
+fn report_on(source: Str, line_break: Str = "\n") -> List<Text> {
+  report(python_grammar(), source.replace("⏎", line_break))
+}
+
+test "an import goes on past a line that ends in a backslash" {
+  line_break = each(line_breaks)
+  expect report_on(`import os, \⏎  sys⏎import os.\⏎  path as p, a . b⏎`, line_break)
+    == ["1: import module=<os> module=<sys>", "3: import module=<os.path> module=<a.b>"]
+  expect report_on(`from a import \⏎  b`, line_break) == ["1: import module=<b>"]
+  expect report_on(`# c \⏎import a`, line_break) == ["2: import module=<a>"]
+}
+
+test "a heading and a message go on past a line that ends in a backslash" {
+  line_break = each(line_breaks)
+  expect report_on(`def f(a, \⏎  b, \⏎): pass`, line_break)
+    == ["1: function name=<f>", "1:   parameter=<a>", "1:   parameter=<b>"]
+  expect report_on(`_("a" \⏎  "b")`, line_break) == [`1: message text=<"a"> text=<"b">`]
+}
