@@ -1,3 +1,5 @@
+import random
+
 const sample: [u8] = embed "sample.py"
 
 test "the sample's islands and near misses are listed" {
@@ -46,4 +48,46 @@ test "a heading and a message go on past a line that ends in a backslash" {
   expect report_on(`def f(a, \⏎  b, \⏎): pass`, line_break)
     == ["1: function name=<f>", "1:   parameter=<a>", "1:   parameter=<b>"]
   expect report_on(`_("a" \⏎  "b")`, line_break) == [`1: message text=<"a"> text=<"b">`]
+}
+
+// Each ~ is a place between two tokens. A backslash that's written here has to keep its meaning.
+const statements: List<(Text, List<Text>)> = [
+  ("import~a~.~b~as~c~,~d", ["import module=<a.b> module=<d>"]),
+  ("from~a~import~(~b~,~c~)", ["import module=<b> module=<c>"]),
+  (
+    "def~f~(~a~:~b~=~1~,~)~->~c~:~pass",
+    ["function name=<f>", "parameter=<a> type=<b> default=<1>"],
+  ),
+  (`_~(~"é"~u'b'~,~)`, [`message text=<"é"> prefix=<u> text=<'b'>`]),
+  ("_~(~a~)", ["almost a message: expected a string"]),
+  (`_~(~"a\⏎import b"~)`, [`message text=<"a\⏎import b">`]),
+  (`_~(~'''a\\⏎\⏎'''~)`, [`message text=<'''a\\⏎\⏎'''>`]),
+  (`a~=~"b\\`, ["a string is never closed"]),
+  (`import~a # , b \`, ["import module=<a>"]),
+  (`import~a \ , b;~import~c`, ["import module=<a>", "import module=<c>"]),
+  (`import~a \ ⏎, b`, ["import module=<a>"]),
+]
+
+test "the same is listed wherever lines are continued, and however they end" (seed: u64) {
+  gaps: List<Text> = [" ", `\⏎`, ` \⏎  `, `\⏎\⏎`]
+  line_break = each(line_breaks)
+  var rng = random.new(seed), source = "", expected = List<Text>()
+  for _ in 0..1 + rng.below(8) {
+    (statement, entries) = statements[rng.below(statements.size)]
+    for char in "{statement}⏎".chars {
+      if char == '~' { source += gaps[rng.below(gaps.size)] } else { source.push_char(char) }
+    }
+
+    expected += entries.map(entry => entry.replace("⏎", line_break))
+  }
+
+  // Matches are listed first, then near misses, and then unclosed strings.
+  expected.sort_by(entry => (entry.starts_with("a string"), entry.starts_with("almost")))
+  unnumbered = report_on(source, line_break).map(entry => "{entry.cut(':').1?.trim() else ""}")
+  expect unnumbered == expected
+}
+
+test "a type or a default is printed as it's written, even across lines" {
+  expect report_on(`def f(a: b |\⏎ c = 1 + \⏎ 2): pass`)
+    == ["1: function name=<f>", "1:   parameter=<a> type=<b |\\\n c> default=<1 + \\\n 2>"]
 }
