@@ -14,6 +14,7 @@ None.
 8. Between two tokens, any of the unseen spaces listed below gives the same islands as an ordinary space does.
 9. Whatever a match captures comes from the rounds that it took: each capture once, in source order, inside the match, and with balanced brackets.
 10. For a given grammar, extracting takes time and memory in step with the source, even where many attempts or matches share one long list. Reading one match's captures may take time in step with all that it took.
+11. Continuing a line with `\` between two tokens changes none of the modules, functions, parameters' names or messages that the demo lists.
 
 ## Other rules
 - Of two islands that cross, the one that starts first is the match, and the other is a near miss.
@@ -43,3 +44,5 @@ None.
 - A string's closer is never read as an escape, so `\)` can close one whose escape is `\`. A closer that's just the escape is refused, since it's not clear whether `:doubled` or `:raw` was meant.
 - Once a `:one_char` quote has opened, it's read as a one-line string. So `'\x41'` is a string, and one whose character is a line break is unclosed.
 - A comment or a string with no closer runs to the end of the source, or of the line if it can't span lines. A hole may swallow such a string, but `$name:string` doesn't match it.
+- In the demo, a `\` straight before a line break is a space, outside comments and strings. Any other is a symbol.
+- The demo prints a module as just its words joined by dots, and other captures as they're written.

@@ -1,6 +1,6 @@
 // Lists the imports, function headings and translatable strings in the given Python files.
 import io
-import islands { Capture, Choice, Grammar, Island, Lines, Quote, Syntax }
+import islands { Capture, Captured, Choice, Grammar, Island, Lines, Quote, Syntax }
 
 const python = Syntax {
   comments: [:line("#")],
@@ -14,7 +14,7 @@ const python = Syntax {
 
 const parameter = "$parameter $( : $type $)? $( = $default $)?"
 const strings = "$( $( $prefix:word $)? $text:string $)+"
-const imported = "$<module>( $_:word $/ . $)+ $( as $_:word $)?"
+const imported = "$( $word:word $/ . $)+ $( as $_:word $)?"
 
 fn python_grammar() -> Grammar {
   heading = "def $name:word $_ ( $( {parameter} $/ , $)* $( , $)? ) $_:"
@@ -25,19 +25,47 @@ fn python_grammar() -> Grammar {
   Grammar(python, [function, message, imports], [translator])
 }
 
+// Puts a space in place of each backslash that continues a line outside comments and strings. No
+// offset changes, so a span in the result is also one in the source.
+fn without_continuations(source: Str) -> Text {
+  // Most files have none, and this saves lexing those twice.
+  if not source.contains("\\\n") and not source.contains("\\\r") { return source }
+
+  backslashes = Grammar(python, [Island { name: "backslash", pattern: `\` }])
+  var text = ""
+  for found in backslashes.extract(source).matches {
+    if source.get(found.span.end) is some('\n' | '\r') {
+      text.add("{source[text.size..found.span.start]} ")
+    }
+  }
+
+  text + source[text.size..]
+}
+
 fn listed(captures: [Capture], source: Str) -> Text {
   captures.map(capture => "{capture.name}=<{capture.span.text_in(source)}>").join(" ")
 }
 
+fn listed_modules(captured: Captured, source: Str) -> Text {
+  modules =
+    captured.rounds("word").map(round => round.named("word").map(word => word.text_in(source)))
+  modules.map(words => "module=<{words.join(".")}>").join(" ")
+}
+
 fn report(grammar: Grammar, source: Str) -> List<Text> {
-  extraction = grammar.extract(source)
+  extraction = grammar.extract(without_continuations(source))
   lines = Lines(source)
   var entries = List<Text>()
   for found in extraction.matches {
     line = lines.number_at(found.span.start)
     captured = extraction.captured(found)
-    summary = if found.island == "function" { found.captures } else { captured.all() }
-    entries.push("{line}: {found.island} {listed(summary, source)}")
+    summary = match found.island {
+      "function" => listed(found.captures, source)
+      "import" => listed_modules(captured, source)
+      else => listed(captured.all(), source)
+    }
+
+    entries.push("{line}: {found.island} {summary}")
     for round in captured.rounds("parameter") {
       entries.push("{line}:   {listed(round.all(), source)}")
     }
