@@ -63,6 +63,30 @@ test "a longer word doesn't open a comment inside another" {
   expect calls_in(syntax, "comment uncommented endcomment new(2)") == ["new(2)"]
 }
 
+fn nested_comments(opener: Str, closer: Str) -> Grammar {
+  grammar_for(call, Syntax { comments: [:nested(opener, closer)] })
+}
+
+test "in a nested comment, the longer of its opener and its closer wins" {
+  (opener, closer, source, start) = each(
+    ("#+", "#", "#+ #+ x # f(1) # g(2)", 17),
+    ("#+", "#+#", "#+ #+ x #+# f(1) #+# g(2)", 21),
+    ("%", "%", "% f(1) % g(2)", 9),
+    (":::comment", ":::", ":::comment :::comment x ::: f(1) ::: g(2)", 37),
+    (":::comment", ":::", ":::comment x :::commentary f(1)", 27),
+  )
+
+  found = nested_comments(opener, closer).extract(source)
+  expect found.matches.map(each => each.span) == [Span { start, end: start + 4 }]
+  expect found.near_misses.is_empty() and found.unclosed.is_empty()
+}
+
+test "an opener that begins with its closer needs a closer of its own" {
+  found = nested_comments("#+", "#").extract("#+ #+ x # f(1)")
+  expect found.matches.is_empty() and found.near_misses.is_empty()
+  expect found.unclosed == [Span { start: 0, end: 14 }]
+}
+
 test "a string's closer may begin with its escape" {
   latex = Syntax { quotes: [Quote { open: `\(`, close: `\)` }] }
   expect calls_in(latex, `\( a(1) \\) b(2) \) c(3)`) == ["c(3)"]
