@@ -218,7 +218,8 @@ spec fn block_end(source: Str, at: Int, closer: Str, word_chars: [Char]) -> Endi
   block_end(source, at + 1, closer, word_chars)
 }
 
-// `depth` comments are open at `at`.
+// `depth` comments are open at `at`. Where both delimiters stand, the longer wins, and the closer
+// wins a tie.
 spec fn nested_end(
   source: Str,
   at: Int,
@@ -237,12 +238,13 @@ spec fn nested_end(
     }
   }
 
-  if depth == 0 or at == source.size {
-    Ending { at, is_closed: depth == 0 }
-  } else if stands_at(source, at, closer, word_chars) {
-    nested_end(source, at + closer.size, opener, closer, word_chars, depth - 1)
-  } else if stands_at(source, at, opener, word_chars) {
-    nested_end(source, at + opener.size, opener, closer, word_chars, depth + 1)
+  if depth == 0 or at == source.size { return Ending { at, is_closed: depth == 0 } }
+  opening = if stands_at(source, at, opener, word_chars) { opener.size } else { 0 }
+  closing = if stands_at(source, at, closer, word_chars) { closer.size } else { 0 }
+  if opening > closing {
+    nested_end(source, at + opening, opener, closer, word_chars, depth + 1)
+  } else if closing > 0 {
+    nested_end(source, at + closing, opener, closer, word_chars, depth - 1)
   } else {
     nested_end(source, at + 1, opener, closer, word_chars, depth)
   }

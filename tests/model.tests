@@ -531,9 +531,9 @@ test "a fixed run of samples agrees with the model, and reaches every kind of pi
 
   expect counts.size == 6 and counts.all((_, count) => count >= 100)
 
-  // 7 kinds are closed, 4 run to the end of the source, and 4 stop at each of a line's 4 endings.
+  // 8 kinds are closed, 5 run to the end of the source, and 4 stop at each of a line's 4 endings.
   // There are also 4 operators, and the apostrophe that opens nothing.
-  expect features.size == 7 + 4 + 4 * 4 + 4 + 1 and features.all((_, count) => count >= 50)
+  expect features.size == 8 + 5 + 4 * 4 + 4 + 1 and features.all((_, count) => count >= 50)
 }
 
 test "any patterns with parts give the model's answer, or are refused as it says" (seed: u64) {

@@ -4,7 +4,7 @@ import islands { Quote, Syntax }
 import random
 
 pub const language = Syntax {
-  comments: [:line("#"), :block("/*", "*/"), :nested("(*", "*)")],
+  comments: [:line("#"), :block("/*", "*/"), :nested("(*", "*)"), :nested("%+", "%")],
   quotes: [
     Quote { open: `"`, close: `"` },
     Quote { open: "«", close: "»", escape: :doubled, reach: :many_lines },
@@ -78,6 +78,7 @@ const block_comments: List<Enclosure> = [
     extras: ["(* ] *)", "(*(**)a*)"],
     spans_lines: true,
   },
+  Enclosure { open: "%+", close: "%", extras: ["%+ ] %", "%+%+%a%"], spans_lines: true },
 ]
 
 const strings: List<Enclosure> = [
