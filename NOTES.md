@@ -4,7 +4,7 @@
 None.
 
 ## Rules that must always hold
-1. A match never starts inside a comment or a string.
+1. A match never starts inside a comment or a string, even if one of a nested comment's two delimiters begins with the other.
 2. Every captured hole has balanced brackets.
 3. A failed attempt never hides a valid island that starts within it.
 4. Any two matches are either separate or wholly nested.
@@ -37,6 +37,7 @@ None.
 - A pattern is refused for touching a word only if it has no other problem. The error names the first capture or pair of words that does so. What touches goes by the pattern's text, so `a $(b$)*` is accepted, and finds `a b b`.
 - Where several delimiters start at one place, the longest wins. None starts in the middle of a word, and one that ends in a letter or a digit has to end a word too. One that ends in one of `word_chars` needn't.
 - Inside a comment or a string, a closer or a nested opener doesn't count if a letter or a digit at its edge touches more of a word. So `=ending` doesn't close Ruby's `=begin`.
+- Inside a nested comment, where its opener and its closer both count at one place, the longer wins. If they're the same text, it closes.
 - A word that's a bracket doesn't match `$name:word`. A number does.
 - Beyond ASCII, all but spaces, punctuation and symbols count as letters, and so do accents and the joiners U+200C and U+200D. That holds in patterns and beside a closer too.
 - These unseen characters are spaces: a byte order mark, U+061C, U+200B, U+200E, U+200F, U+202A to U+202E, U+2060, and U+2066 to U+2069. These, which end an emoji, are symbols: U+FE0E, U+FE0F and U+20E3.

@@ -156,7 +156,7 @@ These hold for every grammar and source. They start from a pattern that has alre
 - Every span in an extraction is within the source and splits no character.
 - No call loops forever, and only three mistakes can make one panic: asking `capture` for a name that isn't in the match's `captures`, giving `text_in` a span that doesn't fit the text, and giving `captured` a match from another extraction. That last one may just give the wrong captures. Running out of memory isn't covered.
 
-The proofs use this package's reading of your `Syntax`, which may not be your language's. No comment or string opens in the middle of a word, so if words may contain `-`, then `a--b` has no `--` comment. And a nested comment doesn't nest if its opener begins with its closer, as in `:nested(":::comment", ":::")`, which REVIEWS.md lists as a bug. In both cases, a match can start in what you meant as a comment.
+The proofs use this package's reading of your `Syntax`, which may not be your language's. No comment or string opens in the middle of a word, so if words may contain `-`, then `a--b` has no `--` comment. A match can then start in what you meant as a comment.
 
 The claims are in islands.stet, apart from where a hole stops, which is in src/balance.stet, and `named`, which is in src/rounds.stet. They use the definitions of a comment, a string and a token in src/reading.stet and src/enclosed.stet, applied to just the delimiters in your `Syntax`, and the definitions of a fit and its rounds in src/fitting.stet.
 
@@ -171,4 +171,4 @@ The claims are in islands.stet, apart from where a hole stops, which is in src/b
 - `parent` and `children`, line numbers, and the text that `unquote` returns.
 - That time grows in step with the source. test/large.stet tries a million levels of nesting, a million failed attempts, and a million unclosed comments and strings, and test/lists.stet tries 200,000 attempts that share one list. Memory was only measured by hand.
 
-A definition could share a mistake with the code, so tests/model.tests compares whole extractions with a slow model that uses neither. Its random sources have every kind of comment, quote and line break, along with operators and unclosed comments and strings. Their delimiters all end in symbols, so tests/words.tests draws those that are words. Patterns with parts are tried on sources that are spelled from them and then damaged.
+A definition could share a mistake with the code, so tests/model.tests compares whole extractions with a slow model that uses neither. Its random sources have every kind of comment, quote and line break, along with operators and unclosed comments and strings. Their delimiters all end in symbols, so tests/words.tests draws those that are words, and tests/comments.tests draws nested comments whose opener and closer overlap. Patterns with parts are tried on sources that are spelled from them and then damaged.

@@ -73,7 +73,9 @@ fn nested_ending(source: Str, start: Size, opener: Str, closer: Str, word_chars:
     invariant nested_end(source, at, opener, closer, word_chars, depth)
       == nested_end(source, start, opener, closer, word_chars, 1)
 
-    if is_at(source, at, closer, word_chars) {
+    // The closer may be just the front of a longer opener.
+    if is_at(source, at, closer, word_chars)
+        and not (opener.size > closer.size and is_at(source, at, opener, word_chars)) {
       depth -= 1
       at += closer.size
     } else if is_at(source, at, opener, word_chars) {

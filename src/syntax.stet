@@ -17,6 +17,7 @@ pub data Syntax {
 
 // A `line` comment has an opener, and the others have a closer too. A `block` ends at the first
 // closer, while a `nested` one counts the openers inside it. Part of a longer word is neither.
+// Where both count at one place, the longer wins, and if they're the same text, it closes.
 pub type Comment = line(Text) | block(Text, Text) | nested(Text, Text)
 
 internal fn Comment.opener(self) -> Text {
