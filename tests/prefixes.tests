@@ -12,9 +12,14 @@ const five_quotes: List<Quote> = [
   Quote { open: `R"(`, close: `)"` },
 ]
 
+const choices: List<Choice> = [
+  Choice { name: "pre", tokens: ["u", "r"] },
+  Choice { name: "sign", tokens: ["@", "("] },
+  Choice { name: "other", tokens: ["u", "rb", "#"] },
+]
+
 fn grammar_for(pattern: Str, quotes: [Quote]) -> Grammar {
-  pre = Choice { name: "pre", tokens: ["u", "r"] }
-  Grammar(Syntax { quotes }, [Island { name: "sought", pattern }], [pre])
+  Grammar(Syntax { quotes }, [Island { name: "sought", pattern }], choices)
 }
 
 fn refusal(pattern: Str, quotes: [Quote] = five_quotes) -> Text? {
@@ -60,4 +65,57 @@ test "a string takes its own prefix, and any other word may touch it" {
   expect matched("$p:word$t:string") == [(5, 10), (11, 15), (16, 21)]
   expect matched("$t:string") == [(0, 4), (7, 10), (12, 15), (18, 21)]
   expect matched("r$t:string", [plain]) == [(0, 4), (5, 10)]
+}
+
+const many_quotes: List<Quote> =
+  five_quotes + [`br#"`, `$@"`, `é"`, `"""`].map(open => Quote { open, close: `"` })
+
+const words: List<Text> = ["r", "b", "R", "é"]
+const non_words: List<Text> = ["", "#", "@", "$$", "(", " ", "\u{200b}"]
+
+// Whether a string that's written straight after the text could be read as starting within it.
+fn may_join_string(text: Str) -> Bool {
+  strings = grammar_for("$_:string", many_quotes)
+  many_quotes.any(quote => {
+    extraction = strings.extract("{text}{quote.open}(w){quote.close}")
+    spans = extraction.matches.map(found => found.span) + extraction.unclosed
+    spans.any(span => span.start < text.size < span.end)
+  })
+}
+
+// This doesn't say what a prefix is, but goes by how a source is read.
+test "a pattern is refused if a string could take the text before it, or else finds its spelling" {
+  pieces = words + non_words
+  before = ";{each("", `""`)}{each(pieces)}{each(pieces)}{each(pieces)}"
+  (pattern, text) = ("{before}$t:string", before.replace("$$", "$"))
+  if may_join_string(text) {
+    expect refusal(pattern, many_quotes) is some(error) and error.starts_with("the prefix")
+  } else {
+    source = text + `"(w)"`
+    matches = grammar_for(pattern, many_quotes).extract(source).matches
+    expect matches.map(found => "{found.span.text_in(source)}") == [source]
+  }
+}
+
+test "a part's marks make no difference to whether a prefix touches a string" {
+  (first, second) = (each(words + non_words), each(non_words))
+  marked = each(
+    ";{first}{second}$<n>($($t:string$)?$)+",
+    ";{first}$({second}$t:string$)*",
+    ";$(;{first}$)?{second}$t:string",
+  )
+
+  expect refusal(marked, many_quotes) == refusal(";{first}{second}$t:string", many_quotes)
+}
+
+test "a choice is refused before a string just if one of its tokens is" {
+  choice = each(choices)
+  rest = "{each("", " ", "\u{200b}", ";")}{each("$t:string", "$($t:string$)+")}"
+  expect refusal("$_:{choice.name}{rest}")
+    == choice.tokens.filter_map(token => refusal("{token}{rest}")).first()
+}
+
+test "a separator may be a prefix, and another capture keeps one apart from a string" {
+  expect refusal("; $( ; $/ @$)*$t:string") == prefix_error("@")
+  expect refusal("{each("@", "$_:pre")}{each("$_", "$_:word", "$_:other")}$t:string") is none
 }
