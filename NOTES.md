@@ -1,7 +1,7 @@
 # Notes
 
 ## Open questions
-None.
+1. Should a prefix be refused if a choice spells only some of it? With `r` in the choice `pre` and a quote that opens with `r#"`, `$p:pre#$t:string` misses `r#"x"#` with no warning. Today it's accepted, since the ticket refuses a choice only straight before the capture.
 
 ## Rules that must always hold
 1. A match never starts inside a comment or a string, even if one of a nested comment's two delimiters begins with the other.
@@ -35,6 +35,7 @@ None.
 - A choice that has a bracket can't be captured, since that would break rule 2.
 - A capture may touch another capture, an operator even if it's made of letters, or a bracket such as `#if` that has more than word characters.
 - A pattern is refused for touching a word only if it has no other problem. The error names the first capture or pair of words that does so. What touches goes by the pattern's text, so `a $(b$)*` is accepted, and finds `a b b`.
+- A pattern is refused for a string's prefix only if it has no other problem, not even a word that touches. The error names the first such capture. This goes by the pattern's text too, so `r$( x$)?$t:string` is accepted.
 - Where several delimiters start at one place, the longest wins. None starts in the middle of a word, and one that ends in a letter or a digit has to end a word too. One that ends in one of `word_chars` needn't.
 - Inside a comment or a string, a closer or a nested opener doesn't count if a letter or a digit at its edge touches more of a word. So `=ending` doesn't close Ruby's `=begin`.
 - Inside a nested comment, where its opener and its closer both count at one place, the longer wins. If they're the same text, it closes.

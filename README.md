@@ -72,6 +72,8 @@ A name is made of `_` and letters or digits in any script. A hole needs a token 
 
 A capture can't match part of a word, so `def test_$name:word(` is refused. A word that a pattern spells out needs a space between it and a hole, a `:word` capture or a choice that has a word, on either side. Here a bracket such as `do` is a word too. A word may touch a `:string` capture, as in `u$text:string`, or a choice with no word in it.
 
+**A prefix in a quote's opener belongs to the string.** If a quote opens with `r"`, then `$text:string` alone takes all of `r"x"`, and `$prefix:word$text:string` doesn't match it. A prefix is any text at an opener's start that's followed there by some quote's opener or closer, such as `r` in `r"`, `@` in `@"` or `r#` in `r#"`. A pattern is refused if the text just before a `:string` capture ends in whole tokens that spell a prefix, as in `r$text:string`, or is a choice with a token that's one. A space keeps them apart, and a part's marks don't.
+
 ### Optional and repeated parts
 A part holds anything that a pattern can, including parts. A round, with the separator before it, is taken whole or dropped, which ends the part. One that would take no token besides the separator is dropped, so `f( $( $arg $/ , $)* )` matches `f()` with no `arg`, and doesn't match `f(1,)`. To allow that comma, put `$( , $)?` after the list. A match ends with the last token that it took.
 
@@ -166,7 +168,7 @@ The claims are in islands.stet, apart from where a hole stops, which is in src/b
 - That `capture(name)` picks the right one of a match's `captures`, and that `text_in` returns a span's text.
 - Which rounds `rounds` returns, and which captures each of them has.
 - That naming a part changes no match, near miss or other capture.
-- That `Grammar` accepts a good description, and gives the right error for a bad one. That includes accepting a named part whose brackets pair up.
+- That `Grammar` accepts a good description, and gives the right error for a bad one. That includes accepting a named part whose brackets pair up, and refusing a prefix before a string.
 - Which failed attempts are near misses, with their reasons, obstacles and order, beyond what's said above.
 - `parent` and `children`, line numbers, and the text that `unquote` returns.
 - That time grows in step with the source. test/large.stet tries a million levels of nesting, a million failed attempts, and a million unclosed comments and strings, and test/lists.stet tries 200,000 attempts that share one list. Memory was only measured by hand.

@@ -3,7 +3,7 @@ import ./chars { ends_in_alphanumeric, has_text_at, is_alphanumeric, is_blank, i
 import ./delimiters { Delimiter, Delimiters, are_described }
 import ./enclosed
 import ./span { Span }
-import ./syntax { Syntax, SyntaxError }
+import ./syntax { Quote, Syntax, SyntaxError }
 
 part reading
 
@@ -24,7 +24,12 @@ pub data Scan {
 pub data Piece { kind: PieceKind, span: Span } where span.start < span.end
 pub type PieceKind = token(Kind) | comment | unclosed_comment
 
-pub type Lexer { delimiters: Delimiters, word_chars: List<Char>, ascii_word_chars: AsciiSet }
+pub type Lexer {
+  delimiters: Delimiters,
+  quotes: List<Quote>,
+  word_chars: List<Char>,
+  ascii_word_chars: AsciiSet,
+}
   claim every byte: u8 { not @ascii_word_chars.has(byte) or @is_word_char(Char(byte)) }
 
 const ascii_blanks = ascii_set_where(c => c is ' ' | 9..=13)
@@ -34,7 +39,7 @@ pub fn Lexer.new(syntax: Syntax) -> Lexer fails SyntaxError {
 
   word_chars = syntax.word_chars.char_list()
   ascii_word_chars = ascii_set_where(c => is_alphanumeric(Char(c)) or word_chars.has(Char(c)))
-  Lexer { delimiters: Delimiters(syntax), word_chars, ascii_word_chars }
+  Lexer { delimiters: Delimiters(syntax), quotes: syntax.quotes, word_chars, ascii_word_chars }
 }
 
 pub fn Lexer.scan(self, source: Str) -> Scan {
@@ -124,6 +129,14 @@ pub fn Lexer.unquote(self, text: Str) -> Str? {
   ending = enclosed.string_ending(text, start, quote, @word_chars)
   is_whole = ending.is_closed and ending.at == text.size
   if is_whole { text[start..text.size - quote.close.size] } else { none }
+}
+
+// Whether a quote's opener starts with `text`, and goes on with some quote's opener or closer.
+pub fn Lexer.is_string_prefix(self, text: Str) -> Bool {
+  @quotes.any(quote => {
+    rest = quote.open.strip_prefix(text) else return false
+    @quotes.any(other => rest.starts_with(other.open) or rest.starts_with(other.close))
+  })
 }
 
 // A delimiter such as "end" isn't found at the front of a longer word, such as "ending".

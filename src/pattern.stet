@@ -55,6 +55,7 @@ pub type PatternProblem =
   | words_touch(Text, Text)
   | has_comment
   | unclosed_string
+  | prefix_touches_string(Text, Text)
 
 PatternProblem is Shown {
   fn text(self) -> Text {
@@ -87,6 +88,9 @@ PatternProblem is Shown {
         + "word, so put a space there if two tokens are meant"
       :has_comment => "part of it is a comment, which can never be matched"
       :unclosed_string => "a string in it isn't closed, or has a $ inside (try $name:string or $$)"
+      :prefix_touches_string(prefix, name) => "the prefix '{prefix}' is part of the string, "
+        + "which ${name}:string alone takes, "
+        + "so take the prefix out, or put a space there if two tokens are meant"
     }
   }
 }
@@ -300,7 +304,8 @@ fn look_ahead(elements: [Element], start: Size, edit stops: List<Wanted>) -> Ahe
   if depth > 0 { :token } else { :no_token }  // An unclosed part is refused for that.
 }
 
-// Also returns the problem with the first word that touches what it shouldn't.
+// Also returns the problem with the first word that touches what it shouldn't, or else the first
+// prefix.
 fn read_elements(pattern: Str, lexer: Lexer, choices: [Choice]) -> (List<Element>, PatternProblem?)
     fails PatternProblem {
   var elements = List<Element>(), spacing = Spacing {}, rest = pattern
@@ -316,22 +321,61 @@ fn read_elements(pattern: Str, lexer: Lexer, choices: [Choice]) -> (List<Element
       elements.push(mark)
     } else {
       capture = take_capture(edit rest, lexer, choices)
-      spacing.add(capture.edge(lexer))
+      spacing.add_capture(capture, lexer)
       elements.push(capture)
     }
   }
 
-  (elements, spacing.problem)
+  (elements, spacing.word_problem else spacing.prefix_problem)
 }
 
-// Watches for words that touch. It isn't told of a part's marks, since they keep nothing apart.
-data Spacing { last: Edge = :other, problem: PatternProblem? = none }
+// Watches for words that touch, and for a prefix that touches a string. It isn't told of a part's
+// marks, since they keep nothing apart.
+data Spacing {
+  last: Edge = :other,
+  tail: Tail = :spelled([]),
+  word_problem: PatternProblem? = none,
+  prefix_problem: PatternProblem? = none,
+}
 
 // What a piece of a pattern has at one end. A word taker is a capture that could take a word.
 type Edge = word(Text) | word_taker(Text) | other
 
-fn Spacing.add(edit self, take edge: Edge) {
-  @problem = @problem else match (@last, edge) {
+// What the pattern so far ends in: spelled-out tokens with no space among or after them, or a
+// choice.
+type Tail = spelled(List<Text>) | choice(List<Literal>)
+
+// `literals` are the tokens of `text`.
+fn Spacing.add_text(edit self, text: Str, literals: [Literal], lexer: Lexer) {
+  var front = Edge.other, back = Edge.other
+  if literals.first() is some(first) and first.is_word(lexer) and text.starts_with(first.text) {
+    front = :word(first.text)
+  }
+
+  if literals.last() is some(last) and last.is_word(lexer) and text.ends_with(last.text) {
+    back = :word(last.text)
+  }
+
+  @add_edge(front)
+  @last = back
+  @tail.add_text(text, literals)
+}
+
+fn Spacing.add_capture(edit self, capture: Element, lexer: Lexer) {
+  @add_edge(capture.edge(lexer))
+  before = replace(edit @tail, :spelled([]))
+  :token(step) = capture else return
+  match step.action {
+    :token(:one_of(literals)) => @tail = :choice(literals)
+    :token(:string) => if @prefix_problem is none and before.find_prefix(lexer) is some(prefix) {
+      @prefix_problem = :prefix_touches_string(prefix, step.name else "_")
+    }
+    else => {}
+  }
+}
+
+fn Spacing.add_edge(edit self, take edge: Edge) {
+  @word_problem = @word_problem else match (@last, edge) {
     (:word(first), :word(second)) => PatternProblem.words_touch(first, second)
     (:word(_), :word_taker(name)) | (:word_taker(name), :word(_)) =>
       PatternProblem.touches_word(name)
@@ -350,6 +394,38 @@ fn Element.edge(self, lexer: Lexer) -> Edge {
   }
 }
 
+fn Tail.add_text(edit self, text: Str, literals: [Literal]) {
+  var tokens = List<Text>(), before = text
+  for literal in reverse literals {
+    before = before.strip_suffix(literal.text) else break
+    tokens.push(literal.text)
+  }
+
+  tokens.reverse()
+  if before.is_empty() and edit self is :spelled(earlier) {
+    earlier.append(tokens)
+  } else {
+    self = :spelled(tokens)
+  }
+}
+
+// Returns the longest prefix that its last tokens spell, or the first that's in its choice.
+fn Tail.find_prefix(self, lexer: Lexer) -> Text? {
+  match self {
+    :choice(literals) => literals.first_where(literal => lexer.is_string_prefix(literal.text))?.text
+    :spelled(tokens) => {
+      text = tokens.join("")
+      var rest = text[..]
+      for token in tokens {
+        if lexer.is_string_prefix(rest) { return rest }
+        rest = rest.trim_prefix(token)
+      }
+
+      none
+    }
+  }
+}
+
 // Takes the tokens that are spelled out before the next capture or mark.
 fn take_literals(edit rest: Str, lexer: Lexer, edit spacing: Spacing) -> List<Literal>
     fails PatternProblem {
@@ -358,17 +434,7 @@ fn take_literals(edit rest: Str, lexer: Lexer, edit spacing: Spacing) -> List<Li
   text = take_plain_text(edit rest)
   if text.is_empty() { return [] }
   literals = read_literals(text, lexer)
-  var front = Edge.other, back = Edge.other
-  if literals.first() is some(first) and first.is_word(lexer) and text.starts_with(first.text) {
-    front = :word(first.text)
-  }
-
-  if literals.last() is some(last) and last.is_word(lexer) and text.ends_with(last.text) {
-    back = :word(last.text)
-  }
-
-  spacing.add(front)
-  spacing.last = back
+  spacing.add_text(text, literals, lexer)
   literals
 }
 

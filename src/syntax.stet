@@ -33,7 +33,7 @@ internal spec fn Comment.has_delimiters(self) -> Bool {
   }
 }
 
-// One way to write a string. The opener may have a prefix, as r" does.
+// One way to write a string. The opener may have a prefix, as r" does, which is part of the string.
 pub data Quote { open: Text, close: Text, escape: Escape = :prefix('\\'), reach: Reach = :one_line }
 
 // How a string can hold its own closer: after a character such as a backslash, written twice as
