@@ -1,4 +1,5 @@
 import random
+import server/scenarios { CommandResult, run_command, write_file }
 
 const sample: [u8] = embed "sample.py"
 
@@ -90,4 +91,24 @@ test "the same is listed wherever lines are continued, and however they end" (se
 test "a type or a default is printed as it's written, even across lines" {
   expect report_on(`def f(a: b |\⏎ c = 1 + \⏎ 2): pass`)
     == ["1: function name=<f>", "1:   parameter=<a> type=<b |\\\n c> default=<1 + \\\n 2>"]
+}
+
+// Runs commands on a machine that has these files.
+fn with_files(scene: fn()) {
+  scenarios.run(main, autostart: false, files: [("folder/e.py", "import e")], () => {
+    for name in ["a", "d"] { write_file("{name}.py", "import {name}") }
+    write_file("latin.py", concat(["import b # ", [u8(0xe9)]]))
+    scene()
+  })
+}
+
+test "a file that can't be read doesn't end the run" with scenarios {
+  with_files(() => {
+    stdout = "a.py:1: import module=<a>\nd.py:1: import module=<d>\n"
+    expect run_command("a.py d.py") == CommandResult { stdout }
+
+    run = run_command("a.py latin.py missing.py d.py")
+    expect run.stdout == stdout and run.exit_code == 1
+    expect run.stderr.contains("latin.py") and run.stderr.contains("missing.py")
+  })
 }
