@@ -112,3 +112,24 @@ test "a file that can't be read doesn't end the run" with scenarios {
     expect run.stderr.contains("latin.py") and run.stderr.contains("missing.py")
   })
 }
+
+table Given | path: Str    | stdout: Str                   | reason: Str {
+  first     | "a.py"       | "a.py:1: import module=<a>\n" | ""
+  second    | "d.py"       | "d.py:1: import module=<d>\n" | ""
+  not_utf8  | "latin.py"   | ""                            | "it isn't UTF-8 text"
+  missing   | "missing.py" | ""                            | "no such file or folder"
+  folder    | "folder"     | ""                            | "it's a folder"
+}
+
+type Arguments = List<Given> where not it.is_empty()
+
+test "each file is either listed, or named with a reason" (given: Arguments) with scenarios {
+  unread = given.filter(file => not file.reason.is_empty())
+  with_files(() => {
+    expect run_command(given.map(file => file.path).join(" ")) == CommandResult {
+      exit_code: if unread.is_empty() { 0 } else { 1 },
+      stdout: given.map(file => file.stdout).join(""),
+      stderr: unread.map(file => "error: \"{file.path}\": {file.reason}\n").join(""),
+    }
+  })
+}
