@@ -37,6 +37,8 @@ demo/main.stet is a whole tool to start from. It lists the imported modules, the
 
     stet build demo/main.stet -o tmp/demo && tmp/demo demo/sample.py
 
+If it can't read a file, as when one isn't UTF-8, it names the file and the reason on standard error, goes on to the rest, and then exits with 1.
+
 ## Describing a language
 | `Syntax` field | What it holds | Default |
 |-|-|-|

@@ -92,9 +92,16 @@ fn main() -> u8 {
   }
 
   grammar = python_grammar()
+  var exit_code: u8 = 0
   for path in paths {
-    for entry in report(grammar, io.read_text("{path}")) { Console.print("{path}:{entry}") }
+    source = io.read_text("{path}") catch error {
+      Log.line("error: {error}")
+      exit_code = 1
+      continue
+    }
+
+    for entry in report(grammar, source) { Console.print("{path}:{entry}") }
   }
 
-  0
+  exit_code
 }
