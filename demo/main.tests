@@ -93,6 +93,28 @@ test "a type or a default is printed as it's written, even across lines" {
     == ["1: function name=<f>", "1:   parameter=<a> type=<b |\\\n c> default=<1 + \\\n 2>"]
 }
 
+test "a lambda's parameters aren't the function's" {
+  expect report_on("def g(key=lambda a, b: a < b, n=1): pass") == [
+    "1: function name=<g>",
+    "1:   parameter=<key> default=<lambda a, b: a < b>",
+    "1:   parameter=<n> default=<1>",
+  ]
+
+  default = "x if y else lambda a, b=2: lambda c, d: c"
+  expect report_on("def h(f={default}, t: lambda a, b: a = 1): pass") == [
+    "1: function name=<h>",
+    "1:   parameter=<f> default=<{default}>",
+    "1:   parameter=<t> type=<lambda a, b: a> default=<1>",
+  ]
+}
+
+test "a lambda with no colon hides no parameter, and a stray bracket in one is blamed" {
+  expect report_on("def f(a=lambda, b): pass")
+    == ["1: function name=<f>", "1:   parameter=<a> default=<lambda>", "1:   parameter=<b>"]
+  expect report_on("def f(a{each("=", ":")}{each("", "lambda ", "lambda b: ")}[): pass")
+    == ["1: almost a function: expected ')' before an unbalanced bracket"]
+}
+
 // Runs commands on a machine that has these files.
 fn with_files(scene: fn()) {
   scenarios.run(main, autostart: false, files: [("folder/e.py", "import e")], () => {
