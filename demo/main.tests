@@ -115,6 +115,43 @@ test "a lambda with no colon hides no parameter, and a stray bracket in one is b
     == ["1: almost a function: expected ')' before an unbalanced bracket"]
 }
 
+// Any run of these may come before an operand.
+const lead_ins: List<Text> = [
+  "lambda: ",
+  "lambda a, b: ",
+  "lambda a=1, *b, c=2,: ",
+  `lambda a={1: 2}, b=":", c=(lambda d, e: d), f=g[1:]: `,
+  "lambda a, # b:\n c: ",
+  "lambda a, \\\n b: ",
+  "x if y else ",
+]
+
+const operands: List<Text> = ["x", "lambdas", `"lambda"`, "f(lambda a, b: a, c=1)", "x[1:2, 3]"]
+
+fn random_expression(edit rng: random.Rng) -> Text {
+  before = List.filled_by(rng.below(4), _ => lead_ins[rng.below(lead_ins.size)])
+  before.join("") + operands[rng.below(operands.size)]
+}
+
+test "a heading's parameters are listed with the types and defaults that it was given" (seed: u64) {
+  var rng = random.new(seed), parameters = List<Text>()
+  var expected: List<Text> = ["1: function name=<f>"]
+  for index in 0..1 + rng.below(4) {
+    var written = "p{index}", entry = "1:   parameter=<p{index}>"
+    for (mark, name) in [(": ", "type"), ("=", "default")] {
+      if rng.below(3) == 0 { continue }
+      text = random_expression(edit rng)
+      written.add("{mark}{text}")
+      entry.add(" {name}=<{text}>")
+    }
+
+    parameters.push(written)
+    expected.push(entry)
+  }
+
+  expect report_on("def f({parameters.join(", ")}{each("", ",")}): pass") == expected
+}
+
 // Runs commands on a machine that has these files.
 fn with_files(scene: fn()) {
   scenarios.run(main, autostart: false, files: [("folder/e.py", "import e")], () => {
