@@ -1,6 +1,6 @@
 // Lists the imports, function headings and translatable strings in the given Python files.
 import io
-import islands { Capture, Captured, Choice, Grammar, Island, Lines, Quote, Syntax }
+import islands { Capture, Captured, Choice, Grammar, Island, Lines, Quote, Span, Syntax }
 
 const python = Syntax {
   comments: [:line("#")],
@@ -12,7 +12,11 @@ const python = Syntax {
   ],
 }
 
-const parameter = "$parameter $( : $type $)? $( = $default $)?"
+// Nothing from a lambda through its colon ends a type or a default. Those two share one part, since
+// each hole takes a pass over the whole source.
+const lambdas = "$<lambdas>( lambda $( $_ : $)? $_ $)*"
+const parameter = "$parameter $( $mark:mark $expression {lambdas} $)*"
+
 const strings = "$( $( $prefix:word $)? $text:string $)+"
 const imported = "$( $word:word $/ . $)+ $( as $_:word $)?"
 
@@ -22,7 +26,8 @@ fn python_grammar() -> Grammar {
   message = Island { name: "message", pattern: "$_:translator( {strings} $( , $)? )" }
   imports = Island { name: "import", pattern: "import $( ( $)? $( {imported} $/ , $)+" }
   translator = Choice { name: "translator", tokens: ["_", "gettext"] }
-  Grammar(python, [function, message, imports], [translator])
+  mark = Choice { name: "mark", tokens: [":", "="] }
+  Grammar(python, [function, message, imports], [translator, mark])
 }
 
 // Puts a space in place of each backslash that continues a line outside comments and strings. No
@@ -46,6 +51,27 @@ fn listed(captures: [Capture], source: Str) -> Text {
   captures.map(capture => "{capture.name}=<{capture.span.text_in(source)}>").join(" ")
 }
 
+// A type runs from a colon after the name to the first =, and a default from there to the end.
+fn listed_parameter(round: Captured, source: Str) -> Text {
+  var fields = List<Capture>()
+  for capture in round.all() {
+    Capture { name, span } = capture
+    after = Span { start: span.end, end: span.end }
+    match (fields.last()?.name else "", name, span.text_in(source)) {
+      (_, "parameter", _) => fields.push(capture)
+      ("parameter", "mark", ":") => fields.push(Capture { name: "type", span: after })
+      ("parameter" | "type", "mark", "=") => fields.push(Capture { name: "default", span: after })
+      else => {
+        edit field = fields[fields.size - 1].span
+        if field.start == field.end { field.start = span.start }
+        field.end = span.end
+      }
+    }
+  }
+
+  listed(fields, source)
+}
+
 fn listed_modules(captured: Captured, source: Str) -> Text {
   modules =
     captured.rounds("word").map(round => round.named("word").map(word => word.text_in(source)))
@@ -67,7 +93,7 @@ fn report(grammar: Grammar, source: Str) -> List<Text> {
 
     entries.push("{line}: {found.island} {summary}")
     for round in captured.rounds("parameter") {
-      entries.push("{line}:   {listed(round.all(), source)}")
+      entries.push("{line}:   {listed_parameter(round, source)}")
     }
   }
 
