@@ -3,6 +3,7 @@
 ## Open questions
 1. Should a prefix be refused if a choice spells only some of it? With `r` in the choice `pre` and a quote that opens with `r#"`, `$p:pre#$t:string` misses `r#"x"#` with no warning. Today it's accepted, since the ticket refuses a choice only straight before the capture.
 2. Should a lambda in another lambda's default take a colon of its own? Today each reaches just the next `:`, as the ticket says, so the demo lists `c` as a parameter of `def f(k=lambda a=lambda: 1, c=2: a)`. With brackets around the inner lambda, it doesn't.
+3. Do a parameter's stars count as its name in rule 11? Today they don't. The capture `*args` is printed as it's written, so it shows any space or continued line after the `*`.
 
 ## Rules that must always hold
 1. A match never starts inside a comment or a string, even if one of a nested comment's two delimiters begins with the other.

@@ -144,7 +144,7 @@ Spans are byte offsets into the source.
 - **`near_misses`** took a token that a pattern spells out, and then failed. Each has the `span` that fitted, a `reason`, and the `obstacle` that stopped it. A dropped round took nothing, so the reason names the required token that failed after the rounds that were taken. A `+` part with no round fails as its first round did, or "expected an item" if that was just empty. If a hole that was taken meets a closer that it didn't expect, and that has its own opener, as when `f($a, $b)` is tried on `f(1)`, the reason is `:closing_bracket`. Any other bracket that stops it short is an `:unbalanced_bracket`. An island that starts inside a match and ends outside it is a near miss too.
 - **`unclosed`** has the spans of comments and strings with no closer, which may have hidden islands.
 
-For a given grammar, time and memory grow in step with the source, apart from sorting the results, however broken it is, and even where many matches share one long list. Each call of `named` or `all` takes time in step with all that its match or round took. A choice's tokens are tried one by one, so time grows with their number too. The demo reads 128 MB of Python in about 4 seconds and 1.6 GB.
+For a given grammar, time and memory grow in step with the source, apart from sorting the results, however broken it is, and even where many matches share one long list. Each call of `named` or `all` takes time in step with all that its match or round took. A choice's tokens are tried one by one, so time grows with their number too. The demo reads one 128 MB file of Python in about 5 seconds and 1.9 GB.
 
 ## What's proved
 These hold for every grammar and source. They start from a pattern that has already been parsed, and parsing is only tested.
@@ -173,6 +173,7 @@ The claims are in islands.stet, apart from where a hole stops, which is in src/b
 - That `Grammar` accepts a good description, and gives the right error for a bad one. That includes accepting a named part whose brackets pair up, and refusing a prefix before a string.
 - Which failed attempts are near misses, with their reasons, obstacles and order, beyond what's said above.
 - `parent` and `children`, line numbers, and the text that `unquote` returns.
+- All that the demo does, such as reading a `\` before a line break as a space.
 - That time grows in step with the source. test/large.stet tries a million levels of nesting, a million failed attempts, and a million unclosed comments and strings, and test/lists.stet tries 200,000 attempts that share one list. Memory was only measured by hand.
 
 A definition could share a mistake with the code, so tests/model.tests compares whole extractions with a slow model that uses neither. Its random sources have every kind of comment, quote and line break, along with operators and unclosed comments and strings. Their delimiters all end in symbols, so tests/words.tests draws those that are words, and tests/comments.tests draws nested comments whose opener and closer overlap. Patterns with parts are tried on sources that are spelled from them and then damaged.

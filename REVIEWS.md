@@ -1,4 +1,5 @@
 # Reviews
+Each review describes the code as it was then. These have been fixed since: bugs 1 to 3 of the first, bug 1 of the second, and the demo's stopping at a file that it can't read. The two questions that the first cites from NOTES.md are settled as built.
 
 ## 2027-01-08, after named parts
 Found three bugs in the demo and one in the library. None is in named parts.
