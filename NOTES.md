@@ -1,10 +1,5 @@
 # Notes
 
-## Open questions
-1. Should a prefix be refused if a choice spells only some of it? With `r` in the choice `pre` and a quote that opens with `r#"`, `$p:pre#$t:string` misses `r#"x"#` with no warning. Today it's accepted, since the ticket refuses a choice only straight before the capture.
-2. Should a lambda in another lambda's default take a colon of its own? Today each reaches just the next `:`, as the ticket says, so the demo lists `c` as a parameter of `def f(k=lambda a=lambda: 1, c=2: a)`. With brackets around the inner lambda, it doesn't.
-3. Do a parameter's stars count as its name in rule 11? Today they don't. The capture `*args` is printed as it's written, so it shows any space or continued line after the `*`.
-
 ## Rules that must always hold
 1. A match never starts inside a comment or a string, even if one of a nested comment's two delimiters begins with the other.
 2. Every captured hole has balanced brackets.
@@ -50,4 +45,5 @@
 - A comment or a string with no closer runs to the end of the source, or of the line if it can't span lines. A hole may swallow such a string, but `$name:string` doesn't match it.
 - In the demo, a `\` straight before a line break is a space, outside comments and strings. Any other is a symbol.
 - The demo prints a module as just its words joined by dots, and other captures as they're written.
+- In the demo, a parameter's stars are no part of its name. They're printed as they're written, with any space or continued line after them.
 - In the demo, nothing from a `lambda` through the next `:` outside brackets ends a default or a type. A `lambda` with no such `:` in its parameter list is an ordinary word.

@@ -50,10 +50,6 @@ If it can't read a file, as when one isn't UTF-8, it names the file and the reas
 
 A quote's `escape` is `:prefix('\\')` (the default), `:doubled` or `:raw`. Its `reach` is `:one_line` (the default), `:many_lines`, or `:one_char` for a mark that has other uses, as in Rust's `'a'` and `&'a str`.
 
-Delimiters are fixed text, so they can't describe here-documents, regular expression literals, or quotes nested in a string's interpolation. Nor can an opener be tied to the start of a line, so Ruby's `=begin` also opens a comment in `x=begin`. Those can hide an island or give a false one, with no warning.
-
-A delimiter that ends in one of `word_chars` needn't end a word. That suits `--` where words may contain `-`, but a comment that opens with `__END__` also opens at `__END__x`.
-
 ## Patterns
 A pattern is written as the source would be. It matches whole tokens, in the same case, whatever spaces, line breaks and comments lie between them. Put one that has a `{` in backticks, so that Stet takes it as it is.
 
@@ -146,6 +142,33 @@ Spans are byte offsets into the source.
 
 For a given grammar, time and memory grow in step with the source, apart from sorting the results, however broken it is, and even where many matches share one long list. Each call of `named` or `all` takes time in step with all that its match or round took. A choice's tokens are tried one by one, so time grows with their number too. The demo reads one 128 MB file of Python in about 5 seconds and 1.9 GB.
 
+## Limits
+Each of these can hide an island, or give a false one, with no warning.
+
+### In describing a language
+- **Delimiters are fixed text.** They can't describe here-documents, regular expression literals, or quotes nested in a string's interpolation.
+- **An opener can't be tied to the start of a line.** Ruby's `=begin` also opens a comment in `x=begin`.
+- **No comment or string opens in the middle of a word.** If words may contain `-`, then `a--b` has no `--` comment, and a match can start in what you meant as one.
+- **A delimiter that ends in one of `word_chars` needn't end a word.** That suits `--` where words may contain `-`, but a comment that opens with `__END__` also opens at `__END__x`.
+- **Nothing continues a line comment.** The line after C's `// note \` is read as code.
+- **An operator can take the front of a comment's opener, or of a word.** With the operator `</`, `x </* f(1) */ y` has no comment. If `-` is both an operator and one of `word_chars`, the word in `-moz-x` is `moz-x`.
+- **A `:one_char` quote can swallow a bracket.** In Ada's `Put(Character'('a'))`, it reads `'('` as a string, so the call ends a bracket early.
+- **A soft hyphen and a few other unseen characters are letters,** such as U+180E and U+2061. One that touches a word makes it a different word.
+
+### In patterns
+- **A pattern can't stop at a line's end.** A line break is like any other space, so a name that ends one line and a `(` that starts the next look like a call.
+- **A part's marks can split an operator.** With the operator `+=`, the pattern `$x:word $( + $)?= $v;` is accepted, but doesn't find `a += 1;`.
+- **A hole between `:one_char` quotes is accepted, and finds nothing.** `'$c' =>` doesn't match `'a' =>`, where `'a'` is one token. Write `$c:string =>`.
+- **A choice that spells only some of a string's prefix is accepted.** If a quote opens with `r#"` and the choice `pre` has `r`, then `$p:pre#$t:string` doesn't find `r#"x"#`.
+
+### In the demo
+- **Any word before a string counts as its prefix,** so `_("a" or "b")` is listed as a message.
+- **A message inside an f-string isn't seen,** as in `f"{_('Hello')}"`.
+- **A name is cut at `·` or `＿`,** so `def cancel·la():` is listed as `cancel`.
+- **A `>=` or `==` in a type starts a default,** so the parameter `n: n >= 0` gets the type `n >` and the default `0`.
+- **An island can run across two statements,** so `y = _` with `("a")` on the next line is listed as a message.
+- **Each lambda reaches just the next `:`,** so `c` is listed as a parameter of `def f(k=lambda a=lambda: 1, c=2: a):`. With brackets around the inner lambda, it isn't.
+
 ## What's proved
 These hold for every grammar and source. They start from a pattern that has already been parsed, and parsing is only tested.
 - No match starts inside a comment or a string, though one may start with a whole string. `unclosed` has exactly the comments and strings that have no closer.
@@ -160,7 +183,7 @@ These hold for every grammar and source. They start from a pattern that has alre
 - Every span in an extraction is within the source and splits no character.
 - No call loops forever, and only three mistakes can make one panic: asking `capture` for a name that isn't in the match's `captures`, giving `text_in` a span that doesn't fit the text, and giving `captured` a match from another extraction. That last one may just give the wrong captures. Running out of memory isn't covered.
 
-The proofs use this package's reading of your `Syntax`, which may not be your language's. No comment or string opens in the middle of a word, so if words may contain `-`, then `a--b` has no `--` comment. A match can then start in what you meant as a comment.
+The proofs use this package's reading of your `Syntax`, which may not be your language's, as the limits above show.
 
 The claims are in islands.stet, apart from where a hole stops, which is in src/balance.stet, and `named`, which is in src/rounds.stet. They use the definitions of a comment, a string and a token in src/reading.stet and src/enclosed.stet, applied to just the delimiters in your `Syntax`, and the definitions of a fit and its rounds in src/fitting.stet.
 
