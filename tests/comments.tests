@@ -1,5 +1,6 @@
 // A nested comment is written a level at a time, so that a test knows where it ends without lexing.
-import islands { Grammar, Island, Span, Syntax }
+import islands { Span, Syntax }
+import ./helpers { grammar_for, texts_of }
 
 type Move = open | close | call
 
@@ -9,8 +10,7 @@ const delimiters: List<Text> = ["#", "##", "#+", "+#", "#+#", "#a", "a", "a#", "
 test "nothing is found in a nested comment, however its delimiters overlap" (moves: List<Move>) {
   opener = each(delimiters)
   closer = each(delimiters.filter(other => other != opener))
-  call = Island { name: "call", pattern: "$name:word()" }
-  grammar = Grammar(Syntax { comments: [:nested(opener, closer)] }, [call])
+  grammar = grammar_for("$name:word()", Syntax { comments: [:nested(opener, closer)] })
 
   var comment = copy opener, depth = 1
   for move in moves {
@@ -34,6 +34,6 @@ test "nothing is found in a nested comment, however its delimiters overlap" (mov
 
   source = "{comment} {closer} g()"
   closed = grammar.extract(source)
-  expect closed.matches.map(found => "{found.span.text_in(source)}") == ["g()"]
+  expect texts_of(closed.matches, source) == ["g()"]
   expect closed.unclosed.is_empty()
 }

@@ -1,5 +1,6 @@
 // Sources and descriptions that nobody would write on purpose.
 import islands { Comment, Escape, Grammar, Island, Quote, Reach, Syntax, SyntaxError }
+import ./helpers { grammar_for }
 
 // A small alphabet makes delimiters overlap each other, and turn up in the source.
 table Mark  | written: Str {
@@ -84,7 +85,7 @@ test "any quote is either refused for a reason, or can be closed" (
 test "any pattern is either refused or usable" (text: List<Mark>, source: List<Mark>) {
   (capture, word) = each(("", ""), ("$_:word $first:word ", "a é "))
   pattern = capture + spelled(text)
-  grammar = Grammar(Syntax {}, [Island { name: "odd", pattern }]) catch _ { return }
+  grammar = grammar_for(pattern, Syntax {}) catch _ { return }
   expect_readable_spans(grammar, spelled(source) + word + spelled(text))
 }
 
@@ -96,7 +97,7 @@ test "any run of a part's marks is either refused or usable" {
   }
 
   for text in texts {
-    grammar = Grammar(Syntax {}, [Island { name: "odd", pattern: "({text}" }]) catch _ { continue }
+    grammar = grammar_for("({text}", Syntax {}) catch _ { continue }
     expect_readable_spans(grammar, "(é é) (é) é) ((é)) ()) ( é")
   }
 }

@@ -1,6 +1,7 @@
 // Compares the package with a slow model that shares none of its code.
 import islands { Captured, Choice, Grammar, Island, PatternError }
 import random
+import ./helpers { grammar_for_all }
 import ./samples { Piece, Range, Sample, language, pairs, random_plain_token, random_sample, words }
 
 const stops: List<Text> = [";", "["]
@@ -435,9 +436,10 @@ fn as_missed(miss: islands.NearMiss) -> Missed {
   }
 }
 
-fn grammar_for(patterns: [List<Node>]) -> Grammar {
-  sought = patterns.map(nodes => Island { name: written(nodes), pattern: written(nodes) })
-  Grammar(language, sought, [Choice { name: "stop", tokens: stops }])
+fn drawn_grammar(patterns: [List<Node>]) -> Grammar {
+  grammar_for_all(patterns.map(nodes => written(nodes)), language, [
+    Choice { name: "stop", tokens: stops },
+  ])
 }
 
 fn compare_with_model(seed: u64) -> (Sample, Outcome) {
@@ -454,12 +456,12 @@ fn compare_parts_with_model(seed: u64) -> Outcome {
   while patterns.size < 2 {
     nodes = random_pattern_with_parts(edit rng)
     if followers_in(nodes).any((_, next) => next.has(:hole)) {
-      expect grammar_for([nodes]) fails PatternError {
+      expect drawn_grammar([nodes]) fails PatternError {
         problem: :hole_without_end(_) | :hole_may_lack_end(_),
         ..,
       }
     } else if may_capture_lone_bracket(nodes) {
-      expect grammar_for([nodes]) fails PatternError { problem: :unbalanced_part(_), .. }
+      expect drawn_grammar([nodes]) fails PatternError { problem: :unbalanced_part(_), .. }
       patterns.push(without_part_names(nodes))
     } else {
       patterns.push(nodes)
@@ -476,8 +478,8 @@ fn compare_parts_with_model(seed: u64) -> Outcome {
 // This compares the package with itself, so it doesn't rest on the model.
 fn expect_names_change_nothing_else(patterns: [List<Node>], source: Str) {
   unnamed_patterns = patterns.map(nodes => without_part_names(nodes))
-  named = grammar_for(patterns).extract(source)
-  unnamed = grammar_for(unnamed_patterns).extract(source)
+  named = drawn_grammar(patterns).extract(source)
+  unnamed = drawn_grammar(unnamed_patterns).extract(source)
   expect named.near_misses.map(miss => (miss.span, miss.reason, miss.obstacle))
     == unnamed.near_misses.map(miss => (miss.span, miss.reason, miss.obstacle))
   expect named.matches.map(found => found.span) == unnamed.matches.map(found => found.span)
@@ -489,7 +491,7 @@ fn expect_names_change_nothing_else(patterns: [List<Node>], source: Str) {
 }
 
 fn compare(patterns: [List<Node>], sample: Sample) -> Outcome {
-  grammar = grammar_for(patterns)
+  grammar = drawn_grammar(patterns)
   actual = grammar.extract(sample.source)
   expected = modeled(patterns, sample)
   expect actual.matches.map(found => as_found(found, actual.captured(found), patterns))
@@ -582,8 +584,8 @@ test "a part is refused a name just if it could take unbalanced brackets" {
   outer = Group { nodes: inside, mark: "*", separator: none, is_named: true }
   nodes = literals("a") + [Node { name: "n", element: :group(outer) }]
   if may_capture_lone_bracket(nodes) {
-    expect grammar_for([nodes]) fails PatternError { problem: :unbalanced_part("n"), .. }
+    expect drawn_grammar([nodes]) fails PatternError { problem: :unbalanced_part("n"), .. }
   } else {
-    _ = grammar_for([nodes])
+    _ = drawn_grammar([nodes])
   }
 }

@@ -1,7 +1,6 @@
 // Patterns with optional and repeated parts.
-import islands { Choice, Extraction, Grammar, Island, PatternError, PatternProblem, Quote, Syntax }
-
-const syntax = Syntax { comments: [:block("/*", "*/")], quotes: [Quote { open: `"`, close: `"` }] }
+import islands { Captured, Choice, Syntax }
+import ./helpers { extract, matched, refusal }
 
 const message = "_( $( $( $prefix:word $)? $text:string $)+ $( , $)? )"
 const calls: List<Text> = ["f( $( $arg $/ , $)* )", "f($($arg$/,$)*)"]
@@ -17,32 +16,12 @@ const choices: List<Choice> = [
   Choice { name: "sign", tokens: ["+", "not"] },
 ]
 
-fn extract(pattern: Str, source: Str) -> Extraction {
-  Grammar(syntax, [Island { name: "sought", pattern }], choices).extract(source)
-}
-
-// Gives the matches' spans, where there's no near miss.
-fn matched(pattern: Str, source: Str) -> List<(Int, Int)> {
-  extraction = extract(pattern, source)
-  expect extraction.near_misses.is_empty()
-  extraction.matches.map(found => (Int(found.span.start), Int(found.span.end)))
-}
-
 // Shows the span, the obstacle and the reason, where there's one near miss and no match.
 fn missed(pattern: Str, source: Str) -> Text {
   extraction = extract(pattern, source)
   expect extraction.matches.is_empty()
   [miss] = extraction.near_misses else panic("one near miss")
   "{miss.span.start}-{miss.span.end} {miss.obstacle.start}-{miss.obstacle.end} {miss.reason}"
-}
-
-fn refusal(pattern: Str) -> PatternProblem? {
-  _ = extract(pattern, "") catch PatternError(error) {
-    expect "{error}".starts_with("the pattern for 'sought' can't be used: ")
-    return error.problem
-  }
-
-  none
 }
 
 test "an optional part is taken whole or dropped, and the match ends with what it took" {
@@ -166,11 +145,11 @@ test "elsewhere the marks need no spaces" {
   expect matched("=$a:word$($b:word$)?", "=a b") == [(0, 4)]
 }
 
-fn texts(captured: islands.Captured, name: Str, source: Str) -> List<Text> {
+fn texts(captured: Captured, name: Str, source: Str) -> List<Text> {
   captured.named(name).map(span => "{span.text_in(source)}")
 }
 
-fn shown(captured: islands.Captured, source: Str) -> Text {
+fn shown(captured: Captured, source: Str) -> Text {
   captured.all().map(capture => "{capture.name}={capture.span.text_in(source)}").join(" ")
 }
 
@@ -247,8 +226,8 @@ test "extractions can be compared" {
 
 // Shows where each capture is, given a pattern that matches all of the source.
 fn spans(pattern: Str, source: Str) -> Text {
-  expect matched(pattern, source) == [(0, source.size)]
-  extraction = extract(pattern, source)
+  expect matched(pattern, source, choices: choices) == [(0, source.size)]
+  extraction = extract(pattern, source, choices: choices)
   all = extraction.captured(extraction.matches[0]).all()
   all.map(capture => "{capture.name}={capture.span.start}-{capture.span.end}").join(" ")
 }
@@ -350,8 +329,9 @@ test "a part that could take unbalanced brackets can't have a name" {
     "$_:ending $)?",
   )
 
-  expect refusal(each("a $<n>( {rest}", "a $( ( $<n>( {rest} ) $)?")) == :unbalanced_part("n")
-  expect refusal("a $<_>( {rest}") is none
+  named = each("a $<n>( {rest}", "a $( ( $<n>( {rest} ) $)?")
+  expect refusal(named, choices: choices) == :unbalanced_part("n")
+  expect refusal("a $<_>( {rest}", choices: choices) is none
 }
 
 test "a named part's brackets may pair up across the parts inside it" {
@@ -364,10 +344,10 @@ test "a named part's brackets may pair up across the parts inside it" {
 
 test "a named part may have a choice of openers that share a closer" {
   blocks = Syntax { brackets: [("do", "end"), ("if", "end")] }
-  island = Island { name: "sought", pattern: "a $<n>( $_:start $_ end $)+" }
-  grammar = Grammar(blocks, [island], [Choice { name: "start", tokens: ["do", "if"] }])
+  start = Choice { name: "start", tokens: ["do", "if"] }
   source = "a do 1 end if 2 end"
-  expect grammar.extract(source).matches[0].capture("n").text_in(source) == "do 1 end if 2 end"
+  extraction = extract("a $<n>( $_:start $_ end $)+", source, blocks, [start])
+  expect extraction.matches[0].capture("n").text_in(source) == "do 1 end if 2 end"
 }
 
 test "an empty capture that's before its named part's first token is listed in source order" {

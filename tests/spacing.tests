@@ -1,5 +1,6 @@
 // A pattern is written as the source would be, so it has to find a source that's spaced as it is.
-import islands { Choice, Grammar, Island, PatternError, Quote, Syntax }
+import islands { Choice, Quote, Syntax }
+import ./helpers { extract, refusal, texts_of }
 
 const choices: List<Choice> = [
   Choice { name: "mixed", tokens: ["+", "w"] },
@@ -19,17 +20,8 @@ table Slot | kind: Str   | filling: Str | may_be_named: Bool {
 
 const gaps: List<Text> = ["", " ", "\u{a0}", "\u{200b}"]
 
-fn grammar_for(syntax: Syntax, pattern: Str) -> Grammar {
-  Grammar(syntax, [Island { name: "sought", pattern }], choices)
-}
-
-fn refusal(syntax: Syntax, pattern: Str) -> PatternError? {
-  _ = grammar_for(syntax, pattern) catch PatternError(error) { return error }
-  none
-}
-
-fn matches_all_of(grammar: Grammar, source: Str) -> Bool {
-  grammar.extract(source).matches.any(found => found.span.text_in(source) == source)
+fn matches_all_of(pattern: Str, source: Str, syntax: Syntax) -> Bool {
+  texts_of(extract(pattern, source, syntax, choices).matches, source).has(source)
 }
 
 // Tries every kind of capture between two texts.
@@ -47,11 +39,10 @@ fn expect_found_or_refused(before: Str, after: Str) {
   source = "{before}{slot.filling}{after}"
 
   // With spaces around the capture, the pattern shows whether whole tokens can match the source.
-  if matches_all_of(grammar_for(syntax, "{left} ${name}{slot.kind} {right}"), source) {
-    expect matches_all_of(grammar_for(syntax, pattern), source)
+  if matches_all_of("{left} ${name}{slot.kind} {right}", source, syntax) {
+    expect matches_all_of(pattern, source, syntax)
   } else {
-    expect refusal(syntax, pattern)
-      == PatternError { island: "sought", problem: :touches_word(name) }
+    expect refusal(pattern, syntax, choices) == :touches_word(name)
   }
 }
 
@@ -69,7 +60,7 @@ test "a part's marks make no difference to whether a capture touches a word" {
   capture = "$_{each(Slot.all).kind}"
   before = "{each("a", "é", "end", "+", `"a"`)}{each(gaps)}"
   marked = each("{before}$({capture} ;$)?", "x $({before}$)+$($({capture}$)?;$)*")
-  expect refusal(syntax, marked) == refusal(syntax, "{before}{capture} ;")
+  expect refusal(marked, syntax, choices) == refusal("{before}{capture} ;", syntax, choices)
 }
 
 // A letter straight after a capture would be part of its name or its kind.

@@ -1,5 +1,6 @@
 // A word is read whole wherever it is: in a comment, in a string, or as a name in a pattern.
-import islands { Choice, Grammar, Island, Quote, Syntax }
+import islands { Choice, Quote, Syntax }
+import ./helpers { extract, matched_texts }
 
 table Letter | written: Str {
   plain      | "a"
@@ -53,23 +54,21 @@ test "a comment or a string ends at the first closer that's not part of a longer
   text = lookalikes.map(each => each.written(shape)).join("")
   source = "{open}{after}{text}inside{before}{close}{after}outside"
 
-  found = Grammar(syntax, [Island { name: "word", pattern: "$_:word" }]).extract(source)
-  expect found.matches.map(each => "{each.span.text_in(source)}") == ["outside"]
-  expect found.unclosed.is_empty()
+  expect matched_texts("$_:word", source, syntax) == ["outside"]
 }
 
 test "any word can name a capture or a choice" (text: Text, gap: Gap) {
-  word_finder = Grammar(Syntax {}, [Island { name: "word", pattern: "$_:word" }])
+  plain = Syntax {}
   is_hole = each(true, false)
-  for word in word_finder.extract(text).matches {
+  for word in extract("$_:word", text, plain).matches {
     name = "{word.span.text_in(text)}"
     if name is "_" | "word" | "string" { continue }  // These have meanings of their own.
 
     kind = if is_hole { "" } else { ":{name}" }
     pattern = "<${name}{kind}{gap.written}>"
-    grammar = Grammar(Syntax {}, [Island { name, pattern }], [Choice { name, tokens: ["a"] }])
     source = "<a{gap.written}>"
-    captures = grammar.extract(source).matches.flat_map(found => found.captures)
+    extraction = extract(pattern, source, plain, [Choice { name, tokens: ["a"] }])
+    captures = extraction.matches.flat_map(found => found.captures)
     expect captures.map(each => (each.name, "{each.span.text_in(source)}")) == [(name, "a")]
   }
 }
