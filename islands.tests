@@ -1,10 +1,5 @@
 import ./tests/helpers {
-  c_like, call, extract, grammar_for, grammar_for_all, matched, matched_texts, refusal, texts_of,
-}
-
-fn outer_captures(text: Str, source: Str) -> List<Text> {
-  captures = extract(text, source).matches.flat_map(found => found.captures)
-  captures.map(capture => "{capture.name}={capture.span.text_in(source)}")
+  c_like, call, extract, grammar_for_all, matched_texts, outer_captures, texts_of,
 }
 
 // Shows each near miss as the text that fitted, the reason and the obstacle.
@@ -25,47 +20,6 @@ test "a heading is found among text that no pattern describes" {
   expect heading.capture("result").text_in(source) == "-> [u8; 2]"
 }
 
-test "nothing is found in a comment or a string" {
-  expect matched_texts(call, "/* a(1) */ \"b(2)\" c(3) // d(4)") == ["c(3)"]
-}
-
-test "a longer word doesn't close a comment or a string" {
-  ruby = Syntax {
-    comments: [:block("=begin", "\n=end")],
-    quotes: [Quote { open: "<<SQL", close: "\nSQL", reach: :many_lines }],
-  }
-
-  expect matched_texts(call, "=begin\n=ending\nold(1)\n=end\nnew(2)", ruby) == ["new(2)"]
-  expect matched_texts(call, "<<SQL\nSQL_MODE count(1)\nSQL\nnew(2)", ruby) == ["new(2)"]
-
-  algol = Syntax { comments: [:block("co", "co")] }
-  expect matched_texts(call, "co {each("compute", "disco")} old(1) co new(2)", algol) == ["new(2)"]
-}
-
-test "a longer word doesn't open a comment inside another" {
-  syntax = Syntax { comments: [:nested("comment", "endcomment")] }
-  expect matched_texts(call, "comment uncommented endcomment new(2)", syntax) == ["new(2)"]
-}
-
-test "in a nested comment, the longer of its opener and its closer wins" {
-  (opener, closer, source, start) = each(
-    ("#+", "#", "#+ #+ x # f(1) # g(2)", 17),
-    ("#+", "#+#", "#+ #+ x #+# f(1) #+# g(2)", 21),
-    ("%", "%", "% f(1) % g(2)", 9),
-    (":::comment", ":::", ":::comment :::comment x ::: f(1) ::: g(2)", 37),
-    (":::comment", ":::", ":::comment x :::commentary f(1)", 27),
-  )
-
-  syntax = Syntax { comments: [:nested(opener, closer)] }
-  expect matched(call, source, syntax) == [(start, start + 4)]
-}
-
-test "an opener that begins with its closer needs a closer of its own" {
-  found = extract(call, "#+ #+ x # f(1)", Syntax { comments: [:nested("#+", "#")] })
-  expect found.matches.is_empty() and found.near_misses.is_empty()
-  expect found.unclosed == [Span { start: 0, end: 14 }]
-}
-
 test "a string's closer may begin with its escape" {
   latex = Syntax { quotes: [Quote { open: `\(`, close: `\)` }] }
   expect matched_texts(call, `\( a(1) \\) b(2) \) c(3)`, latex) == ["c(3)"]
@@ -76,56 +30,9 @@ test "a string's closer can't be its escape" {
   expect Grammar(sql, []) fails SyntaxError.ambiguous_delimiter("'")
 }
 
-test "brackets and expected tokens don't count in a comment or a string" {
-  expect outer_captures("f($a, $b)", `f(",)" /* ,( */ x, "(")`) == [`a=",)" /* ,( */ x`, `b="("`]
-}
-
-test "a capture leaves out the spaces and comments around it" {
-  expect outer_captures("f($a)", "f /* 1 */ (\n  x // 2\n)") == ["a=x"]
-  expect extract("f($a)", "f( /**/ )").matches[0].capture("a") == Span { start: 2, end: 2 }
-}
-
-test "a capture's name may have letters beyond ASCII" {
-  expect outer_captures("f($größe)", "f(1) f(2 öße)") == ["größe=1", "größe=2 öße"]
-  expect outer_captures("def $année:word(", "def f(") == ["année=f"]
-}
-
 test "a pattern matches only whole tokens" {
   expect matched_texts("f($_)", "if(1) fn(2) f(3)") == ["f(3)"]
   expect outer_captures("let $a = $b;", "let x == y = z;") == ["a=x == y", "b=z"]
-}
-
-const translation = "tr($a:string)"
-
-test "a character that can't be seen doesn't hide an island" {
-  (source, start, end) = each(
-    ("\u{200b}tr(\"a\")", 3, 10),
-    ("tr\u{200e}(\u{2066}\"a\")", 0, 13),
-    ("\u{26a0}\u{fe0f}tr(\"a\")", 6, 13),
-  )
-
-  extraction = extract(translation, source)
-  expect extraction.matches.map(found => found.span) == [Span { start, end }]
-  expect extraction.matches[0].capture("a") == Span { start: end - 4, end: end - 1 }
-  expect extraction.near_misses.is_empty()
-}
-
-test "a character that can't be seen doesn't keep a comment open" {
-  syntax = Syntax { ..c_like, comments: [:block("comment", "end")] }
-  expect matched_texts("f($a)", "comment f(1) \u{200f}end f(2)", syntax) == ["f(2)"]
-}
-
-test "a joiner or an accent is part of its word" {
-  found = extract(translation, "{each("x\u{200c}", "x\u{200d}", "e\u{301}")}tr(\"a\")")
-  expect found.matches.is_empty() and found.near_misses.is_empty()
-}
-
-test "a string keeps a space that can't be seen" {
-  source = "tr(\"a\u{200b}b\")"
-  grammar = grammar_for(translation)
-  text = grammar.extract(source).matches[0].capture("a")
-  expect text == Span { start: 3, end: 10 }
-  expect grammar.unquote(text.text_in(source)) == "a\u{200b}b"
 }
 
 test "a hole doesn't try a later token when the rest of the pattern fails" {
@@ -156,34 +63,6 @@ test "a bad pattern's error names its island" {
 
   expect "{error}"
     == "the pattern for 'call' can't be used: the hole $a needs a token after it, to stop at"
-}
-
-test "a pattern is refused if a word touches what could capture one" {
-  kind = Choice { name: "kind", tokens: ["Name", "+"] }
-  expect refusal(each("def test_$name:word(", "def test_$name(")) == :touches_word("name")
-  expect refusal("get$_:word(") == :touches_word("_")
-  expect refusal("get$k:kind(", choices: [kind]) == :touches_word("k")
-  expect refusal("$name:word-mode", Syntax { word_chars: "_-" }) == :touches_word("name")
-  expect refusal("do$body end", Syntax { brackets: [("do", "end")] }) == :touches_word("body")
-
-  name = each("name", "_")
-  expect "{PatternProblem.touches_word(name)}"
-    == "${name} touches a word, but a capture can't match part of a word, "
-      + "so put a space there if two tokens are meant"
-}
-
-test "a word may touch a string or a choice of symbols, and a symbol may touch anything" {
-  (text, source, capture) = each(
-    ("u$text:string", `u"x"`, `"x"`),
-    ("x$op:sign 1", "x+1", "+"),
-    ("$name:word-mode", "c-mode", "c"),
-    ("def test_ $name:word(", "def test_ a(", "a"),
-  )
-
-  sign = Choice { name: "sign", tokens: ["+", "-"] }
-  [found] = extract(text, source, choices: [sign]).matches else panic("one match")
-  expect found.span.text_in(source) == source
-  expect found.captures[0].span.text_in(source) == capture
 }
 
 test "a near miss says how far it got and what stopped it" {

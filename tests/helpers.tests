@@ -65,3 +65,9 @@ pub fn matched_texts(pattern: Str, source: Str, syntax: Syntax = c_like) -> List
 pub fn texts_of(matches: [islands.Match], source: Str) -> List<Text> {
   matches.map(found => "{found.span.text_in(source)}")
 }
+
+// Shows what the matches captured outside the pattern's parts, each as name=text.
+pub fn outer_captures(pattern: Str, source: Str) -> List<Text> {
+  captures = extract(pattern, source).matches.flat_map(found => found.captures)
+  captures.map(capture => "{capture.name}={capture.span.text_in(source)}")
+}

@@ -1,6 +1,34 @@
 // A pattern is written as the source would be, so it has to find a source that's spaced as it is.
-import islands { Choice, Quote, Syntax }
+import islands { Choice, PatternProblem, Quote, Syntax }
 import ./helpers { extract, refusal, texts_of }
+
+test "a pattern is refused if a word touches what could capture one" {
+  kind = Choice { name: "kind", tokens: ["Name", "+"] }
+  expect refusal(each("def test_$name:word(", "def test_$name(")) == :touches_word("name")
+  expect refusal("get$_:word(") == :touches_word("_")
+  expect refusal("get$k:kind(", choices: [kind]) == :touches_word("k")
+  expect refusal("$name:word-mode", Syntax { word_chars: "_-" }) == :touches_word("name")
+  expect refusal("do$body end", Syntax { brackets: [("do", "end")] }) == :touches_word("body")
+
+  name = each("name", "_")
+  expect "{PatternProblem.touches_word(name)}"
+    == "${name} touches a word, but a capture can't match part of a word, "
+      + "so put a space there if two tokens are meant"
+}
+
+test "a word may touch a string or a choice of symbols, and a symbol may touch anything" {
+  (text, source, capture) = each(
+    ("u$text:string", `u"x"`, `"x"`),
+    ("x$op:sign 1", "x+1", "+"),
+    ("$name:word-mode", "c-mode", "c"),
+    ("def test_ $name:word(", "def test_ a(", "a"),
+  )
+
+  sign = Choice { name: "sign", tokens: ["+", "-"] }
+  [found] = extract(text, source, choices: [sign]).matches else panic("one match")
+  expect found.span.text_in(source) == source
+  expect found.captures[0].span.text_in(source) == capture
+}
 
 const choices: List<Choice> = [
   Choice { name: "mixed", tokens: ["+", "w"] },

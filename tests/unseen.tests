@@ -1,6 +1,40 @@
 // A character that can't be seen acts as the space or symbol that it is, wherever words end.
 import islands { Choice, Grammar, Island, Quote, Span, Syntax }
+import ./helpers { c_like, extract, grammar_for, matched_texts }
 import ./samples { emoji_endings, unseen_spaces }
+
+const translation = "tr($a:string)"
+
+test "a character that can't be seen doesn't hide an island" {
+  (source, start, end) = each(
+    ("\u{200b}tr(\"a\")", 3, 10),
+    ("tr\u{200e}(\u{2066}\"a\")", 0, 13),
+    ("\u{26a0}\u{fe0f}tr(\"a\")", 6, 13),
+  )
+
+  extraction = extract(translation, source)
+  expect extraction.matches.map(found => found.span) == [Span { start, end }]
+  expect extraction.matches[0].capture("a") == Span { start: end - 4, end: end - 1 }
+  expect extraction.near_misses.is_empty()
+}
+
+test "a character that can't be seen doesn't keep a comment open" {
+  syntax = Syntax { ..c_like, comments: [:block("comment", "end")] }
+  expect matched_texts("f($a)", "comment f(1) \u{200f}end f(2)", syntax) == ["f(2)"]
+}
+
+test "a joiner or an accent is part of its word" {
+  found = extract(translation, "{each("x\u{200c}", "x\u{200d}", "e\u{301}")}tr(\"a\")")
+  expect found.matches.is_empty() and found.near_misses.is_empty()
+}
+
+test "a string keeps a space that can't be seen" {
+  source = "tr(\"a\u{200b}b\")"
+  grammar = grammar_for(translation)
+  text = grammar.extract(source).matches[0].capture("a")
+  expect text == Span { start: 3, end: 10 }
+  expect grammar.unquote(text.text_in(source)) == "a\u{200b}b"
+}
 
 // Every delimiter is a word, so each depends on what's beside it.
 const wordy = Syntax {
@@ -9,7 +43,7 @@ const wordy = Syntax {
   brackets: [("do", "end")],
 }
 
-// Throughout, ~ stands for the character that's being tried.
+// From here on, ~ stands for the character that's being tried.
 table Fragment | written: Str {
   gap          | "~"
   name         | "f~"

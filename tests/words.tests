@@ -1,6 +1,29 @@
 // A word is read whole wherever it is: in a comment, in a string, or as a name in a pattern.
 import islands { Choice, Quote, Syntax }
-import ./helpers { extract, matched_texts }
+import ./helpers { call, extract, matched_texts, outer_captures }
+
+test "a longer word doesn't close a comment or a string" {
+  ruby = Syntax {
+    comments: [:block("=begin", "\n=end")],
+    quotes: [Quote { open: "<<SQL", close: "\nSQL", reach: :many_lines }],
+  }
+
+  expect matched_texts(call, "=begin\n=ending\nold(1)\n=end\nnew(2)", ruby) == ["new(2)"]
+  expect matched_texts(call, "<<SQL\nSQL_MODE count(1)\nSQL\nnew(2)", ruby) == ["new(2)"]
+
+  algol = Syntax { comments: [:block("co", "co")] }
+  expect matched_texts(call, "co {each("compute", "disco")} old(1) co new(2)", algol) == ["new(2)"]
+}
+
+test "a longer word doesn't open a comment inside another" {
+  syntax = Syntax { comments: [:nested("comment", "endcomment")] }
+  expect matched_texts(call, "comment uncommented endcomment new(2)", syntax) == ["new(2)"]
+}
+
+test "a capture's name may have letters beyond ASCII" {
+  expect outer_captures("f($größe)", "f(1) f(2 öße)") == ["größe=1", "größe=2 öße"]
+  expect outer_captures("def $année:word(", "def f(") == ["année=f"]
+}
 
 table Letter | written: Str {
   plain      | "a"
