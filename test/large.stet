@@ -1,5 +1,6 @@
 // Sources that would take hours if the work were quadratic, or overflow the stack if it recursed.
-import islands { Grammar, Island, Quote, Syntax }
+import islands { Quote, Syntax }
+import ./timing { Counts, timed }
 
 const count = 1_000_000
 
@@ -12,50 +13,28 @@ const syntax = Syntax {
   ],
 }
 
-data WrongCounts { title: Text, matches: Int, near_misses: Int, unclosed: Int }
+const patterns: List<Text> = ["$name:word($arguments)", "let $rest;", "why $rest?"]
 
-fn check(title: Str, source: Str, matches: Int, near_misses: Int, unclosed: Int = 0) {
-  grammar = Grammar(syntax, [
-    Island { name: "call", pattern: "$name:word($arguments)" },
-    Island { name: "binding", pattern: "let $rest;" },
-    Island { name: "question", pattern: "why $rest?" },
-  ])
-
-  started = Clock.monotonic()
-  found = grammar.extract(source)
-  Console.print("{title}: {Clock.monotonic() - started}")
-  counts = (found.matches.size, found.near_misses.size, found.unclosed.size)
-  if counts != (matches, near_misses, unclosed) {
-    fail WrongCounts { title, matches: counts.0, near_misses: counts.1, unclosed: counts.2 }
-  }
+fn run(title: Str, source: Str, expected: Counts) {
+  _ = timed(title, patterns, source, expected, syntax)
 }
 
 fn main() {
-  check("deep calls", "f(".repeat(count) + ")".repeat(count), matches: count, near_misses: 0)
-  check("unclosed calls", "f(".repeat(count) + ")", matches: 1, near_misses: count - 1)
-  check("holes with no end", "let ".repeat(count), matches: 0, near_misses: count)
-  check("holes with one end", "let ".repeat(count) + ";", matches: count, near_misses: 0)
-  check("holes with one closer", "({"let ".repeat(count)})", matches: 0, near_misses: count)
-  check("deep closers", "[let ".repeat(count) + "]".repeat(count), matches: 0, near_misses: count)
-  check("crossings", "let " + "why ".repeat(count) + ";?", matches: 1, near_misses: count)
-  check(
-    "deep comments",
-    "/* ".repeat(count) + "f() */ ".repeat(count) + "f()",
-    matches: 1,
-    near_misses: 0,
-  )
+  run("deep calls", "f(".repeat(count) + ")".repeat(count), Counts { matches: count })
+  run("unclosed calls", "f(".repeat(count) + ")", Counts { matches: 1, near_misses: count - 1 })
+  run("holes with no end", "let ".repeat(count), Counts { near_misses: count })
+  run("holes with one end", "let ".repeat(count) + ";", Counts { matches: count })
+  run("holes with one closer", "({"let ".repeat(count)})", Counts { near_misses: count })
+  run("deep closers", "[let ".repeat(count) + "]".repeat(count), Counts { near_misses: count })
+  run("crossings", "let " + "why ".repeat(count) + ";?", Counts { matches: 1, near_misses: count })
+  run("deep comments", "/* ".repeat(count) + "f() */ ".repeat(count) + "f()", Counts { matches: 1 })
 
   for opener in ["/* ", "<!-- ", "«»»", `\"`] {
-    check("{opener} with no closer", opener.repeat(count), matches: 0, near_misses: 0, unclosed: 1)
+    run("{opener} with no closer", opener.repeat(count), Counts { unclosed: 1 })
   }
 
-  check(
-    "closers inside words",
-    "co " + "coco ".repeat(count) + "co f()",
-    matches: 1,
-    near_misses: 0,
-  )
-  check("unclosed lines", "f() \"\r".repeat(count), matches: count, near_misses: 0, unclosed: count)
-  check("line comments", "f() # g()\r".repeat(count), matches: count, near_misses: 0)
-  check("lone apostrophes", "'f() ".repeat(count), matches: count, near_misses: 0)
+  run("closers inside words", "co " + "coco ".repeat(count) + "co f()", Counts { matches: 1 })
+  run("unclosed lines", "f() \"\r".repeat(count), Counts { matches: count, unclosed: count })
+  run("line comments", "f() # g()\r".repeat(count), Counts { matches: count })
+  run("lone apostrophes", "'f() ".repeat(count), Counts { matches: count })
 }

@@ -1,26 +1,13 @@
 // Long lists that many attempts share, which would take hours if each went over them again.
-import islands { Extraction, Grammar, Island, Span, Syntax }
+import islands { Span }
+import ./timing { Counts, check, timed }
 
 const count = 200_000
 const binding = "let $( $x $/ , $)+ ;"
 
-data WrongAnswer { what: Text }
-
-fn check(what: Str, is_right: Bool) {
-  if not is_right { fail WrongAnswer { what } }
-}
-
-fn extract(title: Str, pattern: Str, source: Str, matches: Int, near_misses: Int) -> Extraction {
-  started = Clock.monotonic()
-  found = Grammar(Syntax {}, [Island { name: title, pattern }]).extract(source)
-  Console.print("{title}: {Clock.monotonic() - started}")
-  check(title, found.matches.size == matches and found.near_misses.size == near_misses)
-  found
-}
-
 fn check_shared_matches() {
   source = "let a,".repeat(count) + "b;"
-  found = extract("matches in one list", binding, source, matches: count, near_misses: 0)
+  found = timed("matches in one list", [binding], source, Counts { matches: count })
   first = found.captured(found.matches[0])
   check("the first's rounds", first.rounds("x").size == count + 1)
   check("the first's captures", first.named("x").size == count + 1)
@@ -31,7 +18,7 @@ fn check_shared_matches() {
 
 fn check_shared_near_misses() {
   source = "let a,".repeat(count)
-  found = extract("near misses in one list", binding, source, matches: 0, near_misses: count)
+  found = timed("near misses in one list", [binding], source, Counts { near_misses: count })
   comma = Span { start: source.size - 1, end: source.size }
   check(
     "the near misses",
@@ -43,7 +30,7 @@ fn check_shared_near_misses() {
 fn check_shared_named_part() {
   pattern = "let $<all>( $<one>( $<stars>( * $)* $x $)? $/ , $)+ ;"
   source = "let a, ".repeat(count) + "b;"
-  found = extract("named parts in one list", pattern, source, matches: count, near_misses: 0)
+  found = timed("named parts in one list", [pattern], source, Counts { matches: count })
   for each in found.matches {
     whole = Span { start: each.span.start + "let ".size, end: source.size - 1 }
     check("a whole list's span", each.capture("all") == whole)
@@ -56,24 +43,32 @@ fn check_shared_named_part() {
 // Every match takes one short round, after a long one has been tried inside it and dropped.
 fn check_dropped_rounds() {
   pattern = "a $( $x:word $( $( $_:word $)* ; $)? $)?"
-  found = extract(
-    "dropped rounds",
-    pattern,
-    "a ".repeat(count),
+  found = timed("dropped rounds", [pattern], "a ".repeat(count), Counts {
     matches: count / 2 + 1,
     near_misses: count / 2 - 1,
-  )
+  })
+
   check("the short reads", found.matches.all(each => found.captured(each).all().size <= 1))
 }
 
 fn check_deep_pattern() {
   depth = 20_000
   pattern = "a {"$( ".repeat(depth)}$x:word {"$)+ ".repeat(depth)}"
-  found = extract("deep parts", pattern, "a b c; a;", matches: 1, near_misses: 1)
+  found = timed("deep parts", [pattern], "a b c; a;", Counts { matches: 1, near_misses: 1 })
   check("the deep captures", found.captured(found.matches[0]).named("x").size == 2)
 
-  named = extract("deep named part", "b $<n>( {pattern} $)?", "b a c", matches: 1, near_misses: 0)
+  named = timed("deep named part", ["b $<n>( {pattern} $)?"], "b a c", Counts { matches: 1 })
   check("the deep span", named.matches[0].capture("n") == Span { start: 2, end: 5 })
+}
+
+fn check_shared_inner_list() {
+  pattern = "$_:word $( $( . $x:word $)+ $/ , $)+ ;"
+  _ = timed("one inner list", [pattern], "a.".repeat(count) + "b;", Counts { matches: count })
+}
+
+fn check_deep_calls() {
+  source = "f(".repeat(count) + ",a)".repeat(count)
+  _ = timed("deep calls", ["f( $( $x $/ , $)* $( , a $)? )"], source, Counts { matches: count })
 }
 
 fn main() {
@@ -82,15 +77,6 @@ fn main() {
   check_shared_named_part()
   check_dropped_rounds()
   check_deep_pattern()
-
-  path = "a.".repeat(count) + "b;"
-  _ = extract(
-    "one inner list",
-    "$_:word $( $( . $x:word $)+ $/ , $)+ ;",
-    path,
-    matches: count,
-    near_misses: 0,
-  )
-  calls = "f(".repeat(count) + ",a)".repeat(count)
-  _ = extract("deep calls", "f( $( $x $/ , $)* $( , a $)? )", calls, matches: count, near_misses: 0)
+  check_shared_inner_list()
+  check_deep_calls()
 }
