@@ -65,6 +65,34 @@ test "a bad pattern's error names its island" {
     == "the pattern for 'call' can't be used: the hole $a needs a token after it, to stop at"
 }
 
+test "a bad pattern's error says what's wrong with it" {
+  (text, reason) = each(
+    ("$a;", "it starts with a hole, so nothing says where an island begins"),
+    ("$a:word($a)", "it captures $a twice"),
+    ("f $a:wrod", "no kind of token is called 'wrod'"),
+    (
+      "colo$(u$)?r",
+      "'colo' touches 'u', but a part can't be part of a word, "
+        + "so put a space there if two tokens are meant",
+    ),
+  )
+
+  var message = ""
+  _ = Grammar(c_like, [Island { name: "x", pattern: text }]) catch error { message = "{error}" }
+  expect message == "the pattern for 'x' can't be used: {reason}"
+}
+
+test "islands may share a name" {
+  forms = ["def $n:word", "async def $n:word"].map(text => Island { name: "def", pattern: text })
+  found = Grammar(c_like, forms).extract("async def f def 1 def ;")
+  expect found.matches.map(each => (each.island, each.span.start, each.span.end))
+    == [("def", 0, 11), ("def", 6, 11), ("def", 12, 17)]
+  expect found.matches.map(each => each.children) == [[1], [], []]
+  [miss] = found.near_misses else panic("one near miss")
+  expect miss.span == Span { start: 18, end: 21 } and miss.obstacle == Span { start: 22, end: 23 }
+  expect "{miss.reason}" == "expected a word" and found.unclosed.is_empty()
+}
+
 test "a near miss says how far it got and what stopped it" {
   expect missed_texts("_($text:string)", `_(name) _("a" + b) _("c")`)
     == ["_(|expected a string|name", `_("a"|expected ')'|+`]

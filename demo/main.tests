@@ -93,6 +93,27 @@ test "a type or a default is printed as it's written, even across lines" {
     == ["1: function name=<f>", "1:   parameter=<a> type=<b |\\\n c> default=<1 + \\\n 2>"]
 }
 
+test "a parameter's stars are printed as they're written, and so is a lone / or *" {
+  expect report_on("async def f[T](a, /, *, b: T = 1, ** kw) -> T: pass") == [
+    "1: function name=<f>",
+    "1:   parameter=<a>",
+    "1:   parameter=</>",
+    "1:   parameter=<*>",
+    "1:   parameter=<b> type=<T> default=<1>",
+    "1:   parameter=<** kw>",
+  ]
+}
+
+test "a type or a default may be empty, and only the first = starts a default" {
+  expect report_on("def f(a=, b:, c:=1, d=x:y=2): pass") == [
+    "1: function name=<f>",
+    "1:   parameter=<a> default=<>",
+    "1:   parameter=<b> type=<>",
+    "1:   parameter=<c> type=<> default=<1>",
+    "1:   parameter=<d> default=<x:y=2>",
+  ]
+}
+
 test "a lambda's parameters aren't the function's" {
   expect report_on("def g(key=lambda a, b: a < b, n=1): pass") == [
     "1: function name=<g>",
@@ -113,6 +134,16 @@ test "a lambda with no colon hides no parameter, and a stray bracket in one is b
     == ["1: function name=<f>", "1:   parameter=<a> default=<lambda>", "1:   parameter=<b>"]
   expect report_on("def f(a{each("=", ":")}{each("", "lambda ", "lambda b: ")}[): pass")
     == ["1: almost a function: expected ')' before an unbalanced bracket"]
+}
+
+test "each lambda reaches just the next colon outside brackets" {
+  expect report_on("def f(k=lambda a=(lambda: 1), c=2: a): pass")
+    == ["1: function name=<f>", "1:   parameter=<k> default=<lambda a=(lambda: 1), c=2: a>"]
+  expect report_on("def f(k=lambda a=lambda: 1, c=2: a): pass") == [
+    "1: function name=<f>",
+    "1:   parameter=<k> default=<lambda a=lambda: 1>",
+    "1:   parameter=<c> default=<2: a>",
+  ]
 }
 
 // Any run of these may come before an operand.
@@ -152,12 +183,32 @@ test "a heading's parameters are listed with the types and defaults that it was 
   expect report_on("def f({parameters.join(", ")}{each("", ",")}): pass") == expected
 }
 
+test "the demo's other limits are as README.md gives them" {
+  expect report_on(`_("a" or "b")`) == [`1: message text=<"a"> prefix=<or> text=<"b">`]
+  expect report_on(`f"{_('Hello')}"`).is_empty()
+  expect report_on("def cancel{each("·", "＿")}la():") == ["1: function name=<cancel>"]
+  expect report_on(`y = _⏎("a")`) == [`1: message text=<"a">`]
+  expect report_on("def f(n: n >= 0, m: m == 1):") == [
+    "1: function name=<f>",
+    "1:   parameter=<n> type=<n >> default=<0>",
+    "1:   parameter=<m> type=<m> default=<= 1>",
+  ]
+}
+
 // Runs commands on a machine that has these files.
 fn with_files(scene: fn()) {
   scenarios.run(main, autostart: false, files: [("folder/e.py", "import e")], () => {
     for name in ["a", "d"] { write_file("{name}.py", "import {name}") }
     write_file("latin.py", concat(["import b # ", [u8(0xe9)]]))
     scene()
+  })
+}
+
+test "no file is a mistake, but an empty one isn't" with scenarios {
+  with_files(() => {
+    expect run_command("") == CommandResult { exit_code: 2, stderr: "usage: demo FILE.py...\n" }
+    write_file("empty.py", "")
+    expect run_command("empty.py") == CommandResult {}
   })
 }
 
