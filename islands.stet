@@ -14,6 +14,7 @@ import ./src/lines
 import ./src/matcher { Pattern }
 import ./src/nesting
 import ./src/pattern
+import ./src/problems
 import ./src/rounds
 import ./src/span
 import ./src/syntax as description
@@ -25,7 +26,7 @@ pub type Escape = description.Escape
 pub type Reach = description.Reach
 pub type SyntaxError = description.SyntaxError
 pub type Choice = pattern.Choice
-pub type PatternProblem = pattern.PatternProblem
+pub type PatternProblem = problems.PatternProblem
 
 pub type Extraction = findings.Extraction
 pub type Match = findings.Match

@@ -1,6 +1,6 @@
 // Works out which brackets enclose balanced text, so that a hole can pass over them in one step.
 import ./lexer { Token, are_tokens_of }
-import ./pattern { Wanted, is_among }
+import ./wanted { Wanted, any_accepts, is_among }
 
 pub type Outline {
   pub readonly tokens: List<Token>,
@@ -52,7 +52,7 @@ pub fn Outline.hole_ends(self, stops: [Wanted], source: Str) -> List<Size> {
   var ends = List<Size>.filled(@tokens.size + 1, @tokens.size)
   for at in reverse 0..@tokens.size {
     ends[at] = at
-    is_stop = pattern.any_accepts(stops, @tokens[at], source)
+    is_stop = any_accepts(stops, @tokens[at], source)
     if not is_stop and unit_end(@tokens, @run_ends, at) is some(next) { ends[at] = ends[next] }
   }
 

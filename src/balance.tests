@@ -1,6 +1,6 @@
 import ./lexer { Lexer }
-import ./pattern { Literal }
 import ./syntax { Syntax }
+import ./wanted { Literal }
 
 // Returns what a hole swallows on its way to a semicolon or a comma. Each character has to be a
 // token.

@@ -4,9 +4,10 @@ import ./balance { Outline, closes_pair, hole_end, is_balanced, is_lone_bracket,
 import ./findings { Capture, Match, MissReason, NearMiss }
 import ./lexer { Token, are_tokens_of }
 import ./pairing { is_steady, named_parts_pair_up, open_after_rounds, open_after_steps }
-import ./pattern { Part, Step, holes_wait_for_next, is_pattern }
 import ./rounds { Item, Round, RoundLog, in_source_order, refer_before }
 import ./span { Span }
+import ./steps { Part, Step, holes_wait_for_next, is_pattern }
+import ./wanted { any_accepts }
 
 part fitting, tables
 
@@ -246,7 +247,7 @@ inline fn Pattern.progress(
       :hole(stops) => {
         // Nothing but a bracket stops a hole short of its tokens.
         proof balance.hole_stops_at_bracket(tokens, marks[index], stops, source)
-        is_blocked = at < tokens.size and not pattern.any_accepts(stops, tokens[at], source)
+        is_blocked = at < tokens.size and not any_accepts(stops, tokens[at], source)
         Progress { at, is_blocked }
       }
       :rounds(inner) => match tables.outcome(inner, marks[index]) {

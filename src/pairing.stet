@@ -4,7 +4,9 @@
 // step is reached. So it's enough to walk one round of each part inside it.
 import ./balance { leaves_open }
 import ./lexer { Token }
-import ./pattern { Action, Part, PatternProblem, Wanted, is_pattern }
+import ./problems { PatternProblem }
+import ./steps { Action, Part, is_pattern }
+import ./wanted { Wanted }
 
 pub fn check_named_parts(parts: [Part]) fails PatternProblem {
   proved require is_pattern(parts)

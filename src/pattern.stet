@@ -1,99 +1,17 @@
 // Turns a pattern's text into the steps that a match takes.
 import ./chars { is_word_char }
-import ./lexer { Kind, Lexer, Token }
+import ./lexer { Lexer }
 import ./pairing
-
-// What's between $( and $). The whole pattern counts as a part too. Parts are numbered in the order
-// that they end, so each comes after those inside it, and none has to be walked by recursion.
-pub data Part {
-  steps: List<Step>,
-  names: Frozen<List<Text>>,  // Those written inside it at any depth, which its own name isn't.
-  repeat: Repeat = :optional,
-  separator: Wanted? = none,
+import ./problems { PatternProblem }
+import ./steps {
+  Part, Repeat, Step, are_joined, holds_only_before, holes_wait_for_next, is_pattern,
+  starts_with_token,
 }
-
-pub table Repeat | mark: Str {
-  optional       | "?"
-  any_number     | "*"
-  at_least_one   | "+"
-}
-
-// If a step has a name, what it passed over is captured.
-pub data Step { action: Action, name: Text? = none }
-  where name is none or not action.may_be_bracket()
-
-// A step takes one token, or swallows balanced text and stops before any of several, or takes the
-// rounds of the part that has this number.
-pub type Action = token(Wanted) | hole(List<Wanted>) | rounds(Size)
-
-pub type Wanted = word | string | one_of(List<Literal>)
-pub data Literal { kind: Kind, text: Text }
+import ./wanted { Literal, Wanted }
 
 // A kind of token that the caller defines, for a pattern to use as $name:kind. It matches any one
 // of its tokens.
 pub data Choice { name: Text, tokens: List<Text> }
-
-pub type PatternProblem =
-  | empty
-  | starts_with_hole
-  | starts_with_part
-  | hole_without_end(Text)
-  | hole_may_lack_end(Text)
-  | empty_part
-  | unclosed_part
-  | unopened_part
-  | missing_repeat
-  | invalid_separator
-  | invalid_part_name
-  | missing_name
-  | repeated_name(Text)
-  | unknown_kind(Text)
-  | invalid_choice(Text)
-  | captures_bracket(Text)
-  | unbalanced_part(Text)
-  | touches_word(Text)
-  | words_touch(Text, Text)
-  | has_comment
-  | unclosed_string
-  | prefix_touches_string(Text, Text)
-
-PatternProblem is Shown {
-  fn text(self) -> Text {
-    match self {
-      :empty => "it's empty"
-      :starts_with_hole => "it starts with a hole, so nothing says where an island begins"
-      :starts_with_part => "it starts with a part, which would find one construct several times, "
-        + "so start with a token that's always there, or write an island for each form"
-      :hole_without_end(name) => "the hole ${name} needs a token after it, to stop at"
-      :hole_may_lack_end(name) => "the hole ${name} could come last or straight before a hole, "
-        + "so it needs a token or a separator after it, whichever parts are skipped or repeated"
-      :empty_part => "a part is empty, so put something after its $( or take it out"
-      :unclosed_part => "a $( needs a $) to close it, or write $$( for a dollar sign and a bracket"
-      :unopened_part => "a $) needs a $( before it, or write $$) for a dollar sign and a bracket"
-      :missing_repeat => "a $) needs a ?, * or + straight after it"
-      :invalid_separator => "a $/ needs just one spelled-out token after it, and then $)* or $)+"
-      :invalid_part_name => "a $< needs a name and then >( straight after it, as in $<name>(, "
-        + "or write $$< for a dollar sign and a <"
-      :missing_name => "a $ needs a name after it, or write $$ for a dollar sign"
-      :repeated_name(name) => "it captures ${name} twice"
-      :unknown_kind(kind) => "no kind of token is called '{kind}'"
-      :invalid_choice(name) =>
-        "the choice '{name}' needs a name of its own and a list of single tokens"
-      :captures_bracket(name) => "${name} could capture a lone bracket, so call it $_"
-      :unbalanced_part(name) => "the part $<{name}> could capture a lone bracket, so pair each "
-        + "bracket inside it, whichever parts are skipped or repeated, or take its name off"
-      :touches_word(name) => "${name} touches a word, but a capture can't match part of a word, "
-        + "so put a space there if two tokens are meant"
-      :words_touch(first, second) => "'{first}' touches '{second}', but a part can't be part of a "
-        + "word, so put a space there if two tokens are meant"
-      :has_comment => "part of it is a comment, which can never be matched"
-      :unclosed_string => "a string in it isn't closed, or has a $ inside (try $name:string or $$)"
-      :prefix_touches_string(prefix, name) => "the prefix '{prefix}' is part of the string, "
-        + "which ${name}:string alone takes, "
-        + "so take the prefix out, or put a space there if two tokens are meant"
-    }
-  }
-}
 
 // A pattern as it's written, before its parts are gathered and each hole is given its stops.
 type Element = hole(Text) | token(TokenStep) | open(Text?) | close(Repeat, Wanted?)
@@ -177,44 +95,6 @@ pub fn parse(pattern: Str, lexer: Lexer, choices: [Choice]) -> List<Part> fails 
   // This comes last, since a space wouldn't mend a pattern that has another problem.
   if touching is some(problem) { fail problem }
   parts
-}
-
-// The whole pattern starts with a token, and each part holds only earlier ones.
-pub spec fn is_pattern(parts: [Part]) -> Bool {
-  parts.last() is some(whole)
-    and starts_with_token(whole.steps)
-    and every level, each in parts { holds_only_before(each.steps, level) }
-}
-
-spec fn starts_with_token(steps: [Step]) -> Bool {
-  steps.first() is some(first) and first.action is :token(_)
-}
-
-spec fn holds_only_before(steps: [Step], level: Int) -> Bool {
-  every step in steps {
-    if step.action is :rounds(inner) { inner < level }
-  }
-}
-
-// No hole is last or straight before a hole, and one that's before a token stops just at that.
-pub spec fn holes_wait_for_next(parts: [Part]) -> Bool {
-  (every each in parts { are_joined(each.steps) })
-    and parts.last() is some(whole)
-    and whole.steps.last() is some(last)
-    and last.action is not :hole(_)
-}
-
-spec fn are_joined(steps: [Step]) -> Bool {
-  every at in 1..steps.size { may_follow(steps[at - 1], steps[at].action) }
-}
-
-spec fn may_follow(step: Step, next: Action) -> Bool {
-  :hole(stops) = step.action else return true
-  match next {
-    :token(wanted) => stops == [wanted]
-    :hole(_) => false
-    :rounds(_) => true
-  }
 }
 
 // Returns the tokens that could come next after the hole at `hole`, which is inside the parts that
@@ -549,85 +429,3 @@ fn take_name_after(mark: Str, edit rest: Str) -> Text? {
 fn capture_name(name: Str) -> Text? {
   if name == "_" { none } else { name }
 }
-
-pub fn any_accepts(stops: [Wanted], token: Token, source: Str) -> Bool {
-  proved require token.span.is_text_of(source)
-  claim result == is_among(stops, token, source)
-
-  stops.any(wanted => wanted.accepts(token, source))
-}
-
-pub fn Wanted.accepts(self, token: Token, source: Str) -> Bool {
-  proved require token.span.is_text_of(source)
-  claim result == @describes(token, source)
-
-  match self {
-    :word => token.kind is :word
-    :string => token.kind is :string
-    :one_of(literals) => literals.any(literal => literal.accepts(token, source))
-  }
-}
-
-fn Literal.accepts(self, token: Token, source: Str) -> Bool {
-  proved require token.span.is_text_of(source)
-  claim result == @describes(token, source)
-
-  token.kind == @kind and source.bytes[token.span.start..token.span.end] == @text.bytes
-}
-
-pub spec fn is_among(stops: [Wanted], token: Token, source: Str) -> Bool {
-  any wanted in stops { wanted.describes(token, source) }
-}
-
-pub spec fn Wanted.describes(self, token: Token, source: Str) -> Bool {
-  match self {
-    :word => token.kind is :word
-    :string => token.kind is :string
-    :one_of(literals) => any literal in literals { literal.describes(token, source) }
-  }
-}
-
-spec fn Literal.describes(self, token: Token, source: Str) -> Bool {
-  span = token.span
-  token.kind == @kind
-    and span.end - span.start == @text.size
-    and appears_at(source, @text, span.start)
-}
-
-fn Action.may_be_bracket(self) -> Bool { self is :token(wanted) and wanted.may_be_bracket() }
-
-pub fn Wanted.may_be_bracket(self) -> Bool {
-  self is :one_of(literals) and literals.any(literal => literal.kind is :opener(_) | :closer(_))
-}
-
-fn Wanted.may_be_word(self, lexer: Lexer) -> Bool {
-  match self {
-    :word => true
-    :string => false
-    :one_of(literals) => literals.any(literal => literal.is_word(lexer))
-  }
-}
-
-// A bracket such as "do" counts here, though $name:word doesn't match it.
-fn Literal.is_word(self, lexer: Lexer) -> Bool {
-  @kind is :word | :opener(_) | :closer(_) and @text.chars.all(char => lexer.is_word_char(char))
-}
-
-pub fn Wanted.is_spelled_out(self) -> Bool { self is :one_of(_) }
-
-// Every near miss holds a description, so it mustn't grow with the size of a choice.
-const max_alternatives = 5
-
-pub fn Wanted.description(self) -> Text {
-  match self {
-    :word => "a word"
-    :string => "a string"
-    :one_of(literals) if literals.size <= max_alternatives => listed(literals)
-    :one_of(literals) => {
-      shown = max_alternatives - 1
-      "{listed(literals[..shown])} or one of {literals.size - shown} others"
-    }
-  }
-}
-
-fn listed(literals: [Literal]) -> Text { literals.map(literal => "'{literal.text}'").join(" or ") }

@@ -1,3 +1,4 @@
+import ./lexer { Kind }
 import ./syntax { Quote, Syntax }
 
 const script = Syntax { comments: [:line("#")], quotes: [Quote { open: `"`, close: `"` }] }
