@@ -2,7 +2,7 @@
 import ./chars { is_word_char }
 import ./lexer { Lexer }
 import ./pairing
-import ./problems { PatternProblem }
+import ./problems { PatternProblem, as_written }
 import ./steps {
   Part, Repeat, Step, are_joined, holds_only_before, holes_wait_for_next, is_pattern,
   starts_with_token,
@@ -14,7 +14,7 @@ import ./wanted { Literal, Wanted }
 pub data Choice { name: Text, tokens: List<Text> }
 
 // A pattern as it's written, before its parts are gathered and each hole is given its stops.
-type Element = hole(Text) | token(TokenStep) | open(Text?) | close(Repeat, Wanted?)
+type Element = hole(Text?) | token(TokenStep) | open(Text?) | close(Repeat, Wanted?)
 type TokenStep = Step where it.action is :token(_)
 
 // A part whose end hasn't been reached: where its $( is, its name, and what came before it.
@@ -55,11 +55,14 @@ pub fn parse(pattern: Str, lexer: Lexer, choices: [Choice]) -> List<Part> fails 
       :token(single) => single
       :hole(name) => {
         stops = stops_after(elements, at, open) else {
-          if elements.get(at + 1) is some(:open(_) | :close(_, _)) { fail :hole_may_lack_end(name) }
-          fail :hole_without_end(name)
+          if elements.get(at + 1) is some(:open(_) | :close(_, _)) {
+            fail :hole_may_lack_end(as_written(name))
+          }
+
+          fail :hole_without_end(as_written(name))
         }
 
-        Step { action: :hole(stops), name: capture_name(name) }
+        Step { action: :hole(stops), name }
       }
       :open(name) => {
         steps_before = replace(edit steps, [])
@@ -248,7 +251,7 @@ fn Spacing.add_capture(edit self, capture: Element, lexer: Lexer) {
   match step.action {
     :token(:one_of(literals)) => @tail = :choice(literals)
     :token(:string) => if @prefix_problem is none and before.find_prefix(lexer) is some(prefix) {
-      @prefix_problem = :prefix_touches_string(prefix, step.name else "_")
+      @prefix_problem = :prefix_touches_string(prefix, as_written(step.name))
     }
     else => {}
   }
@@ -267,9 +270,9 @@ fn Spacing.add_edge(edit self, take edge: Edge) {
 
 fn Element.edge(self, lexer: Lexer) -> Edge {
   match self {
-    :hole(name) => :word_taker(name)
+    :hole(name) => :word_taker(as_written(name))
     :token(step) if step.action is :token(wanted) and wanted.may_be_word(lexer) =>
-      :word_taker(step.name else "_")
+      :word_taker(as_written(step.name))
     else => :other
   }
 }
@@ -382,11 +385,11 @@ fn skip(mark: Str, edit rest: Str) -> Bool {
 fn take_capture(edit rest: Str, lexer: Lexer, choices: [Choice]) -> Element fails PatternProblem {
   claim if succeeds { rest.size < old rest.size }
 
-  name = take_name_after("$", edit rest) else fail :missing_name
+  name = capture_name(take_name_after("$", edit rest) else fail :missing_name)
   kind = take_name_after(":", edit rest) else return :hole(name)
   wanted = find_kind(kind, lexer, choices)
-  if name != "_" and wanted.may_be_bracket() { fail :captures_bracket(name) }
-  :token(Step { action: :token(wanted), name: capture_name(name) })
+  if name is some(given) and wanted.may_be_bracket() { fail :captures_bracket(given) }
+  :token(Step { action: :token(wanted), name })
 }
 
 fn find_kind(kind: Str, lexer: Lexer, choices: [Choice]) -> Wanted fails PatternProblem {
@@ -426,6 +429,7 @@ fn take_name_after(mark: Str, edit rest: Str) -> Text? {
   after[..size]
 }
 
+// A pattern writes _ for no name.
 fn capture_name(name: Str) -> Text? {
   if name == "_" { none } else { name }
 }

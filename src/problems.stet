@@ -61,3 +61,6 @@ PatternProblem is Shown {
     }
   }
 }
+
+// How a problem names a capture or a hole, which is as the pattern wrote it.
+pub fn as_written(name: Text?) -> Text { name else "_" }
