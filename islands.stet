@@ -13,6 +13,7 @@ import ./src/lexer { Lexer }
 import ./src/lines
 import ./src/matcher { Pattern }
 import ./src/nesting
+import ./src/notation
 import ./src/pattern
 import ./src/problems
 import ./src/rounds
@@ -25,7 +26,7 @@ pub type Quote = description.Quote
 pub type Escape = description.Escape
 pub type Reach = description.Reach
 pub type SyntaxError = description.SyntaxError
-pub type Choice = pattern.Choice
+pub type Choice = notation.Choice
 pub type PatternProblem = problems.PatternProblem
 
 pub type Extraction = findings.Extraction

@@ -1,5 +1,6 @@
 import ./lexer { Kind }
 import ./syntax { Quote, Syntax }
+import ./wanted { Literal }
 
 const script = Syntax { comments: [:line("#")], quotes: [Quote { open: `"`, close: `"` }] }
 

@@ -63,4 +63,4 @@ PatternProblem is Shown {
 }
 
 // How a problem names a capture or a hole, which is as the pattern wrote it.
-pub fn as_written(name: Text?) -> Text { name else "_" }
+pub fn as_written(name: Str?) -> Text { name else "_" }

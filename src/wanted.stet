@@ -53,19 +53,6 @@ pub fn Wanted.may_be_bracket(self) -> Bool {
   self is :one_of(literals) and literals.any(literal => literal.kind is :opener(_) | :closer(_))
 }
 
-pub fn Wanted.may_be_word(self, lexer: Lexer) -> Bool {
-  match self {
-    :word => true
-    :string => false
-    :one_of(literals) => literals.any(literal => literal.is_word(lexer))
-  }
-}
-
-// A bracket such as "do" counts here, though $name:word doesn't match it.
-pub fn Literal.is_word(self, lexer: Lexer) -> Bool {
-  @kind is :word | :opener(_) | :closer(_) and @text.chars.all(char => lexer.is_word_char(char))
-}
-
 pub fn Wanted.is_spelled_out(self) -> Bool { self is :one_of(_) }
 
 // Every near miss holds a description, so it mustn't grow with the size of a choice.
