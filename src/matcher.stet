@@ -4,12 +4,12 @@ import ./balance { Outline, closes_pair, hole_end, is_balanced, is_lone_bracket,
 import ./findings { Capture, Match, MissReason, NearMiss }
 import ./lexer { Token, are_tokens_of }
 import ./pairing { is_steady, named_parts_pair_up, open_after_rounds, open_after_steps }
-import ./rounds { Item, Round, RoundLog, in_source_order, refer_before }
+import ./rounds { Item, Round, RoundLog, in_source_order }
 import ./span { Span }
 import ./steps { Part, Step, holes_wait_for_next, is_pattern }
 import ./wanted { any_accepts }
 
-part fitting, tables
+part fitting, lemmas, tables
 
 pub type Pattern { pub readonly island: Text, pub readonly parts: List<Part> }
   claim is_pattern(@parts)
@@ -351,6 +351,8 @@ inline fn Pattern.candidate_at(
   claim covers(result.span, tokens, marks[0], marks[marks.size - 1])
 
   var found = @match_at(source, tokens, marks)
+
+  // With no part but the whole pattern, `captures` has everything, and the log would repeat it.
   if @parts.size > 1 {
     found.log_index = @record(source, tokens, tables, edit log, @whole(), marks)
   }

@@ -1,0 +1,248 @@
+// Proves what follows from the definitions in fitting.stet: chiefly that what a pattern captures
+// is in order, inside its match and balanced. No claim in islands.stet uses a name from this file.
+part of matcher
+
+// Whether the captures are balanced, and lie between two offsets in the order of their steps.
+spec fn Pattern.lie_between(
+  self,
+  captures: [Capture],
+  low: Int,
+  high: Int,
+  source: Str,
+  tokens: [Token],
+) -> Bool {
+  low <= high
+    and (every capture in captures {
+      capture.span.is_text_of(source)
+        and low <= capture.span.start
+        and capture.span.end <= high
+        and has_balanced_brackets(capture.span, tokens)
+    })
+    and @only_parts_overlap(captures)
+}
+
+proof fn Pattern.lie_between_joins(
+  self,
+  front: [Capture],
+  back: [Capture],
+  low: Int,
+  middle: Int,
+  next: Int,
+  high: Int,
+  source: Str,
+  tokens: [Token],
+) {
+  require @lie_between(front, low, middle, source, tokens),
+    middle <= next,
+    @lie_between(back, next, high, source, tokens)
+  claim @lie_between(front + back, low, high, source, tokens)
+}
+
+// The whole pattern starts at its first token, while a round may start with an empty hole.
+spec fn Pattern.lowest(self, tokens: [Token], level: Int, start: Int, count: Int) -> Int {
+  if level == @whole() and count > 0 and tokens.get(start) is some(first) {
+    first.span.start
+  } else {
+    end_before(tokens, start)
+  }
+}
+
+proof fn Pattern.captures_are_in_order(
+  self,
+  source: Str,
+  tokens: [Token],
+  level: Int,
+  start: Int,
+  count: Int,
+) {
+  require are_tokens_of(tokens, source),
+    0 <= level < @parts.size,
+    0 <= count,
+    0 <= start <= tokens.size,
+    start > 0 or level == @whole()
+  decreases (level, 0, count)
+  claim if @position(source, tokens, level, start, count) is some(end) {
+    @lie_between(
+      @captures(source, tokens, level, start, count),
+      @lowest(tokens, level, start, count),
+      end_before(tokens, end),
+      source,
+      tokens,
+    )
+  }
+
+  if count == 0 { return }
+  after = @position(source, tokens, level, start, count) else return
+  before = @position(source, tokens, level, start, count - 1) else return
+  @captures_are_in_order(source, tokens, level, start, count - 1)
+  step = @parts[level].steps[count - 1]
+  earlier = @captures(source, tokens, level, start, count - 1)
+  low = @lowest(tokens, level, start, count - 1)
+  middle = end_before(tokens, before)
+  high = end_before(tokens, after)
+  @named_step_is_balanced(source, tokens, level, start, count - 1)
+  own = own_capture(step, tokens, before, after)
+  if step.action is :rounds(inner) {
+    @rounds_are_in_order(source, tokens, inner, before)
+    inside = @captures_in_rounds(source, tokens, inner, before)
+
+    // A capture that isn't empty starts at a token, so only an empty one can start before its part.
+    prove every capture in inside {
+      span_between(tokens, before, after).start <= capture.span.start
+        or capture.span.start == capture.span.end
+    }
+
+    @lie_between_joins(earlier, own + inside, low, middle, middle, high, source, tokens)
+  }
+}
+
+proof fn Pattern.rounds_are_in_order(self, source: Str, tokens: [Token], level: Int, start: Int) {
+  require are_tokens_of(tokens, source), 0 <= level < @whole(), 0 < start <= tokens.size
+  decreases (level, 1, tokens.size - start)
+  claim @lie_between(
+    @captures_in_rounds(source, tokens, level, start),
+    end_before(tokens, start),
+    end_before(tokens, @rounds_end(source, tokens, level, start) else start),
+    source,
+    tokens,
+  )
+
+  end = @round_end(source, tokens, level, start) else return
+  count = @parts[level].steps.size
+  @captures_are_in_order(source, tokens, level, start, count)
+  next = after_separator(@parts[level], source, tokens, end) else return
+  @rounds_are_in_order(source, tokens, level, next)
+}
+
+proof fn Pattern.all_captures_are_in_order(
+  self,
+  source: Str,
+  tokens: [Token],
+  start: Int,
+  end: Int,
+) {
+  require are_tokens_of(tokens, source), 0 <= start, @match_end(source, tokens, start) == end
+
+  spec all = @all_captures(source, tokens, start)
+  claim is_well_nested(span_between(tokens, start, end), all, source)
+  claim is_sound(span_between(tokens, start, end), all, tokens) and @only_parts_overlap(all)
+
+  count = @parts[@whole()].steps.size
+  @captures_are_in_order(source, tokens, @whole(), start, count)
+  @sorting_nests(@captures(source, tokens, @whole(), start, count))
+}
+
+proof fn Pattern.sorting_nests(self, captures: [Capture]) {
+  require @only_parts_overlap(captures)
+  require every capture in captures { capture.span.start <= capture.span.end }
+  decreases captures.size
+
+  spec sorted = in_source_order(captures)
+  claim @only_parts_overlap(sorted)
+  claim every j in 0..sorted.size {
+    every i in 0..j { sorted[i].span.start <= sorted[j].span.start }
+  }
+
+  first = captures.first() else return
+  @sorting_nests(captures[1..])
+  prove every later in in_source_order(captures[1..]) { @may_precede(first, later) }
+}
+
+proof fn Pattern.named_step_is_balanced(
+  self,
+  source: Str,
+  tokens: [Token],
+  level: Int,
+  start: Int,
+  index: Int,
+) {
+  require 0 <= level < @parts.size, 0 <= index < @parts[level].steps.size
+  claim if @parts[level].steps[index].name is not none
+      and @position(source, tokens, level, start, index) is some(before)
+      and @position(source, tokens, level, start, index + 1) is some(after) {
+    is_balanced(tokens, before, after)
+  }
+
+  step = @parts[level].steps[index]
+  at = @position(source, tokens, level, start, index) else return
+  if step.name is not none and step.action is :rounds(inner) {
+    @rounds_leave_open(source, tokens, inner, at, at, [])
+  }
+}
+
+// The tokens from `origin` on leave open just the brackets that pairing.stet worked out.
+proof fn Pattern.steps_leave_open(
+  self,
+  source: Str,
+  tokens: [Token],
+  level: Int,
+  start: Int,
+  count: Int,
+  origin: Int,
+  open: [Int],
+) {
+  require 0 <= level < @parts.size, 0 <= count, leaves_open(tokens, origin, start, open)
+  decreases (level, 0, count)
+  claim if @position(source, tokens, level, start, count) is some(end)
+      and open_after_steps(@parts, level, count, open) is some(left) {
+    leaves_open(tokens, origin, end, left)
+  }
+
+  if count == 0 { return }
+  after = @position(source, tokens, level, start, count) else return
+  before = @position(source, tokens, level, start, count - 1) else return
+  earlier = open_after_steps(@parts, level, count - 1, open) else return
+  @steps_leave_open(source, tokens, level, start, count - 1, origin, open)
+  match @parts[level].steps[count - 1].action {
+    :token(wanted) => pairing.token_has_effect(wanted, source, tokens, origin, before, earlier)
+    :hole(_) => balance.balanced_keeps_open(tokens, origin, before, after, earlier)
+    :rounds(inner) => if is_steady(@parts, inner, earlier) {
+      @rounds_leave_open(source, tokens, inner, before, origin, earlier)
+    }
+  }
+}
+
+proof fn Pattern.rounds_leave_open(
+  self,
+  source: Str,
+  tokens: [Token],
+  level: Int,
+  start: Int,
+  origin: Int,
+  open: [Int],
+) {
+  require 0 <= level < @parts.size, is_steady(@parts, level, open)
+  require leaves_open(tokens, origin, start, open)
+  decreases (level, 1, max(tokens.size - start, 0))
+  claim if @rounds_end(source, tokens, level, start) is some(last) {
+    open_after_rounds(@parts, level, open) is some(left) and leaves_open(tokens, origin, last, left)
+  }
+
+  end = @round_end(source, tokens, level, start) else return
+  @steps_leave_open(source, tokens, level, start, @parts[level].steps.size, origin, open)
+  next = after_separator(@parts[level], source, tokens, end) else return
+  between = open_after_rounds(@parts, level, open) else return
+  if @parts[level].separator is some(separator) {
+    pairing.token_has_effect(separator, source, tokens, origin, end, between)
+  }
+
+  @rounds_leave_open(source, tokens, level, next, origin, open)
+}
+
+proof fn Pattern.failed_step_drops_round(
+  self,
+  source: Str,
+  tokens: [Token],
+  level: Int,
+  start: Int,
+  count: Int,
+) {
+  require 0 <= level < @parts.size, 0 <= count <= @parts[level].steps.size
+  require @position(source, tokens, level, start, count) is none
+  decreases @parts[level].steps.size - count
+  claim @round_end(source, tokens, level, start) is none
+
+  if count < @parts[level].steps.size {
+    @failed_step_drops_round(source, tokens, level, start, count + 1)
+  }
+}
