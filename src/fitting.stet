@@ -6,29 +6,28 @@ pub spec fn Pattern.match_end(self, source: Str, tokens: [Token], start: Int) ->
   @round_end(source, tokens, @whole(), start)
 }
 
-// Where a round of the part numbered `level` has got to after `count` steps from `start`, or none
-// if one of them fails.
+// Where a round of a part has got to after `count` steps from `start`, or none if one fails.
 spec fn Pattern.position(
   self,
   source: Str,
   tokens: [Token],
-  level: Int,
+  part_id: Int,
   start: Int,
   count: Int,
 ) -> Int? {
-  decreases (max(level, 0), 0, max(count, 0))
+  decreases (max(part_id, 0), 0, max(count, 0))
   claim if result is some(at) { start <= at <= max(start, tokens.size) }
   claim if result is some(at) {
     every fewer in 0..count {
-      @position(source, tokens, level, start, fewer) is some(before) and start <= before <= at
+      @position(source, tokens, part_id, start, fewer) is some(before) and start <= before <= at
     }
   }
 
-  claim if result is some(at) and count > 0 and level == @whole() { start < at }
+  claim if result is some(at) and count > 0 and part_id == @whole() { start < at }
 
   if count <= 0 { return start }
-  at = try @position(source, tokens, level, start, count - 1)
-  step = try (try @parts.get(level)).steps.get(count - 1)
+  at = try @position(source, tokens, part_id, start, count - 1)
+  step = try (try @parts.get(part_id)).steps.get(count - 1)
   match step.action {
     :token(wanted) => if wanted.describes(try tokens.get(at), source) { at + 1 } else { none }
     :hole(stops) => hole_end(tokens, at, stops, source)
@@ -40,23 +39,23 @@ spec fn Pattern.position(
 }
 
 // A round is taken if all its steps fit, and they take a token.
-spec fn Pattern.round_end(self, source: Str, tokens: [Token], level: Int, start: Int) -> Int? {
-  decreases (max(level, 0), 1, 0)
-  claim if result is some(end) { start < end <= tokens.size and 0 <= level < @parts.size }
+spec fn Pattern.round_end(self, source: Str, tokens: [Token], part_id: Int, start: Int) -> Int? {
+  decreases (max(part_id, 0), 1, 0)
+  claim if result is some(end) { start < end <= tokens.size and 0 <= part_id < @parts.size }
 
-  end = try @position(source, tokens, level, start, (try @parts.get(level)).steps.size)
+  end = try @position(source, tokens, part_id, start, (try @parts.get(part_id)).steps.size)
   if end > start { end } else { none }
 }
 
 // Where a part's last round ends, if it takes a first one at `start`. A separator is only taken
 // along with the round after it.
-spec fn Pattern.rounds_end(self, source: Str, tokens: [Token], level: Int, start: Int) -> Int? {
-  decreases (max(level, 0), 2, max(tokens.size - start, 0))
+spec fn Pattern.rounds_end(self, source: Str, tokens: [Token], part_id: Int, start: Int) -> Int? {
+  decreases (max(part_id, 0), 2, max(tokens.size - start, 0))
   claim if result is some(end) { start < end <= tokens.size }
 
-  end = try @round_end(source, tokens, level, start)
-  next = after_separator(@parts[level], source, tokens, end) else return end
-  @rounds_end(source, tokens, level, next) else end
+  end = try @round_end(source, tokens, part_id, start)
+  next = after_separator(@parts[part_id], source, tokens, end) else return end
+  @rounds_end(source, tokens, part_id, next) else end
 }
 
 spec fn after_separator(repeated: Part, source: Str, tokens: [Token], end: Int) -> Int? {
@@ -70,17 +69,17 @@ spec fn Pattern.captures(
   self,
   source: Str,
   tokens: [Token],
-  level: Int,
+  part_id: Int,
   start: Int,
   count: Int,
 ) -> [Capture] {
-  decreases (max(level, 0), 0, max(count, 0))
+  decreases (max(part_id, 0), 0, max(count, 0))
 
   if count <= 0 { return [] }
-  before = @position(source, tokens, level, start, count - 1) else return []
-  after = @position(source, tokens, level, start, count) else return []
-  step = @parts[level].steps[count - 1]
-  earlier = @captures(source, tokens, level, start, count - 1)
+  before = @position(source, tokens, part_id, start, count - 1) else return []
+  after = @position(source, tokens, part_id, start, count) else return []
+  step = @parts[part_id].steps[count - 1]
+  earlier = @captures(source, tokens, part_id, start, count - 1)
   own = own_capture(step, tokens, before, after)
   :rounds(inner) = step.action else return earlier + own
   earlier + own + @captures_in_rounds(source, tokens, inner, before)
@@ -95,15 +94,15 @@ spec fn Pattern.captures_in_rounds(
   self,
   source: Str,
   tokens: [Token],
-  level: Int,
+  part_id: Int,
   start: Int,
 ) -> [Capture] {
-  decreases (max(level, 0), 1, max(tokens.size - start, 0))
+  decreases (max(part_id, 0), 1, max(tokens.size - start, 0))
 
-  end = @round_end(source, tokens, level, start) else return []
-  first = @captures(source, tokens, level, start, @parts[level].steps.size)
-  next = after_separator(@parts[level], source, tokens, end) else return first
-  first + @captures_in_rounds(source, tokens, level, next)
+  end = @round_end(source, tokens, part_id, start) else return []
+  first = @captures(source, tokens, part_id, start, @parts[part_id].steps.size)
+  next = after_separator(@parts[part_id], source, tokens, end) else return first
+  first + @captures_in_rounds(source, tokens, part_id, next)
 }
 
 spec fn span_between(tokens: [Token], start: Int, end: Int) -> Span {

@@ -39,8 +39,8 @@ proof fn Pattern.lie_between_joins(
 }
 
 // The whole pattern starts at its first token, while a round may start with an empty hole.
-spec fn Pattern.lowest(self, tokens: [Token], level: Int, start: Int, count: Int) -> Int {
-  if level == @whole() and count > 0 and tokens.get(start) is some(first) {
+spec fn Pattern.lowest(self, tokens: [Token], part_id: Int, start: Int, count: Int) -> Int {
+  if part_id == @whole() and count > 0 and tokens.get(start) is some(first) {
     first.span.start
   } else {
     end_before(tokens, start)
@@ -51,20 +51,20 @@ proof fn Pattern.captures_are_in_order(
   self,
   source: Str,
   tokens: [Token],
-  level: Int,
+  part_id: Int,
   start: Int,
   count: Int,
 ) {
   require are_tokens_of(tokens, source),
-    0 <= level < @parts.size,
+    0 <= part_id < @parts.size,
     0 <= count,
     0 <= start <= tokens.size,
-    start > 0 or level == @whole()
-  decreases (level, 0, count)
-  claim if @position(source, tokens, level, start, count) is some(end) {
+    start > 0 or part_id == @whole()
+  decreases (part_id, 0, count)
+  claim if @position(source, tokens, part_id, start, count) is some(end) {
     @lie_between(
-      @captures(source, tokens, level, start, count),
-      @lowest(tokens, level, start, count),
+      @captures(source, tokens, part_id, start, count),
+      @lowest(tokens, part_id, start, count),
       end_before(tokens, end),
       source,
       tokens,
@@ -72,15 +72,15 @@ proof fn Pattern.captures_are_in_order(
   }
 
   if count == 0 { return }
-  after = @position(source, tokens, level, start, count) else return
-  before = @position(source, tokens, level, start, count - 1) else return
-  @captures_are_in_order(source, tokens, level, start, count - 1)
-  step = @parts[level].steps[count - 1]
-  earlier = @captures(source, tokens, level, start, count - 1)
-  low = @lowest(tokens, level, start, count - 1)
+  after = @position(source, tokens, part_id, start, count) else return
+  before = @position(source, tokens, part_id, start, count - 1) else return
+  @captures_are_in_order(source, tokens, part_id, start, count - 1)
+  step = @parts[part_id].steps[count - 1]
+  earlier = @captures(source, tokens, part_id, start, count - 1)
+  low = @lowest(tokens, part_id, start, count - 1)
   middle = end_before(tokens, before)
   high = end_before(tokens, after)
-  @named_step_is_balanced(source, tokens, level, start, count - 1)
+  @named_step_is_balanced(source, tokens, part_id, start, count - 1)
   own = own_capture(step, tokens, before, after)
   if step.action is :rounds(inner) {
     @rounds_are_in_order(source, tokens, inner, before)
@@ -96,22 +96,22 @@ proof fn Pattern.captures_are_in_order(
   }
 }
 
-proof fn Pattern.rounds_are_in_order(self, source: Str, tokens: [Token], level: Int, start: Int) {
-  require are_tokens_of(tokens, source), 0 <= level < @whole(), 0 < start <= tokens.size
-  decreases (level, 1, tokens.size - start)
+proof fn Pattern.rounds_are_in_order(self, source: Str, tokens: [Token], part_id: Int, start: Int) {
+  require are_tokens_of(tokens, source), 0 <= part_id < @whole(), 0 < start <= tokens.size
+  decreases (part_id, 1, tokens.size - start)
   claim @lie_between(
-    @captures_in_rounds(source, tokens, level, start),
+    @captures_in_rounds(source, tokens, part_id, start),
     end_before(tokens, start),
-    end_before(tokens, @rounds_end(source, tokens, level, start) else start),
+    end_before(tokens, @rounds_end(source, tokens, part_id, start) else start),
     source,
     tokens,
   )
 
-  end = @round_end(source, tokens, level, start) else return
-  count = @parts[level].steps.size
-  @captures_are_in_order(source, tokens, level, start, count)
-  next = after_separator(@parts[level], source, tokens, end) else return
-  @rounds_are_in_order(source, tokens, level, next)
+  end = @round_end(source, tokens, part_id, start) else return
+  count = @parts[part_id].steps.size
+  @captures_are_in_order(source, tokens, part_id, start, count)
+  next = after_separator(@parts[part_id], source, tokens, end) else return
+  @rounds_are_in_order(source, tokens, part_id, next)
 }
 
 proof fn Pattern.all_captures_are_in_order(
@@ -152,19 +152,19 @@ proof fn Pattern.named_step_is_balanced(
   self,
   source: Str,
   tokens: [Token],
-  level: Int,
+  part_id: Int,
   start: Int,
   index: Int,
 ) {
-  require 0 <= level < @parts.size, 0 <= index < @parts[level].steps.size
-  claim if @parts[level].steps[index].name is not none
-      and @position(source, tokens, level, start, index) is some(before)
-      and @position(source, tokens, level, start, index + 1) is some(after) {
+  require 0 <= part_id < @parts.size, 0 <= index < @parts[part_id].steps.size
+  claim if @parts[part_id].steps[index].name is not none
+      and @position(source, tokens, part_id, start, index) is some(before)
+      and @position(source, tokens, part_id, start, index + 1) is some(after) {
     is_balanced(tokens, before, after)
   }
 
-  step = @parts[level].steps[index]
-  at = @position(source, tokens, level, start, index) else return
+  step = @parts[part_id].steps[index]
+  at = @position(source, tokens, part_id, start, index) else return
   if step.name is not none and step.action is :rounds(inner) {
     @rounds_leave_open(source, tokens, inner, at, at, [])
   }
@@ -175,25 +175,25 @@ proof fn Pattern.steps_leave_open(
   self,
   source: Str,
   tokens: [Token],
-  level: Int,
+  part_id: Int,
   start: Int,
   count: Int,
   origin: Int,
   open: [Int],
 ) {
-  require 0 <= level < @parts.size, 0 <= count, leaves_open(tokens, origin, start, open)
-  decreases (level, 0, count)
-  claim if @position(source, tokens, level, start, count) is some(end)
-      and open_after_steps(@parts, level, count, open) is some(left) {
+  require 0 <= part_id < @parts.size, 0 <= count, leaves_open(tokens, origin, start, open)
+  decreases (part_id, 0, count)
+  claim if @position(source, tokens, part_id, start, count) is some(end)
+      and open_after_steps(@parts, part_id, count, open) is some(left) {
     leaves_open(tokens, origin, end, left)
   }
 
   if count == 0 { return }
-  after = @position(source, tokens, level, start, count) else return
-  before = @position(source, tokens, level, start, count - 1) else return
-  earlier = open_after_steps(@parts, level, count - 1, open) else return
-  @steps_leave_open(source, tokens, level, start, count - 1, origin, open)
-  match @parts[level].steps[count - 1].action {
+  after = @position(source, tokens, part_id, start, count) else return
+  before = @position(source, tokens, part_id, start, count - 1) else return
+  earlier = open_after_steps(@parts, part_id, count - 1, open) else return
+  @steps_leave_open(source, tokens, part_id, start, count - 1, origin, open)
+  match @parts[part_id].steps[count - 1].action {
     :token(wanted) => pairing.token_has_effect(wanted, source, tokens, origin, before, earlier)
     :hole(_) => balance.balanced_keeps_open(tokens, origin, before, after, earlier)
     :rounds(inner) => if is_steady(@parts, inner, earlier) {
@@ -206,43 +206,44 @@ proof fn Pattern.rounds_leave_open(
   self,
   source: Str,
   tokens: [Token],
-  level: Int,
+  part_id: Int,
   start: Int,
   origin: Int,
   open: [Int],
 ) {
-  require 0 <= level < @parts.size, is_steady(@parts, level, open)
+  require 0 <= part_id < @parts.size, is_steady(@parts, part_id, open)
   require leaves_open(tokens, origin, start, open)
-  decreases (level, 1, max(tokens.size - start, 0))
-  claim if @rounds_end(source, tokens, level, start) is some(last) {
-    open_after_rounds(@parts, level, open) is some(left) and leaves_open(tokens, origin, last, left)
+  decreases (part_id, 1, max(tokens.size - start, 0))
+  claim if @rounds_end(source, tokens, part_id, start) is some(last) {
+    open_after_rounds(@parts, part_id, open) is some(left)
+      and leaves_open(tokens, origin, last, left)
   }
 
-  end = @round_end(source, tokens, level, start) else return
-  @steps_leave_open(source, tokens, level, start, @parts[level].steps.size, origin, open)
-  next = after_separator(@parts[level], source, tokens, end) else return
-  between = open_after_rounds(@parts, level, open) else return
-  if @parts[level].separator is some(separator) {
+  end = @round_end(source, tokens, part_id, start) else return
+  @steps_leave_open(source, tokens, part_id, start, @parts[part_id].steps.size, origin, open)
+  next = after_separator(@parts[part_id], source, tokens, end) else return
+  between = open_after_rounds(@parts, part_id, open) else return
+  if @parts[part_id].separator is some(separator) {
     pairing.token_has_effect(separator, source, tokens, origin, end, between)
   }
 
-  @rounds_leave_open(source, tokens, level, next, origin, open)
+  @rounds_leave_open(source, tokens, part_id, next, origin, open)
 }
 
 proof fn Pattern.failed_step_drops_round(
   self,
   source: Str,
   tokens: [Token],
-  level: Int,
+  part_id: Int,
   start: Int,
   count: Int,
 ) {
-  require 0 <= level < @parts.size, 0 <= count <= @parts[level].steps.size
-  require @position(source, tokens, level, start, count) is none
-  decreases @parts[level].steps.size - count
-  claim @round_end(source, tokens, level, start) is none
+  require 0 <= part_id < @parts.size, 0 <= count <= @parts[part_id].steps.size
+  require @position(source, tokens, part_id, start, count) is none
+  decreases @parts[part_id].steps.size - count
+  claim @round_end(source, tokens, part_id, start) is none
 
-  if count < @parts[level].steps.size {
-    @failed_step_drops_round(source, tokens, level, start, count + 1)
+  if count < @parts[part_id].steps.size {
+    @failed_step_drops_round(source, tokens, part_id, start, count + 1)
   }
 }

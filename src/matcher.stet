@@ -22,7 +22,7 @@ pub fn Pattern.new(island: Str, take parts: List<Part>) -> Pattern {
   Pattern { island, parts }
 }
 
-// The number of the part that's the whole pattern.
+// The id of the part that's the whole pattern.
 fn Pattern.whole(self) -> Size { @parts.size - 1 }
 
 // A candidate is a place where a pattern fits, whether or not it overlaps another.
@@ -84,8 +84,8 @@ fn Pattern.search(self, source: Str, outline: Outline, edit log: RoundLog) -> At
   claim result.candidates.size == @count_fits(source, outline.tokens, outline.tokens.size)
   claim @are_all_found(source, outline.tokens, outline.tokens.size, result.candidates)
 
-  level = @whole()
-  :token(first) = @parts[level].steps[0].action else never
+  part_id = @whole()
+  :token(first) = @parts[part_id].steps[0].action else never
   var tables = @new_tables(source, outline), attempts = Attempts {}, marks = List<Size>()
   for start in 0..outline.tokens.size {
     // Whatever became of the earlier attempts, each one that fitted has given a candidate.
@@ -101,15 +101,15 @@ fn Pattern.search(self, source: Str, outline: Outline, edit log: RoundLog) -> At
 
     // Most attempts fail at once, and this spares them the rest.
     if not first.accepts(outline.tokens[start], source) {
-      proof @failed_step_drops_round(source, outline.tokens, level, start, 1)
+      proof @failed_step_drops_round(source, outline.tokens, part_id, start, 1)
       continue
     }
 
     @attempt_whole(source, outline.tokens, edit tables, edit log, start, edit marks)
-    if marks.size > @parts[level].steps.size {
+    if marks.size > @parts[part_id].steps.size {
       attempts.candidates.push(@candidate_at(source, outline.tokens, tables, edit log, marks))
     } else {
-      failure = @failure(source, outline.tokens, tables, level, marks)
+      failure = @failure(source, outline.tokens, tables, part_id, marks)
       if failure.progress.has_spelled_out {
         attempts.near_misses.push(@near_miss_at(source, outline, start, failure))
       }
@@ -168,29 +168,29 @@ inline fn Pattern.attempt(
   source: Str,
   tokens: [Token],
   tables: Tables,
-  level: Size,
+  part_id: Size,
   edit marks: List<Size>,
 ) -> Place? {
   proved require are_tokens_of(tokens, source) and @are_tables(tables, source, tokens)
-  proved require @are_marks(marks, source, tokens, tables, level)
-  claim @are_marks(marks, source, tokens, tables, level)
+  proved require @are_marks(marks, source, tokens, tables, part_id)
+  claim @are_marks(marks, source, tokens, tables, part_id)
     and marks[0] == (old marks)[0]
     and marks.size >= (old marks).size
   claim if result is some(missing) {
-    missing.level < level
+    missing.part_id < part_id
       and missing.start == marks[marks.size - 1]
       and @is_unsettled(missing, tables, tokens)
   }
 
-  claim if result is none and marks.size <= @parts[level].steps.size {
-    @has_failed(marks, source, tokens, tables, level)
+  claim if result is none and marks.size <= @parts[part_id].steps.size {
+    @has_failed(marks, source, tokens, tables, part_id)
   }
 
-  steps = @parts[level].steps
+  steps = @parts[part_id].steps
   for index in marks.size - 1..steps.size {
     invariant marks.size == index + 1
       and marks[0] == (old marks)[0]
-      and @are_marks(marks, source, tokens, tables, level)
+      and @are_marks(marks, source, tokens, tables, part_id)
 
     at = marks[index]
     match steps[index].action {
@@ -198,9 +198,9 @@ inline fn Pattern.attempt(
         if at == tokens.size or not wanted.accepts(tokens[at], source) { return none }
         marks.push(at + 1)
       }
-      :hole(_) => marks.push(tables.hole_ends[level][index][at])
+      :hole(_) => marks.push(tables.hole_ends[part_id][index][at])
       :rounds(inner) => {
-        outcome = tables.outcomes[inner].get(at) else return Place { level: inner, start: at }
+        outcome = tables.outcomes[inner].get(at) else return Place { part_id: inner, start: at }
         match outcome {
           :taken(progress, _) => marks.push(progress.at)
           :dropped(_) if @parts[inner].repeat is :at_least_one => return none
@@ -230,11 +230,11 @@ inline fn Pattern.progress(
   source: Str,
   tokens: [Token],
   tables: Tables,
-  level: Size,
+  part_id: Size,
   marks: [Size],
 ) -> Progress {
   proved require are_tokens_of(tokens, source) and @are_tables(tables, source, tokens)
-  proved require @are_marks(marks, source, tokens, tables, level)
+  proved require @are_marks(marks, source, tokens, tables, part_id)
   claim result.at == marks[marks.size - 1] and result.is_true(tokens)
 
   var progress = Progress { at: marks[0] }
@@ -242,7 +242,7 @@ inline fn Pattern.progress(
     invariant progress.at == marks[index] and progress.is_true(tokens)
 
     at = marks[index + 1]
-    progress = progress.then(match @parts[level].steps[index].action {
+    progress = progress.then(match @parts[part_id].steps[index].action {
       :token(wanted) => Progress { at, has_spelled_out: wanted.is_spelled_out() }
       :hole(stops) => {
         // Nothing but a bracket stops a hole short of its tokens.
@@ -262,7 +262,7 @@ inline fn Pattern.progress(
 
 // How far a round got, and the token that it then lacked, unless it was just empty.
 data Failure { progress: Progress, lacked: StepId? }
-data StepId { level: Size, index: Size }
+data StepId { part_id: Size, index: Size }
 
 // Says why the step after those in `marks` failed.
 inline fn Pattern.failure(
@@ -270,18 +270,18 @@ inline fn Pattern.failure(
   source: Str,
   tokens: [Token],
   tables: Tables,
-  level: Size,
+  part_id: Size,
   marks: [Size],
 ) -> Failure {
   proved require are_tokens_of(tokens, source) and @are_tables(tables, source, tokens)
-  proved require @are_marks(marks, source, tokens, tables, level)
-    and @has_failed(marks, source, tokens, tables, level)
+  proved require @are_marks(marks, source, tokens, tables, part_id)
+    and @has_failed(marks, source, tokens, tables, part_id)
   claim @is_failure(result, tokens, marks[marks.size - 1])
 
-  progress = @progress(source, tokens, tables, level, marks)
+  progress = @progress(source, tokens, tables, part_id, marks)
   index = marks.size - 1
-  :rounds(inner) = @parts[level].steps[index].action
-    else return Failure { progress, lacked: StepId { level, index } }
+  :rounds(inner) = @parts[part_id].steps[index].action
+    else return Failure { progress, lacked: StepId { part_id, index } }
 
   :dropped(first_round) = tables.outcome(inner, progress.at) else never
   Failure { ..first_round, progress: progress.then(first_round.progress) }
@@ -291,7 +291,7 @@ fn Pattern.describe(self, lacked: StepId?) -> Text {
   proved require @is_token_step(lacked)
 
   step = lacked else return "an item"
-  :token(wanted) = @parts[step.level].steps[step.index].action else never
+  :token(wanted) = @parts[step.part_id].steps[step.index].action else never
   wanted.description()
 }
 
@@ -302,23 +302,23 @@ fn Pattern.record(
   tokens: [Token],
   tables: Tables,
   edit log: RoundLog,
-  level: Size,
+  part_id: Size,
   marks: [Size],
   next: Size? = none,
 ) -> Size {
   proved require @are_tables(tables, source, tokens)
     and @are_logged(tables.outcomes, log, source, tokens)
-  proved require @are_marks(marks, source, tokens, tables, level)
-    and marks.size > @parts[level].steps.size
+  proved require @are_marks(marks, source, tokens, tables, part_id)
+    and marks.size > @parts[part_id].steps.size
   proved require if next is some(index) { index < log.size() }
   claim log.extends(old log) and result < log.size() and log.is_last(result) == (next is none)
   claim log.captures_from(result)
-    == @captures(source, tokens, level, marks[0], marks.size - 1)
+    == @captures(source, tokens, part_id, marks[0], marks.size - 1)
       + if next is some(index) { (old log).captures_from(index) } else { [] }
 
   var items = List<Item>()
-  for index, step in @parts[level].steps {
-    invariant log.captures_in(items) == @captures(source, tokens, level, marks[0], index)
+  for index, step in @parts[part_id].steps {
+    invariant log.captures_in(items) == @captures(source, tokens, part_id, marks[0], index)
 
     if step.name is some(name) {
       capture = Capture { name, span: span_of(tokens, marks[index], marks[index + 1]) }
@@ -332,7 +332,7 @@ fn Pattern.record(
     }
   }
 
-  log.add(Round { names: @parts[level].names, items, next })
+  log.add(Round { names: @parts[part_id].names, items, next })
 }
 
 inline fn Pattern.candidate_at(
@@ -447,14 +447,14 @@ spec fn Pattern.are_positions(
   marks: [Size],
   source: Str,
   tokens: [Token],
-  level: Int,
+  part_id: Int,
 ) -> Bool {
-  0 <= level < @parts.size
-    and 1 <= marks.size <= @parts[level].steps.size + 1
+  0 <= part_id < @parts.size
+    and 1 <= marks.size <= @parts[part_id].steps.size + 1
     and marks[0] <= tokens.size
-    and (marks[0] > 0 or level == @whole())
+    and (marks[0] > 0 or part_id == @whole())
     and every count, mark in marks {
-      @position(source, tokens, level, marks[0], count) is some(at) and at == mark
+      @position(source, tokens, part_id, marks[0], count) is some(at) and at == mark
     }
 }
 
@@ -465,10 +465,10 @@ spec fn Pattern.are_marks(
   source: Str,
   tokens: [Token],
   tables: Tables,
-  level: Int,
+  part_id: Int,
 ) -> Bool {
-  @are_positions(marks, source, tokens, level) and every index in 0..marks.size - 1 {
-    if @parts[level].steps[index].action is :rounds(inner) { tables.has(inner, marks[index]) }
+  @are_positions(marks, source, tokens, part_id) and every index in 0..marks.size - 1 {
+    if @parts[part_id].steps[index].action is :rounds(inner) { tables.has(inner, marks[index]) }
   }
 }
 
@@ -478,11 +478,11 @@ spec fn Pattern.has_failed(
   source: Str,
   tokens: [Token],
   tables: Tables,
-  level: Int,
+  part_id: Int,
 ) -> Bool {
-  each = @parts.get(level) else return false
+  each = @parts.get(part_id) else return false
   step = each.steps.get(marks.size - 1) else return false
-  @position(source, tokens, level, marks[0], marks.size) is none
+  @position(source, tokens, part_id, marks[0], marks.size) is none
     and if step.action is :rounds(inner) { tables.has(inner, marks[marks.size - 1]) }
 }
 
@@ -498,7 +498,7 @@ spec fn Pattern.is_failure(self, failure: Failure, tokens: [Token], start: Int) 
 
 spec fn Pattern.is_token_step(self, lacked: StepId?) -> Bool {
   id = lacked else return true
-  @parts.get(id.level) is some(each)
+  @parts.get(id.part_id) is some(each)
     and each.steps.get(id.index) is some(step)
     and step.action is :token(_)
 }

@@ -22,14 +22,14 @@ pub fn check_named_parts(parts: [Part]) fails PatternProblem {
 }
 
 // A part that's still to be walked, and the brackets that are open before it, outermost first.
-data Visit { level: Size, open: List<Int> }
+data Visit { part_id: Size, open: List<Int> }
 
 fn pairs_up(parts: [Part], outermost: Size) -> Bool {
   proved require is_pattern(parts) and outermost < parts.size
   claim if result { is_paired(parts, outermost) }
 
   if rounds_effect(parts[outermost]) is not :keeps { return false }
-  var pending: List<Visit> = [Visit { level: outermost, open: [] }]
+  var pending: List<Visit> = [Visit { part_id: outermost, open: [] }]
   while pending.pop() is some(visit) {
     decreases count_visits(parts, pending)
     invariant if are_steady(parts, pending) { is_steady(parts, outermost, []) }
@@ -43,33 +43,33 @@ fn pairs_up(parts: [Part], outermost: Size) -> Bool {
 // Whether one round leaves the same brackets open as any number of rounds has to. The parts inside
 // it are taken on trust, and added to `pending`.
 fn walk_round(parts: [Part], visit: Visit, edit pending: List<Visit>) -> Bool {
-  proved require is_pattern(parts) and visit.level < parts.size
-  proved require every each in pending { each.level < parts.size }
-  claim every each in pending { each.level < parts.size }
+  proved require is_pattern(parts) and visit.part_id < parts.size
+  proved require every each in pending { each.part_id < parts.size }
+  claim every each in pending { each.part_id < parts.size }
   claim if result and are_steady(parts, pending) {
-    are_steady(parts, old pending) and is_steady(parts, visit.level, visit.open)
+    are_steady(parts, old pending) and is_steady(parts, visit.part_id, visit.open)
   }
 
   claim if result {
     count_visits(parts, pending)
-      < count_visits(parts, old pending) + count_parts(parts, visit.level)
+      < count_visits(parts, old pending) + count_parts(parts, visit.part_id)
   }
 
   var open = copy visit.open, expected = copy visit.open
-  for done, step in parts[visit.level].steps {
+  for done, step in parts[visit.part_id].steps {
     invariant count_visits(parts, pending)
-      == count_visits(parts, old pending) + count_inner(parts, visit.level, done)
+      == count_visits(parts, old pending) + count_inner(parts, visit.part_id, done)
     invariant if are_steady(parts, pending) {
       are_steady(parts, old pending)
-        and open_after_steps(parts, visit.level, done, visit.open) is some(left)
+        and open_after_steps(parts, visit.part_id, done, visit.open) is some(left)
         and left == open
     }
 
-    if step.action is :rounds(inner) { pending.push(Visit { level: inner, open }) }
+    if step.action is :rounds(inner) { pending.push(Visit { part_id: inner, open }) }
     if not step_effect(parts, step.action).apply(edit open) { return false }
   }
 
-  rounds_effect(parts[visit.level]).apply(edit expected) and open == expected
+  rounds_effect(parts[visit.part_id]).apply(edit expected) and open == expected
 }
 
 // What a step does to the brackets that are open.
@@ -131,41 +131,41 @@ pub spec fn named_parts_pair_up(parts: [Part]) -> Bool {
   }
 }
 
-spec fn is_paired(parts: [Part], level: Int) -> Bool {
-  is_steady(parts, level, [])
-    and open_after_rounds(parts, level, []) is some(left)
+spec fn is_paired(parts: [Part], part_id: Int) -> Bool {
+  is_steady(parts, part_id, [])
+    and open_after_rounds(parts, part_id, []) is some(left)
     and left.is_empty()
 }
 
 // Whether one round leaves open what any number of them has to, here and in each part inside.
-pub spec fn is_steady(parts: [Part], level: Int, open: [Int]) -> Bool {
-  decreases (max(level, 0), 1, 0)
+pub spec fn is_steady(parts: [Part], part_id: Int, open: [Int]) -> Bool {
+  decreases (max(part_id, 0), 1, 0)
 
-  each = parts.get(level) else return false
-  left = open_after_steps(parts, level, each.steps.size, open) else return false
-  open_after_rounds(parts, level, open) == left
+  each = parts.get(part_id) else return false
+  left = open_after_steps(parts, part_id, each.steps.size, open) else return false
+  open_after_rounds(parts, part_id, open) == left
 }
 
 spec fn are_steady(parts: [Part], visits: [Visit]) -> Bool {
-  every visit in visits { is_steady(parts, visit.level, visit.open) }
+  every visit in visits { is_steady(parts, visit.part_id, visit.open) }
 }
 
-pub spec fn open_after_steps(parts: [Part], level: Int, count: Int, open: [Int]) -> [Int]? {
-  decreases (max(level, 0), 0, max(count, 0))
+pub spec fn open_after_steps(parts: [Part], part_id: Int, count: Int, open: [Int]) -> [Int]? {
+  decreases (max(part_id, 0), 0, max(count, 0))
 
   if count <= 0 { return open }
-  before = try open_after_steps(parts, level, count - 1, open)
-  match (try (try parts.get(level)).steps.get(count - 1)).action {
+  before = try open_after_steps(parts, part_id, count - 1, open)
+  match (try (try parts.get(part_id)).steps.get(count - 1)).action {
     :token(wanted) => token_effect(wanted).after(before)
     :hole(_) => before
-    :rounds(inner) if inner < level and is_steady(parts, inner, before) =>
+    :rounds(inner) if inner < part_id and is_steady(parts, inner, before) =>
       open_after_rounds(parts, inner, before)
     :rounds(_) => none
   }
 }
 
-pub spec fn open_after_rounds(parts: [Part], level: Int, open: [Int]) -> [Int]? {
-  rounds_effect(try parts.get(level)).after(open)
+pub spec fn open_after_rounds(parts: [Part], part_id: Int, open: [Int]) -> [Int]? {
+  rounds_effect(try parts.get(part_id)).after(open)
 }
 
 spec fn Effect.after(self, open: [Int]) -> [Int]? {
@@ -197,23 +197,23 @@ pub proof fn token_has_effect(
 spec fn count_visits(parts: [Part], visits: [Visit]) -> Int {
   claim result >= 0
 
-  visits.sum(visit => count_parts(parts, visit.level))
+  visits.sum(visit => count_parts(parts, visit.part_id))
 }
 
 // Counts a part and those inside it.
-spec fn count_parts(parts: [Part], level: Int) -> Int {
-  decreases (max(level, 0), 1, 0)
+spec fn count_parts(parts: [Part], part_id: Int) -> Int {
+  decreases (max(part_id, 0), 1, 0)
   claim result > 0
 
-  1 + count_inner(parts, level, parts.get(level)?.steps.size else 0)
+  1 + count_inner(parts, part_id, parts.get(part_id)?.steps.size else 0)
 }
 
-spec fn count_inner(parts: [Part], level: Int, count: Int) -> Int {
-  decreases (max(level, 0), 0, max(count, 0))
+spec fn count_inner(parts: [Part], part_id: Int, count: Int) -> Int {
+  decreases (max(part_id, 0), 0, max(count, 0))
   claim result >= 0
 
-  each = parts.get(level) else return 0
+  each = parts.get(part_id) else return 0
   step = each.steps.get(count - 1) else return 0
-  count_inner(parts, level, count - 1)
-    + if step.action is :rounds(inner) and inner < level { count_parts(parts, inner) } else { 0 }
+  count_inner(parts, part_id, count - 1)
+    + if step.action is :rounds(inner) and inner < part_id { count_parts(parts, inner) } else { 0 }
 }

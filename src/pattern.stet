@@ -44,7 +44,7 @@ pub fn parse(pattern: Str, lexer: Lexer, choices: [Choice]) -> List<Part> fails 
 
     invariant holds_only_before(steps, parts.size)
     invariant every each in open { holds_only_before(each.steps_before, parts.size) }
-    invariant every level, each in parts { holds_only_before(each.steps, level) }
+    invariant every part_id, each in parts { holds_only_before(each.steps, part_id) }
     invariant are_joined(steps) and (every each in parts { are_joined(each.steps) })
     invariant every each in open { are_joined(each.steps_before) }
     invariant if steps.last() is some(last) and last.action is :hole(stops) {

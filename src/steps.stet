@@ -1,8 +1,9 @@
 // A pattern once it's parsed: the steps that a match takes, gathered into parts.
 import ./wanted { Wanted }
 
-// What's between $( and $). The whole pattern counts as a part too. Parts are numbered in the order
-// that they end, so each comes after those inside it, and none has to be walked by recursion.
+// What's between $( and $). The whole pattern counts as a part too. A part's id is its index among
+// the pattern's parts. Those are in the order that they end, so each comes after the ones inside
+// it, and none has to be walked by recursion.
 pub data Part {
   steps: List<Step>,
   names: Frozen<List<Text>>,  // Those written inside it at any depth, which its own name isn't.
@@ -21,7 +22,7 @@ pub data Step { action: Action, name: Text? = none }
   where name is none or not action.may_be_bracket()
 
 // A step takes one token, or swallows balanced text and stops before any of several, or takes the
-// rounds of the part that has this number.
+// rounds of the part that has this id.
 pub type Action = token(Wanted) | hole(List<Wanted>) | rounds(Size)
 
 fn Action.may_be_bracket(self) -> Bool { self is :token(wanted) and wanted.may_be_bracket() }
@@ -30,16 +31,16 @@ fn Action.may_be_bracket(self) -> Bool { self is :token(wanted) and wanted.may_b
 pub spec fn is_pattern(parts: [Part]) -> Bool {
   parts.last() is some(whole)
     and starts_with_token(whole.steps)
-    and every level, each in parts { holds_only_before(each.steps, level) }
+    and every part_id, each in parts { holds_only_before(each.steps, part_id) }
 }
 
 pub spec fn starts_with_token(steps: [Step]) -> Bool {
   steps.first() is some(first) and first.action is :token(_)
 }
 
-pub spec fn holds_only_before(steps: [Step], level: Int) -> Bool {
+pub spec fn holds_only_before(steps: [Step], part_id: Int) -> Bool {
   every step in steps {
-    if step.action is :rounds(inner) { inner < level }
+    if step.action is :rounds(inner) { inner < part_id }
   }
 }
 

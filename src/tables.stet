@@ -2,8 +2,8 @@
 // don't each go over it.
 part of matcher
 
-// A part's number, and a position among the tokens.
-data Place { level: Size, start: Size }
+// A part, and a position among the tokens.
+data Place { part_id: Size, start: Size }
 
 type Tables {
   // For each part, and each of its steps that's a hole, where that ends from each position.
@@ -36,10 +36,10 @@ fn hole_tables(steps: [Step], source: Str, outline: Outline) -> List<List<Size>>
   steps.map(step => if step.action is :hole(stops) { outline.hole_ends(stops, source) } else { [] })
 }
 
-fn Tables.outcome(self, level: Size, start: Size) -> Outcome {
-  proved require @has(level, start)
+fn Tables.outcome(self, part_id: Size, start: Size) -> Outcome {
+  proved require @has(part_id, start)
 
-  @outcomes[level].get(start) else never
+  @outcomes[part_id].get(start) else never
 }
 
 // Works out a part's outcome at a place, and first any others that it depends on.
@@ -64,7 +64,7 @@ fn Pattern.settle(
     // source.
     decreases (
       count_unsettled(tables.outcomes, tokens),
-      pending.last()?.level else 0,
+      pending.last()?.part_id else 0,
       tokens.size - (pending.last()?.start else 0),
     )
     invariant @are_tables(tables, source, tokens)
@@ -88,29 +88,29 @@ fn Pattern.settle(
 }
 
 fn Tables.set(edit self, place: Place, outcome: Outcome, tokens: [Token]) {
-  proved require place.level < @outcomes.size
+  proved require place.part_id < @outcomes.size
     and place.start <= tokens.size
-    and not @has(place.level, place.start)
+    and not @has(place.part_id, place.start)
   proved require every known in @outcomes {
     every at, _ in known { at <= tokens.size }
   }
 
   claim @outcomes.size == old @outcomes.size and identical(@hole_ends, old @hole_ends)
-  claim every level, known in @outcomes {
+  claim every part_id, known in @outcomes {
     every at: Size {
       known.get(at)
-        == if level == place.level and at == place.start {
+        == if part_id == place.part_id and at == place.start {
           some(outcome)
         } else {
-          (old @outcomes)[level].get(at)
+          (old @outcomes)[part_id].get(at)
         }
     }
   }
 
   claim count_unsettled(@outcomes, tokens) < count_unsettled(old @outcomes, tokens)
 
-  @outcomes[place.level][place.start] = outcome
-  proof pigeonhole_in_range(@outcomes[place.level].keys(), at => at, 0, tokens.size + 1)
+  @outcomes[place.part_id][place.start] = outcome
+  proof pigeonhole_in_range(@outcomes[place.part_id].keys(), at => at, 0, tokens.size + 1)
 }
 
 type Trial = known(Outcome) | needs(Place)
@@ -129,29 +129,32 @@ fn Pattern.try_round(
     and @is_unsettled(place, tables, tokens)
   claim log.extends(old log)
   claim match result {
-    :known(outcome) => @is_outcome(outcome, source, tokens, place.level, place.start)
-      and @is_outcome_logged(outcome, log, source, tokens, place.level, place.start)
+    :known(outcome) => @is_outcome(outcome, source, tokens, place.part_id, place.start)
+      and @is_outcome_logged(outcome, log, source, tokens, place.part_id, place.start)
     :needs(missing) => place.may_need(missing) and @is_unsettled(missing, tables, tokens)
   }
 
-  Place { level, start } = place
+  Place { part_id, start } = place
   marks.clear()
   marks.push(start)
-  if @attempt(source, tokens, tables, level, edit marks) is some(missing) { return :needs(missing) }
-  if marks.size <= @parts[level].steps.size {
-    proof @failed_step_drops_round(source, tokens, level, start, marks.size)
-    return :known(:dropped(@failure(source, tokens, tables, level, marks)))
+  if @attempt(source, tokens, tables, part_id, edit marks) is some(missing) {
+    return :needs(missing)
   }
 
-  var progress = @progress(source, tokens, tables, level, marks), next: Size? = none
+  if marks.size <= @parts[part_id].steps.size {
+    proof @failed_step_drops_round(source, tokens, part_id, start, marks.size)
+    return :known(:dropped(@failure(source, tokens, tables, part_id, marks)))
+  }
+
+  var progress = @progress(source, tokens, tables, part_id, marks), next: Size? = none
   end = progress.at
-  prove @position(source, tokens, level, start, @parts[level].steps.size) == end
+  prove @position(source, tokens, part_id, start, @parts[part_id].steps.size) == end
   if end == start {
     return :known(:dropped(Failure { progress: Progress { at: start }, lacked: none }))
   }
 
-  if next_start(@parts[level], source, tokens, end) is some(at) {
-    later = tables.outcomes[level].get(at) else return :needs(Place { level, start: at })
+  if next_start(@parts[part_id], source, tokens, end) is some(at) {
+    later = tables.outcomes[part_id].get(at) else return :needs(Place { part_id, start: at })
     if later is :taken(rest, index) {
       separator = Progress { at, has_spelled_out: at > end }
       progress = progress.then(separator).then(rest)
@@ -159,7 +162,7 @@ fn Pattern.try_round(
     }
   }
 
-  :known(:taken(progress, @record(source, tokens, tables, edit log, level, marks, next)))
+  :known(:taken(progress, @record(source, tokens, tables, edit log, part_id, marks, next)))
 }
 
 // Where another round could start, if one has ended at `end`.
@@ -175,11 +178,11 @@ fn next_start(repeated: Part, source: Str, tokens: [Token], end: Size) -> Size? 
 spec fn Pattern.are_tables(self, tables: Tables, source: Str, tokens: [Token]) -> Bool {
   tables.hole_ends.size == @parts.size
     and tables.outcomes.size == @parts.size
-    and (every level, each in @parts {
-      are_hole_tables(tables.hole_ends[level], each.steps, source, tokens)
+    and (every part_id, each in @parts {
+      are_hole_tables(tables.hole_ends[part_id], each.steps, source, tokens)
     })
-    and every level, known in tables.outcomes {
-      every start, outcome in known { @is_outcome(outcome, source, tokens, level, start) }
+    and every part_id, known in tables.outcomes {
+      every start, outcome in known { @is_outcome(outcome, source, tokens, part_id, start) }
     }
 }
 
@@ -197,10 +200,10 @@ spec fn Pattern.is_outcome(
   outcome: Outcome,
   source: Str,
   tokens: [Token],
-  level: Int,
+  part_id: Int,
   start: Int,
 ) -> Bool {
-  end = @rounds_end(source, tokens, level, start)
+  end = @rounds_end(source, tokens, part_id, start)
   start <= tokens.size and match outcome {
     :taken(progress, _) => end is some(at) and at == progress.at and progress.is_true(tokens)
     :dropped(failure) => end is none and @is_failure(failure, tokens, start)
@@ -214,9 +217,9 @@ spec fn Pattern.are_logged(
   source: Str,
   tokens: [Token],
 ) -> Bool {
-  every level, known in outcomes {
+  every part_id, known in outcomes {
     every start, outcome in known {
-      @is_outcome_logged(outcome, log, source, tokens, level, start)
+      @is_outcome_logged(outcome, log, source, tokens, part_id, start)
     }
   }
 }
@@ -227,32 +230,32 @@ spec fn Pattern.is_outcome_logged(
   log: RoundLog,
   source: Str,
   tokens: [Token],
-  level: Int,
+  part_id: Int,
   start: Int,
 ) -> Bool {
   :taken(_, first) = outcome else return true
   first < log.size()
-    and log.captures_from(first) == @captures_in_rounds(source, tokens, level, start)
+    and log.captures_from(first) == @captures_in_rounds(source, tokens, part_id, start)
 }
 
-spec fn Tables.has(self, level: Int, start: Size) -> Bool {
-  @outcomes.get(level) is some(known) and known.has(start)
+spec fn Tables.has(self, part_id: Int, start: Size) -> Bool {
+  @outcomes.get(part_id) is some(known) and known.has(start)
 }
 
 spec fn Tables.extends(self, earlier: Tables) -> Bool {
-  every level, known in earlier.outcomes {
-    every start, _ in known { @has(level, start) }
+  every part_id, known in earlier.outcomes {
+    every start, _ in known { @has(part_id, start) }
   }
 }
 
 spec fn Pattern.is_unsettled(self, place: Place, tables: Tables, tokens: [Token]) -> Bool {
-  place.level < @whole()
+  place.part_id < @whole()
     and 0 < place.start <= tokens.size
-    and not tables.has(place.level, place.start)
+    and not tables.has(place.part_id, place.start)
 }
 
 spec fn Place.may_need(self, other: Place) -> Bool {
-  other.level < @level or (other.level == @level and other.start > @start)
+  other.part_id < @part_id or (other.part_id == @part_id and other.start > @start)
 }
 
 spec fn count_unsettled(outcomes: [Map<Size, Outcome>], tokens: [Token]) -> Int {
