@@ -105,6 +105,24 @@ pub fn Grammar.extract(self, source: Str) -> Extraction {
   // Any two matches are separate or nested.
   claim nesting.is_nested(result.matches)
 
+  // Wherever a pattern fits, only a match that it crosses can keep it from being a match.
+  claim every each in @patterns {
+    every start in 0..tokens.size {
+      if each.match_end(source, tokens, start) is some(end) {
+        nesting.is_reported(
+          each.island,
+          Span { start: tokens[start].span.start, end: tokens[end - 1].span.end },
+          result.matches,
+          result.near_misses,
+        )
+      }
+    }
+  }
+
+  // Nothing is reported twice.
+  claim result.matches.size + nesting.count_crossings(result.near_misses)
+    == @patterns.sum(each => each.count_fits(source, tokens, tokens.size))
+
   // Each match is a place where its island's pattern fits, and has just that pattern's captures:
   // those outside its parts in `captures`, and all of them in what `captured` lists.
   claim every found in result.matches {
@@ -123,35 +141,30 @@ pub fn Grammar.extract(self, source: Str) -> Extraction {
     found.is_in(result.log) and result.captured(found).all() == found.all_captures(result.log)
   }
 
-  // With those from rounds among them, captures are still in order, inside the match and balanced.
-  // One may hold those after it, but by `is_fit`, only if it's a named part's.
+  // The captures outside parts are inside their match, balanced, and one after another.
   claim every found in result.matches {
-    matcher.is_well_nested(found.span, found.all_captures(result.log), source)
-      and matcher.is_sound(found.span, found.all_captures(result.log), tokens)
+    matcher.are_texts_inside(found.captures, found.span, source)
+      and matcher.are_balanced(found.captures, tokens)
+      and matcher.are_separate(found.captures)
   }
 
-  // Captures lie inside their match, and `text_in` accepts every span.
-  claim every found in result.matches { matcher.is_well_formed(found.span, found.captures, source) }
+  // So are all the captures, except that one may hold those after it. By `is_fit`, only a named
+  // part's does.
+  claim every found in result.matches {
+    matcher.are_texts_inside(found.all_captures(result.log), found.span, source)
+      and matcher.are_balanced(found.all_captures(result.log), tokens)
+      and matcher.are_separate_or_nested(found.all_captures(result.log))
+  }
+
+  // Each match starts at a token and isn't empty. Like a capture's, every other span is one that
+  // `text_in` accepts.
+  claim every found in result.matches {
+    matcher.starts_at_token(found.span, tokens) and matcher.is_nonempty_text(found.span, source)
+  }
+
   claim every each in result.unclosed { each.is_text_of(source) }
   claim every miss in result.near_misses {
     miss.span.is_text_of(source) and miss.obstacle.is_text_of(source)
-  }
-
-  // Each match starts at a token, and its captures have balanced brackets.
-  claim every found in result.matches { matcher.is_sound(found.span, found.captures, tokens) }
-
-  // Wherever a pattern fits, only a match that it crosses can keep it from being a match.
-  claim every each in @patterns {
-    every start in 0..tokens.size {
-      if each.match_end(source, tokens, start) is some(end) {
-        nesting.is_reported(
-          each.island,
-          Span { start: tokens[start].span.start, end: tokens[end - 1].span.end },
-          result.matches,
-          result.near_misses,
-        )
-      }
-    }
   }
 
   // A bracket is called unbalanced only if it has no partner, so never in a source that balances.
@@ -161,10 +174,6 @@ pub fn Grammar.extract(self, source: Str) -> Extraction {
   } by {
     balance.balanced_has_no_lone_bracket(tokens, 0, tokens.size)
   }
-
-  // Nothing is reported twice.
-  claim result.matches.size + nesting.count_crossings(result.near_misses)
-    == @patterns.sum(each => each.count_fits(source, tokens, tokens.size))
 
   scan = @lexer.scan(source)
   outline = Outline(take scan.tokens)

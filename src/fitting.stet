@@ -228,30 +228,35 @@ pub spec fn Pattern.count_fits(self, source: Str, tokens: [Token], token_count: 
   range_list(0, token_count).count(start => @match_end(source, tokens, start) is not none)
 }
 
-// This is for the captures outside parts, which lie one after another.
-pub spec fn is_well_formed(span: Span, captures: [Capture], source: Str) -> Bool {
-  is_well_nested(span, captures, source) and are_separate(captures)
+pub spec fn starts_at_token(span: Span, tokens: [Token]) -> Bool {
+  any token in tokens { token.span.start == span.start }
 }
 
-spec fn are_separate(captures: [Capture]) -> Bool {
+pub spec fn is_nonempty_text(span: Span, source: Str) -> Bool {
+  span.start < span.end and span.is_text_of(source)
+}
+
+// Whether each capture is within the span, and splits no character.
+pub spec fn are_texts_inside(captures: [Capture], span: Span, source: Str) -> Bool {
+  every capture in captures {
+    capture.span.is_text_of(source)
+      and span.start <= capture.span.start
+      and capture.span.end <= span.end
+  }
+}
+
+// Whether each capture ends before the later ones start.
+pub spec fn are_separate(captures: [Capture]) -> Bool {
   every j in 0..captures.size {
     every i in 0..j { captures[i].span.end <= captures[j].span.start }
   }
 }
 
-// A match isn't empty, its captures lie inside it, each precedes or holds the later ones, and no
-// span splits a character.
-pub spec fn is_well_nested(span: Span, captures: [Capture], source: Str) -> Bool {
-  span.start < span.end
-    and span.is_text_of(source)
-    and (every capture in captures {
-      capture.span.is_text_of(source)
-        and span.start <= capture.span.start
-        and capture.span.end <= span.end
-    })
-    and every j in 0..captures.size {
-      every i in 0..j { captures[i].span.precedes_or_holds(captures[j].span) }
-    }
+// The same, except that a capture may hold a later one.
+pub spec fn are_separate_or_nested(captures: [Capture]) -> Bool {
+  every j in 0..captures.size {
+    every i in 0..j { captures[i].span.precedes_or_holds(captures[j].span) }
+  }
 }
 
 spec fn Pattern.only_parts_overlap(self, captures: [Capture]) -> Bool {
@@ -275,10 +280,8 @@ spec fn Pattern.is_part_name(self, name: Str) -> Bool {
   }
 }
 
-// A match starts where a token does, and all that it captures is balanced.
-pub spec fn is_sound(span: Span, captures: [Capture], tokens: [Token]) -> Bool {
-  (any token in tokens { token.span.start == span.start })
-    and every capture in captures { has_balanced_brackets(capture.span, tokens) }
+pub spec fn are_balanced(captures: [Capture], tokens: [Token]) -> Bool {
+  every capture in captures { has_balanced_brackets(capture.span, tokens) }
 }
 
 spec fn has_balanced_brackets(span: Span, tokens: [Token]) -> Bool {

@@ -124,8 +124,10 @@ proof fn Pattern.all_captures_are_in_order(
   require are_tokens_of(tokens, source), 0 <= start, @match_end(source, tokens, start) == end
 
   spec all = @all_captures(source, tokens, start)
-  claim is_well_nested(span_between(tokens, start, end), all, source)
-  claim is_sound(span_between(tokens, start, end), all, tokens) and @only_parts_overlap(all)
+  spec span = span_between(tokens, start, end)
+  claim starts_at_token(span, tokens) and is_nonempty_text(span, source)
+  claim are_texts_inside(all, span, source) and are_balanced(all, tokens)
+  claim are_separate_or_nested(all) and @only_parts_overlap(all)
 
   count = @parts[@whole()].steps.size
   @captures_are_in_order(source, tokens, @whole(), start, count)

@@ -37,7 +37,6 @@ pub fn search_all(
   spec tokens = outline.tokens
 
   proved require are_tokens_of(tokens, source)
-  claim every found in result.candidates { is_sound(found.span, found.captures, tokens) }
   claim every found in result.candidates {
     is_fit(
       patterns,
@@ -50,8 +49,23 @@ pub fn search_all(
     )
   }
 
-  claim every found in result.candidates { is_logged(found, log, source, tokens) }
-  claim every found in result.candidates { is_well_formed(found.span, found.captures, source) }
+  claim every found in result.candidates {
+    starts_at_token(found.span, tokens) and is_nonempty_text(found.span, source)
+  }
+
+  claim every found in result.candidates {
+    are_texts_inside(found.captures, found.span, source)
+      and are_balanced(found.captures, tokens)
+      and are_separate(found.captures)
+  }
+
+  claim every found in result.candidates {
+    found.is_in(log)
+      and are_texts_inside(found.all_captures(log), found.span, source)
+      and are_balanced(found.all_captures(log), tokens)
+      and are_separate_or_nested(found.all_captures(log))
+  }
+
   claim every miss in result.near_misses {
     miss.is_text_of(source) and miss.reason is not :crosses_match
   }
@@ -235,11 +249,12 @@ inline fn Pattern.progress(
 ) -> Progress {
   proved require are_tokens_of(tokens, source) and @are_tables(tables, source, tokens)
   proved require @are_marks(marks, source, tokens, tables, part_id)
-  claim result.at == marks[marks.size - 1] and result.is_true(tokens)
+  claim result.at == marks[marks.size - 1] and result.at <= tokens.size
+  claim result.is_blocked_only_by_bracket(tokens)
 
   var progress = Progress { at: marks[0] }
   for index in 0..marks.size - 1 {
-    invariant progress.at == marks[index] and progress.is_true(tokens)
+    invariant progress.at == marks[index] and progress.is_blocked_only_by_bracket(tokens)
 
     at = marks[index + 1]
     progress = progress.then(match @parts[part_id].steps[index].action {
@@ -364,18 +379,20 @@ fn Pattern.match_at(self, source: Str, tokens: [Token], marks: [Size]) -> Match 
   proved require are_tokens_of(tokens, source)
   proved require @are_positions(marks, source, tokens, @whole())
     and marks.size > @parts[@whole()].steps.size
-  claim is_sound(result.span, result.captures, tokens)
   claim result.log_index is none
   claim result.island == @island and covers(result.span, tokens, marks[0], marks[marks.size - 1])
-  claim is_well_formed(result.span, result.captures, source)
+  claim starts_at_token(result.span, tokens) and is_nonempty_text(result.span, source)
+  claim are_texts_inside(result.captures, result.span, source)
+    and are_balanced(result.captures, tokens)
+    and are_separate(result.captures)
   claim @fits_from(source, tokens, marks[0], result.span, result.captures)
   claim if @parts.size == 1 {
     result.captures == @captures(source, tokens, 0, marks[0], marks.size - 1)
   }
 
-  claim is_well_nested(result.span, @all_captures(source, tokens, marks[0]), source)
-  claim @only_parts_overlap(@all_captures(source, tokens, marks[0]))
-  claim is_sound(result.span, @all_captures(source, tokens, marks[0]), tokens)
+  spec all = @all_captures(source, tokens, marks[0])
+  claim are_texts_inside(all, result.span, source) and are_balanced(all, tokens)
+  claim are_separate_or_nested(all) and @only_parts_overlap(all)
 
   proof @all_captures_are_in_order(source, tokens, marks[0], marks[marks.size - 1])
   prove every index, step in @parts[@whole()].steps {
@@ -442,6 +459,7 @@ fn span_of(tokens: [Token], start: Size, end: Size) -> Span {
   Span { start: if start < end { tokens[start].span.start } else { last.end }, end: last.end }
 }
 
+// The marks are a round's start, and then its position after each of its first few steps.
 spec fn Pattern.are_positions(
   self,
   marks: [Size],
@@ -472,6 +490,7 @@ spec fn Pattern.are_marks(
   }
 }
 
+// The step after the marks doesn't fit, and if it's an inner part, that has been settled.
 spec fn Pattern.has_failed(
   self,
   marks: [Size],
@@ -486,13 +505,13 @@ spec fn Pattern.has_failed(
     and if step.action is :rounds(inner) { tables.has(inner, marks[marks.size - 1]) }
 }
 
-spec fn Progress.is_true(self, tokens: [Token]) -> Bool {
-  @at <= tokens.size and if @is_blocked { closes_pair(tokens, @at) or is_lone_bracket(tokens, @at) }
+spec fn Progress.is_blocked_only_by_bracket(self, tokens: [Token]) -> Bool {
+  if @is_blocked { closes_pair(tokens, @at) or is_lone_bracket(tokens, @at) }
 }
 
 spec fn Pattern.is_failure(self, failure: Failure, tokens: [Token], start: Int) -> Bool {
-  start <= failure.progress.at
-    and failure.progress.is_true(tokens)
+  start <= failure.progress.at <= tokens.size
+    and failure.progress.is_blocked_only_by_bracket(tokens)
     and @is_token_step(failure.lacked)
 }
 
@@ -503,6 +522,7 @@ spec fn Pattern.is_token_step(self, lacked: StepId?) -> Bool {
     and step.action is :token(_)
 }
 
+// All that `search_all` claims of a candidate, for one pattern.
 spec fn Pattern.is_candidate(
   self,
   found: Match,
@@ -510,15 +530,16 @@ spec fn Pattern.is_candidate(
   source: Str,
   tokens: [Token],
 ) -> Bool {
+  all = found.all_captures(log)
   found.island == @island
-    and @fits(source, tokens, found.span, found.captures, found.all_captures(log))
-    and is_well_formed(found.span, found.captures, source)
-    and is_sound(found.span, found.captures, tokens)
-    and is_logged(found, log, source, tokens)
-}
-
-pub spec fn is_logged(found: Match, log: RoundLog, source: Str, tokens: [Token]) -> Bool {
-  found.is_in(log)
-    and is_well_nested(found.span, found.all_captures(log), source)
-    and is_sound(found.span, found.all_captures(log), tokens)
+    and @fits(source, tokens, found.span, found.captures, all)
+    and starts_at_token(found.span, tokens)
+    and is_nonempty_text(found.span, source)
+    and are_texts_inside(found.captures, found.span, source)
+    and are_balanced(found.captures, tokens)
+    and are_separate(found.captures)
+    and found.is_in(log)
+    and are_texts_inside(all, found.span, source)
+    and are_balanced(all, tokens)
+    and are_separate_or_nested(all)
 }

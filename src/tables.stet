@@ -205,7 +205,10 @@ spec fn Pattern.is_outcome(
 ) -> Bool {
   end = @rounds_end(source, tokens, part_id, start)
   start <= tokens.size and match outcome {
-    :taken(progress, _) => end is some(at) and at == progress.at and progress.is_true(tokens)
+    :taken(progress, _) => end is some(at)
+      and at == progress.at
+      and at <= tokens.size
+      and progress.is_blocked_only_by_bracket(tokens)
     :dropped(failure) => end is none and @is_failure(failure, tokens, start)
   }
 }
