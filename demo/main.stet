@@ -12,9 +12,11 @@ const python = Syntax {
   ],
 }
 
-// Nothing from a lambda through its colon ends a type or a default. Those two share one part, since
-// each hole takes a pass over the whole source.
+// This takes each lambda through its colon, so that its own commas, = and : end nothing.
 const lambdas = "$<lambdas>( lambda $( $_ : $)? $_ $)*"
+
+// A mark is the : before a type or the = before a default. Those two share one part, since each
+// hole takes a pass over the whole source, and `listed_parameter` tells them apart.
 const parameter = "$parameter $( $mark:mark $expression {lambdas} $)*"
 
 const strings = "$( $( $prefix:word $)? $text:string $)+"
@@ -51,25 +53,29 @@ fn listed(captures: [Capture], source: Str) -> Text {
   captures.map(capture => "{capture.name}=<{capture.span.text_in(source)}>").join(" ")
 }
 
-// A type runs from a colon after the name to the first =, and a default from there to the end.
+// A parameter's default starts at its first =. Any mark before that is the colon of its type.
 fn listed_parameter(round: Captured, source: Str) -> Text {
-  var fields = List<Capture>()
-  for capture in round.all() {
-    Capture { name, span } = capture
-    after = Span { start: span.end, end: span.end }
-    match (fields.last()?.name else "", name, span.text_in(source)) {
-      (_, "parameter", _) => fields.push(capture)
-      ("parameter", "mark", ":") => fields.push(Capture { name: "type", span: after })
-      ("parameter" | "type", "mark", "=") => fields.push(Capture { name: "default", span: after })
-      else => {
-        edit field = fields[fields.size - 1].span
-        if field.start == field.end { field.start = span.start }
-        field.end = span.end
-      }
-    }
+  captures = round.all()
+  equals = captures.find_where(each => each.name == "mark" and each.span.text_in(source) == "=")
+    else captures.size
+
+  var text = listed(captures[..1], source)
+  if equals > 1 {
+    text.add(" type=<{text_after_mark(captures[1..equals], source)}>")
   }
 
-  listed(fields, source)
+  if equals < captures.size {
+    text.add(" default=<{text_after_mark(captures[equals..], source)}>")
+  }
+
+  text
+}
+
+// Given a mark and the captures that follow it, returns the source from the first token that they
+// took to the last.
+fn text_after_mark(captures: [Capture], source: Str) -> Str {
+  first = captures[1..].first_where(each => each.span.start < each.span.end) else return ""
+  source[first.span.start..captures[captures.size - 1].span.end]
 }
 
 fn listed_modules(captured: Captured, source: Str) -> Text {
