@@ -1,440 +1,16 @@
-// Compares the package with a slow model that shares none of its code.
-import islands { Captured, Choice, Grammar, Island, PatternError }
+// Compares the package with a slow model that shares none of its code. The model is in
+// model/slow.tests, and is tried on patterns from model/patterns.tests and sources from
+// samples.tests. model/answers.tests puts the package's answers in the model's terms.
+import islands { Choice, Grammar, PatternError }
 import random
 import ./helpers { grammar_for_all }
-import ./samples { Piece, Range, Sample, language, pairs, random_plain_token, random_sample, words }
-
-const stops: List<Text> = [";", "["]
-
-type Element = literal(Text) | word | string | stop | hole | group(Group)
-data Group { nodes: List<Node>, mark: Text, separator: Text?, is_named: Bool }
-data Node { name: Text, element: Element }
-
-type Captures = List<(Text, Range)>
-
-// `rounds` shows every capture, with brackets around each part and each of its rounds.
-data Found { island: Text, range: Range, outside: Captures, all: Captures, rounds: Text }
-data Missed { island: Text, range: Range, reason: Text, expected: Text, obstacle: Range }
-data Outcome { found: List<Found> = [], missed: List<Missed> = [] }
-
-fn random_token(edit rng: random.Rng) -> Element {
-  match rng.below(8) {
-    0 | 1 => :word
-    2 => :string
-    3 => :stop
-    else => :literal(random_plain_token(edit rng))
-  }
+import ./model/answers { as_found, as_missed, as_range, pattern_of }
+import ./model/patterns {
+  Group, Node, names_in, random_pattern, random_pattern_with_parts, random_spelling, stops,
+  without_part_names, written,
 }
-
-fn random_pattern(edit rng: random.Rng) -> List<Node> {
-  var nodes = List<Node>()
-  for count in 0..1 + rng.below(3) {
-    if count > 0 and rng.below(3) > 0 { nodes.push(Node { name: "h{count}", element: :hole }) }
-    nodes.push(Node { name: "c{count}", element: random_token(edit rng) })
-  }
-
-  nodes
-}
-
-// Its holes may be anywhere but first, so it may be one that has to be refused.
-fn random_pattern_with_parts(edit rng: random.Rng) -> List<Node> {
-  var parts_left = 3
-  var nodes: List<Node> = [Node { name: "first", element: random_token(edit rng) }]
-  nodes += random_nodes(edit rng, "c", edit parts_left)
-  if rng.below(3) > 0 {
-    nodes.push(Node { name: "last", element: random_token(edit rng) })
-  }
-
-  nodes
-}
-
-fn random_nodes(edit rng: random.Rng, prefix: Str, edit parts_left: Int) -> List<Node> {
-  var nodes = List<Node>()
-  for index in 0..1 + rng.below(3) {
-    name = "{prefix}{index}"
-    element: Element = if parts_left > 0 and rng.below(2) == 0 {
-      parts_left -= 1
-      mark = ["?", "*", "+"][rng.below(3)]
-      separator = if mark != "?" and rng.below(2) == 0 {
-        some(random_plain_token(edit rng))
-      } else {
-        none
-      }
-
-      inner = random_nodes(edit rng, name, edit parts_left)
-      :group(Group { nodes: inner, mark, separator, is_named: rng.below(2) == 0 })
-    } else if rng.below(3) == 0 {
-      :hole
-    } else {
-      random_token(edit rng)
-    }
-
-    nodes.push(Node { name, element })
-  }
-
-  nodes
-}
-
-// Returns tokens that are likely to fit.
-fn random_spelling(edit rng: random.Rng, nodes: [Node]) -> List<Text> {
-  var texts = List<Text>()
-  for node in nodes {
-    match node.element {
-      :literal(text) => texts.push(text)
-      :word => texts.push(words[rng.below(words.size)])
-      :string => texts.push(`"a"`)
-      :stop => texts.push(stops[rng.below(stops.size)])
-      :hole => for _ in 0..rng.below(3) { texts.push(random_plain_token(edit rng)) }
-      :group(group) => for round in 0..rng.below(if group.mark == "?" { 2 } else { 4 }) {
-        if round > 0 and group.separator is some(separator) { texts.push(separator) }
-        texts += random_spelling(edit rng, group.nodes)
-      }
-    }
-  }
-
-  texts
-}
-
-fn written(nodes: [Node]) -> Text {
-  var text = ""
-  for node in nodes {
-    text.add(match node.element {
-      :literal(token) => "{token} "
-      :word => "${node.name}:word "
-      :string => "${node.name}:string "
-      :stop => "$_:stop "
-      :hole => "${node.name} "
-      :group(group) => {
-        separator = group.separator.map(token => "$/ {token} ") else ""
-        opening = if group.is_named { "$<{node.name}>(" } else { "$(" }
-        "{opening} {written(group.nodes)}{separator}$){group.mark} "
-      }
-    })
-  }
-
-  text
-}
-
-fn names_in(nodes: [Node]) -> List<Text> {
-  nodes.flat_map(node => match node.element {
-    :word | :string | :hole => [node.name]
-    :literal(_) | :stop => List<Text>()
-    :group(group) if group.is_named => names_in(group.nodes) + [node.name]
-    :group(group) => names_in(group.nodes)
-  })
-}
-
-fn separator_of(group: Group) -> List<Node> {
-  text = group.separator else return []
-  [Node { name: "", element: :literal(text) }]
-}
-
-// Writes the pattern out in every way that gives each part up to two rounds, none of them empty.
-fn expansions(nodes: [Node]) -> List<List<Node>> {
-  var all: List<List<Node>> = [[]]
-  for node in nodes {
-    var forms: List<List<Node>> = [[node]]
-    if node.element is :group(group) {
-      rounds = expansions(group.nodes).filter(round => not round.is_empty())
-      forms = copy rounds
-      if group.mark != "+" { forms.push([]) }
-      if group.mark != "?" {
-        forms += rounds.flat_map(a => rounds.map(b => a + separator_of(group) + b))
-      }
-    }
-
-    all = all.flat_map(before => forms.map(form => before + form))
-  }
-
-  all
-}
-
-// For each hole's name, what could come next. The end of the pattern is given as a hole.
-type Followers = Map<Text, List<Element>>
-
-fn followers_in(nodes: [Node]) -> Followers {
-  var followers = Followers()
-  for form in expansions(nodes) {
-    for at, node in form {
-      if node.element is not :hole { continue }
-      followers.get_or_insert(node.name, []).push_unique(form.get(at + 1)?.element else :hole)
-    }
-  }
-
-  followers
-}
-
-fn is_balanced(tokens: [Piece]) -> Bool {
-  var awaited = List<Text>()
-  for token in tokens {
-    if pairs.first_where(pair => pair.0 == token.text) is some(opened) {
-      awaited.push(opened.1)
-    } else if pairs.any(pair => pair.1 == token.text) and awaited.pop() != token.text {
-      return false
-    }
-  }
-
-  awaited.is_empty()
-}
-
-// The brackets that could be taken outside holes, with up to two rounds of each part.
-fn bracket_runs(nodes: [Node]) -> List<List<Text>> {
-  var all: List<List<Text>> = [[]]
-  for node in nodes {
-    var runs: List<List<Text>> = [[]]
-    match node.element {
-      :literal(text) => if pairs.any(pair => text == pair.0 or text == pair.1) { runs = [[text]] }
-      :stop => runs.push(["["])
-      :word | :string | :hole => {}
-      :group(group) => {
-        runs = bracket_runs(group.nodes)
-        if group.mark != "+" { runs.push([]) }
-        if group.mark != "?" {
-          runs += bracket_runs(group.nodes + separator_of(group) + group.nodes)
-        }
-      }
-    }
-
-    all = Set.of(all.flat_map(before => runs.map(run => before + run))).keys()
-  }
-
-  all
-}
-
-fn may_capture_lone_bracket(nodes: [Node]) -> Bool {
-  nodes.any(node => {
-    :group(group) = node.element else return false
-    may_capture_lone_bracket(group.nodes)
-      or (group.is_named
-        and bracket_runs([node]).any(run => not is_balanced(samples.sample_of(run).tokens)))
-  })
-}
-
-fn without_part_names(nodes: [Node]) -> List<Node> {
-  nodes.map(node => {
-    :group(group) = node.element else return node
-    unnamed = Group { ..group, nodes: without_part_names(group.nodes), is_named: false }
-    Node { ..node, element: :group(unnamed) }
-  })
-}
-
-fn fits(element: Element, tokens: [Piece], at: Int) -> Bool {
-  token = tokens.get(at) else return false
-  match element {
-    :literal(text) => token.text == text
-    :word => words.has(token.text)
-    :string => token.contents is not none
-    :stop => stops.has(token.text)
-    :hole | :group(_) => panic("it isn't a token")
-  }
-}
-
-fn described(element: Element) -> Text {
-  match element {
-    :literal(text) => "'{text}'"
-    :word => "a word"
-    :string => "a string"
-    :stop => "';' or '['"
-    :hole | :group(_) => panic("it isn't a token")
-  }
-}
-
-// The shortest balanced run that one of `next` follows, or failing that, the longest balanced run.
-fn hole_end(tokens: [Piece], start: Int, next: [Element]) -> Int {
-  var longest = start
-  for end in start..=tokens.size {
-    if not is_balanced(tokens[start..end]) { continue }
-    if next.any(element => fits(element, tokens, end)) { return end }
-    longest = end
-  }
-
-  longest
-}
-
-// Why the bracket at `at` stopped a hole.
-fn bracket_reason(tokens: [Piece], at: Int) -> Str {
-  for first in 0..at {
-    if pairs.has((tokens[first].text, tokens[at].text)) and is_balanced(tokens[first + 1..at]) {
-      return "closing"
-    }
-  }
-
-  "unbalanced"
-}
-
-fn range_of(tokens: [Piece], start: Int, end: Int) -> Range {
-  if start == end { return (tokens[start - 1].end, tokens[start - 1].end) }
-  (tokens[start].start, tokens[end - 1].end)
-}
-
-// An attempt so far. If it has failed, `expected` says what it lacked.
-data Walk {
-  at: Int,
-  all: Captures = [],
-  rounds: Text = "",
-  took_spelled_out: Bool = false,
-  hole_was_stopped: Bool = false,
-  expected: Text? = none,
-}
-
-fn Walk.take_all(edit self, nodes: [Node], followers: Followers, tokens: [Piece]) {
-  for node in nodes {
-    (start, earlier) = (@at, @all.size)
-    match node.element {
-      :group(group) => @take_rounds(group, followers, tokens)
-      :hole => {
-        next = followers.get(node.name) else panic("every hole has followers")
-        @at = hole_end(tokens, start, next)
-        @hole_was_stopped = not next.any(element => fits(element, tokens, @at))
-      }
-      else => if fits(node.element, tokens, start) {
-        @at += 1
-        @hole_was_stopped = false
-        if node.element is :literal(_) | :stop { @took_spelled_out = true }
-      } else {
-        @expected = described(node.element)
-      }
-    }
-
-    if @expected is not none { return }
-    if node.element is :hole | :word | :string | :group(Group { is_named: true, .. }) {
-      @all.insert(earlier, (node.name, range_of(tokens, start, @at)))
-      @rounds.add("{node.name}{range_of(tokens, start, @at)}")
-    }
-  }
-}
-
-fn Walk.take_rounds(edit self, group: Group, followers: Followers, tokens: [Piece]) {
-  // A caller asks for a part's rounds by a name in it.
-  (open, close) = if names_in(group.nodes).is_empty() { ("", "") } else { ("[", "]") }
-  @rounds.add(open)
-  var count = 0
-  while count == 0 or group.mark != "?" {
-    var trial = copy self
-    if count > 0 { trial.take_all(separator_of(group), followers, tokens) }
-    if trial.expected is not none { break }
-    start = trial.at
-    trial.rounds.add(open)
-    trial.take_all(group.nodes, followers, tokens)
-    trial.rounds.add(close)
-    if trial.expected is not none or trial.at == start {
-      if count == 0 and group.mark == "+" {
-        if trial.expected is none { @expected = "an item" } else { self = trial }
-      }
-
-      break
-    }
-
-    self = trial
-    count += 1
-  }
-
-  @rounds.add(close)
-}
-
-fn Outcome.attempt(edit self, nodes: [Node], followers: Followers, sample: Sample, start: Int) {
-  tokens = sample.tokens
-  var walk = Walk { at: start }
-  walk.take_all(nodes, followers, tokens)
-  walk.all.sort_by(((_, range)) => range.0)
-  Walk { at, all, rounds, .. } = walk
-  if walk.expected is some(expected) {
-    if not walk.took_spelled_out { return }
-    (reason, obstacle) = if at == tokens.size {
-      ("end", (sample.source.size, sample.source.size))
-    } else {
-      (
-        if walk.hole_was_stopped { bracket_reason(tokens, at) } else { "token" },
-        range_of(tokens, at, at + 1),
-      )
-    }
-
-    range = range_of(tokens, start, at)
-    @missed.push(Missed { island: written(nodes), range, reason, expected, obstacle })
-    return
-  }
-
-  island = written(nodes)
-  range = range_of(tokens, start, at)
-  crossed = @found.filter(other => other.range.0 < range.0 < other.range.1 < range.1)
-  if crossed.min_by(other => other.range.1 - other.range.0) is some(innermost) {
-    @missed.push(Missed {
-      island,
-      range,
-      reason: "crosses",
-      expected: "",
-      obstacle: innermost.range,
-    })
-  } else {
-    outside = all.filter(capture => nodes.any(node => node.name == capture.0))
-    @found.push(Found { island, range, outside, all, rounds })
-  }
-}
-
-fn modeled(patterns: [List<Node>], sample: Sample) -> Outcome {
-  followers = patterns.map(nodes => followers_in(nodes))
-  var outcome = Outcome {}
-  for start in 0..sample.tokens.size {
-    for index, nodes in patterns { outcome.attempt(nodes, followers[index], sample, start) }
-  }
-
-  outcome.found.sort_by(found => (found.range.0, -found.range.1))
-  outcome
-}
-
-fn as_range(span: islands.Span) -> Range { (span.start, span.end) }
-
-fn as_captures(captures: [islands.Capture]) -> Captures {
-  captures.map(capture => (capture.name, as_range(capture.span)))
-}
-
-fn as_rounds(captured: Captured, nodes: [Node]) -> Text {
-  var text = ""
-  for node in nodes {
-    if node.element is :group(group) and names_in(group.nodes).last() is some(name) {
-      text.add(
-        "[{captured.rounds(name).map(round => "[{as_rounds(round, group.nodes)}]").join("")}]"
-      )
-    }
-
-    for span in captured.named(node.name) { text.add("{node.name}{as_range(span)}") }
-  }
-
-  text
-}
-
-fn pattern_of(found: islands.Match, patterns: [List<Node>]) -> List<Node> {
-  patterns.first_where(each => written(each) == found.island) else panic("no such island")
-}
-
-fn as_found(found: islands.Match, captured: Captured, patterns: [List<Node>]) -> Found {
-  nodes = pattern_of(found, patterns)
-  Found {
-    island: found.island,
-    range: as_range(found.span),
-    outside: as_captures(found.captures),
-    all: as_captures(captured.all()),
-    rounds: as_rounds(captured, nodes),
-  }
-}
-
-fn as_missed(miss: islands.NearMiss) -> Missed {
-  (reason, expected): (Text, Text) = match miss.reason {
-    :wrong_token(expected) => ("token", expected)
-    :closing_bracket(expected) => ("closing", expected)
-    :unbalanced_bracket(expected) => ("unbalanced", expected)
-    :end_of_source(expected) => ("end", expected)
-    :crosses_match => ("crosses", "")
-  }
-
-  Missed {
-    island: miss.island,
-    range: as_range(miss.span),
-    reason,
-    expected,
-    obstacle: as_range(miss.obstacle),
-  }
-}
+import ./model/slow { Outcome, has_endless_hole, may_capture_lone_bracket, modeled }
+import ./samples { Sample, language, random_plain_token, random_sample }
 
 fn drawn_grammar(patterns: [List<Node>]) -> Grammar {
   grammar_for_all(patterns.map(nodes => written(nodes)), language, [
@@ -455,7 +31,7 @@ fn compare_parts_with_model(seed: u64) -> Outcome {
   var rng = random.new(seed), patterns = List<List<Node>>(), texts = List<Text>()
   while patterns.size < 2 {
     nodes = random_pattern_with_parts(edit rng)
-    if followers_in(nodes).any((_, next) => next.has(:hole)) {
+    if has_endless_hole(nodes) {
       expect drawn_grammar([nodes]) fails PatternError {
         problem: :hole_without_end(_) | :hole_may_lack_end(_),
         ..,
