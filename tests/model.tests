@@ -9,7 +9,9 @@ import ./model/patterns {
   Group, Node, names_in, random_pattern, random_pattern_with_parts, random_spelling, stops,
   without_part_names, written,
 }
-import ./model/slow { Outcome, has_endless_hole, may_capture_lone_bracket, modeled }
+import ./model/slow {
+  Captures, Outcome, Reason, Taken, has_endless_hole, may_capture_lone_bracket, modeled,
+}
 import ./samples { Sample, language, random_plain_token, random_sample }
 
 fn drawn_grammar(patterns: [List<Node>]) -> Grammar {
@@ -104,10 +106,10 @@ test "a fixed run of samples agrees with the model, and reaches every kind of pi
     (sample, outcome) = compare_with_model(u64(seed))
     for feature in sample.features { features.increment(feature) }
     for _ in outcome.found { counts.increment("match") }
-    for miss in outcome.missed { counts.increment(miss.reason) }
+    for miss in outcome.missed { counts.increment(miss.reason.name) }
   }
 
-  expect counts.size == 6 and counts.all((_, count) => count >= 100)
+  expect counts.size == 1 + Reason.all.size and counts.all((_, count) => count >= 100)
 
   // 8 kinds are closed, 5 run to the end of the source, and 4 stop at each of a line's 4 endings.
   // There are also 4 operators, and the apostrophe that opens nothing.
@@ -118,32 +120,66 @@ test "any patterns with parts give the model's answer, or are refused as it says
   _ = compare_parts_with_model(seed)
 }
 
+// What the fixed run has to meet in its matches.
+type Shape =
+  | skipped_part
+  | second_round
+  | inner_round_at_end
+  | part_before_its_capture
+  | part_after_its_capture
+
+fn round_shapes(taken: [Taken]) -> Set<Shape> {
+  var shapes = Set<Shape>()
+  for each in taken {
+    :rounds(rounds) = each else continue
+    if rounds.is_empty() { shapes.add(:skipped_part) }
+    if rounds.last()?.last() is some(:rounds(inner)) and not inner.is_empty() {
+      shapes.add(:inner_round_at_end)
+    }
+
+    // This needs a capture on each side of the join, since those could go to the wrong round.
+    for at in 1..rounds.size {
+      if rounds[at - 1].last() is some(:capture(_, _)) and rounds[at][0] is :capture(_, _) {
+        shapes.add(:second_round)
+      }
+    }
+
+    for round in rounds { shapes.add_all(round_shapes(round)) }
+  }
+
+  shapes
+}
+
+// A drawn name begins with that of the part that it's in.
+fn order_shapes(all: Captures) -> List<Shape> {
+  var shapes = List<Shape>()
+  for at in 1..all.size {
+    (first, second) = (all[at - 1].0, all[at].0)
+    if first == second { continue }
+    if second.starts_with(first) { shapes.push(:part_before_its_capture) }
+    if first.starts_with(second) { shapes.push(:part_after_its_capture) }
+  }
+
+  shapes
+}
+
 test "a fixed run of patterns with parts agrees with the model, and reaches every outcome" {
   set_time_limit(120s)
-  var counts = Map<Text, Int>()
+  var reasons = Map<Text, Int>(), shapes = Map<Shape, Int>()
   for seed in 0..5_000 {
     outcome = compare_parts_with_model(u64(seed))
     for miss in outcome.missed {
-      counts.increment(if miss.expected == "an item" { "item" } else { miss.reason })
+      reasons.increment(if miss.expected == "an item" { "empty round" } else { miss.reason.name })
     }
 
     for found in outcome.found {
-      // These show a skipped part, a second round, and a round that ends with an inner round.
-      for shape in ["[]", ")][c", "]]]]"] {
-        if found.rounds.contains(shape) { counts.increment(shape) }
-      }
-
-      // A name begins with that of the part that it's in.
-      for at in 1..found.all.size {
-        (first, second) = (found.all[at - 1].0, found.all[at].0)
-        if first == second { continue }
-        if second.starts_with(first) { counts.increment("a part before its capture") }
-        if first.starts_with(second) { counts.increment("a part after its capture") }
-      }
+      for shape in round_shapes(found.taken) { shapes.increment(shape) }
+      for shape in order_shapes(found.all) { shapes.increment(shape) }
     }
   }
 
-  expect counts.size == 6 + 3 + 2 and counts.all((_, count) => count >= 50)
+  expect reasons.size == 1 + Reason.all.size and reasons.all((_, count) => count >= 50)
+  expect shapes.size == Shape.all.size and shapes.all((_, count) => count >= 50)
 }
 
 fn literals(text: Str) -> List<Node> {

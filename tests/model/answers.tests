@@ -2,7 +2,7 @@
 import islands { Capture, Captured, Match, NearMiss, Span }
 import ../samples { Range }
 import ./patterns { Node, names_in, written }
-import ./slow { Captures, Found, Missed }
+import ./slow { Captures, Found, Missed, Reason, Taken }
 
 pub fn as_range(span: Span) -> Range { (span.start, span.end) }
 
@@ -10,19 +10,17 @@ fn as_captures(captures: [Capture]) -> Captures {
   captures.map(capture => (capture.name, as_range(capture.span)))
 }
 
-fn as_rounds(captured: Captured, nodes: [Node]) -> Text {
-  var text = ""
+fn as_taken(captured: Captured, nodes: [Node]) -> List<Taken> {
+  var taken = List<Taken>()
   for node in nodes {
     if node.element is :group(group) and names_in(group.nodes).last() is some(name) {
-      text.add(
-        "[{captured.rounds(name).map(round => "[{as_rounds(round, group.nodes)}]").join("")}]"
-      )
+      taken.push(:rounds(captured.rounds(name).map(round => as_taken(round, group.nodes))))
     }
 
-    for span in captured.named(node.name) { text.add("{node.name}{as_range(span)}") }
+    for span in captured.named(node.name) { taken.push(:capture(node.name, as_range(span))) }
   }
 
-  text
+  taken
 }
 
 pub fn pattern_of(found: Match, patterns: [List<Node>]) -> List<Node> {
@@ -36,17 +34,17 @@ pub fn as_found(found: Match, captured: Captured, patterns: [List<Node>]) -> Fou
     range: as_range(found.span),
     outside: as_captures(found.captures),
     all: as_captures(captured.all()),
-    rounds: as_rounds(captured, nodes),
+    taken: as_taken(captured, nodes),
   }
 }
 
 pub fn as_missed(miss: NearMiss) -> Missed {
-  (reason, expected): (Text, Text) = match miss.reason {
-    :wrong_token(expected) => ("token", expected)
-    :closing_bracket(expected) => ("closing", expected)
-    :unbalanced_bracket(expected) => ("unbalanced", expected)
-    :end_of_source(expected) => ("end", expected)
-    :crosses_match => ("crosses", "")
+  (reason, expected): (Reason, Text) = match miss.reason {
+    :wrong_token(expected) => (:wrong_token, expected)
+    :closing_bracket(expected) => (:closing_bracket, expected)
+    :unbalanced_bracket(expected) => (:unbalanced_bracket, expected)
+    :end_of_source(expected) => (:end_of_source, expected)
+    :crosses_match => (:crosses_match, "")
   }
 
   Missed {

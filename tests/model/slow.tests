@@ -5,9 +5,16 @@ import ./patterns { Element, Group, Node, names_in, stops, written }
 
 pub type Captures = List<(Text, Range)>
 
-// `rounds` shows every capture, with brackets around each part and each of its rounds.
-pub data Found { island: Text, range: Range, outside: Captures, all: Captures, rounds: Text }
-pub data Missed { island: Text, range: Range, reason: Text, expected: Text, obstacle: Range }
+// What a match or a round took, in its pattern's order. A named part's capture follows its rounds.
+// A caller asks for a part's rounds by a name inside it, so a part with no such name is left out.
+pub type Taken = capture(Text, Range) | rounds(List<List<Taken>>)
+
+// `outside` has the captures outside parts, and `all` has every capture in source order.
+pub data Found { island: Text, range: Range, outside: Captures, all: Captures, taken: List<Taken> }
+
+pub type Reason = wrong_token | closing_bracket | unbalanced_bracket | end_of_source | crosses_match
+pub data Missed { island: Text, range: Range, reason: Reason, expected: Text, obstacle: Range }
+
 pub data Outcome { found: List<Found> = [], missed: List<Missed> = [] }
 
 fn separator_of(group: Group) -> List<Node> {
@@ -135,14 +142,14 @@ fn hole_end(tokens: [Piece], start: Int, next: [Element]) -> Int {
 }
 
 // Why the bracket at `at` stopped a hole.
-fn bracket_reason(tokens: [Piece], at: Int) -> Str {
+fn bracket_reason(tokens: [Piece], at: Int) -> Reason {
   for first in 0..at {
     if pairs.has((tokens[first].text, tokens[at].text)) and is_balanced(tokens[first + 1..at]) {
-      return "closing"
+      return :closing_bracket
     }
   }
 
-  "unbalanced"
+  :unbalanced_bracket
 }
 
 fn range_of(tokens: [Piece], start: Int, end: Int) -> Range {
@@ -154,7 +161,7 @@ fn range_of(tokens: [Piece], start: Int, end: Int) -> Range {
 data Walk {
   at: Int,
   all: Captures = [],
-  rounds: Text = "",
+  taken: List<Taken> = [],
   took_spelled_out: Bool = false,
   hole_was_stopped: Bool = false,
   expected: Text? = none,
@@ -182,37 +189,32 @@ fn Walk.take_all(edit self, nodes: [Node], followers: Followers, tokens: [Piece]
     if @expected is not none { return }
     if node.element is :hole | :word | :string | :group(Group { is_named: true, .. }) {
       @all.insert(earlier, (node.name, range_of(tokens, start, @at)))
-      @rounds.add("{node.name}{range_of(tokens, start, @at)}")
+      @taken.push(:capture(node.name, range_of(tokens, start, @at)))
     }
   }
 }
 
 fn Walk.take_rounds(edit self, group: Group, followers: Followers, tokens: [Piece]) {
-  // A caller asks for a part's rounds by a name in it.
-  (open, close) = if names_in(group.nodes).is_empty() { ("", "") } else { ("[", "]") }
-  @rounds.add(open)
-  var count = 0
-  while count == 0 or group.mark != "?" {
-    var trial = copy self
-    if count > 0 { trial.take_all(separator_of(group), followers, tokens) }
+  var rounds = List<List<Taken>>()
+  while rounds.is_empty() or group.mark != "?" {
+    var trial = Walk { ..self, taken: [] }
+    if not rounds.is_empty() { trial.take_all(separator_of(group), followers, tokens) }
     if trial.expected is not none { break }
     start = trial.at
-    trial.rounds.add(open)
     trial.take_all(group.nodes, followers, tokens)
-    trial.rounds.add(close)
     if trial.expected is not none or trial.at == start {
-      if count == 0 and group.mark == "+" {
+      if rounds.is_empty() and group.mark == "+" {
         if trial.expected is none { @expected = "an item" } else { self = trial }
       }
 
       break
     }
 
-    self = trial
-    count += 1
+    rounds.push(trial.taken)
+    self = Walk { ..trial, taken: @taken }
   }
 
-  @rounds.add(close)
+  if not names_in(group.nodes).is_empty() { @taken.push(:rounds(rounds)) }
 }
 
 fn Outcome.attempt(edit self, nodes: [Node], followers: Followers, sample: Sample, start: Int) {
@@ -220,14 +222,14 @@ fn Outcome.attempt(edit self, nodes: [Node], followers: Followers, sample: Sampl
   var walk = Walk { at: start }
   walk.take_all(nodes, followers, tokens)
   walk.all.sort_by(((_, range)) => range.0)
-  Walk { at, all, rounds, .. } = walk
+  Walk { at, all, taken, .. } = walk
   if walk.expected is some(expected) {
     if not walk.took_spelled_out { return }
     (reason, obstacle) = if at == tokens.size {
-      ("end", (sample.source.size, sample.source.size))
+      (Reason.end_of_source, (sample.source.size, sample.source.size))
     } else {
       (
-        if walk.hole_was_stopped { bracket_reason(tokens, at) } else { "token" },
+        if walk.hole_was_stopped { bracket_reason(tokens, at) } else { :wrong_token },
         range_of(tokens, at, at + 1),
       )
     }
@@ -244,13 +246,13 @@ fn Outcome.attempt(edit self, nodes: [Node], followers: Followers, sample: Sampl
     @missed.push(Missed {
       island,
       range,
-      reason: "crosses",
+      reason: :crosses_match,
       expected: "",
       obstacle: innermost.range,
     })
   } else {
     outside = all.filter(capture => nodes.any(node => node.name == capture.0))
-    @found.push(Found { island, range, outside, all, rounds })
+    @found.push(Found { island, range, outside, all, taken })
   }
 }
 
