@@ -1,7 +1,8 @@
 # islands
-A Stet package that finds the few constructs you care about, such as function headings or translatable strings, without a grammar for the whole language. You describe the language's comments, quotes and brackets, and write a pattern for each construct, or *island*. The rest is skipped.
+This Stet package finds the few constructs you care about, such as function headings or translatable strings, without a grammar for the whole language. You describe the language's comments, quotes and brackets, and write a pattern for each construct, or *island*. The rest is skipped.
 
-Add it to your program with `stet add PATH/TO/THIS/FOLDER local/islands`.
+## Getting started
+In your own project, run `stet add PATH/TO/THIS/FOLDER local/islands`. This program lists the calls in a source, and says where one is broken. Save it as src/main.stet, and `stet run src/main.stet` prints the lines below it.
 
 ```stet
 import local/islands { Grammar, Island, Lines, Quote, Syntax }
@@ -33,11 +34,29 @@ tr takes ":)"
 line 2: expected ')' before an unbalanced bracket
 ```
 
-demo/main.stet is a whole tool to start from. It lists the imported modules, the headings, their parameters and the translatable strings in Python files:
+demo/main.stet is a whole tool to start from. It lists the imported modules, the headings, their parameters and the translatable strings in Python files. Run it from this folder:
 
-    stet build demo/main.stet -o tmp/demo && tmp/demo demo/sample.py
+```sh
+stet build demo/main.stet -o tmp/demo && tmp/demo demo/sample.py
+```
+```text
+demo/sample.py:2: function name=<greet>
+demo/sample.py:2:   parameter=<name>
+demo/sample.py:2:   parameter=<greeting> default=<_("Hello :)")>
+demo/sample.py:2: message text=<"Hello :)">
+demo/sample.py:6: import module=<os.path> module=<xml.etree.ElementTree>
+demo/sample.py:8: function name=<warn>
+demo/sample.py:8:   parameter=<count> type=<int> default=<1>
+demo/sample.py:8:   parameter=<*rest>
+demo/sample.py:9: message text=<"Too many "> prefix=<u> text=<"guests">
+demo/sample.py:12: message text=<'Still found'>
+demo/sample.py:4: almost a message: expected a string
+demo/sample.py:12: almost a function: expected ')' before an unbalanced bracket
+```
 
 If it can't read a file, as when one isn't UTF-8, it names the file and the reason on standard error, goes on to the rest, and then exits with 1.
+
+Before you rely on the package or the demo, read their [limits](#limits).
 
 ## Describing a language
 | `Syntax` field | What it holds | Default |
@@ -135,15 +154,30 @@ os.path
 `Grammar` fails with a `SyntaxError` or a `PatternError` that says what to mend. `extract` accepts any text.
 
 ## Results
-Spans are byte offsets into the source.
+`extract` returns three lists. Their spans are byte offsets into the source.
 - **`matches`** are in order of where they start, outer before inner. Each has its `island`'s name, a `span`, `captures`, and the indexes of its `parent` and `children`.
-- **`near_misses`** took a token that a pattern spells out, and then failed. Each has the `span` that fitted, a `reason`, and the `obstacle` that stopped it. A dropped round took nothing, so the reason names the required token that failed after the rounds that were taken. A `+` part with no round fails as its first round did, or "expected an item" if that was just empty. If a hole that was taken meets a closer that it didn't expect, and that has its own opener, as when `f($a, $b)` is tried on `f(1)`, the reason is `:closing_bracket`. Any other bracket that stops it short is an `:unbalanced_bracket`. An island that starts inside a match and ends outside it is a near miss too.
+- **`near_misses`** are the attempts that took a token that their pattern spells out, and then failed. Each has the `span` that fitted, the `obstacle` that stopped it, and a `reason`, which prints as a message.
 - **`unclosed`** has the spans of comments and strings with no closer, which may have hidden islands.
 
+### Why a near miss failed
+The examples are for the pattern `f($a, $b)`.
+
+| `reason` | The obstacle | Example |
+|-|-|-|
+| `:wrong_token` | A token that the pattern didn't expect | `f;` |
+| `:end_of_source` | An empty span at the source's end | `f(1` |
+| `:closing_bracket` | A closer that has its own opener, and stopped a hole short | `f(1)` |
+| `:unbalanced_bracket` | Any other bracket that stopped a hole short | `f(1]` |
+
+An island that starts inside a match and ends outside it is a near miss too. Its reason is `:crosses_match`, and its obstacle is that match.
+
+A dropped round took nothing, so it's never blamed. The reason names the required token that failed after the rounds that were taken. But a `+` part with no round fails as its first round did, or says "expected an item" if that round was just empty.
+
+### Time and memory
 For a given grammar, time and memory grow in step with the source, apart from sorting the results, however broken it is, and even where many matches share one long list. Each call of `named` or `all` takes time in step with all that its match or round took. A choice's tokens are tried one by one, so time grows with their number too. The demo reads one 128 MB file of Python in about 5 seconds and 1.9 GB.
 
 ## Limits
-Each of these can hide an island, or give a false one, with no warning.
+Each of these can hide an island, or give a wrong one, with no warning.
 
 ### In describing a language
 - **Delimiters are fixed text.** They can't describe here-documents, regular expression literals, or quotes nested in a string's interpolation.
@@ -185,18 +219,21 @@ These hold for every grammar and source. They start from a pattern that has alre
 
 The proofs use this package's reading of your `Syntax`, which may not be your language's, as the limits above show.
 
-The claims are in islands.stet, apart from where a hole stops, which is in src/balance.stet, and `named`, which is in src/rounds.stet. They use the definitions of a comment, a string and a token in src/reading.stet and src/enclosed.stet, applied to just the delimiters in your `Syntax`, and the definitions of a fit and its rounds in src/fitting.stet.
+The claims are in islands.stet, apart from where a hole stops, which is in src/balance.stet, and `named`, which is in src/rounds.stet. They use the definitions of a comment, a string and a token in src/reading.stet and src/enclosed.stet, applied to just the delimiters in your `Syntax`. A fit and its rounds are defined in src/fitting.stet, and the tokens that a step takes in src/wanted.stet.
 
 ## What's only tested
-- Which characters are letters, digits and spaces, and so where words end, and whether a closer is part of a longer word. The definitions share that with the code. tests/unseen.tests checks that a zero-width space or a direction mark gives the same islands as an ordinary space.
-- That a pattern's text is turned into the right steps, parts and names, and which tokens a hole expects where a part starts or ends after it. The proofs take those as given.
-- That `capture(name)` picks the right one of a match's `captures`, and that `text_in` returns a span's text.
-- Which rounds `rounds` returns, and which captures each of them has.
-- That naming a part changes no match, near miss or other capture.
-- That `Grammar` accepts a good description, and gives the right error for a bad one. That includes accepting a named part whose brackets pair up, and refusing a prefix before a string.
-- Which failed attempts are near misses, with their reasons, obstacles and order, beyond what's said above.
-- `parent` and `children`, line numbers, and the text that `unquote` returns.
-- All that the demo does, such as reading a `\` before a line break as a space.
-- That time grows in step with the source. test/large.stet tries a million levels of nesting, a million failed attempts, and a million unclosed comments and strings, and test/lists.stet tries 200,000 attempts that share one list. Memory was only measured by hand.
+No proof covers the following, so only tests check them.
+- The right characters count as letters, digits and spaces. That decides where words end, and whether a closer is part of a longer word, and the definitions share it with the code. tests/unseen.tests checks that a zero-width space or a direction mark gives the same islands as an ordinary space.
+- A pattern's text is turned into the right steps, parts and names, and a hole expects the right tokens where a part starts or ends after it. The proofs take those as given.
+- `capture(name)` picks the right one of a match's `captures`, and `text_in` returns a span's text.
+- `rounds` returns the right rounds, each with its own captures.
+- Naming a part changes no match, near miss or other capture.
+- `Grammar` accepts a good description, and gives the right error for a bad one. That includes accepting a named part whose brackets pair up, and refusing a prefix before a string.
+- The right attempts are near misses, with the right reasons, obstacles and order, beyond what's proved above.
+- `parent` and `children`, line numbers, and the text that `unquote` returns are right.
+- The demo does all that's said of it, such as reading a `\` before a line break as a space.
+- Time grows in step with the source. test/large.stet tries a million levels of nesting, a million failed attempts, and a million unclosed comments and strings, and test/lists.stet tries 200,000 attempts that share one list. Memory was only measured by hand.
 
 A definition could share a mistake with the code, so tests/model.tests compares whole extractions with a slow model that uses neither. Its random sources have every kind of comment, quote and line break, along with operators and unclosed comments and strings. Their delimiters all end in symbols, so tests/words.tests draws those that are words, and tests/comments.tests draws nested comments whose opener and closer overlap. Patterns with parts are tried on sources that are spelled from them and then damaged.
+
+To check all of this, run `stet prove --thorough` and then `stet test --thorough --scripts`.

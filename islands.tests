@@ -102,6 +102,13 @@ test "a near miss says how far it got and what stopped it" {
   expect missed_texts("let $a;", "let b ") == ["let b|expected ';' before the end of the source|"]
 }
 
+test "each of README.md's near misses has its reason" {
+  reasons = ["f;", "f(1", "f(1)", "f(1]"].flat_map(
+    source => extract("f($a, $b)", source).near_misses.map(miss => "{miss.reason.name}")
+  )
+  expect reasons == ["wrong_token", "end_of_source", "closing_bracket", "unbalanced_bracket"]
+}
+
 test "a missing argument isn't blamed on brackets that balance" {
   found = extract("f($a, $b)", "f(1) f(2]")
   expect found.matches.is_empty()
