@@ -14,7 +14,7 @@ const python = Syntax {
   ],
 }
 
-// This takes each lambda through its colon, so that its own commas, = and : end nothing.
+// This takes each lambda through its colon, so that no comma or = there ends a type or a default.
 const lambdas = "$<lambdas>( lambda $( $_ : $)? $_ $)*"
 
 // A mark is the : before a type or the = before a default. Those two share one part, since each

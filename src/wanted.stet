@@ -1,5 +1,5 @@
 // What a pattern asks of one token, whether a token is that, and how a near miss words it.
-import ./lexer { Kind, Lexer, Token }
+import ./lexer { Kind, Token }
 
 // A token that's spelled out is `one_of` a single literal, and a choice is `one_of` all its tokens.
 pub type Wanted = word | string | one_of(List<Literal>)
