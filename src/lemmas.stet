@@ -21,23 +21,6 @@ spec fn Pattern.lie_between(
     and @only_parts_overlap(captures)
 }
 
-proof fn Pattern.lie_between_joins(
-  self,
-  front: [Capture],
-  back: [Capture],
-  low: Int,
-  middle: Int,
-  next: Int,
-  high: Int,
-  source: Str,
-  tokens: [Token],
-) {
-  require @lie_between(front, low, middle, source, tokens),
-    middle <= next,
-    @lie_between(back, next, high, source, tokens)
-  claim @lie_between(front + back, low, high, source, tokens)
-}
-
 // The whole pattern starts at its first token, while a round may start with an empty hole.
 spec fn Pattern.lowest(self, tokens: [Token], part_id: Int, start: Int, count: Int) -> Int {
   if part_id == @whole() and count > 0 and tokens.get(start) is some(first) {
@@ -76,12 +59,7 @@ proof fn Pattern.captures_are_in_order(
   before = @position(source, tokens, part_id, start, count - 1) else return
   @captures_are_in_order(source, tokens, part_id, start, count - 1)
   step = @parts[part_id].steps[count - 1]
-  earlier = @captures(source, tokens, part_id, start, count - 1)
-  low = @lowest(tokens, part_id, start, count - 1)
-  middle = end_before(tokens, before)
-  high = end_before(tokens, after)
   @named_step_is_balanced(source, tokens, part_id, start, count - 1)
-  own = own_capture(step, tokens, before, after)
   if step.action is :rounds(inner) {
     @rounds_are_in_order(source, tokens, inner, before)
     inside = @captures_in_rounds(source, tokens, inner, before)
@@ -91,8 +69,6 @@ proof fn Pattern.captures_are_in_order(
       span_between(tokens, before, after).start <= capture.span.start
         or capture.span.start == capture.span.end
     }
-
-    @lie_between_joins(earlier, own + inside, low, middle, middle, high, source, tokens)
   }
 }
 

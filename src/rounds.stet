@@ -79,7 +79,6 @@ pub fn Captured.all(self) -> List<Capture> {
   spec var done: [Capture] = []
   while not pending.is_empty() {
     decreases weight(rounds, pending)
-    invariant refer_before(pending, rounds.size)
     invariant expand(rounds, pending) + done == expand(rounds, @items)
     invariant captures.reversed() == in_source_order(done)
 
@@ -92,10 +91,8 @@ pub fn Captured.all(self) -> List<Capture> {
         round = @log.rounds[index]
         proof expand_joins(rounds, pending, round.items + round.rest())
         proof expand_ignores_later(rounds, index, round.items + round.rest())
-        spec before = pending
         pending.extend(round.items)
         if round.next is some(next) { pending.push(:rounds(next)) }
-        prove pending == before + (round.items + round.rest())
       }
     }
   }

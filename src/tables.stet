@@ -148,7 +148,6 @@ fn Pattern.try_round(
 
   var progress = @progress(source, tokens, tables, part_id, marks), next: Size? = none
   end = progress.at
-  prove @position(source, tokens, part_id, start, @parts[part_id].steps.size) == end
   if end == start {
     return :known(:dropped(Failure { progress: Progress { at: start }, lacked: none }))
   }
